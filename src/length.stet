@@ -1,0 +1,44 @@
+// Exact lengths, in millimetres.
+
+// Nine places hold any length in inches with up to eight places, so converting never rounds.
+pub type Millimetres = Decimal(9)
+
+// The range is far beyond any board, and leaves room to add and subtract lengths.
+pub type Length = Millimetres where -1_000_000_000 < it < 1_000_000_000
+
+pub table Unit | picometres: Int {
+  inch         | 25_400_000_000
+  mm           | 1_000_000_000
+}
+
+// Returns `value` / 10^`decimals` of this unit, or none if a Length can't hold exactly that.
+pub fn Unit.length(self, value: Int, decimals: Int) -> Length? {
+  require decimals >= 0
+
+  scaled = i128(value) * i128(@picometres)
+  divisor = i128(try Int(10).checked_pow(decimals))
+  if scaled % divisor != 0 { return none }
+  Length.of(Millimetres.units(try Int.of(scaled / divisor)))
+}
+
+// Shows every digit that isn't a trailing zero, and at least three places.
+pub fn exact_text(length: Millimetres) -> Text {
+  var text = length.text()
+  for _ in 3..Millimetres.places {
+    if text.ends_with("0") { _ = text.pop() }
+  }
+
+  text
+}
+
+expect Unit.inch.length(12_500, 4) == 31.75
+expect Unit.inch.length(-1, 8) == -0.000000254
+expect Unit.mm.length(12_500, 3) == 12.5
+expect Unit.inch.length(1, 9) is none
+expect Unit.mm.length(1, 40) is none
+expect Unit.mm.length(1_000_000_000, 0) is none
+expect Unit.inch.length(Int.max_value(), 0) is none
+
+expect exact_text(100) == "100.000"
+expect exact_text(-0.8128) == "-0.8128"
+expect exact_text(0.000000254) == "0.000000254"
