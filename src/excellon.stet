@@ -1,0 +1,180 @@
+// Reads an Excellon drill file, leaving its numbers as they were written.
+//
+// A command that we don't know might move or add holes, so it's refused and never skipped.
+import ./convention { Number }
+
+// What a line says about one coordinate.
+pub type Move = same | to(Number)
+
+// One stroke of the drill, which makes one hole.
+pub data Hit { line: Int, tool: Int, x: Move, y: Move }
+pub data Tool { line: Int, number: Int, size: Number }
+
+// Something to tell the user about a line.
+pub data Remark { line: Int, message: Text }
+
+pub data DrillFile { tools: List<Tool> = [], hits: List<Hit> = [], warnings: List<Remark> = [] }
+
+// Fails with a Remark about the first line that can't be read.
+pub fn read(text: Str) -> DrillFile {
+  // Files that began on paper tape or DOS can have bare CRs, and NULs or a Ctrl-Z as padding.
+  cleaned = text.trim_prefix("\u{feff}").replace("\r\n", "\n").replace("\r", "\n")
+  var reader = Reader {}
+  for line in cleaned.lines() { reader.read_line(line.trim_chars(padding)) }
+  if not reader.has_ended {
+    reader.warn("there's no M30 at the end, so the file may be cut short")
+  }
+
+  take reader.file
+}
+
+const padding = ascii_set(" \t\u{0}\u{c}\u{1a}")
+const number_chars = ascii_set("+-.0123456789")
+
+// Commands that only affect how the machine runs. M47 shows its operator a message.
+const machine_settings: List<Text> = [
+  "AFS", "ATC", "BLKD", "DETECT", "FMAT", "M47", "OSTOP", "TCST", "VER",
+]
+
+// A letter and the number after it, such as X-125.
+data Word { letter: Char, value: Str }
+
+type Reader {
+  file: DrillFile = DrillFile {},
+  line: Int = 0,
+  tool: Int? = none,
+  is_in_header: Bool = false,
+  has_ended: Bool = false,
+}
+
+fn Reader.remark(self, message: Str) -> Remark { Remark { line: @line, message } }
+
+fn Reader.warn(edit self, message: Str) { @file.warnings.push(@remark(message)) }
+
+fn Reader.read_line(edit self, line: Str) {
+  @line += 1
+  (before_comment, _) = line.cut(';')
+  command = before_comment.trim().upper_ascii()
+  if command.is_empty() { return }
+  if command == "%" {
+    @is_in_header = false
+    return
+  }
+
+  if @has_ended {
+    fail @remark("there's a command after the end of the program")
+  }
+
+  (keyword, _) = command.cut(',')
+  if machine_settings.has(keyword.trim()) { return }
+  @read_words(split_words(command) else fail @remark("this isn't a drill command that's supported"))
+}
+
+fn split_words(command: Str) -> List<Word>? {
+  var words = List<Word>(), rest = command
+  while not rest.is_empty() {
+    if not rest[0].is_letter() { return none }
+    after_letter = rest[1..].trim_start()
+    end = after_letter.skip(0, number_chars)
+    if end == 0 { return none }
+    words.push(Word { letter: Char(rest[0]), value: after_letter[..end] })
+    rest = after_letter[end..].trim_start()
+  }
+
+  words
+}
+
+// A line has codes, then a tool, then a position, and any of them may be missing.
+fn Reader.read_words(edit self, words: [Word]) {
+  codes_end = words.find_where(word => word.letter is not ('G' | 'M' | 'N')) else words.size
+  (codes, rest) = (words[..codes_end], words[codes_end..])
+  tool_end = rest.find_where(word => word.letter is 'X' | 'Y') else rest.size
+  (tool, position) = (rest[..tool_end], rest[tool_end..])
+
+  for code in codes { @read_code(code) }
+  if @has_ended and not rest.is_empty() { fail @remark("the end of the program must stand alone") }
+  if not tool.is_empty() { @read_tool(tool[0], tool[1..]) }
+  if not position.is_empty() { @read_position(position) }
+}
+
+fn Reader.read_code(edit self, code: Word) {
+  match (code.letter, @whole_number(code)) {
+    ('N', _) | ('G', 5 | 81 | 90) => {}  // a block number, drill mode or absolute mode
+    ('M', 48) => @is_in_header = true
+    ('M', 95) => @is_in_header = false
+    ('M', 0 | 30) => @has_ended = true
+    else => fail @unexpected(code)
+  }
+}
+
+fn Reader.read_tool(edit self, name: Word, settings: [Word]) {
+  if name.letter != 'T' { fail @unexpected(name) }
+  number = @whole_number(name)
+  for setting in settings {
+    match setting.letter {
+      'C' => @define_tool(number, @number(setting))
+      'B' | 'F' | 'H' | 'S' | 'Z' => {}  // feeds, speeds, tool life and depth
+      else => fail @unexpected(setting)
+    }
+  }
+
+  // A header only lists tools. Some files don't close theirs before they pick the first one.
+  if settings.is_empty() { @is_in_header = false }
+  if not @is_in_header { @tool = number }
+}
+
+fn Reader.define_tool(edit self, number: Int, size: Number) {
+  (:explicit(value, _) | :bare(value, _)) = size
+  if value < 0 { fail @remark("a tool's size can't be negative") }
+  if @file.tools.first_where(tool => tool.number == number) is some(earlier) {
+    if earlier.size == size { return }
+    fail @remark("T{number} was given another size on line {earlier.line}")
+  }
+
+  @file.tools.push(Tool { line: @line, number, size })
+}
+
+fn Reader.read_position(edit self, words: [Word]) {
+  var x = Move.same, y = Move.same
+  for word in words {
+    match word.letter {
+      'X' if x is :same => x = :to(@number(word))
+      'Y' if y is :same => y = :to(@number(word))
+      else => fail @unexpected(word)
+    }
+  }
+
+  @drill(x, y)
+}
+
+fn Reader.drill(edit self, x: Move, y: Move) {
+  tool = @tool else fail @remark("this hole has no tool")
+  if not @file.tools.any(each => each.number == tool) {
+    fail @remark("this hole's tool, T{tool}, has no size")
+  }
+
+  if @file.hits.is_empty() and (x is :same or y is :same) {
+    @warn("the first hole has no coordinate to repeat, so the missing one is taken as 0")
+  }
+
+  @file.hits.push(Hit { line: @line, tool, x, y })
+}
+
+fn Reader.number(self, word: Word) -> Number {
+  Number.read(word.value) else fail @remark("{word.letter}{word.value} has an invalid number")
+}
+
+fn Reader.whole_number(self, word: Word) -> Int {
+  word.value.parse_digits(10) else fail @remark("{word.letter}{word.value} has an invalid number")
+}
+
+fn Reader.unexpected(self, word: Word) -> Remark {
+  is_routing = word.letter == 'G' and word.value.to_int() is some(0..=3 | 32 | 33 | 84 | 85 | 87)
+  reason = if is_routing {
+    "cuts a slot or a route, and only holes are supported"
+  } else {
+    "isn't supported here"
+  }
+
+  @remark("{word.letter}{word.value} {reason}")
+}

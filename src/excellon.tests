@@ -1,0 +1,73 @@
+fn tools_used(text: Str) -> List<Int> { read(text).hits.map(hit => hit.tool) }
+
+fn refusal(text: Str) -> Text {
+  _ = read(text) catch remark { return "{remark.line}: {remark.message}" }
+  "accepted"
+}
+
+test "tools and holes are read as they were written" {
+  expect read("M48\nT01F200S65C0320\nT2C.04\n%\nT01\nX0125Y-5\nY0\nT2\nX1.5\nT0\nM30\n")
+    == DrillFile {
+      tools: [
+        Tool { line: 2, number: 1, size: :bare(320, 4) },
+        Tool { line: 3, number: 2, size: :explicit(4, 2) },
+      ],
+      hits: [
+        Hit { line: 6, tool: 1, x: :to(:bare(125, 4)), y: :to(:bare(-5, 1)) },
+        Hit { line: 7, tool: 1, x: :same, y: :to(:explicit(0, 0)) },
+        Hit { line: 9, tool: 2, x: :to(:explicit(15, 1)), y: :same },
+      ],
+    }
+}
+
+test "a tool can be defined where it's first used, and used again later" {
+  expect tools_used("T1C.1\nX1Y1\nT2C.2X2\nT1\nX3\nT2C0.20\nX3\nM30") == [1, 2, 1, 2]
+}
+
+test "a header needn't be closed" {
+  expect tools_used("M48\nT1C.1\nT1\nX1Y1\nT2C.2\nX2\nM30") == [1, 2]
+}
+
+test "line ends, padding, case, spaces and comments make no difference" {
+  lines = [
+    "\u{feff}M48",
+    "FMAT,2",
+    "t1 c.1 ; X9",
+    "M95",
+    "N5 G90G05",
+    "\u{0}T1",
+    "x 1 y2",
+    "M30",
+    "%",
+    "\u{1a}",
+  ]
+  file = read(lines.join(each("\n", "\r\n", "\r")))
+  expect file.hits == [Hit { line: 7, tool: 1, x: :to(:bare(1, 1)), y: :to(:bare(2, 1)) }]
+  expect file.warnings.is_empty()
+}
+
+test "a missing first coordinate and a missing end are pointed out" {
+  expect read("T1C.1\nX1\nY1\n").warnings.map(warning => warning.line) == [2, 3]
+}
+
+test "a hole must have a tool with one size" {
+  expect refusal("X1Y1") == "1: this hole has no tool"
+  expect refusal("M48\nT1C.1\n%\nX1Y1") == "4: this hole has no tool"
+  expect refusal("T1C.1\nT0\nX1Y1") == "3: this hole's tool, T0, has no size"
+  expect refusal("T1C.1\nT1C.2") == "2: T1 was given another size on line 1"
+  expect refusal("T1C-.1") == "1: a tool's size can't be negative"
+}
+
+test "whatever might move, add or hide a hole is refused" {
+  slot = "cuts a slot or a route, and only holes are supported"
+  expect refusal("T1C.1\nX1Y1G85X2Y2") == "2: G85 {slot}"
+  expect refusal("T1C.1\nG00X1Y1") == "2: G00 {slot}"
+  expect refusal("T1C.1\nM02X1Y1") == "2: M02 isn't supported here"
+  expect refusal("T1C.1\nX1Y1X2") == "2: X2 isn't supported here"
+  expect refusal("T1C.1\nX1Y1T2") == "2: T2 isn't supported here"
+  expect refusal("T1C.1\nX1.2.3") == "2: X1.2.3 has an invalid number"
+  expect refusal("T1C.1\n{each("X1 2", "X", "Xé", "/X1")}")
+    == "2: this isn't a drill command that's supported"
+  expect refusal("T1C.1\nM30\nX1Y1") == "3: there's a command after the end of the program"
+  expect refusal("T1C.1\nM30X1Y1") == "2: the end of the program must stand alone"
+}
