@@ -2,6 +2,7 @@
 //
 // A command that we don't know might move or add holes, so it's refused and never skipped.
 import ./convention { Number }
+import ./declared { Declared }
 
 // What a line says about one coordinate.
 pub type Move = same | to(Number)
@@ -13,7 +14,13 @@ pub data Tool { line: Int, number: Int, size: Number }
 // Something to tell the user about a line.
 pub data Remark { line: Int, message: Text }
 
-pub data DrillFile { tools: List<Tool> = [], hits: List<Hit> = [], warnings: List<Remark> = [] }
+pub data DrillFile {
+  declared: Declared = Declared {},
+  declarations: List<Remark> = [],  // the lines that `declared` came from
+  tools: List<Tool> = [],
+  hits: List<Hit> = [],
+  warnings: List<Remark> = [],
+}
 
 // Fails with a Remark about the first line that can't be read.
 pub fn read(text: Str) -> DrillFile {
@@ -53,7 +60,8 @@ fn Reader.warn(edit self, message: Str) { @file.warnings.push(@remark(message)) 
 
 fn Reader.read_line(edit self, line: Str) {
   @line += 1
-  (before_comment, _) = line.cut(';')
+  (before_comment, comment) = line.cut(';')
+  if comment is some(text) { @read_comment(text.trim()) }
   command = before_comment.trim().upper_ascii()
   if command.is_empty() { return }
   if command == "%" {
@@ -65,9 +73,25 @@ fn Reader.read_line(edit self, line: Str) {
     fail @remark("there's a command after the end of the program")
   }
 
+  if declared.from_command(command) is some(more) { return @declare(more, command) }
   (keyword, _) = command.cut(',')
   if machine_settings.has(keyword.trim()) { return }
   @read_words(split_words(command) else fail @remark("this isn't a drill command that's supported"))
+}
+
+fn Reader.read_comment(edit self, comment: Str) {
+  capitals = comment.upper_ascii()
+  if declared.from_comment(capitals) is some(more) {
+    @declare(more, comment)
+  } else if declared.mentions_convention(capitals) {
+    @warn("this comment may describe the convention, but isn't in a form that can be read")
+  }
+}
+
+fn Reader.declare(edit self, more: Declared, source: Str) {
+  @file.declared = @file.declared.merged_with(more)
+    else fail @remark("{source} contradicts an earlier declaration")
+  @file.declarations.push(@remark(source))
 }
 
 fn split_words(command: Str) -> List<Word>? {
@@ -102,6 +126,8 @@ fn Reader.read_code(edit self, code: Word) {
     ('N', _) | ('G', 5 | 81 | 90) => {}  // a block number, drill mode or absolute mode
     ('M', 48) => @is_in_header = true
     ('M', 95) => @is_in_header = false
+    ('M', 71) => @declare(Declared { unit: :mm }, "M71")
+    ('M', 70 | 72) => @declare(Declared { unit: :inch }, "M{code.value}")
     ('M', 0 | 30) => @has_ended = true
     else => fail @unexpected(code)
   }

@@ -1,3 +1,5 @@
+import ./convention { Digits }
+
 fn tools_used(text: Str) -> List<Int> { read(text).hits.map(hit => hit.tool) }
 
 fn refusal(text: Str) -> Text {
@@ -70,4 +72,36 @@ test "whatever might move, add or hide a hole is refused" {
     == "2: this isn't a drill command that's supported"
   expect refusal("T1C.1\nM30\nX1Y1") == "3: there's a command after the end of the program"
   expect refusal("T1C.1\nM30X1Y1") == "2: the end of the program must stand alone"
+}
+
+test "commands declare the unit, the zeros and the digits" {
+  expect read("M48\nINCH\n%").declared == Declared { unit: :inch }
+  expect read("M72").declared == Declared { unit: :inch }
+  expect read("G90M71").declared == Declared { unit: :mm }
+  expect read("inch, lz").declared == Declared { unit: :inch, omitted: :trailing }
+  expect read("METRIC,TZ,0000.00\nM71").declared
+    == Declared { unit: :mm, digits: Digits { whole: 4, decimals: 2 }, omitted: :leading }
+}
+
+test "the comments that CAD programs write are declarations" {
+  digits = Digits { whole: 2, decimals: 5 }
+  expect read(";FILE_FORMAT=2:5\nINCH,LZ").declared
+    == Declared { unit: :inch, digits, omitted: :trailing }
+  expect read(`; FORMAT={2:5/ absolute / inch / suppress leading zeros}`).declared
+    == Declared { unit: :inch, digits, omitted: :leading }
+  expect read(`;FORMAT={-:-/ absolute / metric / decimal}`).declared == Declared { unit: :mm }
+}
+
+test "a comment in free text declares nothing, but is pointed out" {
+  file = read("; Units: probably mils\nM30")
+  expect file.declared == Declared {}
+  expect file.warnings.map(warning => warning.line) == [1]
+}
+
+test "declarations that contradict each other are refused" {
+  expect refusal("INCH\nM71") == "2: M71 contradicts an earlier declaration"
+  expect refusal("INCH,LZ\nINCH,TZ") == "2: INCH,TZ contradicts an earlier declaration"
+  expect refusal("INCH,00.0000\n;FILE_FORMAT=2:3")
+    == "2: FILE_FORMAT=2:3 contradicts an earlier declaration"
+  expect refusal(each("INCH,LZ,TZ", "INCH,XZ")) == "1: this isn't a drill command that's supported"
 }

@@ -1,0 +1,92 @@
+// What a drill file says about its own convention.
+import ./convention { Convention, DigitCount, Digits, Omitted }
+import ./length { Unit }
+
+// A field is none if the file doesn't say.
+pub data Declared { unit: Unit? = none, digits: Digits? = none, omitted: Omitted? = none }
+
+// Returns whether a convention agrees with all that's declared.
+pub fn Declared.allows(self, convention: Convention) -> Bool {
+  if @unit is some(unit) and unit != convention.unit { return false }
+  format = convention.format else return true
+  agree(@digits, format.digits) and agree(@omitted, format.omitted)
+}
+
+// Returns all that the two declare, or none if they contradict each other.
+pub fn Declared.merged_with(self, other: Declared) -> Declared? {
+  if not (agree(@unit, other.unit)
+      and agree(@digits, other.digits)
+      and agree(@omitted, other.omitted)) {
+    return none
+  }
+
+  Declared {
+    unit: @unit else other.unit,
+    digits: @digits else other.digits,
+    omitted: @omitted else other.omitted,
+  }
+}
+
+fn agree<T: Equal>(a: T?, b: T?) -> Bool { a is none or b is none or a == b }
+
+// Reads a command in capitals, such as INCH,LZ or METRIC,TZ,000.000.
+pub fn from_command(command: Str) -> Declared? {
+  var declared = Declared {}
+  for part in command.split(',') {
+    declared = try declared.merged_with(try from_command_part(part.trim()))
+  }
+
+  declared
+}
+
+fn from_command_part(part: Str) -> Declared? {
+  match part {
+    "INCH" => Declared { unit: :inch }
+    "METRIC" => Declared { unit: :mm }
+    // These two name the zeros that are kept.
+    "LZ" => Declared { omitted: :trailing }
+    "TZ" => Declared { omitted: :leading }
+    else => Declared { digits: try digits_of_picture(part) }
+  }
+}
+
+// Reads a picture of a number, such as 000.000.
+fn digits_of_picture(picture: Str) -> Digits? {
+  (whole, some(fraction)) = picture.cut('.') else return none
+  if fraction.is_empty() or (whole + fraction).bytes.any(byte => byte != '0') { return none }
+  Digits { whole: try DigitCount.of(whole.size), decimals: try DigitCount.of(fraction.size) }
+}
+
+// Reads a comment in capitals, if it has one of the forms that CAD programs write:
+//   FILE_FORMAT=2:4
+//   FORMAT={3:3/ ABSOLUTE / METRIC / SUPPRESS TRAILING ZEROS}
+pub fn from_comment(comment: Str) -> Declared? {
+  if comment.strip_prefix("FILE_FORMAT=") is some(counts) {
+    return Declared { digits: try Digits.read(counts.trim(), ':') }
+  }
+
+  fields = try (try comment.strip_prefix(`FORMAT={`)).strip_suffix("}")
+  var declared = Declared {}
+  for field in fields.split('/') {
+    declared = try declared.merged_with(try from_comment_field(field.trim()))
+  }
+
+  declared
+}
+
+fn from_comment_field(field: Str) -> Declared? {
+  match field {
+    "INCH" => Declared { unit: :inch }
+    "METRIC" => Declared { unit: :mm }
+    "SUPPRESS LEADING ZEROS" => Declared { omitted: :leading }
+    "SUPPRESS TRAILING ZEROS" => Declared { omitted: :trailing }
+    // The numbers themselves show these, and the same files often say TZ as well.
+    "KEEP ZEROS" | "DECIMAL" | "-:-" | "ABSOLUTE" => Declared {}
+    else => Declared { digits: try Digits.read(field, ':') }
+  }
+}
+
+// Returns whether a comment in capitals seems to describe the convention in free text.
+pub fn mentions_convention(comment: Str) -> Bool {
+  ["FORMAT", "UNIT", "ZERO", "INCH", "METRIC"].any(word => comment.contains(word))
+}
