@@ -1,0 +1,24 @@
+import ./samples { layout_of }
+
+fn hole(tool: Int, x: Length, y: Length) -> Hole { Hole { tool, at: Point { x, y } } }
+
+test "a missing coordinate repeats the previous one, even across a change of tool" {
+  expect layout_of("T1C800\nY500\nX1000\nT2C1.2\nY-2000\nX0", "mm-3.3-omit-leading") == Layout {
+    drills: [Drill { tool: 1, diameter: 0.8 }, Drill { tool: 2, diameter: 1.2 }],
+    holes: [hole(1, 0, 0.5), hole(1, 1, 0.5), hole(2, 1, -2), hole(2, 0, -2)],
+  }
+}
+
+test "a number that doesn't fit is reported by its line" {
+  expect layout_of("T1C.1\nX1Y1\nY1234567", "mm-3.3-omit-leading") fails Remark {
+    line: 3,
+    message: "a number doesn't fit mm-3.3-omit-leading",
+  }
+
+  expect layout_of("T1C1234567", "mm-3.3-omit-leading") fails Remark { line: 1, .. }
+}
+
+test "a place that's drilled twice counts twice" {
+  counts = layout_of("T1C1.\nX0Y0\nX0Y0\nT2C2.\nX1.\nT3C3.\nT1\nX2.", "mm").count_by_tool()
+  expect counts == Map.of_pairs([(1, 3), (2, 1)])
+}
