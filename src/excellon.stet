@@ -22,6 +22,18 @@ pub data DrillFile {
   warnings: List<Remark> = [],
 }
 
+// Returns each X and Y that the file gives.
+pub fn DrillFile.coordinates(self) -> List<Number> {
+  var numbers = List<Number>()
+  for hit in @hits {
+    for move in [hit.x, hit.y] {
+      if move is :to(number) { numbers.push(number) }
+    }
+  }
+
+  numbers
+}
+
 // Fails with a Remark about the first line that can't be read.
 pub fn read(text: Str) -> DrillFile {
   // Files that began on paper tape or DOS can have bare CRs, and NULs or a Ctrl-Z as padding.
