@@ -1,0 +1,38 @@
+import ./length { Length }
+
+fn point(x: Length, y: Length) -> Point { Point { x, y } }
+fn mount(x: Length, y: Length) -> Mount { Mount { at: point(x, y) } }
+
+const drilled: List<Point> = [point(95, 75), point(20, 20), point(5, 5), point(5, 75)]
+
+test "a pattern is found wherever the file's origin is" {
+  expect find([mount(5, 5), mount(95, 75)], drilled) == Shift { x: 0, y: 0 }
+  expect find([mount(0, 10), mount(90, 80)], drilled) == Shift { x: 5, y: -5 }
+}
+
+test "every mounting hole must be there, to within the tolerance" {
+  expect find([mount(5, 5), mount(95.1, 74.9)], drilled) == Shift { x: 0, y: 0 }
+  expect find([mount(5, 5), mount(95.11, 75)], drilled) is none
+  expect find([mount(5, 5), mount(95, 75), mount(95, 5)], drilled) is none
+}
+
+test "a single mounting hole is measured from the file's origin" {
+  expect find([mount(5, 75)], drilled) == Shift { x: 0, y: 0 }
+  expect find([mount(6, 75)], drilled) is none
+}
+
+// These count twentieths of a millimetre, so that many points are just inside or outside the
+// tolerance.
+type Step = Int where -8 <= it <= 8
+
+fn stepped(steps: (Step, Step)) -> Point {
+  point(Millimetres.units(steps.0 * 50_000_000), Millimetres.units(steps.1 * 50_000_000))
+}
+
+test "the search agrees with looking at every point" (
+  points: List<(Step, Step)>,
+  target: (Step, Step),
+) {
+  is_there = points.any(((x, y)) => (x - target.0).abs() <= 2 and (y - target.1).abs() <= 2)
+  expect (find([Mount { at: stepped(target) }], points.map(stepped)) is not none) == is_there
+}
