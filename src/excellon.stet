@@ -22,6 +22,8 @@ pub data DrillFile {
   warnings: List<Remark> = [],
 }
 
+pub fn DrillFile.has_bare_sizes(self) -> Bool { @tools.any(tool => tool.size is :bare(_, _)) }
+
 // Returns each X and Y that the file gives.
 pub fn DrillFile.coordinates(self) -> List<Number> {
   var numbers = List<Number>()

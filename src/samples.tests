@@ -1,8 +1,32 @@
 // Helpers that several modules' tests share.
 import ./convention { Convention }
 import ./excellon
+import ./facts { Board, Facts, Mount }
 import ./layout { Layout }
 
 pub fn named(name: Str) -> Convention { Convention.read(name) else panic("that's a convention") }
 
 pub fn layout_of(text: Str, name: Str) -> Layout { layout.place(excellon.read(text), named(name)) }
+
+pub fn facts_of(board: Str? = none, mounts: [Str] = []) -> Facts {
+  Facts {
+    board: board.map(text => Board.read(text) else panic("that's a board")),
+    mounts: mounts.map(text => Mount.read(text) else panic("that's a position")),
+  }
+}
+
+// A board of 4 by 3 inches in inch-2.4-omit-leading, with a four-pin header and, 0.2 inches from
+// each corner, a mounting hole.
+pub const header_board = """
+  T1C320
+  X10000Y10000
+  X11000
+  X12000
+  X13000
+  T2C1250
+  X2000Y2000
+  X38000
+  Y28000
+  X2000
+  M30
+  """

@@ -1,0 +1,175 @@
+// Tries conventions on a file, and tests each reading against what's known.
+import ./convention { Convention, Format, Number }
+import ./excellon { DrillFile, Remark }
+import ./facts { Board, Facts, tolerance }
+import ./layout { Layout }
+import ./length { Length, Millimetres }
+import ./mounting { Shift }
+import ./spacing { Spacing }
+
+// The tests that a guess has to pass, and what it means to fail each.
+pub table Check | failure: Str {
+  zeros         | "the file has zeros that this convention would omit"
+  drills        | "a drill is under 0.1 mm or over 10 mm"
+  board         | "the holes don't fit on the board"
+  mounts        | "the mounting holes aren't there"
+  spread        | "the holes span under a quarter of the board each way"
+  spacing       | "another reading has far more holes at a common pitch"
+}
+
+const smallest_drill: Length = 0.1
+const largest_drill: Length = 10
+
+// Fewer holes than this say nothing about the board's size by being close together.
+const fewest_holes_for_spread = 4
+
+pub data Range { low: Length, high: Length }
+
+pub fn Range.span(self) -> Millimetres { @high - @low }
+
+pub data Measures {
+  drills: Range,  // of the tools that are used
+  x: Range,
+  y: Range,
+  mounts: Shift?,
+  spacing: Spacing,
+}
+
+// One convention's reading of the file.
+pub data Trial {
+  convention: Convention,
+  layout: Frozen<Layout>,
+  measures: Measures,
+  failed: List<Check>,
+  fits: Bool,  // It failed no check that's about a guess.
+}
+
+pub data Evidence { trials: List<Trial> = [], unreadable: List<(Convention, Remark)> = [] }
+
+pub fn gather(file: DrillFile, conventions: [Convention], facts: Facts) -> Evidence {
+  require not file.hits.is_empty()
+
+  excused = settled_by_declaration(file)
+  var evidence = Evidence {}
+  for convention in conventions {
+    placed = layout.place(file, convention) catch remark {
+      evidence.unreadable.push((convention, remark))
+      continue
+    }
+
+    measures = measure(placed, facts)
+    failed = failed_checks(file, convention, measures, facts)
+    fits = failed.all(check => excused.has(check))
+    evidence.trials.push(Trial { convention, layout: Frozen.of(placed), measures, failed, fits })
+  }
+
+  compare_spacings(edit evidence.trials, excused)
+  evidence
+}
+
+// These checks would only test what the file declares, so they can't count against a guess.
+fn settled_by_declaration(file: DrillFile) -> List<Check> {
+  var checks = List<Check>()
+  if file.declared.omitted is not none { checks.push(:zeros) }
+  if file.declared.unit is not none and not file.has_bare_sizes() { checks.push(:drills) }
+  checks
+}
+
+fn measure(placed: Layout, facts: Facts) -> Measures {
+  counts = placed.count_by_tool()
+  points = placed.holes.map(hole => hole.at)
+  pitches = if facts.pitches.is_empty() {
+    spacing.common_pitches
+  } else {
+    facts.pitches.map(pitch => pitch.gap)
+  }
+
+  Measures {
+    drills: range_of(
+      placed.drills.filter(drill => counts.has(drill.tool)).map(drill => drill.diameter)
+    ),
+    x: range_of(points.map(point => point.x)),
+    y: range_of(points.map(point => point.y)),
+    mounts: mounting.find(facts.mounts, points),
+    spacing: spacing.measure(points, pitches),
+  }
+}
+
+fn range_of(lengths: [Length]) -> Range {
+  (some(low), some(high)) =
+    (lengths.min(), lengths.max()) else panic("there's a hole, and it has a tool")
+  Range { low, high }
+}
+
+// This covers every check but spacing, which depends on the other readings.
+fn failed_checks(
+  file: DrillFile,
+  convention: Convention,
+  measures: Measures,
+  facts: Facts,
+) -> List<Check> {
+  var failed = List<Check>()
+  if convention.format is some(format) and has_zeros_to_omit(file.coordinates(), format) {
+    failed.push(:zeros)
+  }
+
+  if measures.drills.low < smallest_drill or measures.drills.high > largest_drill {
+    failed.push(:drills)
+  }
+
+  if facts.board is some(board) and not fits_on(board, measures) { failed.push(:board) }
+  if measures.mounts is none { failed.push(:mounts) }
+
+  // Mounting holes fix the scale, so with them it doesn't matter how much of the board is empty.
+  tests_spread = facts.mounts.is_empty() and file.hits.size >= fewest_holes_for_spread
+  if tests_spread and facts.board is some(board) and is_huddled_on(board, measures) {
+    failed.push(:spread)
+  }
+
+  failed
+}
+
+// A file may pad every coordinate to the full width. If it doesn't, then it omits zeros, and no
+// coordinate should still have one at that end. Tool sizes are often padded in their own way.
+fn has_zeros_to_omit(coordinates: [Number], format: Format) -> Bool {
+  is_padded =
+    coordinates.all(number => number is not :bare(_, width) or width == format.digits.width())
+  not is_padded
+    and coordinates.any(
+      number => number is :bare(value, width) and match format.omitted {
+        :leading => value.abs() < Int(10).pow(width - 1)
+        :trailing => value % 10 == 0
+        :neither => false
+      }
+    )
+}
+
+// The board may lie either way round.
+fn fits_on(board: Board, measures: Measures) -> Bool {
+  (long, short) = long_and_short(measures.x.span(), measures.y.span())
+  (board_long, board_short) = long_and_short(board.width, board.height)
+  long <= board_long + tolerance and short <= board_short + tolerance
+}
+
+// A reading that's ten times too small always fits on the board, but only in a corner of it.
+fn is_huddled_on(board: Board, measures: Measures) -> Bool {
+  measures.x.span() * 4 < board.width and measures.y.span() * 4 < board.height
+}
+
+fn long_and_short(a: Millimetres, b: Millimetres) -> (Millimetres, Millimetres) {
+  (max(a, b), min(a, b))
+}
+
+// A reading that's only huddled still competes here, since a board may have just one connector.
+// If spread and spacing then disagree, nothing fits and the user decides.
+fn compare_spacings(edit trials: List<Trial>, excused: [Check]) {
+  rivals = trials
+    .filter(trial => trial.failed.all(check => check == :spread or excused.has(check)))
+    .map(trial => trial.measures.spacing)
+  for edit trial in trials {
+    if rivals.any(rival => rival.clearly_beats(trial.measures.spacing)) {
+      trial.failed.push(:spacing)
+      trial.fits = false
+    }
+  }
+}
