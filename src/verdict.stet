@@ -1,0 +1,64 @@
+// Decides which reading of a file to convert, if any.
+import ./candidates
+import ./convention { Convention }
+import ./evidence { Evidence, Trial }
+import ./excellon { DrillFile, Remark }
+import ./facts { Facts }
+
+pub type Basis = declared | chosen | inferred
+
+pub type Verdict =
+  | convert(trial: Trial, basis: Basis)
+  | tie(List<Trial>)  // one for each way of placing the holes that fits
+  | no_fit
+
+pub data Findings { evidence: Evidence, verdict: Verdict }
+
+pub type Refusal = no_holes | contradicts_file(Convention) | unreadable(Remark)
+
+// `choice` is the convention that the user chose, if any.
+pub fn investigate(file: DrillFile, facts: Facts, choice: Convention?) -> Findings {
+  if file.hits.is_empty() { fail Refusal.no_holes }
+  var conventions = candidates.for_file(file)
+  if choice is some(chosen) {
+    if not file.declared.allows(chosen) { fail Refusal.contradicts_file(chosen) }
+    conventions.push_unique(chosen)
+  }
+
+  gathered = evidence.gather(file, conventions, facts)
+  verdict: Verdict = if choice is some(chosen) {
+    :convert(trial_of(gathered, chosen), :chosen)
+  } else if conventions is [only] {
+    :convert(trial_of(gathered, only), :declared)
+  } else {
+    infer(gathered.trials)
+  }
+
+  Findings { evidence: gathered, verdict }
+}
+
+fn trial_of(gathered: Evidence, convention: Convention) -> Trial {
+  if gathered.trials.first_where(trial => trial.convention == convention) is some(trial) {
+    return trial
+  }
+
+  (_, remark) = gathered.unreadable.first_where(((tried, _)) => tried == convention)
+    else panic("each convention has a trial or is unreadable")
+  fail Refusal.unreadable(remark)
+}
+
+fn infer(trials: [Trial]) -> Verdict {
+  // Among conventions that place the holes alike, the one to name is the one with the best record.
+  var distinct = List<Trial>()
+  for trial in trials.sorted_by(each => each.failed.size) {
+    if trial.fits and not distinct.any(other => other.layout == trial.layout) {
+      distinct.push(trial)
+    }
+  }
+
+  match distinct {
+    [] => :no_fit
+    [only] => :convert(only, :inferred)
+    else => :tie(distinct)
+  }
+}

@@ -1,0 +1,58 @@
+import ./samples { facts_of, header_board, named }
+
+fn outcome(text: Str, facts: Facts = Facts {}, choice: Str? = none) -> Text {
+  match investigate(excellon.read(text), facts, choice.map(named)).verdict {
+    :convert(trial, basis) => "{basis.name} {trial.convention}"
+    :tie(trials) => "tie " + trials.map(trial => "{trial.convention}").join(" ")
+    :no_fit => "no fit"
+  }
+}
+
+// This is 0.2 inches between holes in inch-2.4, or 2 mm in mm-3.3, and both are common.
+const two_ways = "T1C400\nX2000Y2000\nX4000\nX6000\nX8000\nM30"
+
+test "each kind of evidence can decide" {
+  expect outcome(header_board, facts_of("4x3in")) == "inferred inch-2.4-omit-leading"
+  expect outcome(two_ways, facts_of("10x10mm")) == "inferred mm-3.3-omit-leading"
+  expect outcome(two_ways, facts_of(mounts: ["0,0in", "0.6,0in"]))
+    == "inferred inch-2.4-omit-leading"
+  expect outcome(header_board) == "inferred inch-2.4-omit-leading"
+  expect outcome("T1C0.032\nX1.5Y1.5") == "inferred inch"
+}
+
+test "conventions that fit equally and place holes differently are a tie, until one is chosen" {
+  expect outcome(two_ways, facts_of("20x20mm")) == "tie inch-2.4-omit-leading mm-3.3-omit-leading"
+  expect outcome(two_ways, facts_of("20x20mm"), "mm-3.3-omit-leading")
+    == "chosen mm-3.3-omit-leading"
+}
+
+test "conventions that place holes alike aren't a tie" {
+  expect outcome("INCH,LZ\nT1C.032\nX01Y0125") == "inferred inch-2.3-omit-trailing"
+  expect outcome("INCH,LZ\nT1C.032\nX01000Y01250") == "inferred inch-2.3-omit-trailing"
+  expect outcome("INCH,LZ\nT1C.032\nX010000Y012500") == "inferred inch-2.4-omit-trailing"
+}
+
+test "a guess is never made against the evidence" {
+  expect outcome(header_board, facts_of("4x3in", ["0,0mm", "50,50mm"])) == "no fit"
+  expect outcome("T1C.032\nX1234567891Y1") == "no fit"
+}
+
+test "a declaration outranks all the evidence" {
+  facts = facts_of("4x3in", ["0.2,0.2in", "3.8,2.8in"])
+  expect outcome("METRIC,TZ,000.000\n{header_board}", facts) == "declared mm-3.3-omit-leading"
+  expect outcome("METRIC\n{header_board}", facts) == "no fit"
+  expect outcome("INCH\nT1C1.\nX50.Y50.\nX0", facts) == "declared inch"
+}
+
+test "a choice can't contradict a declaration, but can be any other convention" {
+  name = each("mm-2.4-omit-leading", "inch-2.5-omit-leading", "inch-2.4-omit-trailing")
+  expect outcome("INCH,TZ,00.0000\n{header_board}", choice: name) fails :contradicts_file(_)
+  expect outcome("INCH\n{header_board}", choice: "inch-1.6-omit-leading")
+    == "chosen inch-1.6-omit-leading"
+}
+
+test "a declared or chosen convention must be able to read the file" {
+  expect outcome("INCH,TZ,0.000\n{header_board}") fails :unreadable(Remark { line: 3, .. })
+  expect outcome(header_board, choice: "mm") fails :unreadable(Remark { line: 1, .. })
+  expect outcome("M48\nT1C.1\n%\nM30") fails :no_holes
+}
