@@ -30,3 +30,6 @@ pub const header_board = """
   X2000
   M30
   """
+
+// This is 0.2 inches between holes in inch-2.4, or 2 mm in mm-3.3, and both are common.
+pub const two_ways = "T1C400\nX2000Y2000\nX4000\nX6000\nX8000\nM30"

@@ -1,4 +1,4 @@
-import ./samples { facts_of, header_board, named }
+import ./samples { facts_of, header_board, named, two_ways }
 
 fn outcome(text: Str, facts: Facts = Facts {}, choice: Str? = none) -> Text {
   match investigate(excellon.read(text), facts, choice.map(named)).verdict {
@@ -7,9 +7,6 @@ fn outcome(text: Str, facts: Facts = Facts {}, choice: Str? = none) -> Text {
     :no_fit => "no fit"
   }
 }
-
-// This is 0.2 inches between holes in inch-2.4, or 2 mm in mm-3.3, and both are common.
-const two_ways = "T1C400\nX2000Y2000\nX4000\nX6000\nX8000\nM30"
 
 test "each kind of evidence can decide" {
   expect outcome(header_board, facts_of("4x3in")) == "inferred inch-2.4-omit-leading"

@@ -1,0 +1,177 @@
+// Describes the findings for the person who ran the command.
+import unicode
+import ./evidence { Check, Evidence, Measures, Trial }
+import ./excellon { DrillFile }
+import ./facts { Facts }
+import ./layout { Layout }
+import ./length { Millimetres, exact_text }
+import ./metric_file { tool_name }
+import ./verdict { Basis, Findings }
+
+pub fn write(file: DrillFile, facts: Facts, findings: Findings) -> Text {
+  var sections: List<Text> = match findings.verdict {
+    :convert(trial, basis) => [
+      "Convention: {trial.convention} ({reason(basis)})\n",
+      counts(trial.layout),
+    ]
+    :tie(trials) => [tie(file, trials)]
+    :no_fit => [no_fit(findings.evidence)]
+  }
+
+  cautions = warnings(file, facts, findings)
+  if not cautions.is_empty() {
+    sections.push(cautions.map(caution => "Warning: {caution}\n").join(""))
+  }
+
+  (sections + [premises(file, facts), trials_table(facts, findings.evidence)]).join("\n")
+}
+
+table reason(basis: Basis) -> Str {
+  :declared => "declared by the file"
+  :chosen   => "chosen with --choose"
+  :inferred => "inferred: no other way of placing the holes fits"
+}
+
+fn counts(placed: Layout) -> Text {
+  by_tool = placed.count_by_tool()
+  var rows: List<List<Text>> = [["tool", "diameter (mm)", "holes"]]
+  for drill in placed.drills {
+    rows.push([
+      tool_name(drill.tool),
+      exact_text(drill.diameter),
+      "{by_tool.get(drill.tool) else 0}",
+    ])
+  }
+
+  rows.push(["total", "", "{placed.holes.size}"])
+  unicode.format_table(rows, [:left, :left, :right])
+}
+
+// Shows a hole that the readings disagree about, so that it can be measured on a real board.
+fn tie(file: DrillFile, trials: [Trial]) -> Text {
+  index = first_disputed_hole(trials)
+  var rows: List<List<Text>> = [["", "hole on line {file.hits[index].line} (mm)", "its drill (mm)"]]
+  for trial in trials {
+    hole = trial.layout.holes[index]
+    drill = trial.layout.drills.first_where(each => each.tool == hole.tool)
+      else panic("a hole's tool has a size")
+    rows.push([
+      "--choose {trial.convention}",
+      "X{exact_text(hole.at.x)} Y{exact_text(hole.at.y)}",
+      exact_text(drill.diameter),
+    ])
+  }
+
+  "Undecided: {trials.size} readings fit equally. Give more facts about the board, or choose one.\n\n"
+    + unicode.format_table(rows, [])
+}
+
+// If the readings differ only in their drills, any hole will do.
+fn first_disputed_hole(trials: [Trial]) -> Int {
+  for index, hole in trials[0].layout.holes {
+    if trials.any(trial => trial.layout.holes[index] != hole) { return index }
+  }
+
+  0
+}
+
+fn no_fit(gathered: Evidence) -> Text {
+  var text =
+    "Undecided: no convention fits. Check the facts about the board, or name one with --choose.\n"
+  fewest = gathered.trials.map(trial => trial.failed.size).min() else return text
+  text.add("\nThe closest:\n")
+  for trial in gathered.trials {
+    if trial.failed.size == fewest {
+      text.add("{trial.convention}: {trial.failed.map(check => check.failure).join(", and ")}\n")
+    }
+  }
+
+  text
+}
+
+fn warnings(file: DrillFile, facts: Facts, findings: Findings) -> List<Text> {
+  var cautions = file.warnings.map(warning => "line {warning.line}: {warning.message}")
+  if findings.verdict is :convert(trial, basis) {
+    for check in trial.failed { cautions.push("as converted, {check.failure}") }
+    if basis is :inferred and facts.board is none and facts.mounts.is_empty() {
+      cautions.push("this guess rests on the file alone, so confirm it with --board or --mount")
+    }
+  }
+
+  cautions
+}
+
+fn premises(file: DrillFile, facts: Facts) -> Text {
+  declarations = file.declarations.map(each => "{each.message} (line {each.line})")
+  unicode.format_table(
+    [
+      ["Declared:", listed(declarations, "nothing")],
+      ["Board:", facts.board.map(board => "{board}") else "not given"],
+      ["Mounting holes:", listed(facts.mounts.map(mount => "{mount}"), "not given")],
+      ["Pitches:", listed(facts.pitches.map(pitch => "{pitch}"), "the common ones")],
+    ],
+    [],
+  )
+}
+
+fn listed(items: [Text], if_empty: Str) -> Text {
+  if items.is_empty() { if_empty } else { items.join("; ") }
+}
+
+fn trials_table(facts: Facts, gathered: Evidence) -> Text {
+  var rows: List<List<Text>> = [
+    ["convention", "drills (mm)", "span (mm)", "mounts", "at a pitch", "fails"],
+  ]
+  for trial in gathered.trials.sorted_by(each => (not each.fits, each.failed.size)) {
+    measures = trial.measures
+    rows.push([
+      "{trial.convention}",
+      "{rounded(measures.drills.low)} to {rounded(measures.drills.high)}",
+      "{rounded(measures.x.span())} x {rounded(measures.y.span())}",
+      mounts_cell(facts, measures),
+      "{measures.spacing.matches} of {measures.spacing.gaps}",
+      if trial.failed.is_empty() {
+        "nothing"
+      } else {
+        trial.failed.map(check => check.name).join(", ")
+      },
+    ])
+  }
+
+  for (convention, remark) in gathered.unreadable {
+    rows.push(["{convention}", "-", "-", "-", "-", "digits (line {remark.line})"])
+  }
+
+  unicode.format_table(rows, []) + legend(gathered)
+}
+
+// Explains each word that appears in the table's last column.
+fn legend(gathered: Evidence) -> Text {
+  var rows = List<List<Text>>()
+  for check in Check.all {
+    if gathered.trials.any(trial => trial.failed.has(check)) {
+      rows.push(["{check.name}:", check.failure])
+    }
+  }
+
+  if not gathered.unreadable.is_empty() {
+    rows.push(["digits:", "a number doesn't fit this convention"])
+  }
+
+  if rows.is_empty() { "" } else { "\n" + unicode.format_table(rows, []) }
+}
+
+fn mounts_cell(facts: Facts, measures: Measures) -> Text {
+  if facts.mounts.is_empty() { return "-" }
+  shift = measures.mounts else return "missing"
+  if shift.x == 0 and shift.y == 0 {
+    "found"
+  } else {
+    "shifted {rounded(shift.x)},{rounded(shift.y)}"
+  }
+}
+
+fn rounded(length: Millimetres) -> Text {
+  (length.round(3, :half_even) else panic("a length is far below a Decimal's limit")).text()
+    .without_trailing_zeros()
+}
