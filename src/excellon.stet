@@ -5,7 +5,7 @@ import ./convention { Number }
 import ./declared { Declared }
 
 // What a line says about one coordinate.
-pub type Move = same | to(Number)
+pub type Move = same | to(Number) | by(Number)
 
 // One stroke of the drill, which makes one hole.
 pub data Hit { line: Int, tool: Int, x: Move, y: Move }
@@ -29,7 +29,7 @@ pub fn DrillFile.coordinates(self) -> List<Number> {
   var numbers = List<Number>()
   for hit in @hits {
     for move in [hit.x, hit.y] {
-      if move is :to(number) { numbers.push(number) }
+      if move is :to(number) | :by(number) { numbers.push(number) }
     }
   }
 
@@ -49,6 +49,7 @@ pub fn read(text: Str) -> DrillFile {
   take reader.file
 }
 
+const max_repeats = 9999  // Excellon gives a repeat four digits.
 const padding = ascii_set(" \t\u{0}\u{c}\u{1a}")
 const number_chars = ascii_set("+-.0123456789")
 
@@ -65,6 +66,7 @@ type Reader {
   line: Int = 0,
   tool: Int? = none,
   is_in_header: Bool = false,
+  is_incremental: Bool = false,
   has_ended: Bool = false,
 }
 
@@ -88,9 +90,15 @@ fn Reader.read_line(edit self, line: Str) {
   }
 
   if declared.from_command(command) is some(more) { return @declare(more, command) }
-  (keyword, _) = command.cut(',')
-  if machine_settings.has(keyword.trim()) { return }
-  @read_words(split_words(command) else fail @remark("this isn't a drill command that's supported"))
+  (keyword, setting) = command.cut(',')
+  match (keyword.trim(), (setting else "").trim()) {
+    ("ICI", "" | "ON") => @is_incremental = true
+    ("ICI", "OFF") => @is_incremental = false
+    (name, _) if machine_settings.has(name) => {}
+    else => @read_words(
+      split_words(command) else fail @remark("this isn't a drill command that's supported")
+    )
+  }
 }
 
 fn Reader.read_comment(edit self, comment: Str) {
@@ -126,18 +134,33 @@ fn split_words(command: Str) -> List<Word>? {
 fn Reader.read_words(edit self, words: [Word]) {
   codes_end = words.find_where(word => word.letter is not ('G' | 'M' | 'N')) else words.size
   (codes, rest) = (words[..codes_end], words[codes_end..])
-  tool_end = rest.find_where(word => word.letter is 'X' | 'Y') else rest.size
+  tool_end = rest.find_where(word => word.letter is 'R' | 'X' | 'Y') else rest.size
   (tool, position) = (rest[..tool_end], rest[tool_end..])
 
+  if codes is [Word { letter: 'G', value: "93" }] { return @read_origin(rest) }
   for code in codes { @read_code(code) }
   if @has_ended and not rest.is_empty() { fail @remark("the end of the program must stand alone") }
   if not tool.is_empty() { @read_tool(tool[0], tool[1..]) }
-  if not position.is_empty() { @read_position(position) }
+  match position {
+    [] => {}
+    [Word { letter: 'R', .. }, ..] => @read_repeat(position[0], position[1..])
+    else => @drill(@moves(position, @is_incremental))
+  }
+}
+
+// Many files set the origin to where it already is. That line has coordinates, but drills nothing.
+fn Reader.read_origin(self, words: [Word]) {
+  (x, y) = @moves(words, false)
+  if not [x, y].all(move => move is :same | :to(:explicit(0, _))) {
+    fail @remark("moving the origin with G93 isn't supported")
+  }
 }
 
 fn Reader.read_code(edit self, code: Word) {
   match (code.letter, @whole_number(code)) {
-    ('N', _) | ('G', 5 | 81 | 90) => {}  // a block number, drill mode or absolute mode
+    ('N', _) | ('G', 5 | 81) => {}  // a block number, or drill mode
+    ('G', 90) => @is_incremental = false
+    ('G', 91) => @is_incremental = true
     ('M', 48) => @is_in_header = true
     ('M', 95) => @is_in_header = false
     ('M', 71) => @declare(Declared { unit: :mm }, "M71")
@@ -174,20 +197,34 @@ fn Reader.define_tool(edit self, number: Int, size: Number) {
   @file.tools.push(Tool { line: @line, number, size })
 }
 
-fn Reader.read_position(edit self, words: [Word]) {
+// R3X100 makes three more holes, each one step on from the last.
+fn Reader.read_repeat(edit self, repeat: Word, step: [Word]) {
+  count = @whole_number(repeat)
+  if not (1 <= count <= max_repeats) { fail @remark("a repeat must be from R1 to R{max_repeats}") }
+  if step.is_empty() or @file.hits.is_empty() {
+    fail @remark("a repeat needs a step, and a hole before it")
+  }
+
+  moves = @moves(step, true)
+  for _ in 0..count { @drill(moves) }
+}
+
+fn Reader.moves(self, words: [Word], is_relative: Bool) -> (Move, Move) {
   var x = Move.same, y = Move.same
   for word in words {
+    move: Move = if is_relative { :by(@number(word)) } else { :to(@number(word)) }
     match word.letter {
-      'X' if x is :same => x = :to(@number(word))
-      'Y' if y is :same => y = :to(@number(word))
+      'X' if x is :same => x = move
+      'Y' if y is :same => y = move
       else => fail @unexpected(word)
     }
   }
 
-  @drill(x, y)
+  (x, y)
 }
 
-fn Reader.drill(edit self, x: Move, y: Move) {
+fn Reader.drill(edit self, moves: (Move, Move)) {
+  (x, y) = moves
   tool = @tool else fail @remark("this hole has no tool")
   if not @file.tools.any(each => each.number == tool) {
     fail @remark("this hole's tool, T{tool}, has no size")

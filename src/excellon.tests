@@ -105,3 +105,17 @@ test "declarations that contradict each other are refused" {
     == "2: FILE_FORMAT=2:3 contradicts an earlier declaration"
   expect refusal(each("INCH,LZ,TZ", "INCH,XZ")) == "1: this isn't a drill command that's supported"
 }
+
+test "setting the origin to zero drills nothing, and moving it is refused" {
+  expect tools_used("T1C.1\nG93X0Y000000\nX1Y1") == [1]
+  expect refusal("T1C.1\nG93X0Y1") == "2: moving the origin with G93 isn't supported"
+  expect refusal("T1C.1\nG90G93X0Y0") == "2: G93 isn't supported here"
+}
+
+test "a repeat needs a count, a step and a hole to start from" {
+  expect tools_used("T1C.1\nX1Y1\nR9999X1").size == 10_000
+  expect refusal("T1C.1\nX1Y1\n{each("R0", "R10000")}X1") == "3: a repeat must be from R1 to R9999"
+  expect refusal(each("T1C.1\n\nR2X1", "T1C.1\nX1Y1\nR2"))
+    == "3: a repeat needs a step, and a hole before it"
+  expect refusal("T1C.1\nX1Y1\nR2M02X1") == "3: M02 isn't supported here"
+}

@@ -31,6 +31,7 @@ fn moved(from: Length, move: Move, convention: Convention) -> Length? {
   match move {
     :same => from
     :to(number) => convention.length_of(number)
+    :by(step) => Length.of(from + try convention.length_of(step))
   }
 }
 

@@ -22,3 +22,17 @@ test "a place that's drilled twice counts twice" {
   counts = layout_of("T1C1.\nX0Y0\nX0Y0\nT2C2.\nX1.\nT3C3.\nT1\nX2.", "mm").count_by_tool()
   expect counts == Map.of_pairs([(1, 3), (2, 1)])
 }
+
+test "a repeat steps on from the last hole" {
+  expect layout_of("T1C1.\nX1.Y1.\nR2X-2.5\nY9.", "mm").holes
+    == [hole(1, 1, 1), hole(1, -1.5, 1), hole(1, -4, 1), hole(1, -4, 9)]
+}
+
+test "incremental coordinates add up" {
+  text = "{each("G91", "ICI", "ICI,ON")}\nT1C1.\nX1.Y1.\nX1.\n{each("G90", "ICI,OFF")}\nY5."
+  expect layout_of(text, "mm").holes == [hole(1, 1, 1), hole(1, 2, 1), hole(1, 2, 5)]
+}
+
+test "steps that go beyond any length are refused" {
+  expect layout_of("T1C1.\nX1.Y1.\nR9X900000000.", "mm") fails Remark { line: 3, .. }
+}
