@@ -63,7 +63,7 @@ pub fn gather(file: DrillFile, conventions: [Convention], facts: Facts) -> Evide
     evidence.trials.push(Trial { convention, layout: Frozen.of(placed), measures, failed, fits })
   }
 
-  compare_spacings(edit evidence.trials, excused)
+  compare_spacings(edit evidence.trials, excused + inconclusive_checks(file))
   evidence
 }
 
@@ -160,11 +160,17 @@ fn long_and_short(a: Millimetres, b: Millimetres) -> (Millimetres, Millimetres) 
   (max(a, b), min(a, b))
 }
 
-// A reading that's only huddled still competes here, since a board may have just one connector.
-// If spread and spacing then disagree, nothing fits and the user decides.
-fn compare_spacings(edit trials: List<Trial>, excused: [Check]) {
+// The right reading can fail these: a board may have just one connector, and bare tool sizes may be
+// written in their own way.
+fn inconclusive_checks(file: DrillFile) -> List<Check> {
+  if file.has_bare_sizes() { [:spread, :drills] } else { [:spread] }
+}
+
+// A reading that failed only `overlooked` checks still competes. If it has the best spacing, the
+// evidence disagrees with itself, so nothing fits and the user decides.
+fn compare_spacings(edit trials: List<Trial>, overlooked: [Check]) {
   rivals = trials
-    .filter(trial => trial.failed.all(check => check == :spread or excused.has(check)))
+    .filter(trial => trial.failed.all(check => overlooked.has(check)))
     .map(trial => trial.measures.spacing)
   for edit trial in trials {
     if rivals.any(rival => rival.clearly_beats(trial.measures.spacing)) {

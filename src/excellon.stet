@@ -1,7 +1,7 @@
 // Reads an Excellon drill file, leaving its numbers as they were written.
 //
 // A command that we don't know might move or add holes, so it's refused and never skipped.
-import ./convention { Number }
+import ./convention { DigitCount, Number }
 import ./declared { Declared }
 
 // What a line says about one coordinate.
@@ -23,6 +23,13 @@ pub data DrillFile {
 }
 
 pub fn DrillFile.has_bare_sizes(self) -> Bool { @tools.any(tool => tool.size is :bare(_, _)) }
+
+// Some files write sizes in their own way, such as C035 for 0.035, whatever their coordinates do.
+pub fn DrillFile.set_size_decimals(edit self, decimals: DigitCount) {
+  for edit tool in @tools {
+    if tool.size is :bare(value, _) { tool.size = :explicit(value, decimals) }
+  }
+}
 
 // Returns each X and Y that the file gives.
 pub fn DrillFile.coordinates(self) -> List<Number> {

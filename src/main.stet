@@ -2,7 +2,7 @@
 import cli
 import io
 import system
-import ./convention { Convention }
+import ./convention { Convention, DigitCount }
 import ./excellon { Remark }
 import ./facts { Board, Facts, Mount, Pitch }
 import ./metric_file
@@ -12,11 +12,12 @@ import ./verdict { Refusal }
 // Infers the units and omitted zeros of an Excellon drill file, and rewrites it in millimetres.
 data Options {
   file: cli.File,
-  out: cli.File?,        // where to write the converted file; without it, just report
-  board: Board?,         // the board's size, such as 100x80mm or 4x3.2in
-  mounts: List<Mount>,   // a known mounting hole, such as 5,75mm; give two or more if you can
+  out: cli.File?,  // where to write the converted file; without it, just report
+  board: Board?,  // the board's size, such as 100x80mm or 4x3.2in
+  mounts: List<Mount>,  // a known mounting hole, such as 5,75mm; give two or more if you can
   pitches: List<Pitch>,  // a hole spacing to expect in place of the common ones, such as 0.1in
-  choose: Convention?,   // settle a tie with a convention, such as inch-2.4-omit-leading
+  choose: Convention?,  // settle a tie with a convention, such as inch-2.4-omit-leading
+  size_decimals: DigitCount?,  // the decimals in tool sizes that have no point, such as 3 for mils
 } where facts.are_distinct(mounts), "two --mount holes are in the same place"
 
 Options is cli.Cli {
@@ -25,7 +26,8 @@ Options is cli.Cli {
   board as "--board WxH",
   mounts as "--mount X,Y",
   pitches as "--pitch LENGTH",
-  choose as "--choose CONVENTION"
+  choose as "--choose CONVENTION",
+  size_decimals as "--size-decimals N"
 }
 
 // The ways that a run can fail. Each one holds the message for the user.
@@ -34,7 +36,8 @@ type Failure = undecided(Text) | bad_input(Text) | write_failed(Text)
 fn run(options: Options) {
   name = options.file.text()
   text = read_input(options)
-  file = excellon.read(text) catch remark { fail Failure.bad_input(located(name, remark)) }
+  var file = excellon.read(text) catch remark { fail Failure.bad_input(located(name, remark)) }
+  if options.size_decimals is some(decimals) { file.set_size_decimals(decimals) }
   known = Facts { board: options.board, mounts: options.mounts, pitches: options.pitches }
   findings = verdict.investigate(file, known, options.choose) catch refusal {
     fail Failure.bad_input(explain(name, refusal))

@@ -121,3 +121,15 @@ test "whatever fails, the converted file is whole or isn't there" with scenarios
 test "two runs that write one file act as if one ran after the other" with scenarios {
   with_tool(() => check_concurrent("header -o out", "two --board 10x10mm -o out"))
 }
+
+test "tool sizes in mils can be read apart from the coordinates" with scenarios {
+  with_tool(() => {
+    write_file("in", "T1C035\nX01Y0125\nX011\nX012\nX013\nT2C.125\nX038Y028\nM30\n")
+    unread = run_command("in --board 4x3in -o out")
+    expect unread.exit_code == 1 and unread.stdout.contains("give --size-decimals\n")
+    expect run_command("in --board 4x3in -o out --size-decimals 3").exit_code == 0
+    expect (read_file("out") else "").contains(
+      "T01C0.889\nT02C3.175\n%\nG90\nG05\nT01\nX25.400Y31.750\n"
+    )
+  })
+}

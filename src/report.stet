@@ -98,7 +98,19 @@ fn warnings(file: DrillFile, facts: Facts, findings: Findings) -> List<Text> {
     }
   }
 
+  if file.has_bare_sizes() and has_odd_drills(findings) {
+    cautions.push("if the tool sizes aren't written like the coordinates, give --size-decimals")
+  }
+
   cautions
+}
+
+// Returns whether the converted reading has odd drills, or they alone ruled a reading out.
+fn has_odd_drills(findings: Findings) -> Bool {
+  match findings.verdict {
+    :convert(trial, _) => trial.failed.has(:drills)
+    :tie(_) | :no_fit => findings.evidence.trials.any(trial => trial.failed == [:drills])
+  }
 }
 
 fn premises(file: DrillFile, facts: Facts) -> Text {

@@ -53,3 +53,7 @@ test "a declared or chosen convention must be able to read the file" {
   expect outcome(header_board, choice: "mm") fails :unreadable(Remark { line: 1, .. })
   expect outcome("M48\nT1C.1\n%\nM30") fails :no_holes
 }
+
+test "sizes in mils don't lead to a guess that's ten times too large" {
+  expect outcome("T1C35\nX10000Y10000\nX11000\nX12000\nX13000") == "no fit"
+}
