@@ -9,7 +9,9 @@ pub type Move = same | to(Number) | by(Number)
 
 // One stroke of the drill, which makes one hole.
 pub data Hit { line: Int, tool: Int, x: Move, y: Move }
-pub data Tool { line: Int, number: Int, size: Number }
+
+// `notes` are the comments before it that say whether holes are plated, which a fabricator needs.
+pub data Tool { line: Int, number: Int, size: Number, notes: List<Text> = [] }
 
 // Something to tell the user about a line.
 pub data Remark { line: Int, message: Text }
@@ -72,6 +74,7 @@ type Reader {
   file: DrillFile = DrillFile {},
   line: Int = 0,
   tool: Int? = none,
+  notes: List<Text> = [],  // for the next tool that's defined
   is_in_header: Bool = false,
   is_incremental: Bool = false,
   has_ended: Bool = false,
@@ -84,7 +87,7 @@ fn Reader.warn(edit self, message: Str) { @file.warnings.push(@remark(message)) 
 fn Reader.read_line(edit self, line: Str) {
   @line += 1
   (before_comment, comment) = line.cut(';')
-  if comment is some(text) { @read_comment(text.trim()) }
+  if comment is some(text) { @read_comment(text) }
   command = before_comment.trim().upper_ascii()
   if command.is_empty() { return }
   if command == "%" {
@@ -109,12 +112,19 @@ fn Reader.read_line(edit self, line: Str) {
 }
 
 fn Reader.read_comment(edit self, comment: Str) {
-  capitals = comment.upper_ascii()
+  capitals = comment.trim().upper_ascii()
   if declared.from_comment(capitals) is some(more) {
-    @declare(more, comment)
+    @declare(more, comment.trim())
+  } else if is_plating_note(capitals) {
+    @notes.push(comment)
   } else if declared.mentions_convention(capitals) {
     @warn("this comment may describe the convention, but isn't in a form that can be read")
   }
+}
+
+// Recognizes comments such as TYPE=NON_PLATED, and the attributes that begin with #@!.
+fn is_plating_note(capitals: Str) -> Bool {
+  (capitals.starts_with("TYPE=") or capitals.starts_with("#@!")) and capitals.contains("PLATED")
 }
 
 fn Reader.declare(edit self, more: Declared, source: Str) {
@@ -201,7 +211,7 @@ fn Reader.define_tool(edit self, number: Int, size: Number) {
     fail @remark("T{number} was given another size on line {earlier.line}")
   }
 
-  @file.tools.push(Tool { line: @line, number, size })
+  @file.tools.push(Tool { line: @line, number, size, notes: replace(edit @notes, []) })
 }
 
 // R3X100 makes three more holes, each one step on from the last.

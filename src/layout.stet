@@ -5,7 +5,7 @@ import ./length { Length }
 
 pub data Point { x: Length, y: Length }
 pub data Hole { tool: Int, at: Point }
-pub data Drill { tool: Int, diameter: Length }
+pub data Drill { tool: Int, diameter: Length, notes: List<Text> = [] }
 pub data Layout { drills: List<Drill>, holes: List<Hole> }
 
 // Fails with a Remark about the first number that the convention can't read.
@@ -13,7 +13,7 @@ pub fn place(file: DrillFile, convention: Convention) -> Layout {
   var drills = List<Drill>()
   for tool in file.tools {
     diameter = convention.length_of(tool.size) else fail misfit(tool.line, convention)
-    drills.push(Drill { tool: tool.number, diameter })
+    drills.push(Drill { tool: tool.number, diameter, notes: tool.notes })
   }
 
   var holes = List<Hole>(), at = Point { x: 0, y: 0 }

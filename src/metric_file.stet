@@ -6,6 +6,7 @@ import ./length { exact_text }
 pub fn write(layout: Layout) -> Text {
   var text = "M48\nFMAT,2\nMETRIC\n"
   for drill in layout.drills {
+    for note in drill.notes { text.add(";{note}\n") }
     text.add("{tool_name(drill.tool)}C{exact_text(drill.diameter)}\n")
   }
 

@@ -25,6 +25,13 @@ test "every hole is written in full, under its own tool" {
       """
 }
 
+test "comments about plating stay with their tools, and others are dropped" {
+  text = "M48\n;by Ann\n;TYPE=PLATED\nT1C1.\nT2C2.\n; #@! TA.AperFunction,NonPlated,NPTH\nT3C3.\n%"
+  expect write(layout_of(text, "mm")).contains(
+    "METRIC\n;TYPE=PLATED\nT01C1.000\nT02C2.000\n; #@! TA.AperFunction,NonPlated,NPTH\nT03C3.000\n%"
+  )
+}
+
 type ToolIndex = Int where 0 <= it <= 2
 
 test "what's written reads back exactly, whatever format is assumed" (
