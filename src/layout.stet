@@ -1,6 +1,6 @@
 // Where a drill file's holes are, when it's read by one convention.
 import ./convention { Convention }
-import ./excellon { DrillFile, Move, Remark }
+import ./excellon { DrillFile, Hit, Move, Remark }
 import ./length { Length }
 
 pub data Point { x: Length, y: Length }
@@ -8,8 +8,37 @@ pub data Hole { tool: Int, at: Point }
 pub data Drill { tool: Int, diameter: Length, notes: List<Text> = [] }
 pub data Layout { drills: List<Drill>, holes: List<Hole> }
 
+// Says that a layout has exactly the file's holes, in order, each with its tool and in its place.
+pub spec fn is_reading_of(layout: Layout, file: DrillFile, convention: Convention) -> Bool {
+  layout.holes.size == file.hits.size
+    and follows(layout.holes, file.hits, convention)
+    and layout.drills.size == file.tools.size
+    and every i in 0..file.tools.size {
+      layout.drills[i].tool == file.tools[i].number
+        and convention.length_of(file.tools[i].size) == layout.drills[i].diameter
+    }
+}
+
+spec fn follows(holes: [Hole], hits: [Hit], convention: Convention) -> Bool {
+  holes.size <= hits.size and every i in 0..holes.size {
+    holes[i].tool == hits[i].tool
+      and is_move(if i == 0 { 0 } else { holes[i - 1].at.x }, holes[i].at.x, hits[i].x, convention)
+      and is_move(if i == 0 { 0 } else { holes[i - 1].at.y }, holes[i].at.y, hits[i].y, convention)
+  }
+}
+
+spec fn is_move(previous: Length, next: Length, move: Move, convention: Convention) -> Bool {
+  match move {
+    :same => next == previous
+    :to(number) => convention.length_of(number) == next
+    :by(step) => convention.length_of(step) is some(length) and next == previous + length
+  }
+}
+
 // Fails with a Remark about the first number that the convention can't read.
 pub fn place(file: DrillFile, convention: Convention) -> Layout {
+  claim if succeeds { is_reading_of(result, file, convention) }
+
   var drills = List<Drill>()
   for tool in file.tools {
     diameter = convention.length_of(tool.size) else fail misfit(tool.line, convention)
@@ -17,7 +46,10 @@ pub fn place(file: DrillFile, convention: Convention) -> Layout {
   }
 
   var holes = List<Hole>(), at = Point { x: 0, y: 0 }
-  for hit in file.hits {
+  for index, hit in file.hits {
+    invariant holes.size == index and follows(holes, file.hits, convention)
+    invariant at == if index == 0 { Point { x: 0, y: 0 } } else { holes[index - 1].at }
+
     x = moved(at.x, hit.x, convention) else fail misfit(hit.line, convention)
     y = moved(at.y, hit.y, convention) else fail misfit(hit.line, convention)
     at = Point { x, y }
@@ -41,6 +73,10 @@ fn misfit(line: Int, convention: Convention) -> Remark {
 
 // Returns how many holes each tool makes. A tool that makes none is left out.
 pub fn Layout.count_by_tool(self) -> Map<Int, Int> {
+  claim every tool: Int {
+    (result.get(tool) else 0) == @holes.count(hole => hole.tool == tool)
+  }
+
   var counts = Map<Int, Int>()
   for hole in @holes { counts.increment(hole.tool) }
   counts

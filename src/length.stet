@@ -14,6 +14,7 @@ pub table Unit | picometres: Int {
 // Returns `value` / 10^`decimals` of this unit, or none if a Length can't hold exactly that.
 pub fn Unit.length(self, value: Int, decimals: Int) -> Length? {
   require decimals >= 0
+  claim if result is some(length) { length.units * Int(10).pow(decimals) == value * @picometres }
 
   scaled = i128(value) * i128(@picometres)
   divisor = i128(try Int(10).checked_pow(decimals))
