@@ -10,6 +10,9 @@ table usual_digits(unit: Unit) -> List<(Int, Int)> {
 
 // There's just one candidate if the file's declarations leave nothing to guess.
 pub fn for_file(file: DrillFile) -> List<Convention> {
+  claim every convention in result { file.declared.allows(convention) }
+  claim if file.declared.is_complete() { result.size == 1 }
+
   widths = bare_widths(file)
   var candidates = List<Convention>()
   for unit in Unit.all {

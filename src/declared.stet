@@ -5,8 +5,18 @@ import ./length { Unit }
 // A field is none if the file doesn't say.
 pub data Declared { unit: Unit? = none, digits: Digits? = none, omitted: Omitted? = none }
 
+pub spec fn Declared.is_complete(self) -> Bool {
+  @unit is not none and @digits is not none and @omitted is not none
+}
+
 // Returns whether a convention agrees with all that's declared.
 pub fn Declared.allows(self, convention: Convention) -> Bool {
+  claim if result and @unit is some(unit) { convention.unit == unit }
+  claim if result and convention.format is some(format) {
+    (@digits else format.digits) == format.digits
+      and (@omitted else format.omitted) == format.omitted
+  }
+
   if @unit is some(unit) and unit != convention.unit { return false }
   format = convention.format else return true
   agree(@digits, format.digits) and agree(@omitted, format.omitted)
@@ -14,6 +24,13 @@ pub fn Declared.allows(self, convention: Convention) -> Bool {
 
 // Returns all that the two declare, or none if they contradict each other.
 pub fn Declared.merged_with(self, other: Declared) -> Declared? {
+  // Neither declaration is weakened.
+  claim if result is some(merged) {
+    every convention: Convention {
+      merged.allows(convention) == (@allows(convention) and other.allows(convention))
+    }
+  }
+
   if not (agree(@unit, other.unit)
       and agree(@digits, other.digits)
       and agree(@omitted, other.omitted)) {

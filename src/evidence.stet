@@ -48,6 +48,9 @@ pub data Evidence { trials: List<Trial> = [], unreadable: List<(Convention, Rema
 
 pub fn gather(file: DrillFile, conventions: [Convention], facts: Facts) -> Evidence {
   require not file.hits.is_empty()
+  claim every trial in result.trials {
+    conventions.has(trial.convention) and layout.is_reading_of(trial.layout, file, trial.convention)
+  }
 
   excused = settled_by_declaration(file)
   var evidence = Evidence {}

@@ -9,6 +9,17 @@ import ./metric_file
 import ./report
 import ./verdict { Refusal }
 
+// The only file that's ever written holds the reading that the verdict says to convert.
+claim before io.save(_, bytes, _) {
+  last verdict.investigate returned findings
+    and findings.verdict is :convert(trial, _)
+    and last metric_file.write(layout: trial.layout) returned text
+    and bytes == text.bytes
+}
+
+claim before io.save(path, _, _) { last io.is_same_file(_, path) returned false }
+claim never uses files except [files.read, io.save]
+
 // Infers the units and omitted zeros of an Excellon drill file, and rewrites it in millimetres.
 data Options {
   file: cli.File,

@@ -4,6 +4,7 @@ import ./convention { Convention }
 import ./evidence { Evidence, Trial }
 import ./excellon { DrillFile, Remark }
 import ./facts { Facts }
+import ./layout
 
 pub type Basis = declared | chosen | inferred
 
@@ -18,6 +19,24 @@ pub type Refusal = no_holes | contradicts_file(Convention) | unreadable(Remark)
 
 // `choice` is the convention that the user chose, if any.
 pub fn investigate(file: DrillFile, facts: Facts, choice: Convention?) -> Findings {
+  // What's converted agrees with the file's declarations, and has all of its holes.
+  claim if succeeds and result.verdict is :convert(trial, _) {
+    file.declared.allows(trial.convention)
+      and layout.is_reading_of(trial.layout, file, trial.convention)
+  }
+
+  // No evidence can turn a full declaration or a choice into a doubt.
+  claim if succeeds and (file.declared.is_complete() or choice is not none) {
+    result.verdict is :convert(trial, _) and (choice else trial.convention) == trial.convention
+  }
+
+  // Unless the user chose, no reading that fits differs from the one that's converted.
+  claim if succeeds and choice is none and result.verdict is :convert(trial, _) {
+    every other in result.evidence.trials {
+      if other.fits { other.layout == trial.layout }
+    }
+  }
+
   if file.hits.is_empty() { fail Refusal.no_holes }
   var conventions = candidates.for_file(file)
   if choice is some(chosen) {
@@ -48,6 +67,16 @@ fn trial_of(gathered: Evidence, convention: Convention) -> Trial {
 }
 
 fn infer(trials: [Trial]) -> Verdict {
+  claim match result {
+    :convert(winner, _) => winner.fits and trials.has(winner) and every trial in trials {
+      if trial.fits { trial.layout == winner.layout }
+    }
+    :tie(tied) => tied.size >= 2
+      and tied[0].layout != tied[1].layout
+      and every trial in tied { trial.fits and trials.has(trial) }
+    :no_fit => every trial in trials { not trial.fits }
+  }
+
   // Among conventions that place the holes alike, the one to name is the one with the best record.
   var distinct = List<Trial>()
   for trial in trials.sorted_by(each => each.failed.size) {
