@@ -133,3 +133,12 @@ test "tool sizes in mils can be read apart from the coordinates" with scenarios 
     )
   })
 }
+
+test "a tie over a tool's size shows a hole that it drills" with scenarios {
+  with_tool(() => {
+    write_file("in", "METRIC,TZ\nT1C1.\nX1.Y1.\nT2C800\nX2.\nM30\n")
+    shown = run_command("in").stdout
+    expect shown.contains("--choose mm-3.2-omit-leading  X2.000 Y1.000        8.000\n")
+    expect shown.contains("--choose mm-3.3-omit-leading  X2.000 Y1.000        0.800\n")
+  })
+}

@@ -3,8 +3,8 @@ import unicode
 import ./evidence { Check, Evidence, Measures, Trial }
 import ./excellon { DrillFile }
 import ./facts { Facts }
-import ./layout { Layout }
-import ./length { Millimetres, exact_text }
+import ./layout { Layout, Point }
+import ./length { Length, Millimetres, exact_text }
 import ./metric_file { tool_name }
 import ./verdict { Basis, Findings }
 
@@ -52,13 +52,11 @@ fn tie(file: DrillFile, trials: [Trial]) -> Text {
   index = first_disputed_hole(trials)
   var rows: List<List<Text>> = [["", "hole on line {file.hits[index].line} (mm)", "its drill (mm)"]]
   for trial in trials {
-    hole = trial.layout.holes[index]
-    drill = trial.layout.drills.first_where(each => each.tool == hole.tool)
-      else panic("a hole's tool has a size")
+    (at, diameter) = drilled(trial.layout, index)
     rows.push([
       "--choose {trial.convention}",
-      "X{exact_text(hole.at.x)} Y{exact_text(hole.at.y)}",
-      exact_text(drill.diameter),
+      "X{exact_text(at.x)} Y{exact_text(at.y)}",
+      exact_text(diameter),
     ])
   }
 
@@ -66,13 +64,22 @@ fn tie(file: DrillFile, trials: [Trial]) -> Text {
     + unicode.format_table(rows, [])
 }
 
-// If the readings differ only in their drills, any hole will do.
+// If the readings differ only in a tool that's never used, any hole will do.
 fn first_disputed_hole(trials: [Trial]) -> Int {
-  for index, hole in trials[0].layout.holes {
-    if trials.any(trial => trial.layout.holes[index] != hole) { return index }
+  first = trials[0].layout
+  for index in 0..first.holes.size {
+    if trials.any(trial => drilled(trial.layout, index) != drilled(first, index)) { return index }
   }
 
   0
+}
+
+// Returns a hole's position and diameter.
+fn drilled(placed: Layout, index: Int) -> (Point, Length) {
+  hole = placed.holes[index]
+  drill =
+    placed.drills.first_where(each => each.tool == hole.tool) else panic("a hole's tool has a size")
+  (hole.at, drill.diameter)
 }
 
 fn no_fit(gathered: Evidence) -> Text {
