@@ -2,17 +2,46 @@
 
 ## Open questions
 - **Do tool sizes use the same digits as positions?** The spec lists them together, so a size with no
-  decimal point is read by the same convention as a position.
+  decimal point is read by the same convention as a position. `--size-decimals` says otherwise. It
+  works even if the file declares its digits, since that declaration is about coordinates.
 - **Where is the board's corner in the file's coordinates?** The spec doesn't say, and old files put
   their origin anywhere. So the board's size is compared with the span of the holes.
 - **May a person's choice override a declaration?** We take "always outranks" to mean no. A wrong
   declaration has to be corrected in the file.
+- **What if no convention fits?** We write nothing until one is chosen, as for a tie. That includes
+  a file that declares only part of its convention, such as `INCH,LZ`.
+- **Do the plant's files have slots, routes, patterns or a moved origin?** The spec speaks only of
+  holes, so such a file is refused at that line, as is any command that we don't know.
 
 ## Rules that must always hold
-1. What my file declares is never overruled, by a guess or by an option.
+1. What my file declares is never overruled, by a guess or by `--choose`.
 2. If several conventions fit equally and place holes differently, I get no converted file until I
    choose one.
 3. No hole is lost or added, and every hole keeps its tool.
 4. A missing coordinate repeats the previous one.
 5. The converted file can be read in only one way, and no position or size in it is rounded.
 6. My original file is never changed.
+
+## Other rules
+- `LZ` means that leading zeros are kept, and `TZ` that trailing zeros are.
+- A number with a decimal point is taken as written, in the file's unit.
+- Declarations that contradict each other are refused. A comment in free text declares nothing, but
+  gets a warning if it mentions units, zeros or a format.
+- The zeros check can't rule a reading out if the file declares its zeros. Nor can the drills check,
+  if the file declares its unit and its sizes have decimal points.
+- Conventions that give the same holes and drills count as one reading.
+- The board may lie either way round. Mounting holes may be shifted, but not turned or mirrored.
+  Both are matched to within 0.1 mm.
+- The spread check needs at least four holes.
+- The common pitches are 1.27, 2, 2.5, 2.54, 3.5, 3.96, 5, 5.08, 7.5 and 7.62 mm, to within 0.015 mm,
+  between neighbours in a row or a column. To beat another reading, one needs at least three such
+  gaps, and a tenth of all its gaps.
+- A missing coordinate on the first hole is 0, with a warning. A missing `M30` gets a warning too.
+- Repeats (`R3X100`) and incremental coordinates are written out as separate, absolute holes.
+- A place that's drilled twice stays two holes. A tool that's never used is kept, with a count of 0.
+- A file with no holes is refused, and so is a hole whose tool has no size, a tool with two sizes,
+  or a command after the end.
+- A length has to be under 1,000 km and a whole number of picometres, or it's refused.
+- Feeds, speeds, machine settings and comments are dropped, apart from comments that say whether
+  the next tools' holes are plated.
+- A conversion replaces an existing output file. A run that converts nothing leaves it as it was.

@@ -1,0 +1,6 @@
+T1C400
+X2000Y2000
+X4000
+X6000
+X8000
+M30
