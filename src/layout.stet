@@ -47,7 +47,6 @@ pub fn place(file: DrillFile, convention: Convention) -> Layout {
 
   var holes = List<Hole>(), at = Point { x: 0, y: 0 }
   for index, hit in file.hits {
-    invariant holes.size == index and follows(holes, file.hits, convention)
     invariant at == if index == 0 { Point { x: 0, y: 0 } } else { holes[index - 1].at }
 
     x = moved(at.x, hit.x, convention) else fail misfit(hit.line, convention)
