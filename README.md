@@ -64,16 +64,17 @@ the best evidence that you can give.
 
 Proved, starting from the tools, holes and declarations that were read from the file:
 - The convention that's converted agrees with the declarations. If they give the unit, the digits
-  and the zeros, or you choose a convention, no evidence can change or block it.
+  and the zeros, or you choose a convention, the result is never a tie or another convention.
 - Unless you choose, a reading is converted only if every reading that passed the checks has the
   same holes and drills. No file is saved but the one made from that reading.
 - The converted reading has the same count of holes, in order, each with its tool. A missing
   coordinate repeats the previous one, and each tool's count is exact.
 - Turning inches into millimetres rounds nothing.
 
-Only tested: reading the file's text, finding where a number's point belongs, the checks
-themselves, and the text of the converted file and the report. The tests write made-up boards in
-every usual convention and compare each hole that comes back, and convert a panel of 200,000 holes.
+Only tested: reading the file's text, finding where a number's point belongs, which conventions are
+tried, the checks themselves, that a good file isn't refused, and the text of the converted file and
+the report. The tests write made-up boards in every usual convention and compare each hole that
+comes back, and convert a panel of 200,000 holes.
 
 Checked on every run: the output isn't the original file. The program can read and write only the
 two files that you name.
