@@ -156,7 +156,16 @@ fn fits_on(board: Board, measures: Measures) -> Bool {
 
 // A reading that's ten times too small always fits on the board, but only in a corner of it.
 fn is_huddled_on(board: Board, measures: Measures) -> Bool {
-  measures.x.span() * 4 < board.width and measures.y.span() * 4 < board.height
+  (long, short) = long_and_short(measures.x.span(), measures.y.span())
+  (board_long, board_short) = long_and_short(board.width, board.height)
+  long * 4 < board_long and short * 4 < board_short
+}
+
+// It makes no difference which of the board's sides is given first.
+pub proof fn board_may_be_turned(board: Board, measures: Measures) {
+  spec turned = Board { width: board.height, height: board.width }
+  claim fits_on(turned, measures) == fits_on(board, measures)
+  claim is_huddled_on(turned, measures) == is_huddled_on(board, measures)
 }
 
 fn long_and_short(a: Millimetres, b: Millimetres) -> (Millimetres, Millimetres) {

@@ -43,9 +43,10 @@ test "the holes must fit on the board, either way round and wherever its corner 
 }
 
 test "holes that huddle together count against a reading, unless mounting holes fix its scale" {
-  expect failures(header_board, right, facts_of("14.4x99in")) == ""
-  expect failures(header_board, right, facts_of("14.5x10.4in")) == ""
-  expect failures(header_board, right, facts_of("14.5x10.5in")) == "spread"
+  expect failures(header_board, right, facts_of(each("14.4x14in", "14x14.4in"))) == ""
+  expect failures(header_board, right, facts_of(each("14.5x10.4in", "10.4x14.5in"))) == ""
+  expect failures(header_board, right, facts_of(each("14.5x10.5in", "10.5x14.5in"))) == "spread"
+  expect failures(header_board, right, facts_of(each("14.4x99in", "99x14.4in"))) == "spread"
   expect failures(header_board, right, facts_of("40x30in", ["0,0in", "3.6,0in"])) == ""
   expect failures(header_board, right, facts_of("40x30in", ["0,0in", "36,0in"])) == "mounts"
   expect failures("T1C1.\nX1.Y1.\nX2.\nX3.", "mm", facts_of("100x100mm")) == ""
