@@ -27,6 +27,9 @@
 - A number with a decimal point is taken as written, in the file's unit.
 - Declarations that contradict each other are refused. A comment in free text declares nothing, but
   gets a warning if it mentions units, zeros or a format.
+- A comment that begins `FILE_FORMAT=` or `FORMAT={` is read in full, or the file is refused.
+- Such a comment's `ABSOLUTE` or `INCREMENTAL` is about every hole but a repeat. A hole that `G90`,
+  `G91` or `ICI` puts the other way is refused, and so is an absolute hole before `INCREMENTAL`.
 - The zeros check can't rule a reading out if the file declares its zeros. Nor can the drills check,
   if the file declares its unit and its sizes have decimal points.
 - Conventions that give the same holes and drills count as one reading.

@@ -2,8 +2,16 @@
 import ./convention { Convention, DigitCount, Digits, Omitted }
 import ./length { Unit }
 
+// Whether a coordinate is a position, or a step from the hole before.
+pub type Notation = absolute | incremental
+
 // A field is none if the file doesn't say.
-pub data Declared { unit: Unit? = none, digits: Digits? = none, omitted: Omitted? = none }
+pub data Declared {
+  unit: Unit? = none,
+  digits: Digits? = none,
+  omitted: Omitted? = none,
+  notation: Notation? = none,  // of every hole, unlike G90 and G91, which can take turns
+}
 
 pub spec fn Declared.is_complete(self) -> Bool {
   @unit is not none and @digits is not none and @omitted is not none
@@ -33,7 +41,8 @@ pub fn Declared.merged_with(self, other: Declared) -> Declared? {
 
   if not (agree(@unit, other.unit)
       and agree(@digits, other.digits)
-      and agree(@omitted, other.omitted)) {
+      and agree(@omitted, other.omitted)
+      and agree(@notation, other.notation)) {
     return none
   }
 
@@ -41,6 +50,7 @@ pub fn Declared.merged_with(self, other: Declared) -> Declared? {
     unit: @unit else other.unit,
     digits: @digits else other.digits,
     omitted: @omitted else other.omitted,
+    notation: @notation else other.notation,
   }
 }
 
@@ -74,15 +84,22 @@ fn digits_of_picture(picture: Str) -> Digits? {
   Digits { whole: try DigitCount.of(whole.size), decimals: try DigitCount.of(fraction.size) }
 }
 
-// Reads a comment in capitals, if it has one of the forms that CAD programs write:
+// Returns whether a comment in capitals begins like one of the forms that CAD programs write:
 //   FILE_FORMAT=2:4
 //   FORMAT={3:3/ ABSOLUTE / METRIC / SUPPRESS TRAILING ZEROS}
+pub fn is_declaration(comment: Str) -> Bool {
+  (name, some(value)) = comment.cut('=') else return false
+  name.trim() == "FILE_FORMAT" or name.trim() == "FORMAT" and value.trim().starts_with(`{`)
+}
+
+// Reads such a comment. Returns none if any part of it is unknown, or it contradicts itself.
 pub fn from_comment(comment: Str) -> Declared? {
-  if comment.strip_prefix("FILE_FORMAT=") is some(counts) {
-    return Declared { digits: try Digits.read(counts.trim(), ':') }
+  (name, some(value)) = comment.cut('=') else return none
+  if name.trim() == "FILE_FORMAT" {
+    return Declared { digits: try Digits.read(value.trim(), ':') }
   }
 
-  fields = try (try comment.strip_prefix(`FORMAT={`)).strip_suffix("}")
+  fields = try (try value.trim().strip_prefix(`{`)).strip_suffix("}")
   var declared = Declared {}
   for field in fields.split('/') {
     declared = try declared.merged_with(try from_comment_field(field.trim()))
@@ -97,8 +114,10 @@ fn from_comment_field(field: Str) -> Declared? {
     "METRIC" => Declared { unit: :mm }
     "SUPPRESS LEADING ZEROS" => Declared { omitted: :leading }
     "SUPPRESS TRAILING ZEROS" => Declared { omitted: :trailing }
+    "ABSOLUTE" => Declared { notation: :absolute }
+    "INCREMENTAL" => Declared { notation: :incremental }
     // The numbers themselves show these, and the same files often say TZ as well.
-    "KEEP ZEROS" | "DECIMAL" | "-:-" | "ABSOLUTE" => Declared {}
+    "KEEP ZEROS" | "DECIMAL" | "-:-" => Declared {}
     else => Declared { digits: try Digits.read(field, ':') }
   }
 }

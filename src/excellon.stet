@@ -2,13 +2,13 @@
 //
 // A command that we don't know might move or add holes, so it's refused and never skipped.
 import ./convention { DigitCount, Number }
-import ./declared { Declared }
+import ./declared { Declared, Notation }
 
 // What a line says about one coordinate.
 pub type Move = same | to(Number) | by(Number)
 
 // One stroke of the drill, which makes one hole.
-pub data Hit { line: Int, tool: Int, x: Move, y: Move }
+pub data Hit { line: Int, tool: Int, x: Move, y: Move, is_repeat: Bool = false }
 
 // `notes` are the comments before it that say whether holes are plated, which a fabricator needs.
 pub data Tool { line: Int, number: Int, size: Number, notes: List<Text> = [] }
@@ -55,7 +55,22 @@ pub fn read(text: Str) -> DrillFile {
     reader.warn("there's no M30 at the end, so the file may be cut short")
   }
 
+  for hit in reader.file.hits { check_written_as_declared(hit, reader.file.declared) }
   take reader.file
+}
+
+// A declaration covers the whole file, even the holes that come before it.
+fn check_written_as_declared(hit: Hit, stated: Declared) {
+  for move in [hit.x, hit.y] {
+    if move is :same or hit.is_repeat { continue }
+    written: Notation = if move is :by(_) { :incremental } else { :absolute }
+    if stated.notation is some(notation) and notation != written {
+      fail Remark {
+        line: hit.line,
+        message: "this hole is {written.name}, but the FORMAT comment says {notation.name}",
+      }
+    }
+  }
 }
 
 const max_repeats = 9999  // Excellon gives a repeat four digits.
@@ -76,7 +91,7 @@ type Reader {
   tool: Int? = none,
   notes: List<Text> = [],  // for the next tool that's defined
   is_in_header: Bool = false,
-  is_incremental: Bool = false,
+  mode: Notation? = none,  // as G90, G91 or ICI last set it
   has_ended: Bool = false,
 }
 
@@ -102,8 +117,8 @@ fn Reader.read_line(edit self, line: Str) {
   if declared.from_command(command) is some(more) { return @declare(more, command) }
   (keyword, setting) = command.cut(',')
   match (keyword.trim(), (setting else "").trim()) {
-    ("ICI", "" | "ON") => @is_incremental = true
-    ("ICI", "OFF") => @is_incremental = false
+    ("ICI", "" | "ON") => @mode = :incremental
+    ("ICI", "OFF") => @mode = :absolute
     (name, _) if machine_settings.has(name) => {}
     else => @read_words(
       split_words(command) else fail @remark("this isn't a drill command that's supported")
@@ -113,7 +128,9 @@ fn Reader.read_line(edit self, line: Str) {
 
 fn Reader.read_comment(edit self, comment: Str) {
   capitals = comment.trim().upper_ascii()
-  if declared.from_comment(capitals) is some(more) {
+  if declared.is_declaration(capitals) {
+    more = declared.from_comment(capitals)
+      else fail @remark("this declaration has a part that's unknown, or contradicts itself")
     @declare(more, comment.trim())
   } else if is_plating_note(capitals) {
     @notes.push(comment)
@@ -161,7 +178,7 @@ fn Reader.read_words(edit self, words: [Word]) {
   match position {
     [] => {}
     [Word { letter: 'R', .. }, ..] => @read_repeat(position[0], position[1..])
-    else => @drill(@moves(position, @is_incremental))
+    else => @drill(@moves(position, (@mode else @file.declared.notation) == :incremental))
   }
 }
 
@@ -176,8 +193,8 @@ fn Reader.read_origin(self, words: [Word]) {
 fn Reader.read_code(edit self, code: Word) {
   match (code.letter, @whole_number(code)) {
     ('N', _) | ('G', 5 | 81) => {}  // a block number, or drill mode
-    ('G', 90) => @is_incremental = false
-    ('G', 91) => @is_incremental = true
+    ('G', 90) => @mode = :absolute
+    ('G', 91) => @mode = :incremental
     ('M', 48) => @is_in_header = true
     ('M', 95) => @is_in_header = false
     ('M', 71) => @declare(Declared { unit: :mm }, "M71")
@@ -223,7 +240,7 @@ fn Reader.read_repeat(edit self, repeat: Word, step: [Word]) {
   }
 
   moves = @moves(step, true)
-  for _ in 0..count { @drill(moves) }
+  for _ in 0..count { @drill(moves, is_repeat: true) }
 }
 
 fn Reader.moves(self, words: [Word], is_relative: Bool) -> (Move, Move) {
@@ -240,7 +257,7 @@ fn Reader.moves(self, words: [Word], is_relative: Bool) -> (Move, Move) {
   (x, y)
 }
 
-fn Reader.drill(edit self, moves: (Move, Move)) {
+fn Reader.drill(edit self, moves: (Move, Move), is_repeat: Bool = false) {
   (x, y) = moves
   tool = @tool else fail @remark("this hole has no tool")
   if not @file.tools.any(each => each.number == tool) {
@@ -251,7 +268,7 @@ fn Reader.drill(edit self, moves: (Move, Move)) {
     @warn("the first hole has no coordinate to repeat, so the missing one is taken as 0")
   }
 
-  @file.hits.push(Hit { line: @line, tool, x, y })
+  @file.hits.push(Hit { line: @line, tool, x, y, is_repeat })
 }
 
 fn Reader.number(self, word: Word) -> Number {

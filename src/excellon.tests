@@ -88,8 +88,9 @@ test "the comments that CAD programs write are declarations" {
   expect read(";FILE_FORMAT=2:5\nINCH,LZ").declared
     == Declared { unit: :inch, digits, omitted: :trailing }
   expect read(`; FORMAT={2:5/ absolute / inch / suppress leading zeros}`).declared
-    == Declared { unit: :inch, digits, omitted: :leading }
-  expect read(`;FORMAT={-:-/ absolute / metric / decimal}`).declared == Declared { unit: :mm }
+    == Declared { unit: :inch, digits, omitted: :leading, notation: :absolute }
+  expect read(`;FORMAT={-:-/ absolute / metric / decimal}`).declared
+    == Declared { unit: :mm, notation: :absolute }
 }
 
 test "a comment in free text declares nothing, but is pointed out" {
@@ -118,4 +119,30 @@ test "a repeat needs a count, a step and a hole to start from" {
   expect refusal(each("T1C.1\n\nR2X1", "T1C.1\nX1Y1\nR2"))
     == "3: a repeat needs a step, and a hole before it"
   expect refusal("T1C.1\nX1Y1\nR2M02X1") == "3: M02 isn't supported here"
+}
+
+test "a declaration in a comment is read in full or refused, and never skipped" {
+  comment = each(
+    `;FORMAT={2:4/ RELATIVE / INCH / SUPPRESS LEADING ZEROS}`,
+    `;FORMAT={2:4/ ABSOLUTE / INCH / METRIC}`,
+    `;FORMAT={2:4/ ABSOLUTE / INCREMENTAL / INCH}`,
+    `;FORMAT={2:4/ ABSOLUTE / INCH`,
+    `;FORMAT={2:4/ ABSOLUTE / INCH} by Ann`,
+    ";FILE_FORMAT=2.4",
+    ";FILE_FORMAT=2:10",
+  )
+  expect refusal(comment) == "1: this declaration has a part that's unknown, or contradicts itself"
+  expect read(`; FORMAT = { metric / suppress trailing zeros }`).declared
+    == Declared { unit: :mm, omitted: :trailing }
+  expect read("; FILE_FORMAT = 2:4").declared.digits == Digits { whole: 2, decimals: 4 }
+}
+
+test "a comment's ABSOLUTE or INCREMENTAL holds for every hole but a repeat" {
+  (absolute, incremental) = (`;FORMAT={ABSOLUTE}`, `;FORMAT={INCREMENTAL}`)
+  expect refusal(each("{incremental}\nG90\nT1C.1\nX1", "\n\nT1C.1\nY1\n{incremental}"))
+    == "4: this hole is absolute, but the FORMAT comment says incremental"
+  expect refusal(each("{absolute}\nG91\nT1C.1\nX1", "ICI\n{absolute}\nT1C.1\nY1"))
+    == "4: this hole is incremental, but the FORMAT comment says absolute"
+  expect refusal("{incremental}\nG90\nG91\nT1C.1\nX1") == "accepted"
+  expect refusal("{absolute}\nT1C.1\nX1Y1\nR2X1") == "accepted"
 }

@@ -142,3 +142,15 @@ test "a tie over a tool's size shows a hole that it drills" with scenarios {
     expect shown.contains("--choose mm-3.3-omit-leading  X2.000 Y1.000        0.800\n")
   })
 }
+
+test "a comment that declares incremental coordinates is followed in full" with scenarios {
+  with_tool(() => {
+    write_file("in", `;FORMAT={2:4/ INCREMENTAL / INCH / SUPPRESS LEADING ZEROS}` + "\n{two_ways}")
+    run = run_command("in --board 10x10mm -o out")
+    expect run.exit_code == 0
+    expect run.stdout.starts_with("Convention: inch-2.4-omit-leading (declared by the file)\n")
+    expect read_file("out")
+      == "M48\nFMAT,2\nMETRIC\nT01C1.016\n%\nG90\nG05\nT01\n"
+        + "X5.080Y5.080\nX15.240Y5.080\nX30.480Y5.080\nX50.800Y5.080\nM30\n"
+  })
+}
