@@ -30,6 +30,8 @@
 - A comment that begins `FILE_FORMAT=` or `FORMAT={` is read in full, or the file is refused.
 - Such a comment's `ABSOLUTE` or `INCREMENTAL` is about every hole but a repeat. A hole that `G90`,
   `G91` or `ICI` puts the other way is refused, and so is an absolute hole before `INCREMENTAL`.
+- Its `KEEP ZEROS` declares that none are omitted, unless the file also says which are. Under its
+  `DECIMAL`, a coordinate with no point is refused, unless it's zero.
 - The zeros check can't rule a reading out if the file declares its zeros. Nor can the drills check,
   if the file declares its unit and its sizes have decimal points.
 - Conventions that give the same holes and drills count as one reading.

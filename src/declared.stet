@@ -11,6 +11,8 @@ pub data Declared {
   digits: Digits? = none,
   omitted: Omitted? = none,
   notation: Notation? = none,  // of every hole, unlike G90 and G91, which can take turns
+  keeps_zeros: Bool = false,
+  has_points: Bool = false,  // in all of its coordinates
 }
 
 pub spec fn Declared.is_complete(self) -> Bool {
@@ -51,6 +53,8 @@ pub fn Declared.merged_with(self, other: Declared) -> Declared? {
     digits: @digits else other.digits,
     omitted: @omitted else other.omitted,
     notation: @notation else other.notation,
+    keeps_zeros: @keeps_zeros or other.keeps_zeros,
+    has_points: @has_points or other.has_points,
   }
 }
 
@@ -116,8 +120,9 @@ fn from_comment_field(field: Str) -> Declared? {
     "SUPPRESS TRAILING ZEROS" => Declared { omitted: :trailing }
     "ABSOLUTE" => Declared { notation: :absolute }
     "INCREMENTAL" => Declared { notation: :incremental }
-    // The numbers themselves show these, and the same files often say TZ as well.
-    "KEEP ZEROS" | "DECIMAL" | "-:-" => Declared {}
+    "KEEP ZEROS" => Declared { keeps_zeros: true }
+    "DECIMAL" => Declared { has_points: true }
+    "-:-" => Declared {}
     else => Declared { digits: try Digits.read(field, ':') }
   }
 }

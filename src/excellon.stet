@@ -55,20 +55,33 @@ pub fn read(text: Str) -> DrillFile {
     reader.warn("there's no M30 at the end, so the file may be cut short")
   }
 
-  for hit in reader.file.hits { check_written_as_declared(hit, reader.file.declared) }
+  // Files that keep all their zeros often say TZ as well, which reads them in the same way.
+  edit stated = reader.file.declared
+  if stated.keeps_zeros and stated.omitted is none { stated.omitted = :neither }
+
+  // A declaration covers the whole file, even the holes that come before it.
+  for hit in reader.file.hits {
+    check_as_declared(hit, hit.x, stated)
+    check_as_declared(hit, hit.y, stated)
+  }
+
   take reader.file
 }
 
-// A declaration covers the whole file, even the holes that come before it.
-fn check_written_as_declared(hit: Hit, stated: Declared) {
-  for move in [hit.x, hit.y] {
-    if move is :same or hit.is_repeat { continue }
-    written: Notation = if move is :by(_) { :incremental } else { :absolute }
-    if stated.notation is some(notation) and notation != written {
-      fail Remark {
-        line: hit.line,
-        message: "this hole is {written.name}, but the FORMAT comment says {notation.name}",
-      }
+fn check_as_declared(hit: Hit, move: Move, stated: Declared) {
+  (:to(number) | :by(number)) = move else return
+  written: Notation = if move is :by(_) { :incremental } else { :absolute }
+  if stated.notation is some(notation) and notation != written and not hit.is_repeat {
+    fail Remark {
+      line: hit.line,
+      message: "this hole is {written.name}, but the FORMAT comment says {notation.name}",
+    }
+  }
+
+  if stated.has_points and number is :bare(_, _) {
+    fail Remark {
+      line: hit.line,
+      message: "a number has no point, but the FORMAT comment says decimal",
     }
   }
 }

@@ -90,7 +90,7 @@ test "the comments that CAD programs write are declarations" {
   expect read(`; FORMAT={2:5/ absolute / inch / suppress leading zeros}`).declared
     == Declared { unit: :inch, digits, omitted: :leading, notation: :absolute }
   expect read(`;FORMAT={-:-/ absolute / metric / decimal}`).declared
-    == Declared { unit: :mm, notation: :absolute }
+    == Declared { unit: :mm, notation: :absolute, has_points: true }
 }
 
 test "a comment in free text declares nothing, but is pointed out" {

@@ -62,3 +62,16 @@ test "the board may lie either way round" {
   strip = "METRIC,TZ\nT1C.8\nX1000Y1000\nX181000\nY16000\nX1000\nM30"
   expect outcome(strip, facts_of(each("200x20mm", "20x200mm"))) == "inferred mm-3.3-omit-leading"
 }
+
+test "no guess overrules a comment's KEEP ZEROS or DECIMAL" {
+  (padded, decimal) = (`;FORMAT={2:4/ INCH / KEEP ZEROS}`, `;FORMAT={-:-/ INCH / DECIMAL}`)
+  expect outcome("{padded}\n{header_board}") fails :unreadable(Remark { line: 2, .. })
+  expect outcome("{padded}\nT1C.1\nX012500Y0") == "declared inch-2.4-omit-none"
+  expect outcome("{padded}\nINCH,TZ\nT1C.1\nX012500Y0") == "declared inch-2.4-omit-leading"
+  expect outcome("{decimal}\n{header_board}") fails Remark {
+    line: 3,
+    message: "a number has no point, but the FORMAT comment says decimal",
+  }
+
+  expect outcome("{decimal}\nT1C.1\nX1.25Y0") == "declared inch"
+}
