@@ -46,8 +46,8 @@
 - Repeats (`R3X100`) and incremental coordinates are written out as separate, absolute holes.
 - A place that's drilled twice stays two holes. A tool that's never used is kept, with a count of 0.
 - A file with no holes is refused, and so is a hole whose tool has no size, a tool with two sizes,
-  or a command after the end.
+  a hole inside a header, or a command after the end.
 - A length has to be under 1,000 km and a whole number of picometres, or it's refused.
 - Feeds, speeds, machine settings and comments are dropped, apart from comments that say whether
-  the next tools' holes are plated.
+  the next tools' holes are plated. A setting whose value isn't `ON`, `OFF` or a number is refused.
 - A conversion replaces an existing output file. A run that converts nothing leaves it as it was.

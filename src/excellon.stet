@@ -90,10 +90,15 @@ const max_repeats = 9999  // Excellon gives a repeat four digits.
 const padding = ascii_set(" \t\u{0}\u{c}\u{1a}")
 const number_chars = ascii_set("+-.0123456789")
 
-// Commands that only affect how the machine runs. M47 shows its operator a message.
+// Commands that only affect how the machine runs.
 const machine_settings: List<Text> = [
-  "AFS", "ATC", "BLKD", "DETECT", "FMAT", "M47", "OSTOP", "TCST", "VER",
+  "AFS", "ATC", "BLKD", "DETECT", "FMAT", "OSTOP", "TCST", "VER",
 ]
+
+// Anything else after a setting's name might be a declaration or a hole.
+fn is_setting_value(value: Str) -> Bool {
+  value is "ON" | "OFF" or value.skip(0, number_chars) == value.size
+}
 
 // A letter and the number after it, such as X-125.
 data Word { letter: Char, value: Str }
@@ -132,7 +137,8 @@ fn Reader.read_line(edit self, line: Str) {
   match (keyword.trim(), (setting else "").trim()) {
     ("ICI", "" | "ON") => @mode = :incremental
     ("ICI", "OFF") => @mode = :absolute
-    (name, _) if machine_settings.has(name) => {}
+    ("M47", _) => {}  // a message for the operator
+    (name, value) if machine_settings.has(name) and is_setting_value(value) => {}
     else => @read_words(
       split_words(command) else fail @remark("this isn't a drill command that's supported")
     )
@@ -273,6 +279,10 @@ fn Reader.moves(self, words: [Word], is_relative: Bool) -> (Move, Move) {
 fn Reader.drill(edit self, moves: (Move, Move), is_repeat: Bool = false) {
   (x, y) = moves
   tool = @tool else fail @remark("this hole has no tool")
+  if @is_in_header {
+    fail @remark("this hole is inside a header, where tools are only listed")
+  }
+
   if not @file.tools.any(each => each.number == tool) {
     fail @remark("this hole's tool, T{tool}, has no size")
   }

@@ -146,3 +146,16 @@ test "a comment's ABSOLUTE or INCREMENTAL holds for every hole but a repeat" {
   expect refusal("{incremental}\nG90\nG91\nT1C.1\nX1") == "accepted"
   expect refusal("{absolute}\nT1C.1\nX1Y1\nR2X1") == "accepted"
 }
+
+test "a machine setting can't hide a declaration or a hole" {
+  expect refusal(each("FMAT,2,INCH", "FMAT,2METRIC", "ATC,ONX1Y1", "VER,1 T2"))
+    == "1: this isn't a drill command that's supported"
+  setting = each("FMAT,2", "ATC, ON", "DETECT,OFF", "BLKD", "VER,1.0", "M47", "M47,T2 AT X1Y1")
+  expect tools_used("T1C.1\n{setting}\nX1Y1") == [1]
+}
+
+test "a hole in a second header isn't given the tool from before it" {
+  expect refusal("T1C.1\nX1Y1\nM48\nT2C.2X2")
+    == "4: this hole is inside a header, where tools are only listed"
+  expect tools_used("T1C.1\nX1Y1\nM48\nT2C.2\n%\nX2\nT2\nX3") == [1, 1, 2]
+}
