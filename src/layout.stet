@@ -15,7 +15,7 @@ pub spec fn is_reading_of(layout: Layout, file: DrillFile, convention: Conventio
     and layout.drills.size == file.tools.size
     and every i in 0..file.tools.size {
       layout.drills[i].tool == file.tools[i].number
-        and convention.length_of(file.tools[i].size) == layout.drills[i].diameter
+        and convention.means(file.tools[i].size, layout.drills[i].diameter)
     }
 }
 
@@ -30,8 +30,8 @@ spec fn follows(holes: [Hole], hits: [Hit], convention: Convention) -> Bool {
 spec fn is_move(previous: Length, next: Length, move: Move, convention: Convention) -> Bool {
   match move {
     :same => next == previous
-    :to(number) => convention.length_of(number) == next
-    :by(step) => convention.length_of(step) is some(length) and next == previous + length
+    :to(number) => convention.means(number, next)
+    :by(step) => Length.of(next - previous) is some(length) and convention.means(step, length)
   }
 }
 

@@ -11,10 +11,29 @@ pub table Unit | picometres: Int {
   mm           | 1_000_000_000
 }
 
+// Says that `value` / 10^`decimals` of this unit is exactly `length`, at 25.4 mm to the inch. A
+// number with over 18 decimals is far finer than any Length.
+pub spec fn Unit.amounts_to(self, value: Int, decimals: Int, length: Length) -> Bool {
+  one: Millimetres = if self == :inch { 25.4 } else { 1 }
+  0 <= decimals <= 18 and length.units * Int(10).power(decimals) == value * one.units
+}
+
+pub proof fn zeros_may_be_added(unit: Unit, value: Int, decimals: Int, zeros: Int, length: Length) {
+  require decimals >= 0, zeros >= 0, decimals + zeros <= 18
+  claim unit.amounts_to(value * Int(10).power(zeros), decimals + zeros, length)
+      == unit.amounts_to(value, decimals, length) by {
+    power_of_sum(10, decimals, zeros)
+    cases zeros
+  }
+}
+
 // Returns `value` / 10^`decimals` of this unit, or none if a Length can't hold exactly that.
 pub fn Unit.length(self, value: Int, decimals: Int) -> Length? {
   require decimals >= 0
-  claim if result is some(length) { length.units * Int(10).pow(decimals) == value * @picometres }
+  claim if result is some(length) { @amounts_to(value, decimals, length) }
+  claim every length: Length {
+    if @amounts_to(value, decimals, length) { result == length }
+  }
 
   scaled = i128(value) * i128(@picometres)
   divisor = i128(try Int(10).checked_pow(decimals))
