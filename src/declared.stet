@@ -21,11 +21,12 @@ pub spec fn Declared.is_complete(self) -> Bool {
 
 // Returns whether a convention agrees with all that's declared.
 pub fn Declared.allows(self, convention: Convention) -> Bool {
-  claim if result and @unit is some(unit) { convention.unit == unit }
-  claim if result and convention.format is some(format) {
-    (@digits else format.digits) == format.digits
-      and (@omitted else format.omitted) == format.omitted
-  }
+  claim result
+    == ((@unit else convention.unit) == convention.unit
+      and if convention.format is some(format) {
+        (@digits else format.digits) == format.digits
+          and (@omitted else format.omitted) == format.omitted
+      })
 
   if @unit is some(unit) and unit != convention.unit { return false }
   format = convention.format else return true

@@ -46,10 +46,24 @@ pub data Trial {
 
 pub data Evidence { trials: List<Trial> = [], unreadable: List<(Convention, Remark)> = [] }
 
+pub spec fn has_trial(trials: [Trial], convention: Convention, reading: Layout) -> Bool {
+  any trial in trials { trial.convention == convention and trial.layout == reading }
+}
+
 pub fn gather(file: DrillFile, conventions: [Convention], facts: Facts) -> Evidence {
   require not file.hits.is_empty()
   claim every trial in result.trials {
     conventions.has(trial.convention) and layout.is_reading_of(trial.layout, file, trial.convention)
+  }
+
+  // Each convention that can read the file gets a trial.
+  claim result.trials.size + result.unreadable.size == conventions.size
+  claim every convention in conventions {
+    every reading: Layout {
+      if layout.is_reading_of(reading, file, convention) {
+        has_trial(result.trials, convention, reading)
+      }
+    }
   }
 
   excused = settled_by_declaration(file)

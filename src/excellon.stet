@@ -7,6 +7,10 @@ import ./declared { Declared, Notation }
 // What a line says about one coordinate.
 pub type Move = same | to(Number) | by(Number)
 
+pub spec fn Move.number(self) -> Number? {
+  if self is :to(number) | :by(number) { number } else { none }
+}
+
 // One stroke of the drill, which makes one hole.
 pub data Hit { line: Int, tool: Int, x: Move, y: Move, is_repeat: Bool = false }
 
@@ -26,6 +30,18 @@ pub data DrillFile {
 
 pub fn DrillFile.has_bare_sizes(self) -> Bool { @tools.any(tool => tool.size is :bare(_, _)) }
 
+// Says that each size and coordinate that has no point has this many digits. With none, it says
+// that there are no such numbers.
+pub spec fn DrillFile.has_only_width(self, full: Int?) -> Bool {
+  (every tool in @tools { has_point_or_width(tool.size, full) }) and every hit in @hits {
+    has_point_or_width(hit.x.number(), full) and has_point_or_width(hit.y.number(), full)
+  }
+}
+
+pub spec fn has_point_or_width(number: Number?, full: Int?) -> Bool {
+  number is not some(:bare(_, width)) or full == width
+}
+
 // Some files write sizes in their own way, such as C035 for 0.035, whatever their coordinates do.
 pub fn DrillFile.set_size_decimals(edit self, decimals: DigitCount) {
   for edit tool in @tools {
@@ -35,6 +51,15 @@ pub fn DrillFile.set_size_decimals(edit self, decimals: DigitCount) {
 
 // Returns each X and Y that the file gives.
 pub fn DrillFile.coordinates(self) -> List<Number> {
+  claim every number in result {
+    any hit in @hits { hit.x.number() == number or hit.y.number() == number }
+  }
+
+  claim every hit in @hits {
+    (if hit.x.number() is some(x) { result.has(x) })
+      and (if hit.y.number() is some(y) { result.has(y) })
+  }
+
   var numbers = List<Number>()
   for hit in @hits {
     for move in [hit.x, hit.y] {

@@ -15,6 +15,7 @@ pub spec fn is_reading_of(layout: Layout, file: DrillFile, convention: Conventio
     and layout.drills.size == file.tools.size
     and every i in 0..file.tools.size {
       layout.drills[i].tool == file.tools[i].number
+        and layout.drills[i].notes == file.tools[i].notes
         and convention.means(file.tools[i].size, layout.drills[i].diameter)
     }
 }
@@ -38,6 +39,11 @@ spec fn is_move(previous: Length, next: Length, move: Move, convention: Conventi
 // Fails with a Remark about the first number that the convention can't read.
 pub fn place(file: DrillFile, convention: Convention) -> Layout {
   claim if succeeds { is_reading_of(result, file, convention) }
+
+  // A convention has at most one reading of a file, and it's never missed.
+  claim every reading: Layout {
+    if is_reading_of(reading, file, convention) { succeeds and result == reading }
+  }
 
   var drills = List<Drill>()
   for tool in file.tools {

@@ -4,7 +4,7 @@ import ./convention { Convention }
 import ./evidence { Evidence, Trial }
 import ./excellon { DrillFile, Remark }
 import ./facts { Facts }
-import ./layout
+import ./layout { Layout }
 
 pub type Basis = declared | chosen | inferred
 
@@ -16,6 +16,18 @@ pub type Verdict =
 pub data Findings { evidence: Evidence, verdict: Verdict }
 
 pub type Refusal = no_holes | contradicts_file(Convention) | unreadable(Remark)
+
+// Says that there's a trial of each reading that the file's declarations leave open.
+pub spec fn covers_every_rival(trials: [Trial], file: DrillFile) -> Bool {
+  opaque
+  every rival: Convention {
+    every reading: Layout {
+      if candidates.is_open(file, rival) and layout.is_reading_of(reading, file, rival) {
+        evidence.has_trial(trials, candidates.stand_in(file, rival), reading)
+      }
+    }
+  }
+}
 
 // `choice` is the convention that the user chose, if any.
 pub fn investigate(file: DrillFile, facts: Facts, choice: Convention?) -> Findings {
@@ -30,6 +42,8 @@ pub fn investigate(file: DrillFile, facts: Facts, choice: Convention?) -> Findin
     result.verdict is :convert(trial, _) and (choice else trial.convention) == trial.convention
   }
 
+  claim if succeeds { covers_every_rival(result.evidence.trials, file) }
+
   // Unless the user chose, no reading that fits differs from the one that's converted.
   claim if succeeds and choice is none and result.verdict is :convert(trial, _) {
     every other in result.evidence.trials {
@@ -38,25 +52,47 @@ pub fn investigate(file: DrillFile, facts: Facts, choice: Convention?) -> Findin
   }
 
   if file.hits.is_empty() { fail Refusal.no_holes }
-  var conventions = candidates.for_file(file)
-  if choice is some(chosen) {
-    if not file.declared.allows(chosen) { fail Refusal.contradicts_file(chosen) }
-    conventions.push_unique(chosen)
+  if choice is some(chosen) and not file.declared.allows(chosen) {
+    fail Refusal.contradicts_file(chosen)
   }
 
-  gathered = evidence.gather(file, conventions, facts)
-  verdict: Verdict = if choice is some(chosen) {
-    :convert(trial_of(gathered, chosen), :chosen)
-  } else if conventions is [only] {
-    :convert(trial_of(gathered, only), :declared)
-  } else {
-    infer(gathered.trials)
-  }
-
+  (conventions, gathered) = try_all(file, facts, choice)
+  verdict = decide(gathered, conventions, choice)
   Findings { evidence: gathered, verdict }
 }
 
+fn try_all(file: DrillFile, facts: Facts, choice: Convention?) -> (List<Convention>, Evidence) {
+  require not file.hits.is_empty()
+  claim covers_every_rival(result.1.trials, file)
+
+  var conventions = candidates.for_file(file)
+  if choice is some(chosen) { conventions.push_unique(chosen) }
+  gathered = evidence.gather(file, conventions, facts)
+  prove every rival: Convention {
+    every reading: Layout {
+      if candidates.is_open(file, rival) and layout.is_reading_of(reading, file, rival) {
+        evidence.has_trial(gathered.trials, candidates.stand_in(file, rival), reading)
+      }
+    }
+  } by {
+    candidates.stand_in_reads_alike(file, rival, reading)
+    prove conventions.has(candidates.stand_in(file, rival))
+  }
+
+  (conventions, gathered)
+}
+
+fn decide(gathered: Evidence, conventions: [Convention], choice: Convention?) -> Verdict {
+  if choice is some(chosen) { return :convert(trial_of(gathered, chosen), :chosen) }
+  if conventions is [only] { return :convert(trial_of(gathered, only), :declared) }
+  infer(gathered.trials)
+}
+
 fn trial_of(gathered: Evidence, convention: Convention) -> Trial {
+  claim if succeeds {
+    gathered.trials.has(result) and result.convention == convention
+  }
+
   if gathered.trials.first_where(trial => trial.convention == convention) is some(trial) {
     return trial
   }
