@@ -36,7 +36,7 @@
   if the file declares its unit and its sizes have decimal points.
 - Conventions that give the same holes and drills count as one reading.
 - The board may lie either way round. Mounting holes may be shifted, but not turned or mirrored.
-  Both are matched to within 0.1 mm.
+  Both are matched to within 0.1 mm. A shift puts any one of the mounting holes exactly on a hole.
 - The spread check needs at least four holes. It compares their longer span with the board's longer
   side, and their shorter span with its shorter side.
 - The common pitches are 1.27, 2, 2.5, 2.54, 3.5, 3.96, 5, 5.08, 7.5 and 7.62 mm, to within 0.015 mm,

@@ -13,8 +13,6 @@ pub data Board { width: Length, height: Length }
 pub data Mount { at: Point }
 pub data Pitch { gap: Length }
 
-pub fn is_near(a: Millimetres, b: Millimetres) -> Bool { (a - b).abs() <= tolerance }
-
 // Returns whether no single hole could pass for two of the mounting holes.
 pub fn are_distinct(mounts: [Mount]) -> Bool {
   every i in 0..mounts.size {

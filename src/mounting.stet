@@ -1,43 +1,176 @@
 // Looks for the known mounting holes among the drilled ones.
-import ./facts { Mount, is_near, tolerance }
+import ./facts { Mount, tolerance }
 import ./layout { Point }
-import ./length { Millimetres }
+import ./length { Length, Millimetres }
 
 // What's added to the mounting holes' positions to give their positions in the file.
 pub data Shift { x: Millimetres, y: Millimetres }
+
+// Says that the mounting holes are drilled as they're given, or, if there are several, once they're
+// shifted to put one of them exactly on a hole.
+pub spec fn are_among(mounts: [Mount], points: [Point]) -> Bool {
+  are_at(mounts, 0, 0, points, 0.1)
+    or mounts.size >= 2 and any anchor in mounts {
+      any point in points {
+        are_at(mounts, point.x - anchor.at.x, point.y - anchor.at.y, points, 0.1)
+      }
+    }
+}
+
+pub spec fn are_at(
+  mounts: [Mount],
+  x: Millimetres,
+  y: Millimetres,
+  points: [Point],
+  reach: Length,
+) -> Bool {
+  every mount in mounts {
+    any point in points { is_at(point, mount.at.x + x, mount.at.y + y, reach) }
+  }
+}
+
+spec fn is_at(point: Point, x: Millimetres, y: Millimetres, reach: Length) -> Bool {
+  -reach <= point.x - x <= reach and -reach <= point.y - y <= reach
+}
 
 // Returns a shift that puts every mounting hole on a drilled one, if there is one.
 //
 // The file's origin needn't be the drawing's, so the pattern may be anywhere. But a single hole
 // would then match any other, so it has to be where it's said to be.
 pub fn find(mounts: [Mount], points: [Point]) -> Shift? {
+  claim (result is not none) == are_among(mounts, points)
+  claim if result is some(shift) { are_at(mounts, shift.x, shift.y, points, 0.1) }
+
   sorted = points.sorted_by(point => (strip_of(point.x), point.y))
+  proof order_is_ignored(mounts, mounts, points, sorted)
+  proof order_is_ignored(mounts, mounts, sorted, points)
+  find_in_sorted(mounts, sorted)
+}
+
+// It makes no difference what order the mounting holes are given in, or the holes are drilled in.
+pub proof fn order_is_ignored(
+  mounts: [Mount],
+  reordered: [Mount],
+  points: [Point],
+  redrilled: [Point],
+) {
+  require is_permutation(mounts, reordered), is_permutation(points, redrilled)
+  claim if are_among(mounts, points) { are_among(reordered, redrilled) }
+
+  prove every point in points { redrilled.has(point) }
+  prove every mount in mounts { reordered.has(mount) }
+  prove every mount in reordered { mounts.has(mount) }
+  prove every x: Millimetres {
+    every y: Millimetres {
+      if are_at(mounts, x, y, points, 0.1) { are_at(reordered, x, y, redrilled, 0.1) }
+    }
+  }
+}
+
+fn find_in_sorted(mounts: [Mount], sorted: [Point]) -> Shift? {
+  proved require is_in_strips(sorted)
+  claim (result is not none) == are_among(mounts, sorted)
+  claim if result is some(shift) { are_at(mounts, shift.x, shift.y, sorted, 0.1) }
+
   unshifted = Shift { x: 0, y: 0 }
-  if all_are_drilled(mounts, unshifted, sorted) { return unshifted }
+  if all_are_drilled(mounts, unshifted, sorted, tolerance) { return unshifted }
   [first, _, ..] = mounts else return none
-  for point in sorted {
-    shift = Shift { x: point.x - first.at.x, y: point.y - first.at.y }
-    if all_are_drilled(mounts[1..], shift, sorted) { return shift }
+
+  // One loose search from the first hole rules out nearly every wrong reading.
+  proof loose_search_misses_nothing(first, mounts, sorted)
+  if find_from(first, mounts, sorted, tolerance * 2) is none { return none }
+
+  // Each hole takes a turn, or the answer would depend on the order that they're given in.
+  for anchor in mounts {
+    if find_from(anchor, mounts, sorted, tolerance) is some(shift) { return shift }
   }
 
   none
 }
 
-fn all_are_drilled(mounts: [Mount], shift: Shift, sorted: [Point]) -> Bool {
-  mounts.all(mount => has_point_near(sorted, mount.at.x + shift.x, mount.at.y + shift.y))
+proof fn loose_search_misses_nothing(first: Mount, mounts: [Mount], points: [Point]) {
+  require mounts.has(first)
+  claim every x: Millimetres {
+    every y: Millimetres {
+      if are_at(mounts, x, y, points, 0.1) {
+        any point in points {
+          are_at(mounts, point.x - first.at.x, point.y - first.at.y, points, 0.2)
+        }
+      }
+    }
+  } by {
+    if points.first_where(each => is_at(each, first.at.x + x, first.at.y + y, 0.1)) is some(near) {
+      prove are_at(mounts, near.x - first.at.x, near.y - first.at.y, points, 0.2)
+    }
+  }
+}
+
+// Tries `anchor` exactly on each of the holes, with the others up to `reach` from theirs.
+fn find_from(anchor: Mount, mounts: [Mount], sorted: [Point], reach: Length) -> Shift? {
+  proved require is_in_strips(sorted), reach >= 0
+  claim (result is not none) == any point in sorted {
+    are_at(mounts, point.x - anchor.at.x, point.y - anchor.at.y, sorted, reach)
+  }
+
+  claim if result is some(shift) { are_at(mounts, shift.x, shift.y, sorted, reach) }
+
+  others = mounts.filter(mount => mount != anchor)
+  for point in sorted {
+    shift = Shift { x: point.x - anchor.at.x, y: point.y - anchor.at.y }
+    if all_are_drilled(others, shift, sorted, reach) { return shift }
+  }
+
+  none
+}
+
+fn all_are_drilled(mounts: [Mount], shift: Shift, sorted: [Point], reach: Length) -> Bool {
+  proved require is_in_strips(sorted)
+  claim result == are_at(mounts, shift.x, shift.y, sorted, reach)
+
+  mounts.all(mount => has_point_near(sorted, mount.at.x + shift.x, mount.at.y + shift.y, reach))
 }
 
 // Points are sorted into upright strips, and then by height, so that a search takes few steps
 // however a wrong convention crowds them together.
-fn strip_of(x: Millimetres) -> Int { x.units.floor_div(2 * tolerance.units) }
+fn strip_of(x: Millimetres) -> Int { x.units.floor_div(4 * tolerance.units) }
 
-fn has_point_near(sorted: [Point], x: Millimetres, y: Millimetres) -> Bool {
-  for strip in strip_of(x - tolerance)..=strip_of(x + tolerance) {
-    start = sorted.partition_point(point => (strip_of(point.x), point.y) < (strip, y - tolerance))
-    for point in sorted[start..] {
-      if strip_of(point.x) != strip or not is_near(point.y, y) { break }
-      if is_near(point.x, x) { return true }
+spec fn is_in_strips(points: [Point]) -> Bool {
+  every j in 0..points.size {
+    every i in 0..j {
+      (strip_of(points[i].x), points[i].y) <= (strip_of(points[j].x), points[j].y)
     }
+  }
+}
+
+fn has_point_near(sorted: [Point], x: Millimetres, y: Millimetres, reach: Length) -> Bool {
+  proved require is_in_strips(sorted)
+  claim result == any point in sorted { is_at(point, x, y, reach) }
+
+  for strip in strip_of(x - reach)..=strip_of(x + reach) {
+    invariant every point in sorted {
+      if is_at(point, x, y, reach) { strip <= strip_of(point.x) <= strip_of(x + reach) }
+    }
+
+    if strip_has_point_near(sorted, strip, x, y, reach) { return true }
+  }
+
+  false
+}
+
+fn strip_has_point_near(
+  sorted: [Point],
+  strip: Int,
+  x: Millimetres,
+  y: Millimetres,
+  reach: Length,
+) -> Bool {
+  proved require is_in_strips(sorted)
+  claim result == any point in sorted { strip_of(point.x) == strip and is_at(point, x, y, reach) }
+
+  start = sorted.partition_point(point => (strip_of(point.x), point.y) < (strip, y - reach))
+  for point in sorted[start..] {
+    if strip_of(point.x) != strip or point.y > y + reach { break }
+    if (point.x - x).abs() <= reach { return true }
   }
 
   false

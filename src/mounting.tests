@@ -36,3 +36,9 @@ test "the search agrees with looking at every point" (
   is_there = points.any(((x, y)) => (x - target.0).abs() <= 2 and (y - target.1).abs() <= 2)
   expect (find([Mount { at: stepped(target) }], points.map(stepped)) is not none) == is_there
 }
+
+test "the order of the mounting holes makes no difference" {
+  var mounts = [mount(0, 0), mount(40, 0), mount(80, 40)]
+  mounts.rotate_left(each(0..3))
+  expect find(mounts, [point(10.08, 10), point(49.92, 10), point(90, 50)]) == Shift { x: 10, y: 10 }
+}
