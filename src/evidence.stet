@@ -1,5 +1,6 @@
 // Tries conventions on a file, and tests each reading against what's known.
-import ./convention { Convention, Format, Number }
+import ./check_rules { fails_alone, is_excused }
+import ./convention { Convention }
 import ./excellon { DrillFile, Remark }
 import ./facts { Board, Facts, tolerance }
 import ./layout { Layout }
@@ -66,34 +67,75 @@ pub fn gather(file: DrillFile, conventions: [Convention], facts: Facts) -> Evide
     }
   }
 
-  excused = settled_by_declaration(file)
+  claim check_rules.are_judged_rightly(result.trials, file, facts)
+
   var evidence = Evidence {}
   for convention in conventions {
+    invariant every trial in evidence.trials { is_judged_alone(trial, file, facts) }
+
     placed = layout.place(file, convention) catch remark {
       evidence.unreadable.push((convention, remark))
       continue
     }
 
-    measures = measure(placed, facts)
-    failed = failed_checks(file, convention, measures, facts)
-    fits = failed.all(check => excused.has(check))
-    evidence.trials.push(Trial { convention, layout: Frozen.of(placed), measures, failed, fits })
+    evidence.trials.push(judge_alone(convention, placed, file, facts))
   }
 
-  compare_spacings(edit evidence.trials, excused + inconclusive_checks(file))
+  spec alone = evidence.trials
+  compare_spacings(edit evidence.trials, file)
+  proof spacing_completes_judging(alone, evidence.trials, file, facts)
   evidence
+}
+
+spec fn is_judged_alone(trial: Trial, file: DrillFile, facts: Facts) -> Bool {
+  (every check: Check {
+    trial.failed.has(check) == fails_alone(check, trial.convention, trial.layout, file, facts)
+  }) and trial.fits == every check in trial.failed { is_excused(check, file) }
+}
+
+fn judge_alone(
+  convention: Convention,
+  take placed: Layout,
+  file: DrillFile,
+  facts: Facts,
+) -> Trial {
+  proved require placed.holes.size == file.hits.size
+  claim result.convention == convention, result.layout == old placed
+  claim is_judged_alone(result, file, facts)
+
+  measures = measure(placed, facts)
+  failed = failed_checks(file, convention, measures, facts)
+  excused = settled_by_declaration(file)
+  fits = failed.all(check => excused.has(check))
+  Trial { convention, layout: Frozen.of(placed), measures, failed, fits }
 }
 
 // These checks would only test what the file declares, so they can't count against a guess.
 fn settled_by_declaration(file: DrillFile) -> List<Check> {
+  claim every check: Check { result.has(check) == is_excused(check, file) }
+
   var checks = List<Check>()
   if file.declared.omitted is not none { checks.push(:zeros) }
   if file.declared.unit is not none and not file.has_bare_sizes() { checks.push(:drills) }
   checks
 }
 
+spec fn Measures.describe(self, reading: Layout, facts: Facts) -> Bool {
+  holes = reading.holes
+  (every hole in holes {
+    @x.low <= hole.at.x <= @x.high and @y.low <= hole.at.y <= @y.high
+  })
+    and (any hole in holes { hole.at.x == @x.low })
+    and (any hole in holes { hole.at.x == @x.high })
+    and (any hole in holes { hole.at.y == @y.low })
+    and (any hole in holes { hole.at.y == @y.high })
+    and (@drills.low < 0.1 or @drills.high > 10) == check_rules.has_odd_drill(reading)
+    and (@mounts is not none) == mounting.are_among(facts.mounts, holes.map(hole => hole.at))
+}
+
 fn measure(placed: Layout, facts: Facts) -> Measures {
-  counts = placed.count_by_tool()
+  claim result.describe(placed, facts)
+
   points = placed.holes.map(hole => hole.at)
   pitches = if facts.pitches.is_empty() {
     spacing.common_pitches
@@ -102,14 +144,19 @@ fn measure(placed: Layout, facts: Facts) -> Measures {
   }
 
   Measures {
-    drills: range_of(
-      placed.drills.filter(drill => counts.has(drill.tool)).map(drill => drill.diameter)
-    ),
+    drills: range_of(used_diameters(placed)),
     x: range_of(points.map(point => point.x)),
     y: range_of(points.map(point => point.y)),
     mounts: mounting.find(facts.mounts, points),
     spacing: spacing.measure(points, pitches),
   }
+}
+
+fn used_diameters(placed: Layout) -> List<Length> {
+  claim result.any(diameter => diameter < 0.1 or diameter > 10) == check_rules.has_odd_drill(placed)
+
+  counts = placed.count_by_tool()
+  placed.drills.filter(drill => counts.has(drill.tool)).map(drill => drill.diameter)
 }
 
 fn range_of(lengths: [Length]) -> Range {
@@ -125,10 +172,16 @@ fn failed_checks(
   measures: Measures,
   facts: Facts,
 ) -> List<Check> {
-  var failed = List<Check>()
-  if convention.format is some(format) and has_zeros_to_omit(file.coordinates(), format) {
-    failed.push(:zeros)
+  claim every reading: Layout {
+    every check: Check {
+      if measures.describe(reading, facts) and reading.holes.size == file.hits.size {
+        result.has(check) == fails_alone(check, convention, reading, file, facts)
+      }
+    }
   }
+
+  var failed = List<Check>()
+  if has_zeros_to_omit(file, convention) { failed.push(:zeros) }
 
   if measures.drills.low < smallest_drill or measures.drills.high > largest_drill {
     failed.push(:drills)
@@ -148,7 +201,11 @@ fn failed_checks(
 
 // A file may pad every coordinate to the full width. If it doesn't, then it omits zeros, and no
 // coordinate should still have one at that end. Tool sizes are often padded in their own way.
-fn has_zeros_to_omit(coordinates: [Number], format: Format) -> Bool {
+fn has_zeros_to_omit(file: DrillFile, convention: Convention) -> Bool {
+  claim result == check_rules.has_stray_zeros(file, convention)
+
+  format = convention.format else return false
+  coordinates = file.coordinates()
   is_padded =
     coordinates.all(number => number is not :bare(_, width) or width == format.digits.width())
   not is_padded
@@ -194,7 +251,10 @@ fn inconclusive_checks(file: DrillFile) -> List<Check> {
 
 // A reading that failed only `overlooked` checks still competes. If it has the best spacing, the
 // evidence disagrees with itself, so nothing fits and the user decides.
-fn compare_spacings(edit trials: List<Trial>, overlooked: [Check]) {
+fn compare_spacings(edit trials: List<Trial>, file: DrillFile) {
+  claim are_compared(old trials, trials, file)
+
+  overlooked = settled_by_declaration(file) + inconclusive_checks(file)
   rivals = trials
     .filter(trial => trial.failed.all(check => overlooked.has(check)))
     .map(trial => trial.measures.spacing)
@@ -204,4 +264,47 @@ fn compare_spacings(edit trials: List<Trial>, overlooked: [Check]) {
       trial.fits = false
     }
   }
+}
+
+spec fn are_compared(alone: [Trial], compared: [Trial], file: DrillFile) -> Bool {
+  compared.size == alone.size and every i in 0..alone.size {
+    is_compared(alone[i], compared[i], is_beaten(alone[i].measures.spacing, alone, file))
+  }
+}
+
+spec fn is_compared(alone: Trial, compared: Trial, has_lost: Bool) -> Bool {
+  compared.convention == alone.convention
+    and compared.layout == alone.layout
+    and compared.measures == alone.measures
+    and compared.failed == (if has_lost { alone.failed + [:spacing] } else { alone.failed })
+    and compared.fits == (alone.fits and not has_lost)
+}
+
+spec fn is_beaten(own: Spacing, alone: [Trial], file: DrillFile) -> Bool {
+  any rival in alone {
+    check_rules.leads(rival.measures.spacing, own)
+      and every check in rival.failed { check_rules.is_overlooked(check, file) }
+  }
+}
+
+proof fn spacing_completes_judging(
+  alone: [Trial],
+  compared: [Trial],
+  file: DrillFile,
+  facts: Facts,
+) {
+  require are_compared(alone, compared, file),
+    every trial in alone { is_judged_alone(trial, file, facts) }
+  claim check_rules.are_judged_rightly(compared, file, facts)
+
+  prove every i in 0..alone.size {
+    check_rules.is_plausible(compared[i].convention, compared[i].layout, file, facts)
+      == every check in alone[i].failed { check_rules.is_overlooked(check, file) }
+  }
+
+  prove every own: Spacing {
+    is_beaten(own, alone, file) == check_rules.is_outspaced(own, compared, file, facts)
+  }
+
+  prove every trial in alone { not trial.failed.has(:spacing) }
 }

@@ -82,6 +82,10 @@ pub fn Layout.count_by_tool(self) -> Map<Int, Int> {
     (result.get(tool) else 0) == @holes.count(hole => hole.tool == tool)
   }
 
+  claim every tool: Int {
+    result.has(tool) == any hole in @holes { hole.tool == tool }
+  }
+
   var counts = Map<Int, Int>()
   for hole in @holes { counts.increment(hole.tool) }
   counts

@@ -1,5 +1,6 @@
 // Decides which reading of a file to convert, if any.
 import ./candidates
+import ./check_rules { are_judged_rightly, is_ruled_out }
 import ./convention { Convention }
 import ./evidence { Evidence, Trial }
 import ./excellon { DrillFile, Remark }
@@ -29,6 +30,34 @@ pub spec fn covers_every_rival(trials: [Trial], file: DrillFile) -> Bool {
   }
 }
 
+pub spec fn has_no_rival(winner: Layout, trials: [Trial], file: DrillFile, facts: Facts) -> Bool {
+  opaque
+  every rival: Convention {
+    every reading: Layout {
+      if candidates.is_open(file, rival) and layout.is_reading_of(reading, file, rival) {
+        reading == winner or is_ruled_out(rival, reading, trials, file, facts)
+      }
+    }
+  }
+}
+
+pub spec fn follows_from(verdict: Verdict, trials: [Trial]) -> Bool {
+  match verdict {
+    :convert(winner, _) => winner.fits and trials.has(winner) and every trial in trials {
+      if trial.fits { trial.layout == winner.layout }
+    }
+    :tie(tied) => tied.size >= 2
+      and tied[0].layout != tied[1].layout
+      and every trial in tied { trial.fits and trials.has(trial) }
+    :no_fit => every trial in trials { not trial.fits }
+  }
+}
+
+pub spec fn is_eligible(convention: Convention, file: DrillFile, choice: Convention?) -> Bool {
+  chosen = choice else return candidates.is_open(file, convention)
+  convention == chosen and file.declared.allows(chosen)
+}
+
 // `choice` is the convention that the user chose, if any.
 pub fn investigate(file: DrillFile, facts: Facts, choice: Convention?) -> Findings {
   // What's converted agrees with the file's declarations, and has all of its holes.
@@ -42,12 +71,35 @@ pub fn investigate(file: DrillFile, facts: Facts, choice: Convention?) -> Findin
     result.verdict is :convert(trial, _) and (choice else trial.convention) == trial.convention
   }
 
+  // Every open reading is tried, and fits just if it passes the checks.
   claim if succeeds { covers_every_rival(result.evidence.trials, file) }
+  claim if succeeds { are_judged_rightly(result.evidence.trials, file, facts) }
 
   // Unless the user chose, no reading that fits differs from the one that's converted.
   claim if succeeds and choice is none and result.verdict is :convert(trial, _) {
     every other in result.evidence.trials {
       if other.fits { other.layout == trial.layout }
+    }
+  }
+
+  // So a tie never becomes a guess: a check rules out any other way of placing the holes.
+  claim if succeeds and choice is none and result.verdict is :convert(trial, _) {
+    has_no_rival(trial.layout, result.evidence.trials, file, facts)
+  }
+
+  // Nor is a file left undecided without cause, or a guess made that doesn't fit.
+  claim if succeeds and result.verdict is :convert(_, :inferred) | :tie(_) | :no_fit {
+    follows_from(result.verdict, result.evidence.trials)
+  }
+
+  // A file with holes isn't refused if the chosen convention can read it, or else any open one.
+  claim every convention: Convention {
+    every reading: Layout {
+      if file.hits.size > 0
+          and is_eligible(convention, file, choice)
+          and layout.is_reading_of(reading, file, convention) {
+        succeeds
+      }
     }
   }
 
@@ -58,12 +110,39 @@ pub fn investigate(file: DrillFile, facts: Facts, choice: Convention?) -> Findin
 
   (conventions, gathered) = try_all(file, facts, choice)
   verdict = decide(gathered, conventions, choice)
+  proof if choice is none and verdict is :convert(trial, _) {
+    rivals_are_ruled_out(trial.layout, gathered.trials, file, facts)
+  }
+
   Findings { evidence: gathered, verdict }
+}
+
+proof fn rivals_are_ruled_out(winner: Layout, trials: [Trial], file: DrillFile, facts: Facts) {
+  require covers_every_rival(trials, file), are_judged_rightly(trials, file, facts)
+  require every trial in trials {
+    if trial.fits { trial.layout == winner }
+  }
+
+  claim has_no_rival(winner, trials, file, facts)
+
+  prove every trial in trials {
+    if trial.layout != winner {
+      is_ruled_out(trial.convention, trial.layout, trials, file, facts)
+    }
+  }
+
+  prove every rival: Convention {
+    every reading: Layout {
+      if is_ruled_out(candidates.stand_in(file, rival), reading, trials, file, facts) {
+        is_ruled_out(rival, reading, trials, file, facts)
+      }
+    }
+  }
 }
 
 fn try_all(file: DrillFile, facts: Facts, choice: Convention?) -> (List<Convention>, Evidence) {
   require not file.hits.is_empty()
-  claim covers_every_rival(result.1.trials, file)
+  claim covers_every_rival(result.1.trials, file), are_judged_rightly(result.1.trials, file, facts)
 
   var conventions = candidates.for_file(file)
   if choice is some(chosen) { conventions.push_unique(chosen) }
@@ -103,15 +182,7 @@ fn trial_of(gathered: Evidence, convention: Convention) -> Trial {
 }
 
 fn infer(trials: [Trial]) -> Verdict {
-  claim match result {
-    :convert(winner, _) => winner.fits and trials.has(winner) and every trial in trials {
-      if trial.fits { trial.layout == winner.layout }
-    }
-    :tie(tied) => tied.size >= 2
-      and tied[0].layout != tied[1].layout
-      and every trial in tied { trial.fits and trials.has(trial) }
-    :no_fit => every trial in trials { not trial.fits }
-  }
+  claim follows_from(result, trials)
 
   // Among conventions that place the holes alike, the one to name is the one with the best record.
   var distinct = List<Trial>()

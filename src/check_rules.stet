@@ -1,0 +1,141 @@
+// For claims only: the checks as README.md and NOTES.md word them. They speak of the holes
+// themselves, and give their own limits, so that they share no slip with evidence.stet.
+import ./convention { Convention, Number, Omitted }
+import ./evidence { Check, Trial }
+import ./excellon { DrillFile, has_point_or_width }
+import ./facts { Facts }
+import ./layout { Hole, Layout }
+import ./length { Millimetres }
+import ./mounting
+import ./spacing { Spacing }
+
+// Says that each trial lists just the checks that it fails, and fits just if they're all excused.
+pub spec fn are_judged_rightly(trials: [Trial], file: DrillFile, facts: Facts) -> Bool {
+  opaque
+  every trial in trials {
+    (every check: Check {
+      trial.failed.has(check)
+        == if check == :spacing {
+          is_outspaced(trial.measures.spacing, trials, file, facts)
+        } else {
+          fails_alone(check, trial.convention, trial.layout, file, facts)
+        }
+    }) and trial.fits == every check in trial.failed { is_excused(check, file) }
+  }
+}
+
+// Says that a reading fails a check that isn't excused.
+pub spec fn is_ruled_out(
+  convention: Convention,
+  reading: Layout,
+  trials: [Trial],
+  file: DrillFile,
+  facts: Facts,
+) -> Bool {
+  (any check: Check {
+    fails_alone(check, convention, reading, file, facts) and not is_excused(check, file)
+  })
+    or any own in trials {
+      own.layout == reading and is_outspaced(own.measures.spacing, trials, file, facts)
+    }
+}
+
+// Says that a reading fails a check, whatever the other readings are.
+pub spec fn fails_alone(
+  check: Check,
+  convention: Convention,
+  reading: Layout,
+  file: DrillFile,
+  facts: Facts,
+) -> Bool {
+  opaque
+  holes = reading.holes
+  match check {
+    :zeros => has_stray_zeros(file, convention)
+    :drills => has_odd_drill(reading)
+    :board => facts.board is some(board)
+      and not lie_within(holes, board.width + 0.1, board.height + 0.1)
+      and not lie_within(holes, board.height + 0.1, board.width + 0.1)
+    :mounts => not mounting.are_among(facts.mounts, holes.map(hole => hole.at))
+    :spread => facts.mounts.size == 0
+      and holes.size >= 4
+      and facts.board is some(board)
+      and (huddle(holes, board.width, board.height) or huddle(holes, board.height, board.width))
+    :spacing => false
+  }
+}
+
+pub spec fn has_stray_zeros(file: DrillFile, convention: Convention) -> Bool {
+  format = convention.format else return false
+  full = format.digits.whole + format.digits.decimals
+  is_padded = every hit in file.hits {
+    has_point_or_width(hit.x.number(), full) and has_point_or_width(hit.y.number(), full)
+  }
+
+  not is_padded and any hit in file.hits {
+    has_zero(hit.x.number(), format.omitted) or has_zero(hit.y.number(), format.omitted)
+  }
+}
+
+pub spec fn has_zero(number: Number?, end: Omitted) -> Bool {
+  some(:bare(value, width)) = number else return false
+  end == :leading and max(value, -value) < Int(10).power(width - 1)
+    or end == :trailing and value % 10 == 0
+}
+
+pub spec fn has_odd_drill(reading: Layout) -> Bool {
+  any drill in reading.drills {
+    not (0.1 <= drill.diameter <= 10) and any hole in reading.holes { hole.tool == drill.tool }
+  }
+}
+
+pub spec fn lie_within(holes: [Hole], width: Millimetres, height: Millimetres) -> Bool {
+  every a in holes {
+    every b in holes { a.at.x - b.at.x <= width and a.at.y - b.at.y <= height }
+  }
+}
+
+pub spec fn huddle(holes: [Hole], width: Millimetres, height: Millimetres) -> Bool {
+  every a in holes {
+    every b in holes {
+      (a.at.x - b.at.x) * 4 < width and (a.at.y - b.at.y) * 4 < height
+    }
+  }
+}
+
+// A check can't rule a reading out if it only tests what the file declares.
+pub spec fn is_excused(check: Check, file: DrillFile) -> Bool {
+  check == :zeros and file.declared.omitted is not none
+    or check == :drills and file.declared.unit is not none and has_exact_sizes(file)
+}
+
+// Even the right reading may fail such a check.
+pub spec fn is_overlooked(check: Check, file: DrillFile) -> Bool {
+  is_excused(check, file) or check == :spread or check == :drills and not has_exact_sizes(file)
+}
+
+spec fn has_exact_sizes(file: DrillFile) -> Bool {
+  every tool in file.tools { tool.size is :explicit(_, _) }
+}
+
+// Says that a plausible reading has far more gaps at a common pitch than `own` has.
+pub spec fn is_outspaced(own: Spacing, trials: [Trial], file: DrillFile, facts: Facts) -> Bool {
+  any rival in trials {
+    leads(rival.measures.spacing, own) and is_plausible(rival.convention, rival.layout, file, facts)
+  }
+}
+
+pub spec fn leads(rival: Spacing, own: Spacing) -> Bool {
+  rival.matches >= 3 and rival.matches * 10 >= rival.gaps and rival.matches > 2 * own.matches
+}
+
+pub spec fn is_plausible(
+  convention: Convention,
+  reading: Layout,
+  file: DrillFile,
+  facts: Facts,
+) -> Bool {
+  every check: Check {
+    if fails_alone(check, convention, reading, file, facts) { is_overlooked(check, file) }
+  }
+}
