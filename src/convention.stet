@@ -8,6 +8,7 @@ pub type Number =
 
 // Zeros at the end of a fraction may be dropped, and zero is the same in every convention.
 pub spec fn Number.is_written_as(self, text: [u8]) -> Bool {
+  opaque
   written = numeral(text) else return false
   match (self, written.decimals) {
     (:bare(value, width), none) => value == written.value and width == written.width

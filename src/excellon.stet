@@ -3,6 +3,9 @@
 // A command that we don't know might move or add holes, so it's refused and never skipped.
 import ./convention { DigitCount, Number }
 import ./declared { Declared, Notation }
+import ./drilling { Job, State, Stroke, ToolSize, value_of }
+
+part excellon_proofs
 
 // What a line says about one coordinate.
 pub type Move = same | to(Number) | by(Number)
@@ -70,12 +73,54 @@ pub fn DrillFile.coordinates(self) -> List<Number> {
   numbers
 }
 
+// Says that these are just the holes and the tools of a text. The holes are in order, each with the
+// tool that was picked for it and the numbers that were written for it.
+pub spec fn DrillFile.records(self, job: Job) -> Bool {
+  have_sizes(@tools, job.sizes)
+    and @hits.size == job.strokes.size
+    and every i in 0..@hits.size { @hits[i].records(job.strokes[i]) }
+}
+
+pub spec fn Hit.records(self, stroke: Stroke) -> Bool {
+  notation = if stroke.is_repeat { some(Notation.incremental) } else { stroke.mode }
+  stroke.tool == @tool
+    and stroke.is_repeat == @is_repeat
+    and @x.records(stroke.x, notation)
+    and @y.records(stroke.y, notation)
+}
+
+pub spec fn Move.records(self, text: List<u8>?, notation: Notation?) -> Bool {
+  match self {
+    :same => text is none
+    :to(number) =>
+      notation != :incremental and text is some(digits) and number.is_written_as(digits)
+    :by(number) => notation != :absolute and text is some(digits) and number.is_written_as(digits)
+  }
+}
+
+pub spec fn have_sizes(tools: [Tool], sizes: [ToolSize]) -> Bool {
+  (every size in sizes {
+    any tool in tools { tool.records(size) }
+  })
+    and (every tool in tools {
+      any size in sizes { tool.records(size) }
+    })
+    and every j in 0..tools.size {
+      every i in 0..j { tools[i].number != tools[j].number }
+    }
+}
+
+pub spec fn Tool.records(self, size: ToolSize) -> Bool {
+  size.tool == @number and @size.is_written_as(size.diameter)
+}
+
 // Fails with a Remark about the first line that can't be read.
 pub fn read(text: Str) -> DrillFile {
+  claim if succeeds { result.records(drilling.job_of(text)) }
+
   // Files that began on paper tape or DOS can have bare CRs, and NULs or a Ctrl-Z as padding.
   cleaned = text.trim_prefix("\u{feff}").replace("\r\n", "\n").replace("\r", "\n")
-  var reader = Reader {}
-  for line in cleaned.lines() { reader.read_line(line.trim_chars(padding)) }
+  var reader = read_lines(cleaned.trim_suffix("\n"))
   if not reader.has_ended {
     reader.warn("there's no M30 at the end, so the file may be cut short")
   }
@@ -142,11 +187,43 @@ fn Reader.remark(self, message: Str) -> Remark { Remark { line: @line, message }
 
 fn Reader.warn(edit self, message: Str) { @file.warnings.push(@remark(message)) }
 
+fn read_lines(text: Str) -> Reader {
+  claim if succeeds { result.has_done(drilling.job_after(text.parts('\n'))) }
+
+  spec lines = text.parts('\n')
+  var reader = Reader {}
+  for line in text.split('\n') {
+    invariant 0 <= reader.line <= lines.size, _rest.remaining() == lines[reader.line..]
+    invariant reader.has_done(drilling.job_after(lines[..reader.line]))
+
+    spec before = reader
+    reader.read_line(line)
+    proof one_more_line(before, reader, lines)
+  }
+
+  reader
+}
+
 fn Reader.read_line(edit self, line: Str) {
+  claim if succeeds {
+    @line == old @line + 1 and @has_obeyed(old self, drilling.command_on(line))
+  }
+
   @line += 1
-  (before_comment, comment) = line.cut(';')
+  (before_comment, comment) = line.trim_chars(padding).cut(';')
   if comment is some(text) { @read_comment(text) }
-  command = before_comment.trim().upper_ascii()
+  @read_command(in_capitals(before_comment))
+}
+
+fn in_capitals(text: Str) -> Text {
+  claim result.bytes == drilling.in_capitals(text)
+
+  text.trim().upper_ascii()
+}
+
+fn Reader.read_command(edit self, command: Str) {
+  claim if succeeds { @has_obeyed(old self, command) }
+
   if command.is_empty() { return }
   if command == "%" {
     @is_in_header = false
@@ -157,21 +234,31 @@ fn Reader.read_line(edit self, line: Str) {
     fail @remark("there's a command after the end of the program")
   }
 
-  if declared.from_command(command) is some(more) { return @declare(more, command) }
+  match split_words(command) {
+    some([Word { letter: 'M', value: "47" }]) => {}  // an empty message for the operator
+    some(words) => @read_words(words)
+    none => @read_keywords(command)
+  }
+}
+
+fn Reader.read_keywords(edit self, command: Str) {
+  proved require drilling.words_of(command) is none, command != "%"
+  claim if succeeds { @state() == (old self).state().after(command) }
+
   (keyword, setting) = command.cut(',')
+  unsupported = @remark("this isn't a drill command that's supported")
   match (keyword.trim(), (setting else "").trim()) {
     ("ICI", "" | "ON") => @mode = :incremental
     ("ICI", "OFF") => @mode = :absolute
+    ("ICI", _) => fail unsupported
     ("M47", _) => {}  // a message for the operator
     (name, value) if machine_settings.has(name) and is_setting_value(value) => {}
-    else => @read_words(
-      split_words(command) else fail @remark("this isn't a drill command that's supported")
-    )
+    else => @declare(declared.from_command(command) else fail unsupported, command)
   }
 }
 
 fn Reader.read_comment(edit self, comment: Str) {
-  capitals = comment.trim().upper_ascii()
+  capitals = in_capitals(comment)
   if declared.is_declaration(capitals) {
     more = declared.from_comment(capitals)
       else fail @remark("this declaration has a part that's unknown, or contradicts itself")
@@ -195,8 +282,20 @@ fn Reader.declare(edit self, more: Declared, source: Str) {
 }
 
 fn split_words(command: Str) -> List<Word>? {
+  claim if result is some(found) {
+    drilling.words_of(command) == said(found)
+  } else {
+    drilling.words_of(command) is none
+  }
+
   var words = List<Word>(), rest = command
   while not rest.is_empty() {
+    invariant if drilling.words_of(rest) is some(more) {
+      drilling.words_of(command) == said(words) + more
+    } else {
+      drilling.words_of(command) is none
+    }
+
     if not rest[0].is_letter() { return none }
     after_letter = rest[1..].trim_start()
     end = after_letter.skip(0, number_chars)
@@ -210,31 +309,72 @@ fn split_words(command: Str) -> List<Word>? {
 
 // A line has codes, then a tool, then a position, and any of them may be missing.
 fn Reader.read_words(edit self, words: [Word]) {
+  claim if succeeds { @has_followed(old self, said(words)) }
+
   codes_end = words.find_where(word => word.letter is not ('G' | 'M' | 'N')) else words.size
   (codes, rest) = (words[..codes_end], words[codes_end..])
   tool_end = rest.find_where(word => word.letter is 'R' | 'X' | 'Y') else rest.size
   (tool, position) = (rest[..tool_end], rest[tool_end..])
+  prove said(words) == said(codes) + said(rest), said(rest) == said(tool) + said(position)
 
-  if codes is [Word { letter: 'G', value: "93" }] { return @read_origin(rest) }
-  for code in codes { @read_code(code) }
+  if codes is [Word { letter: 'G', value: "93" }] {
+    @read_origin(rest)
+    proof parts_are_independent(@state(), said(codes), [], said(rest))
+    return
+  }
+
+  @read_codes(codes)
   if @has_ended and not rest.is_empty() { fail @remark("the end of the program must stand alone") }
-  if not tool.is_empty() { @read_tool(tool[0], tool[1..]) }
-  match position {
+  @read_tool(tool)
+  @read_position(position)
+  proof parts_are_independent((old self).state(), said(codes), said(tool), said(position))
+}
+
+fn Reader.read_position(edit self, words: [Word]) {
+  claim if succeeds {
+    is_position(said(words)) and are_drilled(old @file.hits, @file.hits, said(words), @state())
+  }
+
+  match words {
     [] => {}
-    [Word { letter: 'R', .. }, ..] => @read_repeat(position[0], position[1..])
-    else => @drill(@moves(position, (@mode else @file.declared.notation) == :incremental))
+    [Word { letter: 'R', .. }, ..] => {
+      @read_repeat(words[0], words[1..])
+      proof first_word_is_apart(said(words), said(words[1..]))
+    }
+    else => @drill(@moves(words, (@mode else @file.declared.notation) == :incremental))
   }
 }
 
 // Many files set the origin to where it already is. That line has coordinates, but drills nothing.
 fn Reader.read_origin(self, words: [Word]) {
+  claim if succeeds { is_position(said(words)) }
+
   (x, y) = @moves(words, false)
   if not [x, y].all(move => move is :same | :to(:explicit(0, _))) {
     fail @remark("moving the origin with G93 isn't supported")
   }
 }
 
+fn Reader.read_codes(edit self, codes: [Word]) {
+  claim if succeeds {
+    @state() == (old self).state().after_codes(said(codes))
+      and not drilling.sets_origin(said(codes))
+  }
+
+  for done, code in codes {
+    invariant @state() == (old self).state().after_codes(said(codes)[..done])
+    invariant done == 0 or not drilling.sets_origin(said(codes))
+
+    @read_code(code)
+  }
+}
+
 fn Reader.read_code(edit self, code: Word) {
+  claim if succeeds {
+    @state() == (old self).state().after_code(code.said())
+      and not drilling.sets_origin([code.said()])
+  }
+
   match (code.letter, @whole_number(code)) {
     ('N', _) | ('G', 5 | 81) => {}  // a block number, or drill mode
     ('G', 90) => @mode = :absolute
@@ -248,23 +388,55 @@ fn Reader.read_code(edit self, code: Word) {
   }
 }
 
-fn Reader.read_tool(edit self, name: Word, settings: [Word]) {
+fn Reader.read_tool(edit self, words: [Word]) {
+  claim if succeeds {
+    is_tool(said(words))
+      and @state() == (old self).state().after_tool(said(words))
+      and are_defined(old @file.tools, @file.tools, drilling.sizes_in(said(words)))
+  }
+
+  [name, ..] = words else return
   if name.letter != 'T' { fail @unexpected(name) }
   number = @whole_number(name)
-  for setting in settings {
-    match setting.letter {
-      'C' => @define_tool(number, @number(setting))
-      'B' | 'F' | 'H' | 'S' | 'Z' => {}  // feeds, speeds, tool life and depth
-      else => fail @unexpected(setting)
-    }
-  }
+  settings = words[1..]
+  if @size_among(settings) is some(size) { @define_tool(number, size) }
+  proof first_word_is_apart(said(words), said(settings))
 
   // A header only lists tools. Some files don't close theirs before they pick the first one.
   if settings.is_empty() { @is_in_header = false }
   if not @is_in_header { @tool = number }
 }
 
+fn Reader.size_among(self, settings: [Word]) -> Number? {
+  claim if succeeds {
+    (every word in said(settings) { drilling.is_tool_setting(word.letter) })
+      and is_size_among(result, said(settings))
+  }
+
+  var size: Number? = none
+  for done, setting in settings {
+    invariant is_size_among(size, said(settings)[..done])
+    invariant every i in 0..done { drilling.is_tool_setting(settings[i].letter) }
+
+    match setting.letter {
+      'C' if size is none or size == @number(setting) => size = @number(setting)
+      'B' | 'F' | 'H' | 'S' | 'Z' => {}  // feeds, speeds, tool life and depth
+      else => fail @unexpected(setting)
+    }
+  }
+
+  size
+}
+
 fn Reader.define_tool(edit self, number: Int, size: Number) {
+  claim if succeeds {
+    every written: ToolSize {
+      if written.tool == number and size.is_written_as(written.diameter) {
+        are_defined(old @file.tools, @file.tools, [written])
+      }
+    }
+  }
+
   (:explicit(value, _) | :bare(value, _)) = size
   if value < 0 { fail @remark("a tool's size can't be negative") }
   if @file.tools.first_where(tool => tool.number == number) is some(earlier) {
@@ -277,6 +449,16 @@ fn Reader.define_tool(edit self, number: Int, size: Number) {
 
 // R3X100 makes three more holes, each one step on from the last.
 fn Reader.read_repeat(edit self, repeat: Word, step: [Word]) {
+  claim if succeeds {
+    step.size > 0
+      and are_coordinates(said(step))
+      and repeat.said().value.parse_digits(10) is some(times)
+      and are_added(old @file.hits, @file.hits, times, Stroke {
+        ..drilling.stroke_of(said(step), @state()),
+        is_repeat: true,
+      })
+  }
+
   count = @whole_number(repeat)
   if not (1 <= count <= max_repeats) { fail @remark("a repeat must be from R1 to R{max_repeats}") }
   if step.is_empty() or @file.hits.is_empty() {
@@ -284,12 +466,26 @@ fn Reader.read_repeat(edit self, repeat: Word, step: [Word]) {
   }
 
   moves = @moves(step, true)
-  for _ in 0..count { @drill(moves, is_repeat: true) }
+  for done in 0..count {
+    invariant are_added(old @file.hits, @file.hits, done, Stroke {
+      ..drilling.stroke_of(said(step), @state()),
+      is_repeat: true,
+    })
+
+    @drill(moves, is_repeat: true)
+  }
 }
 
 fn Reader.moves(self, words: [Word], is_relative: Bool) -> (Move, Move) {
+  claim if succeeds {
+    are_coordinates(said(words)) and are_moves_of(result, said(words), is_relative)
+  }
+
   var x = Move.same, y = Move.same
-  for word in words {
+  for done, word in words {
+    invariant are_coordinates(said(words)[..done]),
+      are_moves_of((x, y), said(words)[..done], is_relative)
+
     move: Move = if is_relative { :by(@number(word)) } else { :to(@number(word)) }
     match word.letter {
       'X' if x is :same => x = move

@@ -1,0 +1,130 @@
+// For claims only: what a drill file's text tells a machine to do. The file that's read and the
+// file that's written are both held to it. It refuses nothing, and shares no code with either.
+import ./declared { Notation }
+
+// One hole, with its coordinates as they're written.
+pub spec data Stroke {
+  tool: Int?,
+  x: List<u8>?,
+  y: List<u8>?,
+  mode: Notation?,  // as G90, G91 or ICI last set it
+  is_repeat: Bool,
+}
+
+pub spec data ToolSize { tool: Int?, diameter: List<u8> }
+pub spec data Word { letter: Char, value: List<u8> }
+pub spec data State { tool: Int? = none, mode: Notation? = none, is_in_header: Bool = false }
+
+pub spec data Job {
+  state: State = State {},
+  sizes: List<ToolSize> = [],
+  strokes: List<Stroke> = [],
+}
+
+pub spec fn job_of(text: [u8]) -> Job { job_after(lines_of(text)) }
+
+pub spec fn lines_of(text: [u8]) -> List<List<u8>> {
+  plain = (text.strip_prefix("\u{feff}") else text).replace("\r\n", "\n").replace("\r", "\n")
+  (plain.strip_suffix("\n") else plain).parts('\n')
+}
+
+pub spec fn job_after(lines: [List<u8>]) -> Job {
+  line = lines.last() else return Job {}
+  job_after(lines[..lines.size - 1]).after(command_on(line))
+}
+
+pub spec fn Job.after(self, command: [u8]) -> Job {
+  (state, words) = (@state.after(command), words_of(command) else [])
+  Job {
+    state,
+    sizes: @sizes + sizes_in(words),
+    strokes: @strokes + range_list(0, count_in(words)).map(_ => stroke_of(words, state)),
+  }
+}
+
+const padding = ascii_set(" \t\u{0}\u{c}\u{1a}")
+const spaces = ascii_set(" \t\n\r\u{c}")
+pub const number_chars = ascii_set("+-.0123456789")
+
+pub spec fn command_on(line: [u8]) -> [u8] { in_capitals(line.trim_chars(padding).cut(';').0) }
+
+pub spec fn in_capitals(text: [u8]) -> [u8] { text.trim().map(byte => byte.upper_ascii()) }
+
+// Returns none unless the command is all letters that each have a number.
+pub spec fn words_of(command: [u8]) -> List<Word>? {
+  decreases command.size
+
+  if command.size == 0 { return [] }
+  rest = command[1..].trim_start_chars(spaces)
+  end = rest.skip(0, number_chars)
+  if not command[0].is_letter() or end == 0 { return none }
+  [Word { letter: Char(command[0]), value: rest[..end] }]
+    + try words_of(rest[end..].trim_start_chars(spaces))
+}
+
+pub spec fn value_of(words: [Word], letter: Char) -> List<u8>? {
+  claim (result is none) == every each in words { each.letter != letter }
+
+  word = try words.last()
+  if word.letter == letter { word.value } else { value_of(words[..words.size - 1], letter) }
+}
+
+pub spec fn sets_origin(words: [Word]) -> Bool {
+  words.size > 0 and words[0].letter == 'G' and words[0].value == "93"
+}
+
+// A line with an X or a Y makes one hole, or as many as its R says.
+pub spec fn count_in(words: [Word]) -> Int {
+  if sets_origin(words) or value_of(words, 'X') is none and value_of(words, 'Y') is none {
+    return 0
+  }
+
+  if value_of(words, 'R') is some(count) { count.parse_digits(10) else 0 } else { 1 }
+}
+
+pub spec fn stroke_of(words: [Word], state: State) -> Stroke {
+  Stroke {
+    tool: state.tool,
+    x: value_of(words, 'X'),
+    y: value_of(words, 'Y'),
+    mode: state.mode,
+    is_repeat: value_of(words, 'R') is not none,
+  }
+}
+
+pub spec fn sizes_in(words: [Word]) -> List<ToolSize> {
+  (some(name), some(diameter)) = (value_of(words, 'T'), value_of(words, 'C')) else return []
+  [ToolSize { tool: name.parse_digits(10), diameter }]
+}
+
+pub spec fn State.after(self, command: [u8]) -> State {
+  if words_of(command) is some(words) { return @after_codes(words).after_tool(words) }
+  if command == "%" { return State { ..self, is_in_header: false } }
+  (keyword, setting) = command.cut(',')
+  if keyword.trim() != "ICI" { return self }
+  State { ..self, mode: if (setting else []).trim() == "OFF" { :absolute } else { :incremental } }
+}
+
+pub spec fn State.after_codes(self, words: [Word]) -> State {
+  word = words.last() else return self
+  @after_codes(words[..words.size - 1]).after_code(word)
+}
+
+pub spec fn State.after_code(self, word: Word) -> State {
+  match (word.letter, word.value.parse_digits(10)) {
+    ('G', some(90)) => State { ..self, mode: :absolute }
+    ('G', some(91)) => State { ..self, mode: :incremental }
+    ('M', some(48)) => State { ..self, is_in_header: true }
+    ('M', some(95)) => State { ..self, is_in_header: false }
+    else => self
+  }
+}
+
+// A T picks the tool for the holes that follow, unless a header lists it with its settings.
+pub spec fn State.after_tool(self, words: [Word]) -> State {
+  name = value_of(words, 'T') else return self
+  if @is_in_header and any word in words { is_tool_setting(word.letter) } { return self }
+  State { ..self, tool: name.parse_digits(10), is_in_header: false }
+}
+
+pub spec fn is_tool_setting(letter: Char) -> Bool { letter is 'B' | 'C' | 'F' | 'H' | 'S' | 'Z' }

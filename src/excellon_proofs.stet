@@ -1,0 +1,146 @@
+// The terms and lemmas that tie each step of the reader to drilling.stet.
+part of excellon
+
+spec fn Word.said(self) -> drilling.Word { drilling.Word { letter: @letter, value: @value.bytes } }
+
+spec fn said(words: [Word]) -> List<drilling.Word> { words.map(word => word.said()) }
+
+spec fn Reader.state(self) -> State {
+  State { tool: @tool, mode: @mode, is_in_header: @is_in_header }
+}
+
+spec fn Reader.has_done(self, job: Job) -> Bool { @state() == job.state and @file.records(job) }
+
+spec fn Reader.has_obeyed(self, before: Reader, command: [u8]) -> Bool {
+  words = drilling.words_of(command) else []
+  @state() == before.state().after(command)
+    and are_drilled(before.file.hits, @file.hits, words, @state())
+    and are_defined(before.file.tools, @file.tools, drilling.sizes_in(words))
+}
+
+spec fn Reader.has_followed(self, before: Reader, words: [drilling.Word]) -> Bool {
+  @state() == before.state().after_codes(words).after_tool(words)
+    and are_drilled(before.file.hits, @file.hits, words, @state())
+    and are_defined(before.file.tools, @file.tools, drilling.sizes_in(words))
+}
+
+spec fn are_drilled(before: [Hit], hits: [Hit], words: [drilling.Word], state: State) -> Bool {
+  are_added(before, hits, drilling.count_in(words), drilling.stroke_of(words, state))
+}
+
+spec fn are_added(before: [Hit], hits: [Hit], count: Int, stroke: Stroke) -> Bool {
+  count >= 0
+    and hits.size == before.size + count
+    and hits[..before.size] == before
+    and every i in before.size..hits.size { hits[i].records(stroke) }
+}
+
+// A line has at most one size, which is that of a known tool or of a new one.
+spec fn are_defined(before: [Tool], tools: [Tool], sizes: [ToolSize]) -> Bool {
+  size = sizes.first() else return tools == before
+  if tools == before {
+    return any tool in tools { tool.records(size) }
+  }
+
+  tools.last() is some(added)
+    and tools == before + [added]
+    and added.records(size)
+    and every tool in before { tool.number != added.number }
+}
+
+spec fn is_size_among(size: Number?, settings: [drilling.Word]) -> Bool {
+  text = value_of(settings, 'C') else return size is none
+  size is some(number) and number.is_written_as(text)
+}
+
+spec fn are_moves_of(moves: (Move, Move), words: [drilling.Word], is_relative: Bool) -> Bool {
+  notation: Notation = if is_relative { :incremental } else { :absolute }
+  moves.0.records(value_of(words, 'X'), notation)
+    and moves.1.records(value_of(words, 'Y'), notation)
+}
+
+spec fn are_coordinates(words: [drilling.Word]) -> Bool {
+  every word in words { word.letter is 'X' | 'Y' }
+}
+
+spec fn is_position(words: [drilling.Word]) -> Bool {
+  every word in words { word.letter is 'R' | 'X' | 'Y' }
+}
+
+spec fn is_tool(words: [drilling.Word]) -> Bool {
+  every word in words { word.letter == 'T' or drilling.is_tool_setting(word.letter) }
+}
+
+proof fn later_word_wins(front: [drilling.Word], back: [drilling.Word], letter: Char) {
+  claim value_of(front + back, letter) == (value_of(back, letter) else value_of(front, letter))
+
+  if back.size > 0 { later_word_wins(front, back[..back.size - 1], letter) }
+}
+
+proof fn first_word_is_apart(words: [drilling.Word], rest: [drilling.Word]) {
+  require words.size > 0, rest == words[1..]
+  claim every letter: Char {
+    value_of(words, letter)
+      == (value_of(rest, letter)
+        else if words[0].letter == letter { some(words[0].value) } else { none })
+  } by {
+    prove words == [words[0]] + rest
+    later_word_wins([words[0]], rest, letter)
+  }
+}
+
+proof fn only_codes_count(state: State, codes: [drilling.Word], rest: [drilling.Word]) {
+  require every word in rest { word.letter is not ('G' | 'M') }
+  claim state.after_codes(codes + rest) == state.after_codes(codes)
+
+  if rest.size > 0 { only_codes_count(state, codes, rest[..rest.size - 1]) }
+}
+
+// The three parts of a line have no letter in common, so each can be read by itself.
+proof fn parts_are_independent(
+  state: State,
+  codes: [drilling.Word],
+  tool: [drilling.Word],
+  position: [drilling.Word],
+) {
+  require every word in codes { word.letter is 'G' | 'M' | 'N' }
+  require is_tool(tool), is_position(position)
+
+  spec words = codes + tool + position
+  claim state.after_codes(words).after_tool(words) == state.after_codes(codes).after_tool(tool)
+  claim drilling.sizes_in(words) == drilling.sizes_in(tool)
+  claim drilling.sets_origin(words) == drilling.sets_origin(codes),
+    not drilling.sets_origin(position)
+  claim every letter: Char {
+    if letter is 'R' | 'X' | 'Y' { value_of(words, letter) == value_of(position, letter) }
+  }
+
+  only_codes_count(state, codes, tool)
+  only_codes_count(state, codes + tool, position)
+  prove every letter: Char {
+    value_of(words, letter)
+      == (value_of(position, letter) else value_of(tool, letter) else value_of(codes, letter))
+  } by {
+    later_word_wins(codes, tool, letter)
+    later_word_wins(codes + tool, position, letter)
+  }
+}
+
+proof fn one_more_line(before: Reader, reader: Reader, lines: [List<u8>]) {
+  require 0 <= before.line < lines.size
+  require before.has_done(drilling.job_after(lines[..before.line]))
+  require reader.has_obeyed(before, drilling.command_on(lines[before.line]))
+  claim reader.has_done(drilling.job_after(lines[..before.line + 1]))
+
+  one_more_command(
+    before,
+    reader,
+    drilling.job_after(lines[..before.line]),
+    drilling.command_on(lines[before.line]),
+  )
+}
+
+proof fn one_more_command(before: Reader, reader: Reader, job: Job, command: [u8]) {
+  require before.has_done(job), reader.has_obeyed(before, command)
+  claim reader.has_done(job.after(command))
+}
