@@ -1,6 +1,7 @@
 // What a drill file says about its own convention.
 import ./convention { Convention, DigitCount, Digits, Omitted }
 import ./length { Unit }
+import ./statements
 
 // Whether a coordinate is a position, or a step from the hole before.
 pub type Notation = absolute | incremental
@@ -17,6 +18,16 @@ pub data Declared {
 
 pub spec fn Declared.is_complete(self) -> Bool {
   @unit is not none and @digits is not none and @omitted is not none
+}
+
+// Says that this declares all that `other` does.
+pub spec fn Declared.includes(self, other: Declared) -> Bool {
+  (other.unit is none or @unit == other.unit)
+    and (other.digits is none or @digits == other.digits)
+    and (other.omitted is none or @omitted == other.omitted)
+    and (other.notation is none or @notation == other.notation)
+    and (@keeps_zeros or not other.keeps_zeros)
+    and (@has_points or not other.has_points)
 }
 
 // Returns whether a convention agrees with all that's declared.
@@ -42,6 +53,11 @@ pub fn Declared.merged_with(self, other: Declared) -> Declared? {
     }
   }
 
+  claim every all: Declared {
+    (result is some(merged) and all.includes(merged))
+      == (all.includes(self) and all.includes(other))
+  }
+
   if not (agree(@unit, other.unit)
       and agree(@digits, other.digits)
       and agree(@omitted, other.omitted)
@@ -63,8 +79,23 @@ fn agree<T: Equal>(a: T?, b: T?) -> Bool { a is none or b is none or a == b }
 
 // Reads a command in capitals, such as INCH,LZ or METRIC,TZ,000.000.
 pub fn from_command(command: Str) -> Declared? {
+  claim if result is some(found) {
+    every all: Declared {
+      all.includes(found) == statements.keeps_keywords(all, command)
+    }
+  }
+
+  spec parts = command.parts(',')
   var declared = Declared {}
   for part in command.split(',') {
+    spec done = parts.size - _rest.remaining().size
+
+    invariant done >= 0, _rest.remaining() == parts[done..]
+    invariant every all: Declared {
+      all.includes(declared)
+        == every i in 0..done { statements.keeps_keyword(all, parts[i].trim()) }
+    }
+
     declared = try declared.merged_with(try from_command_part(part.trim()))
   }
 
@@ -72,6 +103,10 @@ pub fn from_command(command: Str) -> Declared? {
 }
 
 fn from_command_part(part: Str) -> Declared? {
+  claim if result is some(found) {
+    every all: Declared { all.includes(found) == statements.keeps_keyword(all, part) }
+  }
+
   match part {
     "INCH" => Declared { unit: :inch }
     "METRIC" => Declared { unit: :mm }
@@ -93,20 +128,44 @@ fn digits_of_picture(picture: Str) -> Digits? {
 //   FILE_FORMAT=2:4
 //   FORMAT={3:3/ ABSOLUTE / METRIC / SUPPRESS TRAILING ZEROS}
 pub fn is_declaration(comment: Str) -> Bool {
+  claim result or every all: Declared { statements.keeps_comment(all, comment) }
+
   (name, some(value)) = comment.cut('=') else return false
   name.trim() == "FILE_FORMAT" or name.trim() == "FORMAT" and value.trim().starts_with(`{`)
 }
 
 // Reads such a comment. Returns none if any part of it is unknown, or it contradicts itself.
 pub fn from_comment(comment: Str) -> Declared? {
+  proved require is_declaration(comment)
+  claim if result is some(found) {
+    every all: Declared {
+      all.includes(found) == statements.keeps_comment(all, comment)
+    }
+  }
+
   (name, some(value)) = comment.cut('=') else return none
   if name.trim() == "FILE_FORMAT" {
     return Declared { digits: try Digits.read(value.trim(), ':') }
   }
 
-  fields = try (try value.trim().strip_prefix(`{`)).strip_suffix("}")
+  from_comment_fields(try (try value.trim().strip_prefix(`{`)).strip_suffix("}"))
+}
+
+fn from_comment_fields(fields: Str) -> Declared? {
+  claim if result is some(found) {
+    every all: Declared { all.includes(found) == statements.keeps_fields(all, fields) }
+  }
+
+  spec parts = fields.parts('/')
   var declared = Declared {}
   for field in fields.split('/') {
+    spec done = parts.size - _rest.remaining().size
+
+    invariant done >= 0, _rest.remaining() == parts[done..]
+    invariant every all: Declared {
+      all.includes(declared) == every i in 0..done { statements.keeps_field(all, parts[i].trim()) }
+    }
+
     declared = try declared.merged_with(try from_comment_field(field.trim()))
   }
 
@@ -114,6 +173,10 @@ pub fn from_comment(comment: Str) -> Declared? {
 }
 
 fn from_comment_field(field: Str) -> Declared? {
+  claim if result is some(found) {
+    every all: Declared { all.includes(found) == statements.keeps_field(all, field) }
+  }
+
   match field {
     "INCH" => Declared { unit: :inch }
     "METRIC" => Declared { unit: :mm }

@@ -48,6 +48,8 @@ pub const number_chars = ascii_set("+-.0123456789")
 
 pub spec fn command_on(line: [u8]) -> [u8] { in_capitals(line.trim_chars(padding).cut(';').0) }
 
+pub spec fn comment_on(line: [u8]) -> [u8]? { in_capitals(try line.trim_chars(padding).cut(';').1) }
+
 pub spec fn in_capitals(text: [u8]) -> [u8] { text.trim().map(byte => byte.upper_ascii()) }
 
 // Returns none unless the command is all letters that each have a number.

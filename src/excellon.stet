@@ -4,6 +4,7 @@
 import ./convention { DigitCount, Number }
 import ./declared { Declared, Notation }
 import ./drilling { Job, State, Stroke, ToolSize, value_of }
+import ./statements
 
 part excellon_proofs
 
@@ -78,11 +79,14 @@ pub fn DrillFile.coordinates(self) -> List<Number> {
 pub spec fn DrillFile.records(self, job: Job) -> Bool {
   have_sizes(@tools, job.sizes)
     and @hits.size == job.strokes.size
-    and every i in 0..@hits.size { @hits[i].records(job.strokes[i]) }
+    and every i in 0..@hits.size { @hits[i].records(job.strokes[i], @declared.notation) }
 }
 
-pub spec fn Hit.records(self, stroke: Stroke) -> Bool {
-  notation = if stroke.is_repeat { some(Notation.incremental) } else { stroke.mode }
+// If no command has set the mode, a hole is absolute, unless a comment declares otherwise.
+// is_as_declared covers that case.
+pub spec fn Hit.records(self, stroke: Stroke, stated: Notation?) -> Bool {
+  unset: Notation? = if stated == :incremental { none } else { :absolute }
+  notation = if stroke.is_repeat { some(Notation.incremental) } else { stroke.mode else unset }
   stroke.tool == @tool
     and stroke.is_repeat == @is_repeat
     and @x.records(stroke.x, notation)
@@ -118,6 +122,14 @@ pub spec fn Tool.records(self, size: ToolSize) -> Bool {
 pub fn read(text: Str) -> DrillFile {
   claim if succeeds { result.records(drilling.job_of(text)) }
 
+  // No declaration is lost, and none is made up.
+  claim if succeeds { statements.are_read_from(text, result.declared) }
+  claim if succeeds {
+    every hit in result.hits {
+      is_as_declared(hit, hit.x, result.declared) and is_as_declared(hit, hit.y, result.declared)
+    }
+  }
+
   // Files that began on paper tape or DOS can have bare CRs, and NULs or a Ctrl-Z as padding.
   cleaned = text.trim_prefix("\u{feff}").replace("\r\n", "\n").replace("\r", "\n")
   var reader = read_lines(cleaned.trim_suffix("\n"))
@@ -138,7 +150,15 @@ pub fn read(text: Str) -> DrillFile {
   take reader.file
 }
 
+pub spec fn is_as_declared(hit: Hit, move: Move, stated: Declared) -> Bool {
+  (if move is :to(_) and not hit.is_repeat { stated.notation != :incremental })
+    and (if move is :by(_) and not hit.is_repeat { stated.notation != :absolute })
+    and if stated.has_points { move.number() is not some(:bare(_, _)) }
+}
+
 fn check_as_declared(hit: Hit, move: Move, stated: Declared) {
+  claim succeeds == is_as_declared(hit, move, stated)
+
   (:to(number) | :by(number)) = move else return
   written: Notation = if move is :by(_) { :incremental } else { :absolute }
   if stated.notation is some(notation) and notation != written and not hit.is_repeat {
@@ -189,12 +209,22 @@ fn Reader.warn(edit self, message: Str) { @file.warnings.push(@remark(message)) 
 
 fn read_lines(text: Str) -> Reader {
   claim if succeeds { result.has_done(drilling.job_after(text.parts('\n'))) }
+  claim if succeeds {
+    every all: Declared {
+      all.includes(result.file.declared)
+        == every line in text.parts('\n') { statements.keeps_line(all, line) }
+    }
+  }
 
   spec lines = text.parts('\n')
   var reader = Reader {}
   for line in text.split('\n') {
     invariant 0 <= reader.line <= lines.size, _rest.remaining() == lines[reader.line..]
     invariant reader.has_done(drilling.job_after(lines[..reader.line]))
+    invariant every all: Declared {
+      all.includes(reader.file.declared)
+        == every i in 0..reader.line { statements.keeps_line(all, lines[i]) }
+    }
 
     spec before = reader
     reader.read_line(line)
@@ -207,6 +237,13 @@ fn read_lines(text: Str) -> Reader {
 fn Reader.read_line(edit self, line: Str) {
   claim if succeeds {
     @line == old @line + 1 and @has_obeyed(old self, drilling.command_on(line))
+  }
+
+  claim if succeeds {
+    every all: Declared {
+      all.includes(@file.declared)
+        == (all.includes(old @file.declared) and statements.keeps_line(all, line))
+    }
   }
 
   @line += 1
@@ -223,6 +260,12 @@ fn in_capitals(text: Str) -> Text {
 
 fn Reader.read_command(edit self, command: Str) {
   claim if succeeds { @has_obeyed(old self, command) }
+  claim if succeeds {
+    every all: Declared {
+      all.includes(@file.declared)
+        == (all.includes(old @file.declared) and statements.keeps_command(all, command))
+    }
+  }
 
   if command.is_empty() { return }
   if command == "%" {
@@ -244,6 +287,12 @@ fn Reader.read_command(edit self, command: Str) {
 fn Reader.read_keywords(edit self, command: Str) {
   proved require drilling.words_of(command) is none, command != "%"
   claim if succeeds { @state() == (old self).state().after(command) }
+  claim if succeeds {
+    every all: Declared {
+      all.includes(@file.declared)
+        == (all.includes(old @file.declared) and statements.keeps_command(all, command))
+    }
+  }
 
   (keyword, setting) = command.cut(',')
   unsupported = @remark("this isn't a drill command that's supported")
@@ -252,12 +301,22 @@ fn Reader.read_keywords(edit self, command: Str) {
     ("ICI", "OFF") => @mode = :absolute
     ("ICI", _) => fail unsupported
     ("M47", _) => {}  // a message for the operator
-    (name, value) if machine_settings.has(name) and is_setting_value(value) => {}
+    (name, value) if machine_settings.has(name) => if not is_setting_value(value) {
+      fail unsupported
+    }
     else => @declare(declared.from_command(command) else fail unsupported, command)
   }
 }
 
 fn Reader.read_comment(edit self, comment: Str) {
+  claim if succeeds {
+    every all: Declared {
+      all.includes(@file.declared)
+        == (all.includes(old @file.declared)
+          and statements.keeps_comment(all, drilling.in_capitals(comment)))
+    }
+  }
+
   capitals = in_capitals(comment)
   if declared.is_declaration(capitals) {
     more = declared.from_comment(capitals)
@@ -310,6 +369,12 @@ fn split_words(command: Str) -> List<Word>? {
 // A line has codes, then a tool, then a position, and any of them may be missing.
 fn Reader.read_words(edit self, words: [Word]) {
   claim if succeeds { @has_followed(old self, said(words)) }
+  claim if succeeds {
+    every all: Declared {
+      all.includes(@file.declared)
+        == (all.includes(old @file.declared) and statements.keeps_words(all, said(words)))
+    }
+  }
 
   codes_end = words.find_where(word => word.letter is not ('G' | 'M' | 'N')) else words.size
   (codes, rest) = (words[..codes_end], words[codes_end..])
@@ -332,7 +397,7 @@ fn Reader.read_words(edit self, words: [Word]) {
 
 fn Reader.read_position(edit self, words: [Word]) {
   claim if succeeds {
-    is_position(said(words)) and are_drilled(old @file.hits, @file.hits, said(words), @state())
+    is_position(said(words)) and are_drilled(old @file.hits, @file, said(words), @state())
   }
 
   match words {
@@ -361,9 +426,20 @@ fn Reader.read_codes(edit self, codes: [Word]) {
       and not drilling.sets_origin(said(codes))
   }
 
+  claim if succeeds {
+    every all: Declared {
+      all.includes(@file.declared)
+        == (all.includes(old @file.declared) and statements.keeps_words(all, said(codes)))
+    }
+  }
+
   for done, code in codes {
     invariant @state() == (old self).state().after_codes(said(codes)[..done])
     invariant done == 0 or not drilling.sets_origin(said(codes))
+    invariant every all: Declared {
+      all.includes(@file.declared)
+        == (all.includes(old @file.declared) and statements.keeps_words(all, said(codes)[..done]))
+    }
 
     @read_code(code)
   }
@@ -373,6 +449,13 @@ fn Reader.read_code(edit self, code: Word) {
   claim if succeeds {
     @state() == (old self).state().after_code(code.said())
       and not drilling.sets_origin([code.said()])
+  }
+
+  claim if succeeds {
+    every all: Declared {
+      all.includes(@file.declared)
+        == (all.includes(old @file.declared) and statements.keeps_word(all, code.said()))
+    }
   }
 
   match (code.letter, @whole_number(code)) {
@@ -453,7 +536,7 @@ fn Reader.read_repeat(edit self, repeat: Word, step: [Word]) {
     step.size > 0
       and are_coordinates(said(step))
       and repeat.said().value.parse_digits(10) is some(times)
-      and are_added(old @file.hits, @file.hits, times, Stroke {
+      and are_added(old @file.hits, @file, times, Stroke {
         ..drilling.stroke_of(said(step), @state()),
         is_repeat: true,
       })
@@ -467,7 +550,7 @@ fn Reader.read_repeat(edit self, repeat: Word, step: [Word]) {
 
   moves = @moves(step, true)
   for done in 0..count {
-    invariant are_added(old @file.hits, @file.hits, done, Stroke {
+    invariant are_added(old @file.hits, @file, done, Stroke {
       ..drilling.stroke_of(said(step), @state()),
       is_repeat: true,
     })

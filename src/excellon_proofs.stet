@@ -14,25 +14,28 @@ spec fn Reader.has_done(self, job: Job) -> Bool { @state() == job.state and @fil
 spec fn Reader.has_obeyed(self, before: Reader, command: [u8]) -> Bool {
   words = drilling.words_of(command) else []
   @state() == before.state().after(command)
-    and are_drilled(before.file.hits, @file.hits, words, @state())
+    and @file.declared.includes(before.file.declared)
+    and are_drilled(before.file.hits, @file, words, @state())
     and are_defined(before.file.tools, @file.tools, drilling.sizes_in(words))
 }
 
 spec fn Reader.has_followed(self, before: Reader, words: [drilling.Word]) -> Bool {
   @state() == before.state().after_codes(words).after_tool(words)
-    and are_drilled(before.file.hits, @file.hits, words, @state())
+    and @file.declared.includes(before.file.declared)
+    and are_drilled(before.file.hits, @file, words, @state())
     and are_defined(before.file.tools, @file.tools, drilling.sizes_in(words))
 }
 
-spec fn are_drilled(before: [Hit], hits: [Hit], words: [drilling.Word], state: State) -> Bool {
-  are_added(before, hits, drilling.count_in(words), drilling.stroke_of(words, state))
+spec fn are_drilled(before: [Hit], file: DrillFile, words: [drilling.Word], state: State) -> Bool {
+  are_added(before, file, drilling.count_in(words), drilling.stroke_of(words, state))
 }
 
-spec fn are_added(before: [Hit], hits: [Hit], count: Int, stroke: Stroke) -> Bool {
+spec fn are_added(before: [Hit], file: DrillFile, count: Int, stroke: Stroke) -> Bool {
+  hits = file.hits
   count >= 0
     and hits.size == before.size + count
     and hits[..before.size] == before
-    and every i in before.size..hits.size { hits[i].records(stroke) }
+    and every i in before.size..hits.size { hits[i].records(stroke, file.declared.notation) }
 }
 
 // A line has at most one size, which is that of a known tool or of a new one.
