@@ -15,11 +15,16 @@ pub spec fn Move.number(self) -> Number? {
   if self is :to(number) | :by(number) { number } else { none }
 }
 
+pub type ToolNumber = Int where it >= 0
+
+// A note is written back out as one comment, where a line break would let it add a hole.
+pub type Note = Text where not it.has('\n') and not it.has('\r')
+
 // One stroke of the drill, which makes one hole.
-pub data Hit { line: Int, tool: Int, x: Move, y: Move, is_repeat: Bool = false }
+pub data Hit { line: Int, tool: ToolNumber, x: Move, y: Move, is_repeat: Bool = false }
 
 // `notes` are the comments before it that say whether holes are plated, which a fabricator needs.
-pub data Tool { line: Int, number: Int, size: Number, notes: List<Text> = [] }
+pub data Tool { line: Int, number: ToolNumber, size: Number, notes: List<Note> = [] }
 
 // Something to tell the user about a line.
 pub data Remark { line: Int, message: Text }
@@ -197,7 +202,7 @@ type Reader {
   file: DrillFile = DrillFile {},
   line: Int = 0,
   tool: Int? = none,
-  notes: List<Text> = [],  // for the next tool that's defined
+  notes: List<Note> = [],  // for the next tool that's defined
   is_in_header: Bool = false,
   mode: Notation? = none,  // as G90, G91 or ICI last set it
   has_ended: Bool = false,

@@ -1,11 +1,11 @@
 // Where a drill file's holes are, when it's read by one convention.
 import ./convention { Convention }
-import ./excellon { DrillFile, Hit, Move, Remark }
+import ./excellon { DrillFile, Hit, Move, Note, Remark, ToolNumber }
 import ./length { Length }
 
 pub data Point { x: Length, y: Length }
-pub data Hole { tool: Int, at: Point }
-pub data Drill { tool: Int, diameter: Length, notes: List<Text> = [] }
+pub data Hole { tool: ToolNumber, at: Point }
+pub data Drill { tool: ToolNumber, diameter: Length, notes: List<Note> = [] }
 pub data Layout { drills: List<Drill>, holes: List<Hole> }
 
 // Says that a layout has exactly the file's holes, in order, each with its tool and in its place.

@@ -1,4 +1,5 @@
 // Exact lengths, in millimetres.
+import ./numerals { numeral }
 
 // Nine places hold any length in inches with up to eight places, so converting never rounds.
 pub type Millimetres = Decimal(9)
@@ -41,11 +42,29 @@ pub fn Unit.length(self, value: Int, decimals: Int) -> Length? {
   Length.of(Millimetres.units(try Int.of(scaled / divisor)))
 }
 
+// Says that a text is a number with a decimal point, whose value is exactly `length`.
+pub spec fn is_exactly(text: [u8], length: Millimetres) -> Bool {
+  opaque
+  numeral(text) is some(written)
+    and written.decimals is some(decimals)
+    and decimals <= 9
+    and written.value * Int(10).power(9 - decimals) == length.units
+}
+
 // Shows every digit that isn't a trailing zero, and at least three places.
 pub fn exact_text(length: Millimetres) -> Text {
+  claim is_exactly(result, length)
+
   var text = length.text()
-  for _ in 3..Millimetres.places {
-    if text.ends_with("0") { _ = text.pop() }
+  proof numerals.nine_places_read_back(length.units)
+  for step in 3..Millimetres.places {
+    invariant is_exactly(text, length),
+      numeral(text) is some(written) and (written.decimals else 0) >= 12 - step
+
+    if text.ends_with("0") {
+      proof numerals.last_zero_may_go(text)
+      text.truncate(text.size - 1)
+    }
   }
 
   text

@@ -1,25 +1,115 @@
 // Writes a layout as an Excellon file that can be read in only one way.
-import ./layout { Layout }
-import ./length { exact_text }
+import ./drilling { Job, State, Stroke, ToolSize, Word, command_on, words_of }
+import ./excellon { ToolNumber }
+import ./layout { Drill, Hole, Layout }
+import ./length { exact_text, is_exactly }
+import ./numerals { are_number_chars }
 
-// Every number has a decimal point, and every hole has both coordinates. The holes stay in order.
+part metric_file_proofs
+
+// Says that a job has just a layout's drills and holes, in order. Each hole has its own tool and
+// both of its coordinates, which are absolute. Every number is exact, and has a decimal point.
+pub spec fn makes(job: Job, layout: Layout) -> Bool {
+  are_sizes_of(job.sizes, layout.drills) and are_strokes_of(job.strokes, layout.holes)
+}
+
+pub spec fn are_sizes_of(sizes: [ToolSize], drills: [Drill]) -> Bool {
+  sizes.size == drills.size and every i in 0..drills.size { is_size_of(sizes[i], drills[i]) }
+}
+
+pub spec fn is_size_of(size: ToolSize, drill: Drill) -> Bool {
+  size.tool == drill.tool and is_exactly(size.diameter, drill.diameter)
+}
+
+pub spec fn are_strokes_of(strokes: [Stroke], holes: [Hole]) -> Bool {
+  strokes.size == holes.size and every i in 0..holes.size { is_stroke_of(strokes[i], holes[i]) }
+}
+
+pub spec fn is_stroke_of(stroke: Stroke, hole: Hole) -> Bool {
+  stroke.tool == hole.tool
+    and stroke.mode == :absolute
+    and not stroke.is_repeat
+    and stroke.x is some(x)
+    and is_exactly(x, hole.at.x)
+    and stroke.y is some(y)
+    and is_exactly(y, hole.at.y)
+}
+
+const opening = "M48\nFMAT,2\nMETRIC\n"
+
 pub fn write(layout: Layout) -> Text {
-  var text = "M48\nFMAT,2\nMETRIC\n"
-  for drill in layout.drills {
-    for note in drill.notes { text.add(";{note}\n") }
-    text.add("{tool_name(drill.tool)}C{exact_text(drill.diameter)}\n")
-  }
+  claim makes(drilling.job_of(result), layout)
+  claim result.starts_with("M48\nFMAT,2\nMETRIC\n")
 
-  text.add("%\nG90\nG05\n")
+  var text: Text = opening
+  proof opening_starts_a_header()
+  add_drills(edit text, layout.drills)
+  proof header_ends(job_in(text))
+  add_line(edit text, "%")
+  add_line(edit text, "G90")
+  add_line(edit text, "G05")
+  add_holes(edit text, layout.holes)
+  proof end_drills_nothing(job_in(text))
+  add_line(edit text, "M30")
+  proof tidy_text_needs_no_cleaning(text)
+  text
+}
+
+fn add_drills(edit text: Text, drills: [Drill]) {
+  proved require is_tidy(text), job_in(text) == header_with([])
+  claim is_tidy(text),
+    job_in(text) == header_with(job_in(text).sizes),
+    are_sizes_of(job_in(text).sizes, drills)
+
+  for done, drill in drills {
+    invariant is_tidy(text), job_in(text) == header_with(job_in(text).sizes)
+    invariant are_sizes_of(job_in(text).sizes, drills[..done])
+
+    spec job = job_in(text)
+    for note in drill.notes {
+      invariant is_tidy(text), job_in(text) == job
+
+      proof comment_does_nothing(job, note)
+      add_line(edit text, ";{note}")
+    }
+
+    diameter = exact_text(drill.diameter)
+    proof tool_is_listed(job, drill, diameter)
+    add_line(edit text, "{tool_name(drill.tool)}C{diameter}")
+  }
+}
+
+fn add_holes(edit text: Text, holes: [Hole]) {
+  proved require is_tidy(text), is_drilling(job_in(text)), job_in(text).strokes == []
+  claim is_tidy(text),
+    job_in(text).sizes == job_in(old text).sizes,
+    are_strokes_of(job_in(text).strokes, holes)
 
   var current_tool: Int? = none
-  for hole in layout.holes {
-    if current_tool != hole.tool { text.add("{tool_name(hole.tool)}\n") }
-    current_tool = hole.tool
-    text.add("X{exact_text(hole.at.x)}Y{exact_text(hole.at.y)}\n")
-  }
+  for done, hole in holes {
+    invariant is_tidy(text), is_drilling(job_in(text)), job_in(text).sizes == job_in(old text).sizes
+    invariant are_strokes_of(job_in(text).strokes, holes[..done])
+    invariant current_tool is none or job_in(text).state.tool == current_tool
 
-  text + "M30\n"
+    if current_tool != hole.tool {
+      proof tool_is_picked(job_in(text), hole.tool)
+      add_line(edit text, tool_name(hole.tool))
+      current_tool = hole.tool
+    }
+
+    (x, y) = (exact_text(hole.at.x), exact_text(hole.at.y))
+    proof hole_is_drilled(job_in(text), hole, x, y)
+    add_line(edit text, "X{x}Y{y}")
+  }
+}
+
+fn add_line(edit text: Text, line: Str) {
+  proved require is_tidy(text), is_one_line(line)
+  claim is_tidy(text), job_in(text) == after_line(job_in(old text), line)
+
+  proof line_is_added(text, line)
+  text.add(line)
+  text.push('\n')
 }
 
 pub fn tool_name(tool: Int) -> Text { "T{tool.zero_pad(2)}" }
