@@ -23,6 +23,9 @@ pub spec data Job {
 
 pub spec fn job_of(text: [u8]) -> Job { job_after(lines_of(text)) }
 
+// The tool of each hole, in order.
+pub spec fn tools_used(text: [u8]) -> List<Int?> { job_of(text).strokes.map(stroke => stroke.tool) }
+
 pub spec fn lines_of(text: [u8]) -> List<List<u8>> {
   plain = (text.strip_prefix("\u{feff}") else text).replace("\r\n", "\n").replace("\r", "\n")
   (plain.strip_suffix("\n") else plain).parts('\n')

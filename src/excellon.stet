@@ -51,8 +51,23 @@ pub spec fn has_point_or_width(number: Number?, full: Int?) -> Bool {
   number is not some(:bare(_, width)) or full == width
 }
 
+// Says that only the sizes with no point have changed, and only if `decimals` is given.
+pub spec fn DrillFile.is_resizing_of(self, before: DrillFile, decimals: DigitCount?) -> Bool {
+  @declared == before.declared
+    and @hits == before.hits
+    and @tools.size == before.tools.size
+    and every i in 0..@tools.size { @tools[i] == before.tools[i].resized(decimals) }
+}
+
+pub spec fn Tool.resized(self, decimals: DigitCount?) -> Tool {
+  (:bare(value, _), some(count)) = (@size, decimals) else return self
+  Tool { ..self, size: :explicit(value, count) }
+}
+
 // Some files write sizes in their own way, such as C035 for 0.035, whatever their coordinates do.
 pub fn DrillFile.set_size_decimals(edit self, decimals: DigitCount) {
+  claim @is_resizing_of(old self, decimals)
+
   for edit tool in @tools {
     if tool.size is :bare(value, _) { tool.size = :explicit(value, decimals) }
   }

@@ -3,6 +3,7 @@ import cli
 import io
 import system
 import ./convention { Convention, DigitCount }
+import ./drilling
 import ./excellon { Remark }
 import ./facts { Board, Facts, Mount, Pitch }
 import ./metric_file
@@ -17,7 +18,27 @@ claim before io.save(_, bytes, _) {
     and bytes == text.bytes
 }
 
-claim before io.save(path, _, _) { last io.is_same_file(_, path) returned false }
+// That verdict is about the file that was read, and the facts and the choice that were given.
+claim before verdict.investigate(file, known, choice) {
+  last cli.read<Options> returned options
+    and last io.read returned original
+    and last excellon.read(text) returned parsed
+    and text.bytes == original.utf8_lossy()
+    and file.is_resizing_of(parsed, options.size_decimals)
+    and known == Facts { board: options.board, mounts: options.mounts, pitches: options.pitches }
+    and choice == options.choose
+}
+
+// From the lines read to the lines written, no hole is lost, added or given another tool.
+claim before io.save(_, bytes, _) {
+  last io.read returned original
+    and drilling.tools_used(bytes) == drilling.tools_used(original.utf8_lossy())
+}
+
+claim before io.save(path, _, _) {
+  last io.read(source) returned _ and last io.is_same_file(source, path) returned false
+}
+
 claim never uses files except [files.read, io.save]
 
 // Infers the units and omitted zeros of an Excellon drill file, and rewrites it in millimetres.
@@ -45,6 +66,8 @@ Options is cli.Cli {
 type Failure = undecided(Text) | bad_input(Text) | write_failed(Text)
 
 fn run(options: Options) {
+  claim if succeeds and options.out is not none { io.save returned _ }
+
   name = options.file.text()
   text = read_input(options)
   var file = excellon.read(text) catch remark { fail Failure.bad_input(located(name, remark)) }
