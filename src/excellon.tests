@@ -148,7 +148,7 @@ test "a comment's ABSOLUTE or INCREMENTAL holds for every hole but a repeat" {
 }
 
 test "a machine setting can't hide a declaration or a hole" {
-  expect refusal(each("FMAT,2,INCH", "FMAT,2METRIC", "ATC,ONX1Y1", "VER,1 T2"))
+  expect refusal(each("FMAT,2,INCH", "FMAT,2METRIC", "ATC,ONX1Y1", "ICI,INCH", "VER,1 T2"))
     == "1: this isn't a drill command that's supported"
   setting = each("FMAT,2", "ATC, ON", "DETECT,OFF", "BLKD", "VER,1.0", "M47", "M47,T2 AT X1Y1")
   expect tools_used("T1C.1\n{setting}\nX1Y1") == [1]

@@ -96,8 +96,15 @@ fn Made.facts(self, has_mounts: Bool) -> Facts {
 }
 
 // Returns whether the board was converted. If it was, every hole and drill has to be exactly right.
-fn converts(made: Made, style: Style, zeros: Zeros, facts: Facts, choice: Str? = none) -> Bool {
-  file = excellon.read(made.text(style, zeros))
+fn converts(
+  made: Made,
+  style: Style,
+  zeros: Zeros,
+  facts: Facts,
+  choice: Str? = none,
+  heading: Str = "",
+) -> Bool {
+  file = excellon.read(heading + made.text(style, zeros))
   :convert(trial, _) = verdict.investigate(file, facts, choice.map(named)).verdict else return false
   written = layout_of(metric_file.write(trial.layout), "mm")
   expect written.drills.map(drill => drill.diameter)
@@ -129,6 +136,59 @@ test "the board's size alone usually finds the convention, and never a wrong one
   }
 
   expect converted > 10
+}
+
+test "the order of the board's sides, or of its mounting holes, changes no verdict" (
+  seed: u32,
+  style: Style,
+  zeros: Zeros,
+  has_mounts: Bool,
+) {
+  made = make_board(seed)
+  (file, facts) = (excellon.read(made.text(style, zeros)), made.facts(has_mounts))
+  turned = Facts {
+    board: facts.board.map(board => Board { width: board.height, height: board.width }),
+    mounts: facts.mounts.reversed(),
+  }
+
+  failures = [facts, turned].map(
+    known => verdict.investigate(file, known, none).evidence.trials.map(trial => trial.failed)
+  )
+  expect failures[0] == failures[1]
+}
+
+// The three ways to declare a whole convention.
+fn declarations_of(style: Style, zeros: Zeros) -> List<Text> {
+  unit = if style.name.starts_with("inch") { "INCH" } else { "METRIC" }
+  counts = style.name.split('_').filter_map(part => part.to_int())
+  (whole, decimals) = (counts[0], counts[1])
+  (kept, phrase) = match zeros {
+    :leading => ("TZ", "suppress leading zeros")
+    :trailing => ("LZ", "suppress trailing zeros")
+    :padded => ("TZ", "keep zeros")
+  }
+
+  [
+    "{unit},{kept},{"0".repeat(whole)}.{"0".repeat(decimals)}\n",
+    ";FILE_FORMAT={whole}:{decimals}\n{unit},{kept}\n",
+    ";FORMAT=\{{whole}:{decimals}/ absolute / {unit} / {phrase}}\n",
+  ]
+}
+
+test "a declared board comes back exactly, given another board's facts" (
+  seeds: (u32, u32),
+  style: Style,
+  zeros: Zeros,
+) {
+  for heading in declarations_of(style, zeros) {
+    expect converts(
+      make_board(seeds.0),
+      style,
+      zeros,
+      make_board(seeds.1).facts(true),
+      heading: heading,
+    )
+  }
 }
 
 const every_feature =

@@ -154,3 +154,33 @@ test "a comment that declares incremental coordinates is followed in full" with 
         + "X5.080Y5.080\nX15.240Y5.080\nX30.480Y5.080\nX50.800Y5.080\nM30\n"
   })
 }
+
+test "the evidence shows the pitches, unshifted mounting holes and unreadable conventions"
+    with scenarios {
+  with_tool(() => {
+    write_file("in", "INCH,TZ\nT1C.04\nX100000Y2000\nX101000\nM30\n")
+    expect run_command("in --mount 10,0.2in --pitch 0.1in").stdout.ends_with("""
+      Pitches:         2.540mm
+
+      convention             drills (mm)     span (mm)  mounts   at a pitch  fails
+      inch-2.4-omit-leading  1.016 to 1.016  2.54 x 0   found    1 of 1      nothing
+      inch-2.5-omit-leading  1.016 to 1.016  0.254 x 0  missing  0 of 1      mounts
+      inch-2.3-omit-leading  -               -          -        -           digits (line 3)
+
+      mounts:  the mounting holes aren't there
+      digits:  a number doesn't fit this convention
+
+      """)
+  })
+}
+
+test "if no usual convention can read a file, another can still be chosen" with scenarios {
+  with_tool(() => {
+    write_file("in", "T1C.8\nX123456789Y1\nM30\n")
+    run = run_command("in -o out")
+    expect run.exit_code == 1 and read_file("out") is none
+    expect run.stdout.starts_with("Undecided: no convention fits.")
+    expect run_command("in -o out --choose mm-3.6-omit-leading").exit_code == 0
+    expect (read_file("out") else "").contains("\nX123.456789Y0.000001\n")
+  })
+}

@@ -45,3 +45,29 @@ test "only a clear lead counts" {
   expect not Spacing { gaps: 31, matches: 3 }.clearly_beats(Spacing { gaps: 31, matches: 0 })
   expect not Spacing { gaps: 30, matches: 20 }.clearly_beats(Spacing { gaps: 30, matches: 10 })
 }
+
+test "each common pitch is matched to within 0.015 mm" {
+  pitch: Length = each(1.27, 2, 2.5, 2.54, 3.5, 3.96, 5, 5.08, 7.5, 7.62)
+  error: Length = each(-0.016, -0.015, 0.015, 0.016)
+  points = [Point { x: 0, y: 0 }, Point { x: pitch + error, y: 0 }]
+  expect measure(points, common_pitches).matches == Int(error.abs() == 0.015)
+}
+
+type Cell = Int where -2 <= it <= 3
+
+test "the gaps agree with looking along the row and the column of every place" (
+  cells: List<(Cell, Cell)>,
+) {
+  var gaps = List<Int>()
+  for (x, y) in Set.of(cells) {
+    right = cells.filter(cell => cell.1 == y and cell.0 > x).map(cell => cell.0 - x).min()
+    above = cells.filter(cell => cell.0 == x and cell.1 > y).map(cell => cell.1 - y).min()
+    for nearest in [right, above] {
+      if nearest is some(gap) { gaps.push(gap) }
+    }
+  }
+
+  step: Length = 1
+  expect measure(cells.map(((x, y)) => Point { x: step * x, y: step * y }), [2, 3])
+    == Spacing { gaps: gaps.size, matches: gaps.count(gap => gap is 2 | 3) }
+}
