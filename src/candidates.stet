@@ -52,6 +52,8 @@ pub fn for_file(file: DrillFile) -> List<Convention> {
   }
 
   widths = bare_widths(file)
+
+  // Each rival that can read the file has a stand-in of the kind that for_unit lists.
   prove every rival: Convention {
     every reading: Layout {
       if is_open(file, rival) and is_reading_of(reading, file, rival) {
@@ -65,6 +67,7 @@ pub fn for_file(file: DrillFile) -> List<Convention> {
   for_unit(file, :inch, widths) + for_unit(file, :mm, widths)
 }
 
+// A convention needs a trial of its own if its format and its zeros make a difference to the file.
 spec fn is_needed(file: DrillFile, convention: Convention) -> Bool {
   is_open(file, convention)
     and (convention.format is none) == file.has_only_width(none)

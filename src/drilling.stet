@@ -45,9 +45,9 @@ pub spec fn Job.after(self, command: [u8]) -> Job {
   }
 }
 
-pub const padding = ascii_set(" \t\u{0}\u{c}\u{1a}")
-pub const spaces = ascii_set(" \t\n\r\u{c}")
-pub const number_chars = ascii_set("+-.0123456789")
+const padding = ascii_set(" \t\u{0}\u{c}\u{1a}")
+const spaces = ascii_set(" \t\n\r\u{c}")
+const number_chars = ascii_set("+-.0123456789")
 
 pub spec fn command_on(line: [u8]) -> [u8] { in_capitals(line.trim_chars(padding).cut(';').0) }
 

@@ -301,10 +301,4 @@ proof fn spacing_completes_judging(
     check_rules.is_plausible(compared[i].convention, compared[i].layout, file, facts)
       == every check in alone[i].failed { check_rules.is_overlooked(check, file) }
   }
-
-  prove every own: Spacing {
-    is_beaten(own, alone, file) == check_rules.is_outspaced(own, compared, file, facts)
-  }
-
-  prove every trial in alone { not trial.failed.has(:spacing) }
 }

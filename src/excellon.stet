@@ -240,6 +240,8 @@ fn read_lines(text: Str) -> Reader {
   var reader = Reader {}
   for line in text.split('\n') {
     invariant 0 <= reader.line <= lines.size, _rest.remaining() == lines[reader.line..]
+
+    // The reader has just the holes, the tools and the declarations of the lines so far.
     invariant reader.has_done(drilling.job_after(lines[..reader.line]))
     invariant every all: Declared {
       all.includes(reader.file.declared)
@@ -453,16 +455,7 @@ fn Reader.read_codes(edit self, codes: [Word]) {
     }
   }
 
-  for done, code in codes {
-    invariant @state() == (old self).state().after_codes(said(codes)[..done])
-    invariant done == 0 or not drilling.sets_origin(said(codes))
-    invariant every all: Declared {
-      all.includes(@file.declared)
-        == (all.includes(old @file.declared) and statements.keeps_words(all, said(codes)[..done]))
-    }
-
-    @read_code(code)
-  }
+  for code in codes { @read_code(code) }
 }
 
 fn Reader.read_code(edit self, code: Word) {
@@ -517,10 +510,7 @@ fn Reader.size_among(self, settings: [Word]) -> Number? {
   }
 
   var size: Number? = none
-  for done, setting in settings {
-    invariant is_size_among(size, said(settings)[..done])
-    invariant every i in 0..done { drilling.is_tool_setting(settings[i].letter) }
-
+  for setting in settings {
     match setting.letter {
       'C' if size is none or size == @number(setting) => size = @number(setting)
       'B' | 'F' | 'H' | 'S' | 'Z' => {}  // feeds, speeds, tool life and depth
@@ -585,10 +575,7 @@ fn Reader.moves(self, words: [Word], is_relative: Bool) -> (Move, Move) {
   }
 
   var x = Move.same, y = Move.same
-  for done, word in words {
-    invariant are_coordinates(said(words)[..done]),
-      are_moves_of((x, y), said(words)[..done], is_relative)
-
+  for word in words {
     move: Move = if is_relative { :by(@number(word)) } else { :to(@number(word)) }
     match word.letter {
       'X' if x is :same => x = move

@@ -86,9 +86,6 @@ proof fn first_word_is_apart(words: [drilling.Word], rest: [drilling.Word]) {
     value_of(words, letter)
       == (value_of(rest, letter)
         else if words[0].letter == letter { some(words[0].value) } else { none })
-  } by {
-    prove words == [words[0]] + rest
-    later_word_wins([words[0]], rest, letter)
   }
 }
 
@@ -118,6 +115,7 @@ proof fn parts_are_independent(
     if letter is 'R' | 'X' | 'Y' { value_of(words, letter) == value_of(position, letter) }
   }
 
+  // Add the tool to the codes, and then the position to both.
   only_codes_count(state, codes, tool)
   only_codes_count(state, codes + tool, position)
   prove every letter: Char {

@@ -24,7 +24,6 @@ pub proof fn zeros_may_be_added(unit: Unit, value: Int, decimals: Int, zeros: In
   claim unit.amounts_to(value * Int(10).power(zeros), decimals + zeros, length)
       == unit.amounts_to(value, decimals, length) by {
     power_of_sum(10, decimals, zeros)
-    cases zeros
   }
 }
 

@@ -26,7 +26,6 @@ proof fn tidy_text_needs_no_cleaning(text: [u8]) {
   require is_tidy(text)
   claim drilling.job_of(text) == job_in(text), text.starts_with(opening)
 
-  prove text.strip_prefix("\u{feff}") is none
   prove text.find_bytes("\r\n") is none, text.find_bytes("\r") is none
 }
 
@@ -36,27 +35,17 @@ proof fn line_is_added(text: [u8], line: [u8]) {
 
   spec body = text[..text.size - 1]
   prove (text + line + "\n").strip_suffix("\n") == body + ['\n'] + line
-  parts_join(body, '\n', line)
 }
 
 proof fn is_its_own_command(line: [u8]) {
   require every byte in line { '%' <= byte <= 'Z' and byte != ';' }
   claim command_on(line) == line, is_one_line(line)
-
-  prove line.trim_chars(drilling.padding) == line, line.cut(';').0 == line, line.trim() == line
 }
 
 proof fn word_comes_first(letter: u8, value: [u8], rest: [u8], more: [Word]) {
   require 'A' <= letter <= 'Z', are_number_chars(value)
   require rest.size == 0 or 'A' <= rest[0] <= 'Z', words_of(rest) == more
   claim words_of([letter] + value + rest) == [Word { letter: Char(letter), value }] + more
-
-  prove ([letter] + value + rest)[1..] == value + rest
-  prove (value + rest).trim_start_chars(drilling.spaces) == value + rest
-  prove rest.size == 0 or (value + rest)[value.size] == rest[0]
-  prove (value + rest).skip(0, drilling.number_chars) == value.size
-  prove (value + rest)[..value.size] == value, (value + rest)[value.size..] == rest
-  prove rest.trim_start_chars(drilling.spaces) == rest
 }
 
 proof fn one_word(letter: u8, value: [u8]) {
@@ -66,7 +55,6 @@ proof fn one_word(letter: u8, value: [u8]) {
   claim is_one_line(line), words_of(command_on(line)) == [Word { letter: Char(letter), value }]
 
   is_its_own_command([letter] + value)
-  word_comes_first(letter, value, [], [])
 }
 
 proof fn two_words(first: u8, value: [u8], second: u8, other: [u8]) {
@@ -81,7 +69,6 @@ proof fn two_words(first: u8, value: [u8], second: u8, other: [u8]) {
       == [Word { letter: Char(first), value }, Word { letter: Char(second), value: other }]
 
   is_its_own_command([first] + value + [second] + other)
-  word_comes_first(second, other, [], [])
   word_comes_first(first, value, [second] + other, [Word { letter: Char(second), value: other }])
 }
 
@@ -90,12 +77,6 @@ proof fn opening_starts_a_header() {
 
   parts_join("M48", '\n', "FMAT,2")
   parts_join("M48\nFMAT,2", '\n', "METRIC")
-  one_word('M', "48")
-  is_its_own_command("FMAT,2")
-  is_its_own_command("METRIC")
-  prove words_of("FMAT,2") is none, words_of("METRIC") is none
-  prove drilling.job_after(["M48"]) == header_with([])
-  prove drilling.job_after(["M48", "FMAT,2"]) == header_with([])
   prove drilling.job_after(["M48", "FMAT,2", "METRIC"]) == header_with([])
 }
 
@@ -114,12 +95,7 @@ proof fn end_drills_nothing(job: Job) {
   one_word('M', "30")
 }
 
-proof fn comment_does_nothing(job: Job, note: [u8]) {
-  claim after_line(job, ";" + note) == job
-
-  prove (";" + note).trim_chars(drilling.padding).starts_with(";")
-  prove command_on(";" + note) == []
-}
+proof fn comment_does_nothing(job: Job, note: [u8]) { claim after_line(job, ";" + note) == job }
 
 proof fn tool_is_listed(job: Job, drill: Drill, diameter: [u8]) {
   require job.state.is_in_header, is_exactly(diameter, drill.diameter)

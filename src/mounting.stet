@@ -42,6 +42,8 @@ pub fn find(mounts: [Mount], points: [Point]) -> Shift? {
   claim if result is some(shift) { are_at(mounts, shift.x, shift.y, points, 0.1) }
 
   sorted = points.sorted_by(point => (strip_of(point.x), point.y))
+
+  // Sorting neither loses a match nor makes one.
   proof order_is_ignored(mounts, mounts, points, sorted)
   proof order_is_ignored(mounts, mounts, sorted, points)
   find_in_sorted(mounts, sorted)
@@ -57,9 +59,6 @@ pub proof fn order_is_ignored(
   require is_permutation(mounts, reordered), is_permutation(points, redrilled)
   claim if are_among(mounts, points) { are_among(reordered, redrilled) }
 
-  prove every point in points { redrilled.has(point) }
-  prove every mount in mounts { reordered.has(mount) }
-  prove every mount in reordered { mounts.has(mount) }
   prove every x: Millimetres {
     every y: Millimetres {
       if are_at(mounts, x, y, points, 0.1) { are_at(reordered, x, y, redrilled, 0.1) }
@@ -97,10 +96,6 @@ proof fn loose_search_misses_nothing(first: Mount, mounts: [Mount], points: [Poi
           are_at(mounts, point.x - first.at.x, point.y - first.at.y, points, 0.2)
         }
       }
-    }
-  } by {
-    if points.first_where(each => is_at(each, first.at.x + x, first.at.y + y, 0.1)) is some(near) {
-      prove are_at(mounts, near.x - first.at.x, near.y - first.at.y, points, 0.2)
     }
   }
 }

@@ -28,11 +28,6 @@ pub spec fn are_number_chars(text: [u8]) -> Bool {
 pub proof fn has_number_chars(text: [u8]) {
   require numeral(text) is not none
   claim are_number_chars(text)
-
-  spec unsigned = if text.starts_with("-") or text.starts_with("+") { text[1..] } else { text }
-  cut_is(unsigned, '.')
-  prove are_digits(unsigned.cut('.').0), are_digits(unsigned.cut('.').1 else [])
-  prove are_number_chars(unsigned)
 }
 
 proof fn digits_join(front: [u8], back: [u8]) {
@@ -52,7 +47,6 @@ proof fn parts_read_back(sign: [u8], whole: [u8], fraction: [u8]) {
     decimals: fraction.size,
   }
 
-  prove (sign + whole + "." + fraction)[sign.size..] == whole + "." + fraction
   prove (whole + "." + fraction).find('.') == whole.size
 }
 
@@ -82,11 +76,7 @@ pub proof fn last_zero_may_go(text: [u8]) {
     spec whole = text[sign.size..].cut('.').0
     spec fraction = text[sign.size..].cut('.').1 else []
     spec kept = fraction[..fraction.size - 1]
-    cut_is(text[sign.size..], '.')
     prove text == sign + whole + "." + fraction
-    prove are_digits(whole), are_digits(fraction), fraction == kept + "0"
-    prove text[..text.size - 1] == sign + whole + "." + kept
     parts_read_back(sign, whole, kept)
-    digits_join(whole + kept, "0")
   }
 }

@@ -3,7 +3,7 @@
 import ./declared { Declared }
 import ./drilling { Word }
 
-// It also has nothing else, but that KEEP ZEROS with no other word on zeros means none are omitted.
+// Says also that `declared` has nothing more, apart from what KEEP ZEROS implies.
 pub spec fn are_read_from(text: [u8], declared: Declared) -> Bool {
   keeps_text(declared, text)
     and (if declared.keeps_zeros { declared.omitted is not none })

@@ -124,20 +124,6 @@ proof fn rivals_are_ruled_out(winner: Layout, trials: [Trial], file: DrillFile, 
   }
 
   claim has_no_rival(winner, trials, file, facts)
-
-  prove every trial in trials {
-    if trial.layout != winner {
-      is_ruled_out(trial.convention, trial.layout, trials, file, facts)
-    }
-  }
-
-  prove every rival: Convention {
-    every reading: Layout {
-      if is_ruled_out(candidates.stand_in(file, rival), reading, trials, file, facts) {
-        is_ruled_out(rival, reading, trials, file, facts)
-      }
-    }
-  }
 }
 
 fn try_all(file: DrillFile, facts: Facts, choice: Convention?) -> (List<Convention>, Evidence) {
@@ -155,7 +141,6 @@ fn try_all(file: DrillFile, facts: Facts, choice: Convention?) -> (List<Conventi
     }
   } by {
     candidates.stand_in_reads_alike(file, rival, reading)
-    prove conventions.has(candidates.stand_in(file, rival))
   }
 
   (conventions, gathered)
