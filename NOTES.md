@@ -8,6 +8,8 @@
   their origin anywhere. So the board's size is compared with the span of the holes.
 - **May a person's choice override a declaration?** We take "always outranks" to mean no. A wrong
   declaration has to be corrected in the file.
+- **Which wins, a comment's `INCREMENTAL` or a `G90`?** Both are declarations, so we refuse a hole
+  that they disagree about. The same goes for `ABSOLUTE` and `G91`.
 - **What if no convention fits?** We write nothing until one is chosen, as for a tie. That includes
   a file that declares only part of its convention, such as `INCH,LZ`.
 - **Do the plant's files have slots, routes, patterns or a moved origin?** The spec speaks only of

@@ -43,9 +43,10 @@ option, and 3 if it couldn't write. Slots, routes and step-and-repeat patterns a
 ## How it decides
 
 What the file declares is always followed: `INCH`, `METRIC`, `M71`, `M72`, `LZ`, `TZ`, `000.000`,
-and the comments `;FILE_FORMAT=2:4` and `;FORMAT={…}`. If that leaves nothing to guess, the file is
-converted, and evidence against it is only a warning. Otherwise it tries what's left of inch 2.3 to
-2.5 and mm 3.2 to 4.4, with either kind of zeros omitted. A guess has to pass every check:
+and the comments `;FILE_FORMAT=2:4` and `;FORMAT={…}`. If one of those can't be read in full, the
+file is refused. If they leave nothing to guess, the file is converted, and evidence against it is
+only a warning. Otherwise it tries what's left of the usual conventions: inch 2.3 to 2.5 and mm 3.2
+to 4.4, with either kind of zeros omitted. A guess has to pass every check:
 
 | Check | A reading fails if |
 |-|-|
@@ -62,19 +63,38 @@ the best evidence that you can give.
 
 ## What's proved, and what's tested
 
-Proved, starting from the tools, holes and declarations that were read from the file:
-- The convention that's converted agrees with the declarations. If they give the unit, the digits
-  and the zeros, or you choose a convention, the result is never a tie or another convention.
-- Unless you choose, a reading is converted only if every reading that passed the checks has the
-  same holes and drills. No file is saved but the one made from that reading.
-- The converted reading has the same count of holes, in order, each with its tool. A missing
-  coordinate repeats the previous one, and each tool's count is exact.
-- Turning inches into millimetres rounds nothing.
+Proved, from the bytes that are read to the bytes that are saved:
+- **Declarations.** None in the forms above is lost or made up, and the convention that's converted
+  agrees with them all. If they give the unit, the digits and the zeros, or you choose a convention,
+  the result is never a tie or another convention.
+- **Holes.** The converted file's lines drill as many holes as the original's, in the same order,
+  each with the same tool. A missing coordinate repeats the previous one, and steps add up.
+- **Numbers.** A number's point is where it falls once the omitted zeros are put back. Each position
+  and size is written in millimetres, with a point and with nothing rounded. Each hole is written
+  with both coordinates, and they're absolute.
+- **Ties.** Every usual convention that the file allows, and that can read it, is tried, or else
+  one that reads it alike. Unless you choose, a reading is converted only if each of those gives the
+  same holes and drills, or fails a check. No file is saved but the one made from that reading.
+- **Checks.** A reading fits just if it passes the checks above, apart from those that NOTES.md
+  excuses. The board and spread checks ignore which side of the board you give first, and the mounts
+  check ignores the order of the mounting holes.
+- **No needless doubt.** A tie has two different readings that fit, and "no convention fits" means
+  that none did. Once a file with holes has been read, it isn't refused if your choice is allowed
+  and can read it, or, with no choice, if an allowed usual convention can.
 
-Only tested: reading the file's text, finding where a number's point belongs, which conventions are
-tried, the checks themselves, that a good file isn't refused, and the text of the converted file and
-the report. The tests write made-up boards in every usual convention and compare each hole that
-comes back, and convert a panel of 200,000 holes.
+Where the proofs stop:
+- They take the meaning of a file's text from `src/drilling.stet`, `src/statements.stet` and
+  `src/numerals.stet`, and the checks from `src/check_rules.stet`. Those are our own account of
+  Excellon, and haven't been compared with a real machine or real files.
+- A comment in any other form isn't a declaration to them.
+- They don't say that a guess is right, or that a run can't crash.
 
-Checked on every run: the output isn't the original file. The program can read and write only the
-two files that you name.
+Only tested: which lines are refused, and so that a good file's text is accepted; counting the gaps
+for the spacing check; reading the options; keeping the comments about plating; and the text of the
+report and its warnings, though the counts by tool behind it are proved. The tests also write
+made-up boards in every usual convention and compare each hole that comes back, damage files to
+look for crashes, cut the power during a save, and convert a panel of 200,000 holes.
+
+Checked on every run: the output isn't the original file, and it's proved that nothing is saved
+without that check. A comment that's kept has no line break. The program can read and write only
+the two files that you name.
