@@ -69,9 +69,9 @@ Proved, from the bytes that are read to the bytes that are saved:
   the result is never a tie or another convention.
 - **Holes.** The converted file's lines drill as many holes as the original's, in the same order,
   each with the same tool. A missing coordinate repeats the previous one, and steps add up.
-- **Numbers.** A number's point is where it falls once the omitted zeros are put back. Each position
-  and size is written in millimetres, with a point and with nothing rounded. Each hole is written
-  with both coordinates, and they're absolute.
+- **Numbers.** A number's point is where it falls once the omitted zeros are put back, or for a
+  size, where `--size-decimals` says. The converted file begins by declaring `METRIC`, and gives
+  each size and both absolute coordinates of each hole with a point, and with nothing rounded.
 - **Ties.** Every usual convention that the file allows, and that can read it, is tried, or else
   one that reads it alike. Unless you choose, a reading is converted only if each of those gives the
   same holes and drills, or fails a check. No file is saved but the one made from that reading.
@@ -86,6 +86,9 @@ Where the proofs stop:
 - They take the meaning of a file's text from `src/drilling.stet`, `src/statements.stet` and
   `src/numerals.stet`, and the checks from `src/check_rules.stet`. Those are our own account of
   Excellon, and haven't been compared with a real machine or real files.
+- That account ignores any command but those for holes, tools, modes and declarations. So it's only
+  tested that a slot or a hole after `M30` is refused, and that the converted file ends with its one
+  `M30` and has no stray command or second declaration.
 - A comment in any other form isn't a declaration to them.
 - They don't say that a guess is right, or that a run can't crash.
 
