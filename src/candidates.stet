@@ -37,10 +37,20 @@ pub proof fn stand_in_reads_alike(file: DrillFile, convention: Convention, readi
   claim is_reading_of(reading, file, stand_in(file, convention))
 }
 
-// There's just one candidate if the file's declarations leave nothing to guess.
+pub spec fn leaves_nothing_to_guess(file: DrillFile) -> Bool {
+  file.declared.unit is not none and has_known_format(file)
+}
+
+// Says that the file declares its digits and its zeros, wherever they make a difference to it.
+spec fn has_known_format(file: DrillFile) -> Bool {
+  if file.has_only_width(none) { return true }
+  digits = file.declared.digits else return false
+  file.declared.omitted is not none or file.has_only_width(digits.whole + digits.decimals)
+}
+
 pub fn for_file(file: DrillFile) -> List<Convention> {
   claim every convention in result { is_open(file, convention) }
-  claim if file.declared.is_complete() { result.size == 1 }
+  claim (result.size == 1) == leaves_nothing_to_guess(file)
 
   // An open convention is left out only if it can't read the file, or another reads it alike.
   claim every rival: Convention {
@@ -90,7 +100,8 @@ spec fn are_widths_of(widths: Set<Int>, file: DrillFile) -> Bool {
 fn for_unit(file: DrillFile, unit: Unit, widths: Set<Int>) -> List<Convention> {
   proved require are_widths_of(widths, file)
   claim every convention in result { is_open(file, convention) }
-  claim if file.declared.is_complete() { result.size == Int(file.declared.unit == unit) }
+  claim (result.size > 0) == ((file.declared.unit else unit) == unit)
+  claim if result.size > 0 { (result.size == 1) == has_known_format(file) }
   claim every needed: Convention {
     if is_needed(file, needed) and needed.unit == unit { result.has(needed) }
   }
@@ -101,6 +112,7 @@ fn for_unit(file: DrillFile, unit: Unit, widths: Set<Int>) -> List<Convention> {
   var candidates = List<Convention>()
   counts = possible_digits(file, unit)
   for done, digits in counts {
+    invariant candidates.size >= done
     invariant every needed: Format {
       if is_needed(file, Convention { unit, format: needed })
           and counts[..done].has(needed.digits) {

@@ -71,6 +71,13 @@ pub fn investigate(file: DrillFile, facts: Facts, choice: Convention?) -> Findin
     result.verdict is :convert(trial, _) and (choice else trial.convention) == trial.convention
   }
 
+  // A guess is never passed off as a choice or a declaration, which needn't pass the checks.
+  claim if succeeds {
+    (result.verdict is :convert(_, :chosen)) == (choice is not none)
+      and (result.verdict is :convert(_, :declared))
+        == (choice is none and candidates.leaves_nothing_to_guess(file))
+  }
+
   // Every open reading is tried, and fits just if it passes the checks.
   claim if succeeds { covers_every_rival(result.evidence.trials, file) }
   claim if succeeds { are_judged_rightly(result.evidence.trials, file, facts) }
