@@ -75,3 +75,9 @@ test "no guess overrules a comment's KEEP ZEROS or DECIMAL" {
 
   expect outcome("{decimal}\nT1C.1\nX1.25Y0") == "declared inch"
 }
+
+test "a reading that's ruled out can't break a tie between two that fit" {
+  // These two have 1 and 2 gaps at a pitch. Inch 2.5 has 3, but is far too small for the board.
+  row = "TZ\nT1C400\nX10000Y10000\nX20000\nX30000\nX40000\nX42500\nX45000\nX46000\nY30700\nM30"
+  expect outcome(row, facts_of("4x3in")) == "tie inch-2.4-omit-leading mm-3.3-omit-leading"
+}
