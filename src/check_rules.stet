@@ -24,7 +24,7 @@ pub spec fn are_judged_rightly(trials: [Trial], file: DrillFile, facts: Facts) -
   }
 }
 
-// Says that a reading fails a check that isn't excused.
+// Says that a reading fails a check that isn't excused, or that one that fits is clearly better.
 pub spec fn is_ruled_out(
   convention: Convention,
   reading: Layout,
@@ -36,8 +36,12 @@ pub spec fn is_ruled_out(
     fails_alone(check, convention, reading, file, facts) and not is_excused(check, file)
   })
     or any own in trials {
-      own.layout == reading and is_outspaced(own.measures.spacing, trials, file, facts)
+      own.layout == reading and trails_one_that_fits(own.measures.spacing, trials)
     }
+}
+
+pub spec fn trails_one_that_fits(own: Spacing, trials: [Trial]) -> Bool {
+  any leader in trials { leader.fits and leads(leader.measures.spacing, own) }
 }
 
 // Says that a reading fails a check, whatever the other readings are.

@@ -89,7 +89,8 @@ pub fn investigate(file: DrillFile, facts: Facts, choice: Convention?) -> Findin
     }
   }
 
-  // So a tie never becomes a guess: a check rules out any other way of placing the holes.
+  // So a tie never becomes a guess. Any other way of placing the holes fails a check by itself, or
+  // has far worse spacing than the very reading that's converted.
   claim if succeeds and choice is none and result.verdict is :convert(trial, _) {
     has_no_rival(trial.layout, result.evidence.trials, file, facts)
   }
