@@ -44,6 +44,8 @@
 - The common pitches are 1.27, 2, 2.5, 2.54, 3.5, 3.96, 5, 5.08, 7.5 and 7.62 mm, to within 0.015 mm,
   between neighbours in a row or a column. To beat another reading, one needs at least three such
   gaps, and a tenth of all its gaps.
+- A rival in the spacing check has to pass the other checks. One that fails only spread, or drills
+  where a size has no point, counts just if it beats every reading that passes. Then nothing fits.
 - A missing coordinate on the first hole is 0, with a warning. A missing `M30` gets a warning too.
 - Repeats (`R3X100`) and incremental coordinates are written out as separate, absolute holes.
 - A place that's drilled twice stays two holes. A tool that's never used is kept, with a count of 0.

@@ -56,7 +56,7 @@ to 4.4, with either kind of zeros omitted. A guess has to pass every check:
 | board | the holes span more than the board |
 | mounts | the mounting holes aren't among the holes |
 | spread | the holes span under a quarter of the board each way, and no mounting holes were given |
-| spacing | another plausible reading has over twice as many neighbouring holes at a common pitch |
+| spacing | a rival reading has over twice as many neighbouring holes at a common pitch |
 
 These checks are rules of thumb, and wrong facts can lead to a wrong guess. Two mounting holes are
 the best evidence that you can give.

@@ -122,10 +122,39 @@ spec fn has_exact_sizes(file: DrillFile) -> Bool {
   every tool in file.tools { tool.size is :explicit(_, _) }
 }
 
-// Says that a plausible reading has far more gaps at a common pitch than `own` has.
+// Says that a reading that competes has far more gaps at a common pitch than `own` has.
 pub spec fn is_outspaced(own: Spacing, trials: [Trial], file: DrillFile, facts: Facts) -> Bool {
   any rival in trials {
-    leads(rival.measures.spacing, own) and is_plausible(rival.convention, rival.layout, file, facts)
+    leads(rival.measures.spacing, own) and competes(rival, trials, file, facts)
+  }
+}
+
+pub spec fn competes(rival: Trial, trials: [Trial], file: DrillFile, facts: Facts) -> Bool {
+  if passes_alone(rival, file, facts) { return true }
+  is_plausible(rival.convention, rival.layout, file, facts) and every other in trials {
+    if passes_alone(other, file, facts) { leads(rival.measures.spacing, other.measures.spacing) }
+  }
+}
+
+pub spec fn passes_alone(trial: Trial, file: DrillFile, facts: Facts) -> Bool {
+  every check: Check {
+    if fails_alone(check, trial.convention, trial.layout, file, facts) { is_excused(check, file) }
+  }
+}
+
+// If anything fits, then so does the best of the readings that lead `own`.
+pub proof fn a_leader_fits(own: Spacing, trials: [Trial], file: DrillFile, facts: Facts) {
+  require are_judged_rightly(trials, file, facts), any trial in trials { trial.fits }
+  require is_outspaced(own, trials, file, facts)
+  claim trails_one_that_fits(own, trials)
+
+  spec leaders =
+    trials.filter(trial => passes_alone(trial, file, facts) and leads(trial.measures.spacing, own))
+  prove leaders.size > 0
+  if leaders.max_by(trial => trial.measures.spacing.matches) is some(best) {
+    prove trials.has(best), passes_alone(best, file, facts)
+    prove not is_outspaced(best.measures.spacing, trials, file, facts)
+    prove best.fits
   }
 }
 

@@ -249,15 +249,24 @@ fn inconclusive_checks(file: DrillFile) -> List<Check> {
   if file.has_bare_sizes() { [:spread, :drills] } else { [:spread] }
 }
 
-// A reading that failed only `overlooked` checks still competes. If it has the best spacing, the
-// evidence disagrees with itself, so nothing fits and the user decides.
+// A reading that failed only `overlooked` checks can't choose among those that fit. But if it beats
+// them all, the evidence disagrees with itself, so nothing fits and the user decides.
+fn is_contender(trial: Trial, alone: [Trial], file: DrillFile) -> Bool {
+  claim result == contends(trial, alone, file)
+
+  if trial.fits { return true }
+  overlooked = settled_by_declaration(file) + inconclusive_checks(file)
+  trial.failed.all(check => overlooked.has(check))
+    and alone.all(
+      other => not other.fits or trial.measures.spacing.clearly_beats(other.measures.spacing)
+    )
+}
+
 fn compare_spacings(edit trials: List<Trial>, file: DrillFile) {
   claim are_compared(old trials, trials, file)
 
-  overlooked = settled_by_declaration(file) + inconclusive_checks(file)
-  rivals = trials
-    .filter(trial => trial.failed.all(check => overlooked.has(check)))
-    .map(trial => trial.measures.spacing)
+  rivals =
+    trials.filter(trial => is_contender(trial, trials, file)).map(trial => trial.measures.spacing)
   for edit trial in trials {
     if rivals.any(rival => rival.clearly_beats(trial.measures.spacing)) {
       trial.failed.push(:spacing)
@@ -282,9 +291,19 @@ spec fn is_compared(alone: Trial, compared: Trial, has_lost: Bool) -> Bool {
 
 spec fn is_beaten(own: Spacing, alone: [Trial], file: DrillFile) -> Bool {
   any rival in alone {
-    check_rules.leads(rival.measures.spacing, own)
-      and every check in rival.failed { check_rules.is_overlooked(check, file) }
+    check_rules.leads(rival.measures.spacing, own) and contends(rival, alone, file)
   }
+}
+
+spec fn contends(rival: Trial, alone: [Trial], file: DrillFile) -> Bool {
+  opaque
+  if rival.fits { return true }
+  (every check in rival.failed { check_rules.is_overlooked(check, file) })
+    and every other in alone {
+      if other.fits {
+        check_rules.leads(rival.measures.spacing, other.measures.spacing)
+      }
+    }
 }
 
 proof fn spacing_completes_judging(
@@ -300,5 +319,13 @@ proof fn spacing_completes_judging(
   prove every i in 0..alone.size {
     check_rules.is_plausible(compared[i].convention, compared[i].layout, file, facts)
       == every check in alone[i].failed { check_rules.is_overlooked(check, file) }
+  }
+
+  prove every i in 0..alone.size {
+    check_rules.passes_alone(compared[i], file, facts) == alone[i].fits
+  }
+
+  prove every i in 0..alone.size {
+    check_rules.competes(compared[i], compared, file, facts) == contends(alone[i], alone, file)
   }
 }

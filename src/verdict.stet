@@ -131,7 +131,17 @@ proof fn rivals_are_ruled_out(winner: Layout, trials: [Trial], file: DrillFile, 
     if trial.fits { trial.layout == winner }
   }
 
+  require (any trial in trials { trial.fits }) or every trial in trials { trial.layout == winner }
   claim has_no_rival(winner, trials, file, facts)
+
+  prove every own in trials {
+    if own.layout != winner
+        and check_rules.is_outspaced(own.measures.spacing, trials, file, facts) {
+      check_rules.trails_one_that_fits(own.measures.spacing, trials)
+    }
+  } by {
+    check_rules.a_leader_fits(own.measures.spacing, trials, file, facts)
+  }
 }
 
 fn try_all(file: DrillFile, facts: Facts, choice: Convention?) -> (List<Convention>, Evidence) {
