@@ -81,3 +81,11 @@ test "a reading that's ruled out can't break a tie between two that fit" {
   row = "TZ\nT1C400\nX10000Y10000\nX20000\nX30000\nX40000\nX42500\nX45000\nX46000\nY30700\nM30"
   expect outcome(row, facts_of("4x3in")) == "tie inch-2.4-omit-leading mm-3.3-omit-leading"
 }
+
+test "KEEP ZEROS still holds if the file also says TZ or LZ" {
+  inches = `;FORMAT={-:-/ ABSOLUTE / INCH / KEEP ZEROS}` + "\nINCH,{each("TZ", "LZ")}\nT1C.032\n"
+  row = inches + "X010000Y010000\nX020000\nX030000\nX040000"
+  expect outcome(row) == "inferred inch-2.4-omit-none"
+  expect outcome(row, choice: "inch-2.4-omit-none") == "chosen inch-2.4-omit-none"
+  expect outcome(";FILE_FORMAT=2:4\n{inches}X010000Y01") fails :unreadable(Remark { line: 5, .. })
+}
