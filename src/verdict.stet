@@ -66,6 +66,12 @@ pub fn investigate(file: DrillFile, facts: Facts, choice: Convention?) -> Findin
       and layout.is_reading_of(trial.layout, file, trial.convention)
   }
 
+  // If the file says that it keeps its zeros, none is added to any of its numbers.
+  claim if succeeds and file.declared.keeps_zeros and result.verdict is :convert(trial, _) {
+    trial.convention.format is not some(format)
+      or file.has_only_width(format.digits.whole + format.digits.decimals)
+  }
+
   // No evidence can turn a full declaration or a choice into a doubt.
   claim if succeeds and (file.declared.is_complete() or choice is not none) {
     result.verdict is :convert(trial, _) and (choice else trial.convention) == trial.convention
