@@ -25,14 +25,15 @@
 6. My original file is never changed.
 
 ## Other rules
-- `LZ` means that leading zeros are kept, and `TZ` that trailing zeros are.
+- `LZ` means that leading zeros are kept, and `TZ` that trailing zeros are. An `omit-none`
+  convention agrees with either.
 - A number with a decimal point is taken as written, in the file's unit.
 - Declarations that contradict each other are refused. A comment in free text declares nothing, but
   gets a warning if it mentions units, zeros or a format.
 - A comment that begins `FILE_FORMAT=` or `FORMAT={` is read in full, or the file is refused.
 - Such a comment's `ABSOLUTE` or `INCREMENTAL` is about every hole but a repeat. A hole that `G90`,
   `G91` or `ICI` puts the other way is refused, and so is an absolute hole before `INCREMENTAL`.
-- Its `KEEP ZEROS` declares that none are omitted, unless the file also says which are. Under its
+- Its `KEEP ZEROS` declares that none are omitted, even if the file also says `LZ` or `TZ`. Under its
   `DECIMAL`, a coordinate with no point is refused, unless it's zero.
 - The zeros check can't rule a reading out if the file declares its zeros. Nor can the drills check,
   if the file declares its unit and its sizes have decimal points.

@@ -24,8 +24,9 @@ pub spec fn is_open(file: DrillFile, convention: Convention) -> Bool {
 pub spec fn stand_in(file: DrillFile, convention: Convention) -> Convention {
   format = convention.format else return convention
   if file.has_only_width(none) { return Convention { ..convention, format: none } }
-  if file.declared.omitted is none and file.has_only_width(format.digits.width()) {
-    return Convention { ..convention, format: Format { ..format, omitted: :neither } }
+  if file.has_only_width(format.digits.width()) {
+    omitted = file.declared.omission() else :neither
+    return Convention { ..convention, format: Format { ..format, omitted } }
   }
 
   convention
@@ -45,7 +46,7 @@ pub spec fn leaves_nothing_to_guess(file: DrillFile) -> Bool {
 spec fn has_known_format(file: DrillFile) -> Bool {
   if file.has_only_width(none) { return true }
   digits = file.declared.digits else return false
-  file.declared.omitted is not none or file.has_only_width(digits.whole + digits.decimals)
+  file.declared.omission() is not none or file.has_only_width(digits.whole + digits.decimals)
 }
 
 pub fn for_file(file: DrillFile) -> List<Convention> {
@@ -81,8 +82,11 @@ pub fn for_file(file: DrillFile) -> List<Convention> {
 spec fn is_needed(file: DrillFile, convention: Convention) -> Bool {
   is_open(file, convention)
     and (convention.format is none) == file.has_only_width(none)
-    and if convention.format is some(format) and file.declared.omitted is none {
-      (format.omitted == :neither) == file.has_only_width(format.digits.width())
+    and if convention.format is some(format) {
+      match file.declared.omission() {
+        some(declared) => format.omitted == declared
+        none => (format.omitted == :neither) == file.has_only_width(format.digits.width())
+      }
     }
 }
 
@@ -134,7 +138,7 @@ fn possible_digits(file: DrillFile, unit: Unit) -> List<Digits> {
 }
 
 fn possible_omissions(file: DrillFile, is_full_width: Bool) -> List<Omitted> {
-  if file.declared.omitted is some(declared) { return [declared] }
+  if file.declared.omission() is some(declared) { return [declared] }
   if is_full_width { [:neither] } else { [:leading, :trailing] }
 }
 

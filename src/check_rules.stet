@@ -109,7 +109,7 @@ pub spec fn huddle(holes: [Hole], width: Millimetres, height: Millimetres) -> Bo
 
 // A check can't rule a reading out if it only tests what the file declares.
 pub spec fn is_excused(check: Check, file: DrillFile) -> Bool {
-  check == :zeros and file.declared.omitted is not none
+  check == :zeros and file.declared.omission() is not none
     or check == :drills and file.declared.unit is not none and has_exact_sizes(file)
 }
 

@@ -10,14 +10,21 @@ pub type Notation = absolute | incremental
 pub data Declared {
   unit: Unit? = none,
   digits: Digits? = none,
-  omitted: Omitted? = none,
+  omitted: Omitted? = none,    // as it's worded; a reading goes by `omission`
   notation: Notation? = none,  // of every hole, unlike G90 and G91, which can take turns
   keeps_zeros: Bool = false,
   has_points: Bool = false,  // in all of its coordinates
 }
 
 pub spec fn Declared.is_complete(self) -> Bool {
-  @unit is not none and @digits is not none and @omitted is not none
+  @unit is not none and @digits is not none and @omission() is not none
+}
+
+// Returns which zeros are left out. A file that keeps them all often says TZ or LZ as well.
+pub fn Declared.omission(self) -> Omitted? {
+  claim if @keeps_zeros { result == :neither } else { result == @omitted }
+
+  if @keeps_zeros { :neither } else { @omitted }
 }
 
 // Says that this declares all that `other` does.
@@ -30,18 +37,20 @@ pub spec fn Declared.includes(self, other: Declared) -> Bool {
     and (@has_points or not other.has_points)
 }
 
-// Returns whether a convention agrees with all that's declared.
+// Returns whether a convention agrees with all that's declared. One that omits no zeros only reads
+// numbers of full width, which mean the same whichever zeros may be omitted.
 pub fn Declared.allows(self, convention: Convention) -> Bool {
   claim result
     == ((@unit else convention.unit) == convention.unit
       and if convention.format is some(format) {
         (@digits else format.digits) == format.digits
-          and (@omitted else format.omitted) == format.omitted
+          and (format.omitted == :neither or (@omission() else format.omitted) == format.omitted)
       })
 
   if @unit is some(unit) and unit != convention.unit { return false }
   format = convention.format else return true
-  agree(@digits, format.digits) and agree(@omitted, format.omitted)
+  agree(@digits, format.digits)
+    and (format.omitted == :neither or agree(@omission(), format.omitted))
 }
 
 // Returns all that the two declare, or none if they contradict each other.

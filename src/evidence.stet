@@ -115,7 +115,7 @@ fn settled_by_declaration(file: DrillFile) -> List<Check> {
   claim every check: Check { result.has(check) == is_excused(check, file) }
 
   var checks = List<Check>()
-  if file.declared.omitted is not none { checks.push(:zeros) }
+  if file.declared.omission() is not none { checks.push(:zeros) }
   if file.declared.unit is not none and not file.has_bare_sizes() { checks.push(:drills) }
   checks
 }

@@ -157,11 +157,8 @@ pub fn read(text: Str) -> DrillFile {
     reader.warn("there's no M30 at the end, so the file may be cut short")
   }
 
-  // Files that keep all their zeros often say TZ as well, which reads them in the same way.
-  edit stated = reader.file.declared
-  if stated.keeps_zeros and stated.omitted is none { stated.omitted = :neither }
-
   // A declaration covers the whole file, even the holes that come before it.
+  stated = reader.file.declared
   for hit in reader.file.hits {
     check_as_declared(hit, hit.x, stated)
     check_as_declared(hit, hit.y, stated)

@@ -3,20 +3,10 @@
 import ./declared { Declared }
 import ./drilling { Word }
 
-// Says also that `declared` has nothing more, apart from what KEEP ZEROS implies.
+// Says also that `declared` has nothing more.
 pub spec fn are_read_from(text: [u8], declared: Declared) -> Bool {
-  keeps_text(declared, text)
-    and (if declared.keeps_zeros { declared.omitted is not none })
-    and every other: Declared {
-      if keeps_text(other, text) { other.includes(as_worded(declared)) }
-    }
-}
-
-spec fn as_worded(declared: Declared) -> Declared {
-  if declared.keeps_zeros and declared.omitted == :neither {
-    Declared { ..declared, omitted: none }
-  } else {
-    declared
+  keeps_text(declared, text) and every other: Declared {
+    if keeps_text(other, text) { other.includes(declared) }
   }
 }
 

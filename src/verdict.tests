@@ -67,7 +67,7 @@ test "no guess overrules a comment's KEEP ZEROS or DECIMAL" {
   (padded, decimal) = (`;FORMAT={2:4/ INCH / KEEP ZEROS}`, `;FORMAT={-:-/ INCH / DECIMAL}`)
   expect outcome("{padded}\n{header_board}") fails :unreadable(Remark { line: 2, .. })
   expect outcome("{padded}\nT1C.1\nX012500Y0") == "declared inch-2.4-omit-none"
-  expect outcome("{padded}\nINCH,TZ\nT1C.1\nX012500Y0") == "declared inch-2.4-omit-leading"
+  expect outcome("{padded}\nINCH,TZ\nT1C.1\nX012500Y0") == "declared inch-2.4-omit-none"
   expect outcome("{decimal}\n{header_board}") fails Remark {
     line: 3,
     message: "a number has no point, but the FORMAT comment says decimal",
@@ -88,4 +88,10 @@ test "KEEP ZEROS still holds if the file also says TZ or LZ" {
   expect outcome(row) == "inferred inch-2.4-omit-none"
   expect outcome(row, choice: "inch-2.4-omit-none") == "chosen inch-2.4-omit-none"
   expect outcome(";FILE_FORMAT=2:4\n{inches}X010000Y01") fails :unreadable(Remark { line: 5, .. })
+}
+
+test "a choice that omits no zeros agrees with TZ and LZ, if it can read the file" {
+  (start, padded) = ("INCH,{each("TZ", "LZ")}\nT1C.032\n", "inch-2.4-omit-none")
+  expect outcome("{start}X012500Y0", choice: padded) == "chosen {padded}"
+  expect outcome("{start}X125Y0", choice: padded) fails :unreadable(Remark { line: 3, .. })
 }
