@@ -1,0 +1,36 @@
+import ./excellon
+import ./verdict
+
+// Returns the cells of the table of readings to choose from, or none unless the file is a tie.
+fn choices(text: Str) -> List<List<Text>>? {
+  file = excellon.read(text)
+  findings = verdict.investigate(file, Facts {}, none)
+  if findings.verdict is not :tie(_) { return none }
+  shown = write(file, Facts {}, findings)
+  rows = shown.split_text("\n\n").get(1) else panic("a tie has a table")
+  rows.lines().map(cells_of)
+}
+
+fn cells_of(row: Str) -> List<Text> {
+  row.split_text("  ").filter(cell => not cell.is_blank()).map(cell => "{cell.trim()}")
+}
+
+test "a tie shows a second hole if one doesn't tell all the readings apart" {
+  expect (choices("METRIC\nT1C.8\nX101251Y0\nX15125\nM30") else []) == [
+    ["hole on line 4 (mm)", "its drill (mm)", "hole on line 3 (mm)", "its drill (mm)"],
+    ["--choose mm-3.3-omit-leading", "X15.125 Y0.000", "0.800", "X101.251 Y0.000", "0.800"],
+    ["--choose mm-3.3-omit-trailing", "X151.250 Y0.000", "0.800", "X101.251 Y0.000", "0.800"],
+    ["--choose mm-3.4-omit-leading", "X1.5125 Y0.000", "0.800", "X10.1251 Y0.000", "0.800"],
+    ["--choose mm-4.2-omit-leading", "X151.250 Y0.000", "0.800", "X1012.510 Y0.000", "0.800"],
+    ["--choose mm-4.2-omit-trailing", "X1512.500 Y0.000", "0.800", "X1012.510 Y0.000", "0.800"],
+  ]
+}
+
+test "a tie over a tool that's never used shows its size" {
+  expect (choices("METRIC,TZ\nT1C1.\nX1.Y1.\nT2C800\nM30") else []) == [
+    ["unused T02 (mm)"],
+    ["--choose mm-3.2-omit-leading", "8.000"],
+    ["--choose mm-3.3-omit-leading", "0.800"],
+    ["--choose mm-3.4-omit-leading", "0.080"],
+  ]
+}
