@@ -34,3 +34,11 @@ test "a tie over a tool that's never used shows its size" {
     ["--choose mm-3.4-omit-leading", "0.080"],
   ]
 }
+
+test "no two readings in a tie look alike" {
+  heading = each("", "METRIC", "INCH", "LZ", "METRIC,TZ")
+  tools = each("T1C.25", "T2C800\nT1C.25", "T1C000251", "T1C0025")
+  (first, second) = (each("0", "1.5", "10125", "101251"), each("2.", "15", "15125", "1512501"))
+  rows = choices("{heading}\n{tools}\nX{first}Y0\nY{second}\nM30") else return
+  expect Set.of(rows[1..].map(row => row[1..].join("|"))).size == rows.size - 1
+}
