@@ -22,8 +22,8 @@ The report begins like this, and goes on to a table of every convention that was
 leading zeros left out. The other endings are `omit-trailing` and `omit-none`. A file that has
 decimal points throughout is just `inch` or `mm`.
 
-If several readings fit, nothing is written. The report shows a hole that they disagree about, so
-that you can measure it on a real board and then choose:
+If several readings fit, nothing is written. The report shows enough holes to tell them all apart,
+so that you can measure those on a real board and then choose:
 
     out/drillscale examples/strip.drl --board 20x20mm -o /tmp/strip.drl
     out/drillscale examples/strip.drl --board 20x20mm -o /tmp/strip.drl --choose mm-3.3-omit-leading
@@ -78,9 +78,9 @@ Proved, from the bytes that are read to the bytes that are saved:
 - **Checks.** A reading fits just if it passes the checks above, apart from those that NOTES.md
   excuses. The board and spread checks ignore which side of the board you give first, and the mounts
   check ignores the order of the mounting holes.
-- **No needless doubt.** A tie has two different readings that fit, and "no convention fits" means
-  that none did. Once a file with holes has been read, it isn't refused if your choice is allowed
-  and can read it, or, with no choice, if an allowed usual convention can.
+- **No needless doubt.** A tie has two or more readings that fit, all different, and "no convention
+  fits" means that none did. Once a file with holes has been read, it isn't refused if your choice
+  is allowed and can read it, or, with no choice, if an allowed usual convention can.
 
 Where the proofs stop:
 - They take the meaning of a file's text from `src/drilling.stet`, `src/statements.stet` and

@@ -47,31 +47,64 @@ fn counts(placed: Layout) -> Text {
   unicode.format_table(rows, [:left, :left, :right])
 }
 
-// Shows a hole that the readings disagree about, so that it can be measured on a real board.
+// Something that two readings disagree about, by its index in their layouts.
+type Dispute = hole(Int) | unused_drill(Int)
+
+// Shows holes that the readings disagree about, so that they can be measured on a real board.
 fn tie(file: DrillFile, trials: [Trial]) -> Text {
-  index = first_disputed_hole(trials)
-  var rows: List<List<Text>> = [["", "hole on line {file.hits[index].line} (mm)", "its drill (mm)"]]
+  shown = disputes(trials)
+  var rows: List<List<Text>> = [[""] + shown.flat_map(dispute => dispute.headings(file))]
   for trial in trials {
-    (at, diameter) = drilled(trial.layout, index)
-    rows.push([
-      "--choose {trial.convention}",
-      "X{exact_text(at.x)} Y{exact_text(at.y)}",
-      exact_text(diameter),
-    ])
+    rows.push(
+      ["--choose {trial.convention}"] + shown.flat_map(dispute => dispute.cells(trial.layout))
+    )
   }
 
   "Undecided: {trials.size} readings fit equally. Give more facts about the board, or choose one.\n\n"
     + unicode.format_table(rows, [])
 }
 
-// If the readings differ only in a tool that's never used, any hole will do.
-fn first_disputed_hole(trials: [Trial]) -> Int {
-  first = trials[0].layout
-  for index in 0..first.holes.size {
-    if trials.any(trial => drilled(trial.layout, index) != drilled(first, index)) { return index }
+// Returns enough disputes to tell each reading from every other.
+fn disputes(trials: [Trial]) -> List<Dispute> {
+  var shown = List<Dispute>()
+  for index, trial in trials {
+    for other in trials[..index] {
+      if shown.all(dispute => dispute.cells(trial.layout) == dispute.cells(other.layout)) {
+        shown.push(first_dispute(trial.layout, other.layout))
+      }
+    }
   }
 
-  0
+  shown
+}
+
+fn first_dispute(one: Layout, other: Layout) -> Dispute {
+  for index in 0..one.holes.size {
+    if drilled(one, index) != drilled(other, index) { return :hole(index) }
+  }
+
+  for index, drill in one.drills {
+    if drill != other.drills[index] { return :unused_drill(index) }
+  }
+
+  panic("the readings in a tie all differ")
+}
+
+fn Dispute.headings(self, file: DrillFile) -> List<Text> {
+  match self {
+    :hole(index) => ["hole on line {file.hits[index].line} (mm)", "its drill (mm)"]
+    :unused_drill(index) => ["unused {tool_name(file.tools[index].number)} (mm)"]
+  }
+}
+
+fn Dispute.cells(self, placed: Layout) -> List<Text> {
+  match self {
+    :hole(index) => {
+      (at, diameter) = drilled(placed, index)
+      ["X{exact_text(at.x)} Y{exact_text(at.y)}", exact_text(diameter)]
+    }
+    :unused_drill(index) => [exact_text(placed.drills[index].diameter)]
+  }
 }
 
 // Returns a hole's position and diameter.

@@ -47,7 +47,9 @@ pub spec fn follows_from(verdict: Verdict, trials: [Trial]) -> Bool {
       if trial.fits { trial.layout == winner.layout }
     }
     :tie(tied) => tied.size >= 2
-      and tied[0].layout != tied[1].layout
+      and (every j in 0..tied.size {
+        every i in 0..j { tied[i].layout != tied[j].layout }
+      })
       and every trial in tied { trial.fits and trials.has(trial) }
     :no_fit => every trial in trials { not trial.fits }
   }
