@@ -159,3 +159,7 @@ test "a hole in a second header isn't given the tool from before it" {
     == "4: this hole is inside a header, where tools are only listed"
   expect tools_used("T1C.1\nX1Y1\nM48\nT2C.2\n%\nX2\nT2\nX3") == [1, 1, 2]
 }
+
+test "a comment that gives the unit as mm is pointed out" {
+  expect read(";all dimensions in mm\nM30").warnings.map(warning => warning.line) == [1]
+}
