@@ -163,3 +163,16 @@ test "a hole in a second header isn't given the tool from before it" {
 test "a comment that gives the unit as mm is pointed out" {
   expect read(";all dimensions in mm\nM30").warnings.map(warning => warning.line) == [1]
 }
+
+test "each usual term for a unit, for zeros or for a format gets a warning, in any comment" {
+  terms = "mm,millimetres,mil,mils,thou,microns,inches,imperial,English,metric,units,LZ,TZ,zeroes,"
+    + "leading,trailing,suppressed,format,decimals,absolute,incremental,relative"
+  (before, after) = each(("", ""), ("in ", "."), ("T1 = 35", ""), ("TYPE=PLATED (", ")"))
+  for term in terms.split(',') {
+    expect read(";{before}{term}{after}\nT1C1.\nM30").warnings.map(warning => warning.line) == [1]
+  }
+}
+
+test "a short term inside another word gets no warning" {
+  expect read(";{each("comment", "by Emily Schulz", "without", "quartz")}\nM30").warnings.is_empty()
+}
