@@ -200,7 +200,17 @@ fn from_comment_field(field: Str) -> Declared? {
   }
 }
 
+const convention_terms: List<Text> = [
+  "UNIT", "INCH", "IMPERIAL", "ENGLISH", "METRIC", "MILLIMET", "MICRON", "ZERO", "LEADING",
+  "TRAILING", "SUPPRESS", "FORMAT", "DECIMAL", "ABSOLUTE", "INCREMENT", "RELATIVE",
+]
+
+// These count only as whole words, since they're inside so many others.
+const convention_abbreviations: List<Text> = ["MM", "MIL", "MILS", "THOU", "LZ", "TZ"]
+const non_letters = ascii_set_where(byte => not byte.is_letter())
+
 // Returns whether a comment in capitals seems to describe the convention in free text.
 pub fn mentions_convention(comment: Str) -> Bool {
-  ["FORMAT", "UNIT", "ZERO", "INCH", "METRIC"].any(word => comment.contains(word))
+  convention_terms.any(term => comment.contains(term))
+    or comment.split_in(non_letters).any(word => convention_abbreviations.has(word))
 }

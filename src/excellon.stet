@@ -341,11 +341,11 @@ fn Reader.read_comment(edit self, comment: Str) {
     more = declared.from_comment(capitals)
       else fail @remark("this declaration has a part that's unknown, or contradicts itself")
     @declare(more, comment.trim())
-  } else if is_plating_note(capitals) {
-    @notes.push(comment)
   } else if declared.mentions_convention(capitals) {
     @warn("this comment may describe the convention, but isn't in a form that can be read")
   }
+
+  if is_plating_note(capitals) { @notes.push(comment) }
 }
 
 // Recognizes comments such as TYPE=NON_PLATED, and the attributes that begin with #@!.
