@@ -176,3 +176,9 @@ test "each usual term for a unit, for zeros or for a format gets a warning, in a
 test "a short term inside another word gets no warning" {
   expect read(";{each("comment", "by Emily Schulz", "without", "quartz")}\nM30").warnings.is_empty()
 }
+
+test "a comment about plating that comes too late for its tool is pointed out" {
+  text = "M48\n;TYPE=PLATED\nT1C1.\nT2C3.\n%\nT1\nX1.Y1.\n;TYPE=NON_PLATED\nT2\nX2.\nX3.\nM30"
+  expect read(text).warnings
+    == [Remark { line: 8, message: "this comment about plating isn't kept with its holes" }]
+}
