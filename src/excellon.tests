@@ -182,3 +182,18 @@ test "a comment about plating that comes too late for its tool is pointed out" {
   expect read(text).warnings
     == [Remark { line: 8, message: "this comment about plating isn't kept with its holes" }]
 }
+
+test "a comment about plating stays with the tool that follows it, or else gets a warning" {
+  comment = each(
+    "TYPE=NON_PLATED",
+    " Type = Non_Plated",
+    " #@! TA.AperFunction,NonPlated,NPTH",
+    "unplated from here",
+    "no plating",
+    "NPTH",
+  )
+  (next, tool) = each(("", 1), ("T2", 2), ("T2C2.", 2), ("T3C3.", 3), ("T2C2.\nT3C3.\nT2", 2))
+  file = read("T2C2.\nT1C1.\nX1.Y1.\n;{comment}\n{next}\nX2.\n{each("", "T4C4.X3.")}\nM30")
+  is_kept = file.tools.any(each => each.number == tool and each.notes == [comment])
+  expect file.warnings.map(warning => warning.line) == if is_kept { [] } else { [4] }
+}
