@@ -53,6 +53,9 @@
 - A file with no holes is refused, and so is a hole whose tool has no size, a tool with two sizes,
   a hole inside a header, or a command after the end.
 - A length has to be under 1,000 km and a whole number of picometres, or it's refused.
-- Feeds, speeds, machine settings and comments are dropped, apart from comments that say whether
-  the next tools' holes are plated. A setting whose value isn't `ON`, `OFF` or a number is refused.
+- Feeds, speeds, machine settings and most comments are dropped. A setting whose value isn't `ON`,
+  `OFF` or a number is refused.
+- A comment that begins `TYPE=` or `#@!`, and says whether holes are plated, is kept before the next
+  new tool's size. It gets a warning if a hole or an old tool's size comes first. Any other comment
+  about plating is dropped, with a warning.
 - A conversion replaces an existing output file. A run that converts nothing leaves it as it was.

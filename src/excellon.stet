@@ -214,7 +214,8 @@ type Reader {
   file: DrillFile = DrillFile {},
   line: Int = 0,
   tool: Int? = none,
-  notes: List<Note> = [],  // for the next tool that's defined
+  notes: List<Note> = [],      // for the next tool that's defined
+  note_lines: List<Int> = [],  // of those notes that have had no warning
   is_in_header: Bool = false,
   mode: Notation? = none,  // as G90, G91 or ICI last set it
   has_ended: Bool = false,
@@ -345,12 +346,26 @@ fn Reader.read_comment(edit self, comment: Str) {
     @warn("this comment may describe the convention, but isn't in a form that can be read")
   }
 
-  if is_plating_note(capitals) { @notes.push(comment) }
+  if is_plating_note(capitals) {
+    @notes.push(comment)
+    @note_lines.push(@line)
+  } else if ["PLATED", "PLATING", "NPTH"].any(term => capitals.contains(term)) {
+    @warn(lost_plating)
+  }
 }
 
 // Recognizes comments such as TYPE=NON_PLATED, and the attributes that begin with #@!.
 fn is_plating_note(capitals: Str) -> Bool {
   (capitals.starts_with("TYPE=") or capitals.starts_with("#@!")) and capitals.contains("PLATED")
+}
+
+const lost_plating = "this comment about plating isn't kept with its holes"
+
+// A note is written before the next new tool, so it misses any hole or old tool that comes first.
+fn Reader.warn_of_waiting_notes(edit self) {
+  for line in replace(edit @note_lines, []) {
+    @file.warnings.push(Remark { line, message: lost_plating })
+  }
 }
 
 fn Reader.declare(edit self, more: Declared, source: Str) {
@@ -530,10 +545,15 @@ fn Reader.define_tool(edit self, number: Int, size: Number) {
   (:explicit(value, _) | :bare(value, _)) = size
   if value < 0 { fail @remark("a tool's size can't be negative") }
   if @file.tools.first_where(tool => tool.number == number) is some(earlier) {
-    if earlier.size == size { return }
-    fail @remark("T{number} was given another size on line {earlier.line}")
+    if earlier.size != size {
+      fail @remark("T{number} was given another size on line {earlier.line}")
+    }
+
+    @warn_of_waiting_notes()
+    return
   }
 
+  @note_lines.clear()
   @file.tools.push(Tool { line: @line, number, size, notes: replace(edit @notes, []) })
 }
 
@@ -599,6 +619,7 @@ fn Reader.drill(edit self, moves: (Move, Move), is_repeat: Bool = false) {
     @warn("the first hole has no coordinate to repeat, so the missing one is taken as 0")
   }
 
+  @warn_of_waiting_notes()
   @file.hits.push(Hit { line: @line, tool, x, y, is_repeat })
 }
 
