@@ -1,9 +1,28 @@
 # Notes
 
 ## Open questions
+- **Is the board's size enough to convert a guess?** We take it to be, but an inch file that's read
+  as metric still covers 39% of its board. That reading wins, with no warning, if the board has a
+  0.25 or 0.5 in pitch, a drill over 10 mm, or padded inch 3.4 digits. The alternative is to need
+  two mounting holes or a choice whenever the file doesn't declare its unit.
 - **Do tool sizes use the same digits as positions?** The spec lists them together, so a size with no
   decimal point is read by the same convention as a position. `--size-decimals` says otherwise. It
-  works even if the file declares its digits, since that declaration is about coordinates.
+  works even if the file declares its digits, since that declaration is about coordinates. Without
+  it, `C040` under `INCH,TZ,00.0000` is 4 mils and not 40, with no warning. The alternative is to
+  need the option for any such size.
+- **Should a tool that's never used hold up a conversion?** It's a tie if only its size is in doubt,
+  since we keep every tool. The alternative is to leave it out.
+- **Should a file with no end be converted?** It is, with a warning, though it may have lost holes
+  or its last number's digits, and the converted file has an `M30`. The alternative is to refuse it.
+- **Is `X10` ten whole units, among numbers that have points?** We read it by a convention's digits.
+  `--choose mm-9.0-omit-leading` reads it as whole, but that's never guessed.
+- **Which tool drills a hole after a list of tools, if none is picked?** We refuse it after an `M48`
+  header. If there's no `M48`, or a `T` with no settings has ended the header, it gets the last tool
+  listed. The alternative is to refuse it after any `%`.
+- **Do the plant's files use `VER` or a tool's `Z`?** We drop them as machine settings, though they
+  may turn the axes or set a depth. The alternative is to refuse any but `VER,1` and `Z0`.
+- **Should there be a limit on holes?** There's none. Each takes up to about 1 KB of memory, so a
+  small file that's full of `R9999` lines can use it all.
 - **Where is the board's corner in the file's coordinates?** The spec doesn't say, and old files put
   their origin anywhere. So the board's size is compared with the span of the holes.
 - **May a person's choice override a declaration?** We take "always outranks" to mean no. A wrong
@@ -27,6 +46,7 @@
 ## Other rules
 - `LZ` means that leading zeros are kept, and `TZ` that trailing zeros are. An `omit-none`
   convention agrees with either.
+- `M70` declares inches, as `M72` does, and `M00` ends the file, as `M30` does, whatever `FMAT` says.
 - A number with a decimal point is taken as written, in the file's unit.
 - Declarations that contradict each other are refused. A comment in free text declares nothing, but
   gets a warning if it mentions units, zeros or a format.

@@ -42,7 +42,7 @@ option, and 3 if it couldn't write. Slots, routes and step-and-repeat patterns a
 
 ## How it decides
 
-What the file declares is always followed: `INCH`, `METRIC`, `M71`, `M72`, `LZ`, `TZ`, `000.000`,
+What the file declares is always followed: `INCH`, `METRIC`, `M70` to `M72`, `LZ`, `TZ`, `000.000`,
 and the comments `;FILE_FORMAT=2:4` and `;FORMAT={…}`. If one of those can't be read in full, the
 file is refused. If they leave nothing to guess, the file is converted, and evidence against it is
 only a warning. Otherwise it tries what's left of the usual conventions: inch 2.3 to 2.5 and mm 3.2
@@ -58,7 +58,8 @@ to 4.4, with either kind of zeros omitted. A guess has to pass every check:
 | spread | the holes span under a quarter of the board each way, and no mounting holes were given |
 | spacing | a rival reading has over twice as many neighbouring holes at a common pitch |
 
-These checks are rules of thumb, and wrong facts can lead to a wrong guess. Two mounting holes are
+These checks are rules of thumb. Even with the board's true size, a guess can be wrong if the board
+has an uncommon pitch or a very large drill, or its file has unusual digits. Two mounting holes are
 the best evidence that you can give.
 
 ## What's proved, and what's tested
@@ -66,7 +67,7 @@ the best evidence that you can give.
 Proved, from the bytes that are read to the bytes that are saved:
 - **Declarations.** None in the forms above is lost or made up, and the convention that's converted
   agrees with them all. If they give the unit, the digits and the zeros, or you choose a convention,
-  the result is never a tie or another convention.
+  the result is never a tie or another convention. Under `KEEP ZEROS`, no zero is added to a number.
 - **Holes.** The converted file's lines drill as many holes as the original's, in the same order,
   each with the same tool. A missing coordinate repeats the previous one, and steps add up.
 - **Numbers.** A number's point is where it falls once the omitted zeros are put back, or for a
@@ -74,10 +75,12 @@ Proved, from the bytes that are read to the bytes that are saved:
   each size and both absolute coordinates of each hole with a point, and with nothing rounded.
 - **Ties.** Every usual convention that the file allows, and that can read it, is tried, or else
   one that reads it alike. Unless you choose, a reading is converted only if each of those gives the
-  same holes and drills, or fails a check. No file is saved but the one made from that reading.
+  same holes and drills, or fails a check. One that fails only on spacing has lost to the very
+  reading that's converted. No file is saved but the one made from that reading.
 - **Checks.** A reading fits just if it passes the checks above, apart from those that NOTES.md
-  excuses. The board and spread checks ignore which side of the board you give first, and the mounts
-  check ignores the order of the mounting holes.
+  excuses. One that doesn't fit is converted only if you choose it, or there's nothing to guess.
+  The board and spread checks ignore which side of the board you give first, and the mounts check
+  ignores the order of the mounting holes.
 - **No needless doubt.** A tie has two or more readings that fit, all different, and "no convention
   fits" means that none did. Once a file with holes has been read, it isn't refused if your choice
   is allowed and can read it, or, with no choice, if an allowed usual convention can.
