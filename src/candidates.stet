@@ -71,8 +71,6 @@ pub fn for_file(file: DrillFile) -> List<Convention> {
         is_needed(file, stand_in(file, rival))
       }
     }
-  } by {
-    stand_in_is_needed(file, rival, reading)
   }
 
   for_unit(file, :inch, widths) + for_unit(file, :mm, widths)
@@ -88,11 +86,6 @@ spec fn is_needed(file: DrillFile, convention: Convention) -> Bool {
         none => (format.omitted == :neither) == file.has_only_width(format.digits.width())
       }
     }
-}
-
-proof fn stand_in_is_needed(file: DrillFile, rival: Convention, reading: Layout) {
-  require is_open(file, rival), is_reading_of(reading, file, rival)
-  claim is_needed(file, stand_in(file, rival))
 }
 
 spec fn are_widths_of(widths: Set<Int>, file: DrillFile) -> Bool {

@@ -317,11 +317,6 @@ proof fn spacing_completes_judging(
   claim check_rules.are_judged_rightly(compared, file, facts)
 
   prove every i in 0..alone.size {
-    check_rules.is_plausible(compared[i].convention, compared[i].layout, file, facts)
-      == every check in alone[i].failed { check_rules.is_overlooked(check, file) }
-  }
-
-  prove every i in 0..alone.size {
     check_rules.passes_alone(compared[i], file, facts) == alone[i].fits
   }
 

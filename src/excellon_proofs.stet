@@ -123,7 +123,7 @@ proof fn parts_are_independent(
       == (value_of(position, letter) else value_of(tool, letter) else value_of(codes, letter))
   } by {
     later_word_wins(codes, tool, letter)
-    later_word_wins(codes + tool, position, letter)
+    later_word_wins(codes + tool, position, letter)  // The position comes last, so it wins.
   }
 }
 

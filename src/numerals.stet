@@ -46,8 +46,6 @@ proof fn parts_read_back(sign: [u8], whole: [u8], fraction: [u8]) {
     width: whole.size + fraction.size,
     decimals: fraction.size,
   }
-
-  prove (whole + "." + fraction).find('.') == whole.size
 }
 
 pub proof fn nine_places_read_back(units: Int) {
@@ -71,12 +69,5 @@ pub proof fn last_zero_may_go(text: [u8]) {
     numeral(text[..text.size - 1]) is some(short)
       and short.value * 10 == long.value
       and short.decimals == decimals - 1
-  } by {
-    spec sign = text[..Int(text.starts_with("-") or text.starts_with("+"))]
-    spec whole = text[sign.size..].cut('.').0
-    spec fraction = text[sign.size..].cut('.').1 else []
-    spec kept = fraction[..fraction.size - 1]
-    prove text == sign + whole + "." + fraction
-    parts_read_back(sign, whole, kept)
   }
 }
