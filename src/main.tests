@@ -184,3 +184,15 @@ test "if no usual convention can read a file, another can still be chosen" with 
     expect (read_file("out") else "").contains("\nX123.456789Y0.000001\n")
   })
 }
+
+test "a short size with a leading zero is refused until its decimals are given" with scenarios {
+  with_tool(() => {
+    write_file("in", "M48\nINCH,TZ,00.0000\nT1C040\n%\nT1\nX10000Y10000\nX20000\nM30\n")
+    expect run_command("in -o out") == refused(
+      "in:3: this size begins with a zero that inch-2.4-omit-leading omits, so give --size-decimals"
+    )
+    expect read_file("out") is none
+    expect run_command("in -o out --size-decimals 3").exit_code == 0
+    expect (read_file("out") else "").contains("\nT01C1.016\n")
+  })
+}
