@@ -87,6 +87,17 @@ pub spec fn has_zero(number: Number?, end: Omitted) -> Bool {
     or end == :trailing and value % 10 == 0
 }
 
+// Says that a used tool's size lacks some of its digits, and yet has a leading zero that the
+// convention omits.
+pub spec fn has_doubtful_size(file: DrillFile, convention: Convention) -> Bool {
+  format = convention.format else return false
+  format.omitted == :leading and any tool in file.tools {
+    has_zero(tool.size, :leading)
+      and not has_point_or_width(tool.size, format.digits.whole + format.digits.decimals)
+      and any hit in file.hits { hit.tool == tool.number }
+  }
+}
+
 pub spec fn has_odd_drill(reading: Layout) -> Bool {
   any drill in reading.drills {
     not (0.1 <= drill.diameter <= 10) and any hole in reading.holes { hole.tool == drill.tool }

@@ -1,6 +1,6 @@
 // Decides which reading of a file to convert, if any.
 import ./candidates
-import ./check_rules { are_judged_rightly, is_ruled_out }
+import ./check_rules { are_judged_rightly, has_doubtful_size, is_ruled_out }
 import ./convention { Convention }
 import ./evidence { Evidence, Trial }
 import ./excellon { DrillFile, Remark }
@@ -72,6 +72,11 @@ pub fn investigate(file: DrillFile, facts: Facts, choice: Convention?) -> Findin
   claim if succeeds and file.declared.keeps_zeros and result.verdict is :convert(trial, _) {
     trial.convention.format is not some(format)
       or file.has_only_width(format.digits.whole + format.digits.decimals)
+  }
+
+  // No drill is sized by a convention that its own digits speak against.
+  claim if succeeds and result.verdict is :convert(trial, _) {
+    not has_doubtful_size(file, trial.convention)
   }
 
   // No evidence can turn a full declaration or a choice into a doubt.

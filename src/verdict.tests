@@ -95,3 +95,39 @@ test "a choice that omits no zeros agrees with TZ and LZ, if it can read the fil
   expect outcome("{start}X012500Y0", choice: padded) == "chosen {padded}"
   expect outcome("{start}X125Y0", choice: padded) fails :unreadable(Remark { line: 3, .. })
 }
+
+fn is_refused(file: DrillFile, choice: Convention?) -> Bool {
+  _ = investigate(file, Facts {}, choice) catch _ { return true }
+  false
+}
+
+test "a used size is refused just if it's short, and has a leading zero that would be omitted" {
+  digits = each(
+    "04",
+    "040",
+    "00400",
+    "000400",
+    "400",
+    "100",
+    "1",
+    "0.04",
+    "040.",
+    "0",
+    "000",
+    "000000",
+    "0.0",
+  )
+  (heading, choice, omits_leading) = each<(Str, Convention?, Bool)>(
+    ("INCH,TZ,00.0000", none, true),
+    ("INCH,LZ,00.0000", none, false),
+    ("", named("mm-3.3-omit-leading"), true),
+    ("", named("mm-3.3-omit-trailing"), false),
+  )
+  (is_used, has_decimals) = (each(true, false), each(true, false))
+  tools = "T1C1.\nT2C{each("", "+")}{digits}\n{if is_used { "T2" } else { "T1" }}"
+  var file = excellon.read("{heading}\n{tools}\nX15Y15\nM30")
+  if has_decimals { file.set_size_decimals(3) }
+  is_doubtful = digits.starts_with("0") and not digits.has('.') and digits.size < 6
+  expect is_refused(file, choice)
+    == (omits_leading and is_used and is_doubtful and not has_decimals)
+}
