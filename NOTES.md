@@ -5,11 +5,6 @@
   as metric still covers 39% of its board. That reading wins, with no warning, if the board has a
   0.25 or 0.5 in pitch, a drill over 10 mm, or padded inch 3.4 digits. The alternative is to need
   two mounting holes or a choice whenever the file doesn't declare its unit.
-- **Do tool sizes use the same digits as positions?** The spec lists them together, so a size with no
-  decimal point is read by the same convention as a position. `--size-decimals` says otherwise. It
-  works even if the file declares its digits, since that declaration is about coordinates. Without
-  it, `C040` under `INCH,TZ,00.0000` is 4 mils and not 40, with no warning. The alternative is to
-  need the option for any such size.
 - **Should a tool that's never used hold up a conversion?** It's a tie if only its size is in doubt,
   since we keep every tool. The alternative is to leave it out.
 - **Should a file with no end be converted?** It is, with a warning, though it may have lost holes
@@ -42,12 +37,18 @@
 4. A missing coordinate repeats the previous one.
 5. The converted file can be read in only one way, and no position or size in it is rounded.
 6. My original file is never changed.
+7. A used tool's size is never converted by a convention that omits the leading zero it was written
+   with, unless it has all its digits or I gave its decimals.
 
 ## Other rules
 - `LZ` means that leading zeros are kept, and `TZ` that trailing zeros are. An `omit-none`
   convention agrees with either.
 - `M70` declares inches, as `M72` does, and `M00` ends the file, as `M30` does, whatever `FMAT` says.
 - A number with a decimal point is taken as written, in the file's unit.
+- A size with no point is read by the same convention as a position, unless `--size-decimals` is
+  given. That works even if the file declares its digits, which are about its coordinates.
+- A short size with a leading zero is refused even if it has a sign, or is all zeros, as `C000` is.
+  If several used tools have one, the message names the first.
 - Declarations that contradict each other are refused. A comment in free text declares nothing, but
   gets a warning if it mentions units, zeros or a format.
 - A comment that begins `FILE_FORMAT=` or `FORMAT={` is read in full, or the file is refused.

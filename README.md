@@ -62,6 +62,12 @@ These checks are rules of thumb. Even with the board's true size, a guess can be
 has an uncommon pitch or a very large drill, or its file has unusual digits. Two mounting holes are
 the best evidence that you can give.
 
+A tool's size with no point is read like a coordinate, though some files write sizes in their own
+way. If the convention to be used omits leading zeros, and a used tool's size begins with 0 and is
+short of its full digits, as `C040` is, the file is refused until you give `--size-decimals`. That
+can't catch them all: `C125` alone is still read like a coordinate, so under
+`inch-2.4-omit-leading` it's 12.5 mils and not 125.
+
 ## What's proved, and what's tested
 
 Proved, from the bytes that are read to the bytes that are saved:
@@ -73,6 +79,8 @@ Proved, from the bytes that are read to the bytes that are saved:
 - **Numbers.** A number's point is where it falls once the omitted zeros are put back, or for a
   size, where `--size-decimals` says. The converted file begins by declaring `METRIC`, and gives
   each size and both absolute coordinates of each hole with a point, and with nothing rounded.
+- **Sizes.** No reading is converted that omits leading zeros while a used tool's short size has
+  one, unless you give `--size-decimals`. Counting the digits of a size of 0 is only tested.
 - **Ties.** Every usual convention that the file allows, and that can read it, is tried, or else
   one that reads it alike. Unless you choose, a reading is converted only if each of those gives the
   same holes and drills, or fails a check. One that fails only on spacing has lost to the very
@@ -83,7 +91,8 @@ Proved, from the bytes that are read to the bytes that are saved:
   ignores the order of the mounting holes.
 - **No needless doubt.** A tie has two or more readings that fit, all different, and "no convention
   fits" means that none did. Once a file with holes has been read, it isn't refused if your choice
-  is allowed and can read it, or, with no choice, if an allowed usual convention can.
+  is allowed and can read it, or, with no choice, if an allowed usual convention can. The one
+  exception is such a size, under the convention that would have been used.
 
 Where the proofs stop:
 - They take the meaning of a file's text from `src/drilling.stet`, `src/statements.stet` and

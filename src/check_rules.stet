@@ -90,10 +90,12 @@ pub spec fn has_zero(number: Number?, end: Omitted) -> Bool {
 // Says that a used tool's size lacks some of its digits, and yet has a leading zero that the
 // convention omits.
 pub spec fn has_doubtful_size(file: DrillFile, convention: Convention) -> Bool {
+  opaque
   format = convention.format else return false
+  full = format.digits.whole + format.digits.decimals
   format.omitted == :leading and any tool in file.tools {
-    has_zero(tool.size, :leading)
-      and not has_point_or_width(tool.size, format.digits.whole + format.digits.decimals)
+    (has_zero(tool.size, :leading) and tool.size is :bare(_, width) and width < full
+        or tool.zeros is some(count) and count < full)
       and any hit in file.hits { hit.tool == tool.number }
   }
 }

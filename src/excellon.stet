@@ -24,7 +24,19 @@ pub type Note = Text where not it.has('\n') and not it.has('\r')
 pub data Hit { line: Int, tool: ToolNumber, x: Move, y: Move, is_repeat: Bool = false }
 
 // `notes` are the comments before it that say whether holes are plated, which a fabricator needs.
-pub data Tool { line: Int, number: ToolNumber, size: Number, notes: List<Note> = [] }
+pub data Tool {
+  line: Int,
+  number: ToolNumber,
+  size: Number,
+  zeros: Size? = none,  // how many, if its size is nothing else, since a Number doesn't keep them
+  notes: List<Note> = [],
+}
+
+// Returns whether its size has no point, begins with 0, and has fewer than `full` digits.
+pub fn Tool.is_partly_padded(self, full: Int) -> Bool {
+  if @zeros is some(count) and count < full { return true }
+  @size is :bare(value, width) and width < full and value.abs() < Int(10).pow(width - 1)
+}
 
 // Something to tell the user about a line.
 pub data Remark { line: Int, message: Text }
@@ -60,8 +72,9 @@ pub spec fn DrillFile.is_resizing_of(self, before: DrillFile, decimals: DigitCou
 }
 
 pub spec fn Tool.resized(self, decimals: DigitCount?) -> Tool {
-  (:bare(value, _), some(count)) = (@size, decimals) else return self
-  Tool { ..self, size: :explicit(value, count) }
+  count = decimals else return self
+  size: Number = if @size is :bare(value, _) { :explicit(value, count) } else { @size }
+  Tool { ..self, size, zeros: none }
 }
 
 // Some files write sizes in their own way, such as C035 for 0.035, whatever their coordinates do.
@@ -70,6 +83,7 @@ pub fn DrillFile.set_size_decimals(edit self, decimals: DigitCount) {
 
   for edit tool in @tools {
     if tool.size is :bare(value, _) { tool.size = :explicit(value, decimals) }
+    tool.zeros = none
   }
 }
 
@@ -507,7 +521,7 @@ fn Reader.read_tool(edit self, words: [Word]) {
   if name.letter != 'T' { fail @unexpected(name) }
   number = @whole_number(name)
   settings = words[1..]
-  if @size_among(settings) is some(size) { @define_tool(number, size) }
+  if @size_among(settings) is some(size) { @define_tool(number, size, zeros_among(settings)) }
   proof first_word_is_apart(said(words), said(settings))
 
   // A header only lists tools. Some files don't close theirs before they pick the first one.
@@ -533,7 +547,13 @@ fn Reader.size_among(self, settings: [Word]) -> Number? {
   size
 }
 
-fn Reader.define_tool(edit self, number: Int, size: Number) {
+// Counts the digits of a size such as C000. Returns none for any other.
+fn zeros_among(settings: [Word]) -> Size? {
+  size = try settings.first_where(setting => setting.letter == 'C')
+  if size.value.bytes.any(byte => byte is '.' | '1'..='9') { none } else { size.value.count("0") }
+}
+
+fn Reader.define_tool(edit self, number: Int, size: Number, zeros: Size?) {
   claim if succeeds {
     every written: ToolSize {
       if written.tool == number and size.is_written_as(written.diameter) {
@@ -554,7 +574,7 @@ fn Reader.define_tool(edit self, number: Int, size: Number) {
   }
 
   @note_lines.clear()
-  @file.tools.push(Tool { line: @line, number, size, notes: replace(edit @notes, []) })
+  @file.tools.push(Tool { line: @line, number, size, zeros, notes: replace(edit @notes, []) })
 }
 
 // R3X100 makes three more holes, each one step on from the last.

@@ -115,7 +115,7 @@ fn explain(name: Str, refusal: Refusal) -> Text {
   match refusal {
     :no_holes => "{name}: there are no holes in it"
     :contradicts_file(chosen) => "{name}: --choose {chosen} contradicts what the file declares"
-    :unreadable(remark) => located(name, remark)
+    :unreadable(remark) | :doubtful_size(remark) => located(name, remark)
   }
 }
 

@@ -196,3 +196,13 @@ test "a short size with a leading zero is refused until its decimals are given" 
     expect (read_file("out") else "").contains("\nT01C1.016\n")
   })
 }
+
+test "a size may have leading zeros if it has all its digits, or is never used" with scenarios {
+  with_tool(() => {
+    tools = "T1C000400\nT2C1250\nT3C040"
+    write_file("in", "M48\nINCH,TZ,00.0000\n{tools}\n%\nT1\nX10000Y10000\nT2\nX20000\nM30\n")
+    run = run_command("in -o out")
+    expect run.exit_code == 0 and not run.stdout.contains("Warning")
+    expect (read_file("out") else "").contains("\nT01C1.016\nT02C3.175\nT03C0.1016\n")
+  })
+}

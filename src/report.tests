@@ -4,7 +4,7 @@ import ./verdict
 // Returns the cells of the table of readings to choose from, or none unless the file is a tie.
 fn choices(text: Str) -> List<List<Text>>? {
   file = excellon.read(text)
-  findings = verdict.investigate(file, Facts {}, none)
+  findings = verdict.investigate(file, Facts {}, none) catch :doubtful_size(_) { return none }
   if findings.verdict is not :tie(_) { return none }
   shown = write(file, Facts {}, findings)
   rows = shown.split_text("\n\n").get(1) else panic("a tie has a table")

@@ -1,7 +1,7 @@
 // Decides which reading of a file to convert, if any.
 import ./candidates
 import ./check_rules { are_judged_rightly, has_doubtful_size, is_ruled_out }
-import ./convention { Convention }
+import ./convention { Convention, Format }
 import ./evidence { Evidence, Trial }
 import ./excellon { DrillFile, Remark }
 import ./facts { Facts }
@@ -16,7 +16,11 @@ pub type Verdict =
 
 pub data Findings { evidence: Evidence, verdict: Verdict }
 
-pub type Refusal = no_holes | contradicts_file(Convention) | unreadable(Remark)
+pub type Refusal =
+  | no_holes
+  | contradicts_file(Convention)
+  | unreadable(Remark)
+  | doubtful_size(Remark)
 
 // Says that there's a trial of each reading that the file's declarations leave open.
 pub spec fn covers_every_rival(trials: [Trial], file: DrillFile) -> Bool {
@@ -114,12 +118,14 @@ pub fn investigate(file: DrillFile, facts: Facts, choice: Convention?) -> Findin
   }
 
   // A file with holes isn't refused if the chosen convention can read it, or else any open one.
+  // The one exception is a doubtful size in the very reading that would have been converted.
   claim every convention: Convention {
     every reading: Layout {
       if file.hits.size > 0
           and is_eligible(convention, file, choice)
           and layout.is_reading_of(reading, file, convention) {
         succeeds
+          or last decide returned :convert(trial, _) and has_doubtful_size(file, trial.convention)
       }
     }
   }
@@ -131,6 +137,7 @@ pub fn investigate(file: DrillFile, facts: Facts, choice: Convention?) -> Findin
 
   (conventions, gathered) = try_all(file, facts, choice)
   verdict = decide(gathered, conventions, choice)
+  if verdict is :convert(trial, _) { check_sizes(file, trial.convention) }
   proof if choice is none and verdict is :convert(trial, _) {
     rivals_are_ruled_out(trial.layout, gathered.trials, file, facts)
   }
@@ -181,6 +188,22 @@ fn decide(gathered: Evidence, conventions: [Convention], choice: Convention?) ->
   if choice is some(chosen) { return :convert(trial_of(gathered, chosen), :chosen) }
   if conventions is [only] { return :convert(trial_of(gathered, only), :declared) }
   infer(gathered.trials)
+}
+
+// Under inch-2.4-omit-leading, C040 would be 4 mils, but it's as likely to be 40.
+fn check_sizes(file: DrillFile, convention: Convention) {
+  claim fails == has_doubtful_size(file, convention)
+
+  some(Format { digits, omitted: :leading }) = convention.format else return
+  used = Set.of(file.hits.map(hit => hit.tool))
+  for tool in file.tools {
+    if tool.is_partly_padded(digits.width()) and used.has(tool.number) {
+      fail Refusal.doubtful_size(Remark {
+        line: tool.line,
+        message: "this size begins with a zero that {convention} omits, so give --size-decimals",
+      })
+    }
+  }
 }
 
 fn trial_of(gathered: Evidence, convention: Convention) -> Trial {

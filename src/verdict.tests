@@ -131,3 +131,10 @@ test "a used size is refused just if it's short, and has a leading zero that wou
   expect is_refused(file, choice)
     == (omits_leading and is_used and is_doubtful and not has_decimals)
 }
+
+test "a doubtful size stops a guess, but leaves a tie or no fit as it is" {
+  text = two_ways.replace("C400", "C0400")
+  expect outcome(text, facts_of("10x10mm")) fails :doubtful_size(Remark { line: 1, .. })
+  expect outcome(text, facts_of("20x20mm")) == "tie inch-2.4-omit-leading mm-3.3-omit-leading"
+  expect outcome(text, facts_of(mounts: ["0,0mm", "9,9mm"])) == "no fit"
+}
