@@ -206,3 +206,15 @@ test "a size may have leading zeros if it has all its digits, or is never used" 
     expect (read_file("out") else "").contains("\nT01C1.016\nT02C3.175\nT03C0.1016\n")
   })
 }
+
+test "unplated holes aren't left under an earlier comment that says plated" with scenarios {
+  with_tool(() => {
+    header = "M48\nMETRIC\n;TYPE=PLATED\nT1C0.8\nT2C3.2\n%\n"
+    write_file("in", "{header}T1\nX1.0Y1.0\n;TYPE=NON_PLATED\nT2\nX5.0Y5.0\nM30\n")
+    run = run_command("in -o out")
+    expect run.exit_code == 0
+    expect (read_file("out") else "").contains("\nMETRIC\nT01C0.800\nT02C3.200\n%\n")
+    lost = "this comment about plating isn't kept with its holes"
+    expect run.stdout.contains("\n\nWarning: line 3: {lost}\nWarning: line 9: {lost}\n\n")
+  })
+}
