@@ -39,6 +39,8 @@
 6. My original file is never changed.
 7. A used tool's size is never converted by a convention that omits the leading zero it was written
    with, unless it has all its digits or I gave its decimals.
+8. No hole is marked as plated or unplated in the converted file if my original marks it the other
+   way.
 
 ## Other rules
 - `LZ` means that leading zeros are kept, and `TZ` that trailing zeros are. An `omit-none`
@@ -77,6 +79,12 @@
 - Feeds, speeds, machine settings and most comments are dropped. A setting whose value isn't `ON`,
   `OFF` or a number is refused.
 - A comment that begins `TYPE=` or `#@!`, and says whether holes are plated, is kept before the next
-  new tool's size. It gets a warning if a hole or an old tool's size comes first. Any other comment
-  about plating is dropped, with a warning.
+  new tool's size. It can't be if a hole, an old tool's size or the file's end comes first, or if it
+  lacks the word `PLATED`, as `TYPE=NPTH` does. Then none is kept, and each gets a warning.
+- Nor can it be kept if a tool that another comment marks differently is listed again below it, or,
+  if it comes among the holes, drills below it. The next such comment, `%` or `M95` ends its reach.
+- One that's directly before the `%` or `M95` that ends a header, with no command or other such
+  comment between, gets its warning alone.
+- Any other comment about plating is dropped alone, with a warning.
+- Warnings about lines come in line order.
 - A conversion replaces an existing output file. A run that converts nothing leaves it as it was.

@@ -40,6 +40,10 @@ so that you can measure those on a real board and then choose:
 It exits with 0 if it settled on a convention, 1 if several fit or none does, 2 for a bad file or
 option, and 3 if it couldn't write. Slots, routes and step-and-repeat patterns are refused.
 
+`;TYPE=PLATED`, `;TYPE=NON_PLATED` and the `;#@!` comments about plating stay with their tools. If
+one of them can't, the converted file has none, and each gets a warning, so tell the board shop
+which holes to plate. One that heads an empty group at the end of the header is dropped alone.
+
 ## How it decides
 
 What the file declares is always followed: `INCH`, `METRIC`, `M70` to `M72`, `LZ`, `TZ`, `000.000`,

@@ -4,6 +4,7 @@
 import ./convention { DigitCount, Number }
 import ./declared { Declared, Notation }
 import ./drilling { Job, State, Stroke, ToolSize, value_of }
+import ./plating { Plating }
 import ./statements
 
 part excellon_proofs
@@ -167,6 +168,7 @@ pub fn read(text: Str) -> DrillFile {
   // Files that began on paper tape or DOS can have bare CRs, and NULs or a Ctrl-Z as padding.
   cleaned = text.trim_prefix("\u{feff}").replace("\r\n", "\n").replace("\r", "\n")
   var reader = read_lines(cleaned.trim_suffix("\n"))
+  settle_plating(edit reader.file, edit reader.plating)
   if not reader.has_ended {
     reader.warn("there's no M30 at the end, so the file may be cut short")
   }
@@ -228,8 +230,8 @@ type Reader {
   file: DrillFile = DrillFile {},
   line: Int = 0,
   tool: Int? = none,
-  notes: List<Note> = [],      // for the next tool that's defined
-  note_lines: List<Int> = [],  // of those notes that have had no warning
+  last_command: Int = 0,  // its line
+  plating: Plating = Plating(),
   is_in_header: Bool = false,
   mode: Notation? = none,  // as G90, G91 or ICI last set it
   has_ended: Bool = false,
@@ -283,7 +285,9 @@ fn Reader.read_line(edit self, line: Str) {
   @line += 1
   (before_comment, comment) = line.trim_chars(padding).cut(';')
   if comment is some(text) { @read_comment(text) }
-  @read_command(in_capitals(before_comment))
+  command = in_capitals(before_comment)
+  @read_command(command)
+  if not command.is_empty() { @last_command = @line }
 }
 
 fn in_capitals(text: Str) -> Text {
@@ -303,7 +307,7 @@ fn Reader.read_command(edit self, command: Str) {
 
   if command.is_empty() { return }
   if command == "%" {
-    @is_in_header = false
+    @end_header()
     return
   }
 
@@ -316,6 +320,13 @@ fn Reader.read_command(edit self, command: Str) {
     some(words) => @read_words(words)
     none => @read_keywords(command)
   }
+}
+
+fn Reader.end_header(edit self) {
+  // The first header needn't begin with M48.
+  has_header = @is_in_header or @file.hits.is_empty() and not @plating.is_past_a_header()
+  @plating.end_header(@line, if has_header { @last_command } else { none })
+  @is_in_header = false
 }
 
 fn Reader.read_keywords(edit self, command: Str) {
@@ -360,26 +371,23 @@ fn Reader.read_comment(edit self, comment: Str) {
     @warn("this comment may describe the convention, but isn't in a form that can be read")
   }
 
-  if is_plating_note(capitals) {
-    @notes.push(comment)
-    @note_lines.push(@line)
-  } else if ["PLATED", "PLATING", "NPTH"].any(term => capitals.contains(term)) {
+  if plating.is_mark(capitals) {
+    @plating.add_mark(@line, comment, not @file.hits.is_empty() and not @is_in_header)
+  } else if plating.is_mentioned(capitals) {
     @warn(lost_plating)
   }
 }
 
-// Recognizes comments such as TYPE=NON_PLATED, and the attributes that begin with #@!.
-fn is_plating_note(capitals: Str) -> Bool {
-  (capitals.starts_with("TYPE=") or capitals.starts_with("#@!")) and capitals.contains("PLATED")
-}
-
 const lost_plating = "this comment about plating isn't kept with its holes"
 
-// A note is written before the next new tool, so it misses any hole or old tool that comes first.
-fn Reader.warn_of_waiting_notes(edit self) {
-  for line in replace(edit @note_lines, []) {
-    @file.warnings.push(Remark { line, message: lost_plating })
+fn settle_plating(edit file: DrillFile, edit comments: Plating) {
+  (are_kept, lost_lines) = comments.finish()
+  if not are_kept {
+    for edit tool in file.tools { tool.notes.clear() }
   }
+
+  for line in lost_lines { file.warnings.push(Remark { line, message: lost_plating }) }
+  file.warnings.sort_by(warning => warning.line)
 }
 
 fn Reader.declare(edit self, more: Declared, source: Str) {
@@ -502,7 +510,7 @@ fn Reader.read_code(edit self, code: Word) {
     ('G', 90) => @mode = :absolute
     ('G', 91) => @mode = :incremental
     ('M', 48) => @is_in_header = true
-    ('M', 95) => @is_in_header = false
+    ('M', 95) => @end_header()
     ('M', 71) => @declare(Declared { unit: :mm }, "M71")
     ('M', 70 | 72) => @declare(Declared { unit: :inch }, "M{code.value}")
     ('M', 0 | 30) => @has_ended = true
@@ -569,12 +577,12 @@ fn Reader.define_tool(edit self, number: Int, size: Number, zeros: Size?) {
       fail @remark("T{number} was given another size on line {earlier.line}")
     }
 
-    @warn_of_waiting_notes()
+    @plating.list_again(number)
     return
   }
 
-  @note_lines.clear()
-  @file.tools.push(Tool { line: @line, number, size, zeros, notes: replace(edit @notes, []) })
+  notes = @plating.add_tool(number)
+  @file.tools.push(Tool { line: @line, number, size, zeros, notes })
 }
 
 // R3X100 makes three more holes, each one step on from the last.
@@ -639,7 +647,7 @@ fn Reader.drill(edit self, moves: (Move, Move), is_repeat: Bool = false) {
     @warn("the first hole has no coordinate to repeat, so the missing one is taken as 0")
   }
 
-  @warn_of_waiting_notes()
+  @plating.add_hole(tool)
   @file.hits.push(Hit { line: @line, tool, x, y, is_repeat })
 }
 

@@ -179,8 +179,8 @@ test "a short term inside another word gets no warning" {
 
 test "a comment about plating that comes too late for its tool is pointed out" {
   text = "M48\n;TYPE=PLATED\nT1C1.\nT2C3.\n%\nT1\nX1.Y1.\n;TYPE=NON_PLATED\nT2\nX2.\nX3.\nM30"
-  expect read(text).warnings
-    == [Remark { line: 8, message: "this comment about plating isn't kept with its holes" }]
+  message = "this comment about plating isn't kept with its holes"
+  expect read(text).warnings == [Remark { line: 2, message }, Remark { line: 8, message }]
 }
 
 test "a comment about plating stays with the tool that follows it, or else gets a warning" {

@@ -49,3 +49,63 @@ test "no hole is marked the other way, whatever order five lines come in" {
     }
   }
 }
+
+// Returns how many comments are kept, and the lines that get a warning. A space is a line break.
+fn outcome(text: Str) -> (Int, List<Int>) {
+  file = excellon.read("{text} M30".replace(" ", "\n"))
+  (file.tools.sum(tool => tool.notes.size), file.warnings.map(warning => warning.line))
+}
+
+const plated = ";TYPE=PLATED"
+const unplated = ";#@!TA.AperFunction,NonPlated,NPTH"
+
+test "comments that each head their own tools are all kept" {
+  tools = "{plated} T1C1. {unplated} T2C2."
+  expect outcome(
+    each(
+      "M48 {tools} % T1 X1Y1 T2 X2 T1 X3",
+      "M48 {tools} M95 T1C1. X1Y1 T2C2. X2",
+      "M48 {tools} T1 X1Y1 T2 X2",
+      "{tools} T1 X1Y1 T2 X2",
+      "{plated} T1C1. X1Y1 {unplated} T2C2. X2",
+      "{plated} T1C1. X1Y1 {plated} T2C2. X2 T1 X3",
+      "{plated} T1C1. X1Y1 M48 {unplated} T2C2. % T1 X2",
+      "M48 {plated} T1C1. {unplated} % T2C2. X1Y1",
+      "M48 {tools} % ;#@!Depth T1 X1Y1",
+    )
+  ) == (2, [])
+}
+
+test "if one comment can't be kept, none is" {
+  start = "M48 {plated} T1C1. T2C2. % T1 X1Y1"
+  next = each(" T2 X2", " T2C2. X2", " X2", " T3C3. X2 T2 X3", " T3C3. T2C2.", " % T2 X2", "")
+  expect outcome("{start} {unplated}{next}") == (0, [2, 8])
+  expect outcome("{start} ;TYPE={each("NPTH", "PTH")} T3C3. X2") == (0, [2, 8])
+}
+
+test "each comment gets one warning, in line order" {
+  expect outcome("M48 {plated} T1C1. {unplated} % ;mm T1 X1 {unplated} X2 {plated} T2C2. X3")
+    == (0, [2, 4, 6, 8, 9, 11])
+}
+
+test "a comment directly before the end of the header is dropped alone" {
+  (start, end) = (each("M48", "METRIC"), each("%", "M95", " %", ";end %"))
+  expect outcome("{start} {plated} T1C1. {each(unplated, ";TYPE=NPTH")} {end} T1 X1Y1") == (1, [4])
+}
+
+test "a comment that's only near the end of the header isn't" {
+  end = each("{unplated} METRIC %", "%{unplated}", "{unplated}")
+  expect outcome("M48 {plated} T1C1. {end} T1 X1Y1") == (0, [2, 4])
+  expect outcome("M48 {plated} T1C1. % {unplated} % T1 X1Y1") == (0, [2, 5])
+  expect outcome("M48 {plated} T1C1. T1C1.{unplated} % T1 X1Y1") == (0, [2, 4])
+}
+
+test "a tool that comes after an empty group isn't given the mark before it" {
+  rest = "% T1 X1Y1 T2C2. X2"
+  expect outcome("M48 {plated} T1C1. {unplated} {rest}") == (2, [4])
+  expect outcome("M48 {plated} T1C1. ;TYPE=NPTH {rest}") == (0, [2, 4])
+}
+
+test "a comment in free text is dropped alone" {
+  expect outcome("{plated} T1C1. X1Y1 ;gold-plated X2") == (1, [4])
+}

@@ -1,0 +1,96 @@
+// Follows a file's comments about plating, to see whether the converted file can have them.
+//
+// There, each one comes before a new tool's size, and marks every tool down to the next. So if one
+// were dropped alone, its holes would get the mark of the one before it.
+import ./excellon { Note }
+
+data Comment { line: Int, note: Note, is_among_holes: Bool }
+
+pub type Plating {
+  lines: List<Int> = [],           // of all the comments
+  lost_lines: Set<Int> = Set(),    // of those that can't be kept with their holes
+  empty_groups: Set<Int> = Set(),  // the lines of those directly before the end of a header
+  waiting: List<Note> = [],        // for the next new tool
+  waiting_lines: List<Int> = [],
+  latest: Comment? = none,
+  header_end: Int = 0,            // the line of the last % or M95
+  marks: Map<Int, Note> = Map(),  // the comment that each tool will be under
+}
+
+pub fn Plating.new() -> Plating { Plating {} }
+
+// Returns whether a comment in capitals is in a form that CAD programs use to mark tools.
+pub fn is_mark(capitals: Str) -> Bool {
+  (capitals.starts_with("TYPE=") or capitals.starts_with("#@!"))
+    and (is_mentioned(capitals) or capitals.split_in(non_letters).has("PTH"))
+}
+
+const non_letters = ascii_set_where(byte => not byte.is_letter())
+
+pub fn is_mentioned(capitals: Str) -> Bool {
+  ["PLATED", "PLATING", "NPTH"].any(term => capitals.contains(term))
+}
+
+// A mark such as TYPE=NPTH is never kept.
+fn can_be_written(note: Str) -> Bool { note.upper_ascii().contains("PLATED") }
+
+pub fn Plating.add_mark(edit self, line: Int, note: Note, is_among_holes: Bool) {
+  @lines.push(line)
+  @latest = Comment { line, note, is_among_holes }
+  if can_be_written(note) {
+    @waiting.push(note)
+    @waiting_lines.push(line)
+  } else {
+    @lost_lines.add(line)
+  }
+}
+
+// Returns the comments to write before the tool.
+pub fn Plating.add_tool(edit self, tool: Int) -> List<Note> {
+  if @latest is some(comment) {
+    @marks[tool] = comment.note
+
+    // Its group isn't empty after all, and this tool would be under an earlier comment.
+    if not can_be_written(comment.note) { _ = @empty_groups.swap_remove(comment.line) }
+  }
+
+  @waiting_lines.clear()
+  replace(edit @waiting, [])
+}
+
+pub fn Plating.list_again(edit self, tool: Int) {
+  @lose_waiting()
+  @compare_mark(tool)
+}
+
+pub fn Plating.add_hole(edit self, tool: Int) {
+  @lose_waiting()
+  if @latest is some(comment) and comment.is_among_holes { @compare_mark(tool) }
+}
+
+// A comment is written before the next new tool, so it misses whatever comes first.
+fn Plating.lose_waiting(edit self) {
+  @lost_lines.extend(@waiting_lines)
+  @waiting_lines.clear()
+}
+
+// A tool is written just once, so it can't be under the latest comment and under another.
+fn Plating.compare_mark(edit self, tool: Int) {
+  (some(comment), some(mark)) = (@latest, @marks.get(tool)) else return
+  if comment.line >= @header_end and comment.note != mark { @lost_lines.add(comment.line) }
+}
+
+pub fn Plating.is_past_a_header(self) -> Bool { @header_end > 0 }
+
+// `last_command` is the line of the header's last command, or none if there was no header to end.
+pub fn Plating.end_header(edit self, line: Int, last_command: Int?) {
+  @header_end = line
+  (some(comment), some(command)) = (@latest, last_command) else return
+  if command < comment.line < line { @empty_groups.add(comment.line) }
+}
+
+// Returns whether the tools may keep their comments, and the lines of the comments to warn of.
+pub fn Plating.finish(edit self) -> (Bool, List<Int>) {
+  @lose_waiting()
+  if @empty_groups.has_all(@lost_lines) { (true, @lost_lines.keys()) } else { (false, @lines) }
+}
