@@ -138,3 +138,10 @@ test "a doubtful size stops a guess, but leaves a tie or no fit as it is" {
   expect outcome(text, facts_of("20x20mm")) == "tie inch-2.4-omit-leading mm-3.3-omit-leading"
   expect outcome(text, facts_of(mounts: ["0,0mm", "9,9mm"])) == "no fit"
 }
+
+test "mounting holes that are each a little out, in opposite directions, are found" {
+  text = "METRIC\nT1C3.2\nX14000Y14000\nX106000Y86000\nM30"
+  mounts = each(["4.08,4mm", "95.92,76mm"], ["4.1,4.1mm", "95.9,75.9mm"])
+  expect outcome(text, facts_of(mounts: mounts)) == "inferred mm-3.3-omit-leading"
+  expect outcome(text, facts_of(mounts: ["4.101,4mm", "95.9,76mm"])) == "no fit"
+}
