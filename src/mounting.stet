@@ -7,13 +7,11 @@ import ./length { Length, Millimetres }
 pub data Shift { x: Millimetres, y: Millimetres }
 
 // Says that the mounting holes are drilled as they're given, or, if there are several, once they're
-// shifted to put one of them exactly on a hole.
+// all shifted alike.
 pub spec fn are_among(mounts: [Mount], points: [Point]) -> Bool {
   are_at(mounts, 0, 0, points, 0.1)
-    or mounts.size >= 2 and any anchor in mounts {
-      any point in points {
-        are_at(mounts, point.x - anchor.at.x, point.y - anchor.at.y, points, 0.1)
-      }
+    or mounts.size >= 2 and any x: Millimetres {
+      any y: Millimetres { are_at(mounts, x, y, points, 0.1) }
     }
 }
 
@@ -62,6 +60,24 @@ pub proof fn order_is_ignored(
   prove every x: Millimetres {
     every y: Millimetres {
       if are_at(mounts, x, y, points, 0.1) { are_at(reordered, x, y, redrilled, 0.1) }
+    }
+  }
+}
+
+// Nor does it matter where two or more are measured from.
+pub proof fn origin_is_ignored(mounts: [Mount], moved: [Mount], origin: Point, points: [Point]) {
+  require mounts.size >= 2, moved.size == mounts.size
+  require every i in 0..mounts.size {
+    moved[i].at.x == mounts[i].at.x - origin.x and moved[i].at.y == mounts[i].at.y - origin.y
+  }
+
+  claim if are_among(mounts, points) { are_among(moved, points) }
+
+  prove every x: Millimetres {
+    every y: Millimetres {
+      if are_at(mounts, x, y, points, 0.1) {
+        are_at(moved, x + origin.x, y + origin.y, points, 0.1)
+      }
     }
   }
 }

@@ -42,3 +42,31 @@ test "the order of the mounting holes makes no difference" {
   mounts.rotate_left(each(0..3))
   expect find(mounts, [point(10.08, 10), point(49.92, 10), point(90, 50)]) == Shift { x: 10, y: 10 }
 }
+
+type Cluster = List<(Step, Step)> where 1 <= it.size <= 12
+type Clusters = List<Cluster> where 2 <= it.size <= 4
+
+// Each mounting hole has a cluster of holes around it, 10 mm on from the last.
+test "the search agrees with trying every shift, from any origin" (
+  clusters: Clusters,
+  origin: (Step, Step),
+) {
+  var mounts = List<Mount>(), points = List<Point>(), is_there = false
+  for index, cluster in clusters {
+    left: Millimetres = Millimetres.units(index * 10_000_000_000)
+    mounts.push(mount(left - stepped(origin).x, -stepped(origin).y))
+    points.extend(cluster.map(steps => point(left + stepped(steps).x, stepped(steps).y)))
+  }
+
+  for x in -10..=10 {
+    for y in -10..=10 {
+      if clusters.all(
+        cluster => cluster.any(at => (at.0 - x).abs() <= 2 and (at.1 - y).abs() <= 2)
+      ) {
+        is_there = true
+      }
+    }
+  }
+
+  expect (find(mounts, points) is not none) == is_there
+}
