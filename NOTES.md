@@ -41,6 +41,7 @@
    with, unless it has all its digits or I gave its decimals.
 8. No hole is marked as plated or unplated in the converted file if my original marks it the other
    way.
+9. Whether two or more mounting holes match doesn't depend on the origin that I measured them from.
 
 ## Other rules
 - `LZ` means that leading zeros are kept, and `TZ` that trailing zeros are. An `omit-none`
@@ -62,7 +63,9 @@
   if the file declares its unit and its sizes have decimal points.
 - Conventions that give the same holes and drills count as one reading.
 - The board may lie either way round. Mounting holes may be shifted, but not turned or mirrored.
-  Both are matched to within 0.1 mm. A shift puts any one of the mounting holes exactly on a hole.
+  Both are matched to within 0.1 mm, in X and in Y, the limit included.
+- The report shows no shift if none is needed, or else one that puts a mounting hole exactly on a
+  hole. Failing that, it shows one that shares the error out.
 - The spread check needs at least four holes. It compares their longer span with the board's longer
   side, and their shorter span with its shorter side.
 - The common pitches are 1.27, 2, 2.5, 2.54, 3.5, 3.96, 5, 5.08, 7.5 and 7.62 mm, to within 0.015 mm,

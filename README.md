@@ -58,7 +58,7 @@ to 4.4, with either kind of zeros omitted. A guess has to pass every check:
 | zeros | the coordinates still have zeros that it would omit |
 | drills | a drill that's used is under 0.1 mm or over 10 mm |
 | board | the holes span more than the board |
-| mounts | the mounting holes aren't among the holes |
+| mounts | no one shift brings each mounting hole within 0.1 mm of a hole, in both X and Y. A single one isn't shifted |
 | spread | the holes span under a quarter of the board each way, and no mounting holes were given |
 | spacing | a rival reading has over twice as many neighbouring holes at a common pitch |
 
@@ -92,7 +92,7 @@ Proved, from the bytes that are read to the bytes that are saved:
 - **Checks.** A reading fits just if it passes the checks above, apart from those that NOTES.md
   excuses. One that doesn't fit is converted only if you choose it, or there's nothing to guess.
   The board and spread checks ignore which side of the board you give first, and the mounts check
-  ignores the order of the mounting holes.
+  ignores the order of the mounting holes, and the origin of two or more.
 - **No needless doubt.** A tie has two or more readings that fit, all different, and "no convention
   fits" means that none did. Once a file with holes has been read, it isn't refused if your choice
   is allowed and can read it, or, with no choice, if an allowed usual convention can. The one

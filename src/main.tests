@@ -218,3 +218,12 @@ test "unplated holes aren't left under an earlier comment that says plated" with
     expect run.stdout.contains("\n\nWarning: line 3: {lost}\nWarning: line 9: {lost}\n\n")
   })
 }
+
+test "the report shows a shift that puts no mounting hole exactly on its hole" with scenarios {
+  with_tool(() => {
+    write_file("in", "METRIC\nT1C3.2\nX14000Y14000\nX106000Y86000\nM30\n")
+    run = run_command("in --mount 4.1,4.1mm --mount 95.9,75.9mm -o out")
+    expect run.exit_code == 0
+    expect run.stdout.contains("\nmm-3.3-omit-leading   3.2 to 3.2   92 x 72     shifted 10,10  ")
+  })
+}

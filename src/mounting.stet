@@ -95,12 +95,12 @@ fn find_in_sorted(mounts: [Mount], sorted: [Point]) -> Shift? {
   proof loose_search_misses_nothing(first, mounts, sorted)
   if find_from(first, mounts, sorted, tolerance * 2) is none { return none }
 
-  // Each hole takes a turn, or the answer would depend on the order that they're given in.
+  // The plainest shift puts one of them exactly on its hole.
   for anchor in mounts {
     if find_from(anchor, mounts, sorted, tolerance) is some(shift) { return shift }
   }
 
-  none
+  centred(try find_any(mounts, sorted), mounts, sorted)
 }
 
 proof fn loose_search_misses_nothing(first: Mount, mounts: [Mount], points: [Point]) {
@@ -134,11 +134,110 @@ fn find_from(anchor: Mount, mounts: [Mount], sorted: [Point], reach: Length) -> 
   none
 }
 
+// A shift that works can go left until a hole is at the limit of its mounting hole's reach. So it's
+// enough to try each hole at that limit, at each height that keeps it in reach.
+fn find_any(mounts: [Mount], sorted: [Point]) -> Shift? {
+  proved require is_in_strips(sorted), mounts.size > 0
+  claim if result is some(shift) { are_at(mounts, shift.x, shift.y, sorted, 0.1) }
+  claim every x: Millimetres {
+    every y: Millimetres {
+      if are_at(mounts, x, y, sorted, 0.1) { result is not none }
+    }
+  } by {
+    shift_may_go_left(mounts, x, y, sorted)
+  }
+
+  for done, anchor in mounts {
+    invariant every tried in mounts[..done] {
+      every point in sorted { not may_be_at_limit(point, tried, mounts, sorted) }
+    }
+
+    for index, point in sorted {
+      invariant every tried in sorted[..index] {
+        not may_be_at_limit(tried, anchor, mounts, sorted)
+      }
+
+      start = Shift { x: point.x - anchor.at.x - tolerance, y: point.y - anchor.at.y - tolerance }
+      if slide_up(mounts, start, sorted) is some(shift) { return shift }
+    }
+  }
+
+  none
+}
+
+spec fn may_be_at_limit(point: Point, anchor: Mount, mounts: [Mount], points: [Point]) -> Bool {
+  are_just_above(mounts, point.x - anchor.at.x - 0.1, point.y - anchor.at.y - 0.1, points)
+}
+
+spec fn are_just_above(mounts: [Mount], x: Millimetres, low: Millimetres, points: [Point]) -> Bool {
+  opaque
+  any y: Millimetres { low <= y <= low + 0.2 and are_at(mounts, x, y, points, 0.1) }
+}
+
+proof fn shift_may_go_left(mounts: [Mount], x: Millimetres, y: Millimetres, points: [Point]) {
+  require mounts.size > 0, are_at(mounts, x, y, points, 0.1)
+  claim any anchor in mounts {
+    any point in points { may_be_at_limit(point, anchor, mounts, points) }
+  }
+
+  decreases x.units - Int.min_value()
+
+  spec further = x - 0.000000001
+  if are_at(mounts, further, y, points, 0.1) { shift_may_go_left(mounts, further, y, points) }
+}
+
+// Looks for a shift that works straight above `start`, by up to twice the tolerance.
+fn slide_up(mounts: [Mount], start: Shift, sorted: [Point]) -> Shift? {
+  proved require is_in_strips(sorted)
+  claim if result is some(shift) { are_at(mounts, shift.x, shift.y, sorted, 0.1) }
+  claim if are_just_above(mounts, start.x, start.y, sorted) { result is not none }
+
+  var y = start.y
+  while y <= start.y + tolerance * 2 {
+    invariant y >= start.y
+    invariant every below: Millimetres {
+      if start.y <= below < y { not are_at(mounts, start.x, below, sorted, 0.1) }
+    }
+
+    missed = mounts.first_where(
+      mount => lowest_near(sorted, mount.at.x + start.x, mount.at.y + y, tolerance) is none
+    ) else return Shift { x: start.x, y }
+
+    // Rise just enough for it to reach the next hole above.
+    above = missed.at.y + y + tolerance * 2
+    next = try lowest_near(sorted, missed.at.x + start.x, above, tolerance)
+    y = next.y - missed.at.y - tolerance
+  }
+
+  none
+}
+
+// Shares the error out, so that the report doesn't show a shift that only just works.
+fn centred(shift: Shift, mounts: [Mount], sorted: [Point]) -> Shift {
+  proved require is_in_strips(sorted), are_at(mounts, shift.x, shift.y, sorted, 0.1)
+  claim are_at(mounts, result.x, result.y, sorted, 0.1)
+
+  exact = mounts.map(mount => {
+    hole = lowest_near(sorted, mount.at.x + shift.x, mount.at.y + shift.y, tolerance)
+      else panic("the shift works")
+    Shift { x: hole.x - mount.at.x, y: hole.y - mount.at.y }
+  })
+
+  Shift { x: middle(exact.map(each => each.x)), y: middle(exact.map(each => each.y)) }
+}
+
+fn middle(lengths: [Millimetres]) -> Millimetres {
+  (some(low), some(high)) = (lengths.min(), lengths.max()) else panic("there's a mounting hole")
+  low + (high - low).div(2, :half_even)
+}
+
 fn all_are_drilled(mounts: [Mount], shift: Shift, sorted: [Point], reach: Length) -> Bool {
   proved require is_in_strips(sorted)
   claim result == are_at(mounts, shift.x, shift.y, sorted, reach)
 
-  mounts.all(mount => has_point_near(sorted, mount.at.x + shift.x, mount.at.y + shift.y, reach))
+  mounts.all(
+    mount => lowest_near(sorted, mount.at.x + shift.x, mount.at.y + shift.y, reach) is not none
+  )
 }
 
 // Points are sorted into upright strips, and then by height, so that a search takes few steps
@@ -153,36 +252,49 @@ spec fn is_in_strips(points: [Point]) -> Bool {
   }
 }
 
-fn has_point_near(sorted: [Point], x: Millimetres, y: Millimetres, reach: Length) -> Bool {
+fn lowest_near(sorted: [Point], x: Millimetres, y: Millimetres, reach: Length) -> Point? {
   proved require is_in_strips(sorted)
-  claim result == any point in sorted { is_at(point, x, y, reach) }
-
-  for strip in strip_of(x - reach)..=strip_of(x + reach) {
-    invariant every point in sorted {
-      if is_at(point, x, y, reach) { strip <= strip_of(point.x) <= strip_of(x + reach) }
-    }
-
-    if strip_has_point_near(sorted, strip, x, y, reach) { return true }
+  claim if result is some(found) { sorted.has(found) and is_at(found, x, y, reach) }
+  claim every point in sorted {
+    if is_at(point, x, y, reach) { result is some(found) and found.y <= point.y }
   }
 
-  false
+  var lowest: Point? = none
+  for strip in strip_of(x - reach)..strip_of(x + reach) + 1 {
+    invariant if lowest is some(found) { sorted.has(found) and is_at(found, x, y, reach) }
+    invariant every point in sorted {
+      if is_at(point, x, y, reach) and strip_of(point.x) < strip {
+        lowest is some(found) and found.y <= point.y
+      }
+    }
+
+    point = lowest_in_strip(sorted, strip, x, y, reach) else continue
+    if point.y <= (lowest else point).y { lowest = point }
+  }
+
+  lowest
 }
 
-fn strip_has_point_near(
+fn lowest_in_strip(
   sorted: [Point],
   strip: Int,
   x: Millimetres,
   y: Millimetres,
   reach: Length,
-) -> Bool {
+) -> Point? {
   proved require is_in_strips(sorted)
-  claim result == any point in sorted { strip_of(point.x) == strip and is_at(point, x, y, reach) }
+  claim if result is some(found) { sorted.has(found) and is_at(found, x, y, reach) }
+  claim every point in sorted {
+    if strip_of(point.x) == strip and is_at(point, x, y, reach) {
+      result is some(found) and found.y <= point.y
+    }
+  }
 
   start = sorted.partition_point(point => (strip_of(point.x), point.y) < (strip, y - reach))
   for point in sorted[start..] {
     if strip_of(point.x) != strip or point.y > y + reach { break }
-    if (point.x - x).abs() <= reach { return true }
+    if (point.x - x).abs() <= reach { return point }
   }
 
-  false
+  none
 }

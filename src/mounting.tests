@@ -12,7 +12,10 @@ test "a pattern is found wherever the file's origin is" {
 
 test "every mounting hole must be there, to within the tolerance" {
   expect find([mount(5, 5), mount(95.1, 74.9)], drilled) == Shift { x: 0, y: 0 }
-  expect find([mount(5, 5), mount(95.11, 75)], drilled) is none
+  expect find([mount(5, 5), mount(95.11, 75)], drilled) == Shift { x: -0.055, y: 0 }
+  expect find([mount(5, 5), mount(95.2, 74.8)], drilled) == Shift { x: -0.1, y: 0.1 }
+  expect find([mount(5, 5), each(mount(95.200000001, 75), mount(95, 74.799999999))], drilled)
+    is none
   expect find([mount(5, 5), mount(95, 75), mount(95, 5)], drilled) is none
 }
 
@@ -69,4 +72,11 @@ test "the search agrees with trying every shift, from any origin" (
   }
 
   expect (find(mounts, points) is not none) == is_there
+}
+
+test "one shift has to suit them all, in X and Y at once" {
+  mounts = [mount(0, 0), mount(40, 0), mount(80, 0)]
+  near_misses = [point(10, 10), point(50.15, 10.15), point(89.85, 10.1), point(90.1, 9.85)]
+  expect find(mounts, near_misses) is none
+  expect find(mounts, near_misses + [point(90.2, 9.95)]) == Shift { x: 10.1, y: 10.05 }
 }
