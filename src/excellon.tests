@@ -197,3 +197,7 @@ test "a comment about plating stays with the tool that follows it, or else gets 
   is_kept = file.tools.any(each => each.number == tool and each.notes == [comment])
   expect file.warnings.map(warning => warning.line) == if is_kept { [] } else { [4] }
 }
+
+test "a list of tools with no M48 doesn't pick its last one" {
+  expect refusal("METRIC\nT1C.8\nT2C3.2\n%\nX1.0Y1.0\nM30") == "5: this hole has no tool"
+}
