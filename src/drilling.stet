@@ -13,7 +13,13 @@ pub spec data Stroke {
 
 pub spec data ToolSize { tool: Int?, diameter: List<u8> }
 pub spec data Word { letter: Char, value: List<u8> }
-pub spec data State { tool: Int? = none, mode: Notation? = none, is_in_header: Bool = false }
+
+pub spec data State {
+  tool: Int? = none,
+  is_picked_by_size: Bool = false,  // and by nothing else
+  mode: Notation? = none,
+  is_in_header: Bool = false,
+}
 
 pub spec data Job {
   state: State = State {},
@@ -104,7 +110,7 @@ pub spec fn sizes_in(words: [Word]) -> List<ToolSize> {
 
 pub spec fn State.after(self, command: [u8]) -> State {
   if words_of(command) is some(words) { return @after_codes(words).after_tool(words) }
-  if command == "%" { return State { ..self, is_in_header: false } }
+  if command == "%" { return @after_header() }
   (keyword, setting) = command.cut(',')
   if keyword.trim() != "ICI" { return self }
   State { ..self, mode: if (setting else []).trim() == "OFF" { :absolute } else { :incremental } }
@@ -120,7 +126,7 @@ pub spec fn State.after_code(self, word: Word) -> State {
     ('G', some(90)) => State { ..self, mode: :absolute }
     ('G', some(91)) => State { ..self, mode: :incremental }
     ('M', some(48)) => State { ..self, is_in_header: true }
-    ('M', some(95)) => State { ..self, is_in_header: false }
+    ('M', some(95)) => @after_header()
     else => self
   }
 }
@@ -129,7 +135,15 @@ pub spec fn State.after_code(self, word: Word) -> State {
 pub spec fn State.after_tool(self, words: [Word]) -> State {
   name = value_of(words, 'T') else return self
   if @is_in_header and any word in words { is_tool_setting(word.letter) } { return self }
-  State { ..self, tool: name.parse_digits(10), is_in_header: false }
+  tool = name.parse_digits(10)
+  was_picked = tool == @tool and not @is_picked_by_size
+  is_picked_by_size = value_of(words, 'C') is not none and not was_picked
+  State { ..self, tool, is_picked_by_size, is_in_header: false }
+}
+
+// A size never picks the tool for the holes after a % or an M95.
+pub spec fn State.after_header(self) -> State {
+  State { tool: if @is_picked_by_size { none } else { @tool }, mode: @mode }
 }
 
 pub spec fn is_tool_setting(letter: Char) -> Bool { letter is 'B' | 'C' | 'F' | 'H' | 'S' | 'Z' }

@@ -201,3 +201,10 @@ test "a comment about plating stays with the tool that follows it, or else gets 
 test "a list of tools with no M48 doesn't pick its last one" {
   expect refusal("METRIC\nT1C.8\nT2C3.2\n%\nX1.0Y1.0\nM30") == "5: this hole has no tool"
 }
+
+test "past a header's end, a hole only has a tool that a line with no size picked" {
+  lines = List.filled_by(3, _ => each("T1C.1", "T2C.2", "T1", "M48", "X1Y1", "%"))
+  text = "T1C.1\n{lines.join("\n")}\n{each("%", "M95")}\nX2Y2"
+  tools = tools_used(text) catch _ { return }
+  expect lines.has("T{tools[tools.size - 1]}")
+}
