@@ -11,9 +11,6 @@
   or its last number's digits, and the converted file has an `M30`. The alternative is to refuse it.
 - **Is `X10` ten whole units, among numbers that have points?** We read it by a convention's digits.
   `--choose mm-9.0-omit-leading` reads it as whole, but that's never guessed.
-- **Which tool drills a hole after a list of tools, if none is picked?** We refuse it after an `M48`
-  header. If there's no `M48`, or a `T` with no settings has ended the header, it gets the last tool
-  listed. The alternative is to refuse it after any `%`.
 - **Do the plant's files use `VER` or a tool's `Z`?** We drop them as machine settings, though they
   may turn the axes or set a depth. The alternative is to refuse any but `VER,1` and `Z0`.
 - **Should there be a limit on holes?** There's none. Each takes up to about 1 KB of memory, so a
@@ -78,6 +75,8 @@
 - A place that's drilled twice stays two holes. A tool that's never used is kept, with a count of 0.
 - A file with no holes is refused, and so is a hole whose tool has no size, a tool with two sizes,
   a hole inside a header, or a command after the end.
+- Outside an `M48` header, a size picks its tool, but only up to the next `%` or `M95`. A hole after
+  that is refused, unless the tool was also picked by a `T` with no size.
 - A length has to be under 1,000 km and a whole number of picometres, or it's refused.
 - Feeds, speeds, machine settings and most comments are dropped. A setting whose value isn't `ON`,
   `OFF` or a number is refused.

@@ -230,6 +230,7 @@ type Reader {
   file: DrillFile = DrillFile {},
   line: Int = 0,
   tool: Int? = none,
+  is_picked_by_size: Bool = false,
   last_command: Int = 0,  // its line
   plating: Plating = Plating(),
   is_in_header: Bool = false,
@@ -327,6 +328,8 @@ fn Reader.end_header(edit self) {
   has_header = @is_in_header or @file.hits.is_empty() and not @plating.is_past_a_header()
   @plating.end_header(@line, if has_header { @last_command } else { none })
   @is_in_header = false
+  if @is_picked_by_size { @tool = none }
+  @is_picked_by_size = false
 }
 
 fn Reader.read_keywords(edit self, command: Str) {
@@ -529,12 +532,15 @@ fn Reader.read_tool(edit self, words: [Word]) {
   if name.letter != 'T' { fail @unexpected(name) }
   number = @whole_number(name)
   settings = words[1..]
-  if @size_among(settings) is some(size) { @define_tool(number, size, zeros_among(settings)) }
+  given = @size_among(settings)
+  if given is some(size) { @define_tool(number, size, zeros_among(settings)) }
   proof first_word_is_apart(said(words), said(settings))
 
   // A header only lists tools. Some files don't close theirs before they pick the first one.
   if settings.is_empty() { @is_in_header = false }
-  if not @is_in_header { @tool = number }
+  if @is_in_header { return }
+  @is_picked_by_size = given is not none and (@is_picked_by_size or @tool != number)
+  @tool = number
 }
 
 fn Reader.size_among(self, settings: [Word]) -> Number? {

@@ -157,7 +157,8 @@ test "a machine setting can't hide a declaration or a hole" {
 test "a hole in a second header isn't given the tool from before it" {
   expect refusal("T1C.1\nX1Y1\nM48\nT2C.2X2")
     == "4: this hole is inside a header, where tools are only listed"
-  expect tools_used("T1C.1\nX1Y1\nM48\nT2C.2\n%\nX2\nT2\nX3") == [1, 1, 2]
+  expect tools_used("T1C.1\nT1\nX1Y1\nM48\nT2C.2\n%\nX2\nT2\nX3") == [1, 1, 2]
+  expect refusal("T1C.1\nX1Y1\nM48\nT2C.2\n%\nX2\nT2\nX3") == "6: this hole has no tool"
 }
 
 test "a comment that gives the unit as mm is pointed out" {
@@ -207,4 +208,9 @@ test "past a header's end, a hole only has a tool that a line with no size picke
   text = "T1C.1\n{lines.join("\n")}\n{each("%", "M95")}\nX2Y2"
   tools = tools_used(text) catch _ { return }
   expect lines.has("T{tools[tools.size - 1]}")
+}
+
+test "a pick lasts past a %, unless another tool's size has come since" {
+  expect tools_used("{each("T1C.1\nT2C.2\nT1", "T1\nT1C.1")}\n%\nX1Y1\nT2C.2\nX2") == [1, 2]
+  expect refusal("M48\nT1C.1\nT1\nT2C.2\n%\nX1Y1") == "6: this hole has no tool"
 }

@@ -6,7 +6,12 @@ spec fn Word.said(self) -> drilling.Word { drilling.Word { letter: @letter, valu
 spec fn said(words: [Word]) -> List<drilling.Word> { words.map(word => word.said()) }
 
 spec fn Reader.state(self) -> State {
-  State { tool: @tool, mode: @mode, is_in_header: @is_in_header }
+  State {
+    tool: @tool,
+    is_picked_by_size: @is_picked_by_size,
+    mode: @mode,
+    is_in_header: @is_in_header,
+  }
 }
 
 spec fn Reader.has_done(self, job: Job) -> Bool { @state() == job.state and @file.records(job) }

@@ -81,6 +81,7 @@ proof fn opening_starts_a_header() {
 }
 
 proof fn header_ends(job: Job) {
+  require not job.state.is_picked_by_size
   claim after_line(after_line(after_line(job, "%"), "G90"), "G05")
     == Job { ..job, state: State { tool: job.state.tool, mode: :absolute } }
 
@@ -115,7 +116,8 @@ proof fn tool_is_picked(job: Job, tool: ToolNumber) {
 
   spec line = "T" + zero_padded(tool, 2)
   claim is_one_line(line),
-    after_line(job, line) == Job { ..job, state: State { ..job.state, tool } }
+    after_line(job, line)
+      == Job { ..job, state: State { ..job.state, tool, is_picked_by_size: false } }
 
   number_reads_back(tool, 2)
   one_word('T', zero_padded(tool, 2))
