@@ -11,8 +11,6 @@
   or its last number's digits, and the converted file has an `M30`. The alternative is to refuse it.
 - **Is `X10` ten whole units, among numbers that have points?** We read it by a convention's digits.
   `--choose mm-9.0-omit-leading` reads it as whole, but that's never guessed.
-- **Do the plant's files use `VER` or a tool's `Z`?** We drop them as machine settings, though they
-  may turn the axes or set a depth. The alternative is to refuse any but `VER,1` and `Z0`.
 - **Should there be a limit on holes?** There's none. Each takes up to about 1 KB of memory, so a
   small file that's full of `R9999` lines can use it all.
 - **Where is the board's corner in the file's coordinates?** The spec doesn't say, and old files put
@@ -79,7 +77,8 @@
   that is refused, unless the tool was also picked by a `T` with no size.
 - A length has to be under 1,000 km and a whole number of picometres, or it's refused.
 - Feeds, speeds, machine settings and most comments are dropped. A setting whose value isn't `ON`,
-  `OFF` or a number is refused.
+  `OFF` or a number is refused. A tool's `Z` is dropped too.
+- Any `VER` but `VER,1` is refused at its line, even `VER,1.0`, since it may turn the axes.
 - A comment that begins `TYPE=` or `#@!`, and says whether holes are plated, is kept before the next
   new tool's size. It can't be if a hole, an old tool's size or the file's end comes first, or if it
   lacks the word `PLATED`, as `TYPE=NPTH` does. Then none is kept, and each gets a warning.

@@ -38,7 +38,8 @@ so that you can measure those on a real board and then choose:
 | `--size-decimals 3` | Read tool sizes that have no point with this many decimals, as when `C035` is 0.035. |
 
 It exits with 0 if it settled on a convention, 1 if several fit or none does, 2 for a bad file or
-option, and 3 if it couldn't write. Slots, routes and step-and-repeat patterns are refused.
+option, and 3 if it couldn't write. Slots, routes, step-and-repeat patterns and any `VER` but
+`VER,1` are refused.
 
 `;TYPE=PLATED`, `;TYPE=NON_PLATED` and the `;#@!` comments about plating stay with their tools. If
 one of them can't, the converted file has none, and each gets a warning, so tell the board shop

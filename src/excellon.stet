@@ -349,6 +349,8 @@ fn Reader.read_keywords(edit self, command: Str) {
     ("ICI", "OFF") => @mode = :absolute
     ("ICI", _) => fail unsupported
     ("M47", _) => {}  // a message for the operator
+    ("VER", version) if version != "1" and is_setting_value(version) =>
+      fail @remark("{command} may turn the axes, so only VER,1 is supported")
     (name, value) if machine_settings.has(name) => if not is_setting_value(value) {
       fail unsupported
     }

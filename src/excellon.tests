@@ -150,7 +150,7 @@ test "a comment's ABSOLUTE or INCREMENTAL holds for every hole but a repeat" {
 test "a machine setting can't hide a declaration or a hole" {
   expect refusal(each("FMAT,2,INCH", "FMAT,2METRIC", "ATC,ONX1Y1", "ICI,INCH", "VER,1 T2"))
     == "1: this isn't a drill command that's supported"
-  setting = each("FMAT,2", "ATC, ON", "DETECT,OFF", "BLKD", "VER,1.0", "M47", "M47,T2 AT X1Y1")
+  setting = each("FMAT,2", "ATC, ON", "DETECT,OFF", "BLKD", "VER,1", "M47", "M47,T2 AT X1Y1")
   expect tools_used("T1C.1\n{setting}\nX1Y1") == [1]
 }
 
@@ -213,4 +213,11 @@ test "past a header's end, a hole only has a tool that a line with no size picke
 test "a pick lasts past a %, unless another tool's size has come since" {
   expect tools_used("{each("T1C.1\nT2C.2\nT1", "T1\nT1C.1")}\n%\nX1Y1\nT2C.2\nX2") == [1, 2]
   expect refusal("M48\nT1C.1\nT1\nT2C.2\n%\nX1Y1") == "6: this hole has no tool"
+}
+
+test "any VER but VER,1 is refused, while a tool's Z is dropped" {
+  version = each("VER,2", "VER,0", "VER,10", "VER,-1", "VER,1.0", "VER,", "VER")
+  expect refusal("M48\n{version}\nMETRIC\nT1C.8\n%\nT1\nX1.0Y2.0\nM30")
+    == "2: {version} may turn the axes, so only VER,1 is supported"
+  expect refusal("ver , 1\nT1C.8Z-.5\nX1.Y2.") == "accepted"
 }
