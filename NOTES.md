@@ -1,10 +1,6 @@
 # Notes
 
 ## Open questions
-- **Is the board's size enough to convert a guess?** We take it to be, but an inch file that's read
-  as metric still covers 39% of its board. That reading wins, with no warning, if the board has a
-  0.25 or 0.5 in pitch, a drill over 10 mm, or padded inch 3.4 digits. The alternative is to need
-  two mounting holes or a choice whenever the file doesn't declare its unit.
 - **Should a tool that's never used hold up a conversion?** It's a tie if only its size is in doubt,
   since we keep every tool. The alternative is to leave it out.
 - **Should a file with no end be converted?** It is, with a warning, though it may have lost holes
@@ -61,6 +57,7 @@
   Both are matched to within 0.1 mm, in X and in Y, the limit included.
 - The report shows no shift if none is needed, or else one that puts a mounting hole exactly on a
   hole. Failing that, it shows one that shares the error out.
+- The board's size is enough to convert a guess. With no `--mount`, a warning says that it's weak.
 - The spread check needs at least four holes. It compares their longer span with the board's longer
   side, and their shorter span with its shorter side.
 - The common pitches are 1.27, 2, 2.5, 2.54, 3.5, 3.96, 5, 5.08, 7.5 and 7.62 mm, to within 0.015 mm,

@@ -65,7 +65,7 @@ to 4.4, with either kind of zeros omitted. A guess has to pass every check:
 
 These checks are rules of thumb. Even with the board's true size, a guess can be wrong if the board
 has an uncommon pitch or a very large drill, or its file has unusual digits. Two mounting holes are
-the best evidence that you can give.
+the best evidence that you can give, and a guess that has none gets a warning.
 
 A tool's size with no point is read like a coordinate, though some files write sizes in their own
 way. If the convention to be used omits leading zeros, and a used tool's size begins with 0 and is

@@ -227,3 +227,17 @@ test "the report shows a shift that puts no mounting hole exactly on its hole" w
     expect run.stdout.contains("\nmm-3.3-omit-leading   3.2 to 3.2   92 x 72     shifted 10,10  ")
   })
 }
+
+test "a guess from the board's size gets a warning, unless there's a mounting hole" with scenarios {
+  with_tool(() => {
+    holes = "T1C.125\nX2000Y2000\nX38000\nY28000\nX2000\nM30\n"
+    write_file("in", "INCH,TZ\n{holes}")
+    write_file("declared", "INCH,TZ,00.0000\n{holes}")
+    warning = "Warning: this guess rests on the board's size, so confirm it with two --mount holes"
+    expect run_command("in --board 4x3in").stdout.contains(" 4\n\n{warning}\n\nDeclared:")
+    for rest in ["in --mount 0.2,0.2in", "in --choose inch-2.4-omit-leading", "declared"] {
+      run = run_command("--board 4x3in {rest}")
+      expect run.exit_code == 0 and not run.stdout.contains("Warning")
+    }
+  })
+}

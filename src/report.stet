@@ -133,8 +133,14 @@ fn warnings(file: DrillFile, facts: Facts, findings: Findings) -> List<Text> {
   var cautions = file.warnings.map(warning => "line {warning.line}: {warning.message}")
   if findings.verdict is :convert(trial, basis) {
     for check in trial.failed { cautions.push("as converted, {check.failure}") }
-    if basis is :inferred and facts.board is none and facts.mounts.is_empty() {
-      cautions.push("this guess rests on the file alone, so confirm it with --board or --mount")
+    if basis is :inferred and facts.mounts.is_empty() {
+      cautions.push(
+        if facts.board is none {
+          "this guess rests on the file alone, so confirm it with --board or --mount"
+        } else {
+          "this guess rests on the board's size, so confirm it with two --mount holes"
+        }
+      )
     }
   }
 
