@@ -1,24 +1,12 @@
 # Notes
 
 ## Open questions
-- **Should a tool that's never used hold up a conversion?** It's a tie if only its size is in doubt,
-  since we keep every tool. The alternative is to leave it out.
-- **Should a file with no end be converted?** It is, with a warning, though it may have lost holes
-  or its last number's digits, and the converted file has an `M30`. The alternative is to refuse it.
-- **Is `X10` ten whole units, among numbers that have points?** We read it by a convention's digits.
-  `--choose mm-9.0-omit-leading` reads it as whole, but that's never guessed.
-- **Should there be a limit on holes?** There's none. Each takes up to about 1 KB of memory, so a
-  small file that's full of `R9999` lines can use it all.
-- **Where is the board's corner in the file's coordinates?** The spec doesn't say, and old files put
-  their origin anywhere. So the board's size is compared with the span of the holes.
-- **May a person's choice override a declaration?** We take "always outranks" to mean no. A wrong
-  declaration has to be corrected in the file.
-- **Which wins, a comment's `INCREMENTAL` or a `G90`?** Both are declarations, so we refuse a hole
-  that they disagree about. The same goes for `ABSOLUTE` and `G91`.
-- **What if no convention fits?** We write nothing until one is chosen, as for a tie. That includes
-  a file that declares only part of its convention, such as `INCH,LZ`.
-- **Do the plant's files have slots, routes, patterns or a moved origin?** The spec speaks only of
-  holes, so such a file is refused at that line, as is any command that we don't know.
+- **Does a comment about plating among the holes mark an old tool that's picked below it?** Even if
+  a new tool comes between, we take it that it may. So if that old tool is marked differently, no
+  comment is kept. The alternative is to let each tool keep the mark that it was first listed under.
+- **Is a group at the end of the header empty, if the body lists a new tool later?** Dropping its
+  comment would put that tool under the comment before, against rule 8. So it's written before that
+  tool, though it has its warning if a hole came first. The alternative is to keep none.
 
 ## Rules that must always hold
 1. What my file declares is never overruled, by a guess or by `--choose`.
@@ -38,11 +26,14 @@
 - `LZ` means that leading zeros are kept, and `TZ` that trailing zeros are. An `omit-none`
   convention agrees with either.
 - `M70` declares inches, as `M72` does, and `M00` ends the file, as `M30` does, whatever `FMAT` says.
-- A number with a decimal point is taken as written, in the file's unit.
+- A number with a decimal point is taken as written, in the file's unit. One with none, such as
+  `X10`, is read by a convention's digits, even among numbers that have points.
+  `--choose mm-9.0-omit-leading` reads it as whole, but that's never guessed.
 - A size with no point is read by the same convention as a position, unless `--size-decimals` is
   given. That works even if the file declares its digits, which are about its coordinates.
 - A short size with a leading zero is refused even if it has a sign, or is all zeros, as `C000` is.
   If several used tools have one, the message names the first.
+- A wrong declaration has to be corrected in the file.
 - Declarations that contradict each other are refused. A comment in free text declares nothing, but
   gets a warning if it mentions units, zeros or a format.
 - A comment that begins `FILE_FORMAT=` or `FORMAT={` is read in full, or the file is refused.
@@ -52,7 +43,11 @@
   `DECIMAL`, a coordinate with no point is refused, unless it's zero.
 - The zeros check can't rule a reading out if the file declares its zeros. Nor can the drills check,
   if the file declares its unit and its sizes have decimal points.
-- Conventions that give the same holes and drills count as one reading.
+- Conventions that give the same holes and drills count as one reading. It's a tie even if only
+  an unused tool's size is in doubt.
+- If no convention fits, nothing is written until one is chosen, as for a tie. That includes a file
+  that declares only part of its convention, such as `INCH,LZ`.
+- The board's corner may be anywhere, so its size is compared with the span of the holes.
 - The board may lie either way round. Mounting holes may be shifted, but not turned or mirrored.
   Both are matched to within 0.1 mm, in X and in Y, the limit included.
 - The report shows no shift if none is needed, or else one that puts a mounting hole exactly on a
@@ -65,11 +60,14 @@
   gaps, and a tenth of all its gaps.
 - A rival in the spacing check has to pass the other checks. One that fails only spread, or drills
   where a size has no point, counts just if it beats every reading that passes. Then nothing fits.
-- A missing coordinate on the first hole is 0, with a warning. A missing `M30` gets a warning too.
+- A missing coordinate on the first hole is 0, with a warning.
+- A file with no `M30` is converted, with a warning, and the converted file has one.
 - Repeats (`R3X100`) and incremental coordinates are written out as separate, absolute holes.
 - A place that's drilled twice stays two holes. A tool that's never used is kept, with a count of 0.
 - A file with no holes is refused, and so is a hole whose tool has no size, a tool with two sizes,
   a hole inside a header, or a command after the end.
+- A slot, a route, a pattern, a moved origin or a command that we don't know is refused at its line.
+- There's no limit on holes, though each takes up to about 1 KB of memory.
 - Outside an `M48` header, a size picks its tool, but only up to the next `%` or `M95`. A hole after
   that is refused, unless the tool was also picked by a `T` with no size.
 - A length has to be under 1,000 km and a whole number of picometres, or it's refused.
