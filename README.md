@@ -38,8 +38,8 @@ so that you can measure those on a real board and then choose:
 | `--size-decimals 3` | Read tool sizes that have no point with this many decimals, as when `C035` is 0.035. |
 
 It exits with 0 if it settled on a convention, 1 if several fit or none does, 2 for a bad file or
-option, and 3 if it couldn't write. Slots, routes, step-and-repeat patterns and any `VER` but
-`VER,1` are refused.
+option, and 3 if it couldn't write. A 3 can also mean that the file was saved, and only the report
+failed. Slots, routes, step-and-repeat patterns and any `VER` but `VER,1` are refused.
 
 `;TYPE=PLATED`, `;TYPE=NON_PLATED` and the `;#@!` comments about plating stay with their tools. If
 one of them can't, the converted file has none, and each gets a warning, so tell the board shop
@@ -80,7 +80,8 @@ Proved, from the bytes that are read to the bytes that are saved:
   agrees with them all. If they give the unit, the digits and the zeros, or you choose a convention,
   the result is never a tie or another convention. Under `KEEP ZEROS`, no zero is added to a number.
 - **Holes.** The converted file's lines drill as many holes as the original's, in the same order,
-  each with the same tool. A missing coordinate repeats the previous one, and steps add up.
+  each with the same tool. A missing coordinate repeats the previous one, and steps add up. A size
+  that's given before a `%` never picks the tool for a hole after it.
 - **Numbers.** A number's point is where it falls once the omitted zeros are put back, or for a
   size, where `--size-decimals` says. The converted file begins by declaring `METRIC`, and gives
   each size and both absolute coordinates of each hole with a point, and with nothing rounded.
@@ -110,10 +111,11 @@ Where the proofs stop:
 - They don't say that a guess is right, or that a run can't crash.
 
 Only tested: which lines are refused, and so that a good file's text is accepted; counting the gaps
-for the spacing check; reading the options; keeping the comments about plating; and the text of the
-report and its warnings, though the counts by tool behind it are proved. The tests also write
-made-up boards in every usual convention and compare each hole that comes back, damage files to
-look for crashes, cut the power during a save, and convert a panel of 200,000 holes.
+for the spacing check; reading the options; keeping the comments about plating, and that they mark
+no hole the other way; and the text of the report and its warnings, though the counts by tool behind
+it are proved. The tests also write made-up boards in every usual convention and compare each hole
+that comes back, damage files to look for crashes, cut the power during a save, and convert a panel
+of 200,000 holes.
 
 Checked on every run: the output isn't the original file, and it's proved that nothing is saved
 without that check. A comment that's kept has no line break. The program can read and write only
