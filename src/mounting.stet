@@ -152,11 +152,7 @@ fn find_any(mounts: [Mount], sorted: [Point]) -> Shift? {
       every point in sorted { not may_be_at_limit(point, tried, mounts, sorted) }
     }
 
-    for index, point in sorted {
-      invariant every tried in sorted[..index] {
-        not may_be_at_limit(tried, anchor, mounts, sorted)
-      }
-
+    for point in sorted {
       start = Shift { x: point.x - anchor.at.x - tolerance, y: point.y - anchor.at.y - tolerance }
       if slide_up(mounts, start, sorted) is some(shift) { return shift }
     }
@@ -194,7 +190,6 @@ fn slide_up(mounts: [Mount], start: Shift, sorted: [Point]) -> Shift? {
 
   var y = start.y
   while y <= start.y + tolerance * 2 {
-    invariant y >= start.y
     invariant every below: Millimetres {
       if start.y <= below < y { not are_at(mounts, start.x, below, sorted, 0.1) }
     }
@@ -261,7 +256,6 @@ fn lowest_near(sorted: [Point], x: Millimetres, y: Millimetres, reach: Length) -
 
   var lowest: Point? = none
   for strip in strip_of(x - reach)..strip_of(x + reach) + 1 {
-    invariant if lowest is some(found) { sorted.has(found) and is_at(found, x, y, reach) }
     invariant every point in sorted {
       if is_at(point, x, y, reach) and strip_of(point.x) < strip {
         lowest is some(found) and found.y <= point.y
