@@ -1,6 +1,9 @@
 # Notes
 
 ## Open questions
+- **Does free text, such as `;NPTH`, mark holes?** We take it that only `TYPE=` and `#@!` comments
+  do. So it's dropped alone, with a warning, and the tools below it stay under any `;TYPE=PLATED`
+  above. The alternative is to keep no comment about plating in such a file.
 - **Does a comment about plating among the holes mark an old tool that's picked below it?** Even if
   a new tool comes between, we take it that it may. So if that old tool is marked differently, no
   comment is kept. The alternative is to let each tool keep the mark that it was first listed under.

@@ -43,7 +43,8 @@ failed. Slots, routes, step-and-repeat patterns and any `VER` but `VER,1` are re
 
 `;TYPE=PLATED`, `;TYPE=NON_PLATED` and the `;#@!` comments about plating stay with their tools. If
 one of them can't, the converted file has none, and each gets a warning, so tell the board shop
-which holes to plate. One that heads an empty group at the end of the header is dropped alone.
+which holes to plate. One that heads an empty group at the end of the header is dropped alone. So
+is free text, such as `;NPTH`, so check the converted file if that gets a warning.
 
 ## How it decides
 
