@@ -28,7 +28,8 @@
 ## Other rules
 - `LZ` means that leading zeros are kept, and `TZ` that trailing zeros are. An `omit-none`
   convention agrees with either.
-- `M70` declares inches, as `M72` does, and `M00` ends the file, as `M30` does, whatever `FMAT` says.
+- `M70` declares inches, as `M72` does, and `M00` ends the file, as `M30` does, whatever `FMAT`
+  says.
 - A number with a decimal point is taken as written, in the file's unit. One with none, such as
   `X10`, is read by a convention's digits, even among numbers that have points.
   `--choose mm-9.0-omit-leading` reads it as whole, but that's never guessed.
@@ -42,8 +43,8 @@
 - A comment that begins `FILE_FORMAT=` or `FORMAT={` is read in full, or the file is refused.
 - Such a comment's `ABSOLUTE` or `INCREMENTAL` is about every hole but a repeat. A hole that `G90`,
   `G91` or `ICI` puts the other way is refused, and so is an absolute hole before `INCREMENTAL`.
-- Its `KEEP ZEROS` declares that none are omitted, even if the file also says `LZ` or `TZ`. Under its
-  `DECIMAL`, a coordinate with no point is refused, unless it's zero.
+- Its `KEEP ZEROS` declares that none are omitted, even if the file also says `LZ` or `TZ`. Under
+  its `DECIMAL`, a coordinate with no point is refused, unless it's zero.
 - The zeros check can't rule a reading out if the file declares its zeros. Nor can the drills check,
   if the file declares its unit and its sizes have decimal points.
 - Conventions that give the same holes and drills count as one reading. It's a tie even if only
@@ -58,9 +59,9 @@
 - The board's size is enough to convert a guess. With no `--mount`, a warning says that it's weak.
 - The spread check needs at least four holes. It compares their longer span with the board's longer
   side, and their shorter span with its shorter side.
-- The common pitches are 1.27, 2, 2.5, 2.54, 3.5, 3.96, 5, 5.08, 7.5 and 7.62 mm, to within 0.015 mm,
-  between neighbours in a row or a column. To beat another reading, one needs at least three such
-  gaps, and a tenth of all its gaps.
+- The common pitches are 1.27, 2, 2.5, 2.54, 3.5, 3.96, 5, 5.08, 7.5 and 7.62 mm, to within 0.015
+  mm, between neighbours in a row or a column. To beat another reading, one needs at least three
+  such gaps, and a tenth of all its gaps.
 - A rival in the spacing check has to pass the other checks. One that fails only spread, or drills
   where a size has no point, counts just if it beats every reading that passes. Then nothing fits.
 - A missing coordinate on the first hole is 0, with a warning.
