@@ -1,29 +1,29 @@
 # Notes
 
 ## Open questions
-- **Does free text, such as `;NPTH`, mark holes?** We take it that only `TYPE=` and `#@!` comments
-  do. So it's dropped alone, with a warning, and the tools below it stay under any `;TYPE=PLATED`
-  above. The alternative is to keep no comment about plating in such a file.
-- **Does a comment about plating among the holes mark an old tool that's picked below it?** Even if
-  a new tool comes between, we take it that it may. So if that old tool is marked differently, no
-  comment is kept. The alternative is to let each tool keep the mark that it was first listed under.
-- **Is a group at the end of the header empty, if the body lists a new tool later?** Dropping its
-  comment would put that tool under the comment before, against rule 8. So it's written before that
-  tool, though it has its warning if a hole came first. The alternative is to keep none.
+- **Which line is at fault if `M30` comes while the tool is down?** Two refusals fit. We name the
+  `M30`, as for any other command there, and the message gives the line of the `M15`. A route is
+  refused at its `M15` if the text just stops.
+- **Does a move need a tool?** We take it that it doesn't, since a slot's tool is the one at its
+  `M15`. Nor does a move count as a hole for plating. But one inside a header is still refused.
 
 ## Rules that must always hold
 1. What my file declares is never overruled, by a guess or by `--choose`.
-2. If several conventions fit equally and place holes differently, I get no converted file until I
-   choose one.
+2. If several conventions fit equally and place holes or slots differently, I get no converted file
+   until I choose one.
 3. No hole is lost or added, and every hole keeps its tool.
 4. A missing coordinate repeats the previous one.
 5. The converted file can be read in only one way, and no position or size in it is rounded.
 6. My original file is never changed.
 7. A used tool's size is never converted by a convention that omits the leading zero it was written
    with, unless it has all its digits or I gave its decimals.
-8. No hole is marked as plated or unplated in the converted file if my original marks it the other
-   way.
+8. No hole or slot is marked as plated or unplated in the converted file if my original marks it the
+   other way.
 9. Whether two or more mounting holes match doesn't depend on the origin that I measured them from.
+10. No slot is lost, added or turned into holes, and each keeps its tool, its kind and all its
+    points, in order.
+11. The converted file never cuts where my original only moved.
+12. Converting a converted file gives the same holes and slots again.
 
 ## Other rules
 - `LZ` means that leading zeros are kept, and `TZ` that trailing zeros are. An `omit-none`
@@ -47,11 +47,11 @@
   its `DECIMAL`, a coordinate with no point is refused, unless it's zero.
 - The zeros check can't rule a reading out if the file declares its zeros. Nor can the drills check,
   if the file declares its unit and its sizes have decimal points.
-- Conventions that give the same holes and drills count as one reading. It's a tie even if only
-  an unused tool's size is in doubt.
+- Conventions that give the same holes, slots and drills count as one reading. It's a tie even if
+  only an unused tool's size is in doubt.
 - If no convention fits, nothing is written until one is chosen, as for a tie. That includes a file
   that declares only part of its convention, such as `INCH,LZ`.
-- The board's corner may be anywhere, so its size is compared with the span of the holes.
+- The board's corner may be anywhere, so its size is compared with the span of the holes and slots.
 - The board may lie either way round. Mounting holes may be shifted, but not turned or mirrored.
   Both are matched to within 0.1 mm, in X and in Y, the limit included.
 - The report shows no shift if none is needed, or else one that puts a mounting hole exactly on a
@@ -64,13 +64,14 @@
   such gaps, and a tenth of all its gaps.
 - A rival in the spacing check has to pass the other checks. One that fails only spread, or drills
   where a size has no point, counts just if it beats every reading that passes. Then nothing fits.
-- A missing coordinate on the first hole is 0, with a warning.
+- A missing coordinate on the first hole, slot or move is 0. The warning calls any of them a hole.
 - A file with no `M30` is converted, with a warning, and the converted file has one.
 - Repeats (`R3X100`) and incremental coordinates are written out as separate, absolute holes.
 - A place that's drilled twice stays two holes. A tool that's never used is kept, with a count of 0.
-- A file with no holes is refused, and so is a hole whose tool has no size, a tool with two sizes,
-  a hole inside a header, or a command after the end.
-- A slot, a route, a pattern, a moved origin or a command that we don't know is refused at its line.
+- A file with no holes or slots is refused, and so is a hole whose tool has no size, a tool with two
+  sizes, a hole inside a header, or a command after the end.
+- An arc, a circle, cutter compensation, `G87`, a pattern, a moved origin or a command that we don't
+  know is refused at its line.
 - There's no limit on holes, though each takes up to about 1 KB of memory.
 - Outside an `M48` header, a size picks its tool, but only up to the next `%` or `M95`. A hole after
   that is refused, unless the tool was also picked by a `T` with no size.
@@ -85,6 +86,32 @@
   if it comes among the holes, drills below it. The next such comment, `%` or `M95` ends its reach.
 - One that's directly before the `%` or `M95` that ends a header, with no command or other such
   comment between, gets its warning alone.
-- Any other comment about plating is dropped alone, with a warning.
+- If the body then lists a new tool, that comment is written before the tool, though it has its
+  warning if a hole came first.
+- Any other comment about plating, such as `;NPTH`, means that none is kept, wherever it is. Each
+  gets a warning.
 - Warnings about lines come in line order.
 - A conversion replaces an existing output file. A run that converts nothing leaves it as it was.
+
+### Slots
+- A drilled slot is one line, `X…Y…G85X…Y…`. Its start may be left out, and its ends may coincide.
+- A routed slot starts where `M15` lowers the tool, and has every cut until `M16` or `M17` lifts it.
+  Only its first cut needs `G01`. Lifting a lifted tool does nothing.
+- `G00` moves without cutting. Route mode lasts from there to `G05` or `G81`, across tool changes.
+- Each hole, slot point and move sets the position that the next one repeats or steps from.
+- The rules for a hole's tool, header, coordinates and plating go for slots too, and those for its
+  coordinates go for moves. A tool that cuts only slots is used.
+- These are refused at their line: `G00`, `G01` or `G85` with no coordinate after it; `M15` outside
+  route mode; `G01` with the tool up; a hole or a `G85` in route mode; any command but `G01` directly
+  after `M15`, or but a cut or a lift while the tool is down; a repeat, if a slot or a move came
+  after the last hole; and the `M15` of a route that's never lifted.
+- A comment, a blank line or a block number isn't a command, so it may come while the tool is down.
+- A line has its codes, then its tool, then its coordinates, so `T2G00X1` is refused, as `T2G05` is.
+  The only codes that may come between `G00` and its coordinates are `G90` and `G91`.
+- Every coordinate counts for the digits and zeros checks, even a move's. The span has each slot's
+  points, but no other move. Only holes count for mounts, for spacing and toward spread's four.
+- A tie shows a hole, or else a slot's point, or else an unused tool. A routed slot's start is given
+  by the last line with coordinates before its `M15`, and both ends of a drilled slot by its own.
+- The count by tool has a `slots` column just if the file has slots.
+- The converted file keeps holes and slots in order. A routed slot is written as `G00`, `M15`, a
+  `G01` for each cut, `M16` and `G05`. A move that gives no slot's start is dropped.
