@@ -379,6 +379,7 @@ fn Reader.read_comment(edit self, comment: Str) {
   if plating.is_mark(capitals) {
     @plating.add_mark(@line, comment, not @file.hits.is_empty() and not @is_in_header)
   } else if plating.is_mentioned(capitals) {
+    @plating.add_free_text()
     @warn(lost_plating)
   }
 }

@@ -15,6 +15,7 @@ pub type Plating {
   latest: Comment? = none,
   header_end: Int = 0,            // the line of the last % or M95
   marks: Map<Int, Note> = Map(),  // the comment that each tool will be under
+  has_free_text: Bool = false,
 }
 
 pub fn Plating.new() -> Plating { Plating {} }
@@ -44,6 +45,9 @@ pub fn Plating.add_mark(edit self, line: Int, note: Note, is_among_holes: Bool) 
     @lost_lines.add(line)
   }
 }
+
+// Free text such as NPTH is never kept, so its tools would be under the mark before it.
+pub fn Plating.add_free_text(edit self) { @has_free_text = true }
 
 // Returns the comments to write before the tool.
 pub fn Plating.add_tool(edit self, tool: Int) -> List<Note> {
@@ -92,5 +96,6 @@ pub fn Plating.end_header(edit self, line: Int, last_command: Int?) {
 // Returns whether the tools may keep their comments, and the lines of the comments to warn of.
 pub fn Plating.finish(edit self) -> (Bool, List<Int>) {
   @lose_waiting()
-  if @empty_groups.has_all(@lost_lines) { (true, @lost_lines.keys()) } else { (false, @lines) }
+  are_kept = not @has_free_text and @empty_groups.has_all(@lost_lines)
+  if are_kept { (true, @lost_lines.keys()) } else { (false, @lines) }
 }

@@ -106,6 +106,10 @@ test "a tool that comes after an empty group isn't given the mark before it" {
   expect outcome("M48 {plated} T1C1. ;TYPE=NPTH {rest}") == (0, [2, 4])
 }
 
-test "a comment in free text is dropped alone" {
-  expect outcome("{plated} T1C1. X1Y1 ;gold-plated X2") == (1, [4])
+test "free text about plating means that no comment is kept, wherever it is" {
+  free = each(";NPTH", ";gold-plated", ";no-plating")
+  expect outcome("{plated} T1C1. X1Y1 {free} X2") == (0, [1, 4])
+  expect outcome("M48 {plated} T1C1. {free} T2C2. % T2 X1Y1") == (0, [2, 4])
+  expect outcome("M48 {plated} T1C1. {free} % T1 X1Y1") == (0, [2, 4])
+  expect outcome("{free} M48 {plated} T1C1. {unplated} % T1 X1Y1") == (0, [1, 3, 5])
 }
