@@ -4,7 +4,7 @@ import ./convention { Convention, Number, Omitted }
 import ./evidence { Check, Trial }
 import ./excellon { DrillFile, has_point_or_width }
 import ./facts { Facts }
-import ./layout { Hole, Layout }
+import ./layout { Site, Layout }
 import ./length { Millimetres }
 import ./mounting
 import ./spacing { Spacing }
@@ -53,18 +53,18 @@ pub spec fn fails_alone(
   facts: Facts,
 ) -> Bool {
   opaque
-  holes = reading.holes
+  sites = reading.sites
   match check {
     :zeros => has_stray_zeros(file, convention)
     :drills => has_odd_drill(reading)
     :board => facts.board is some(board)
-      and not lie_within(holes, board.width + 0.1, board.height + 0.1)
-      and not lie_within(holes, board.height + 0.1, board.width + 0.1)
-    :mounts => not mounting.are_among(facts.mounts, holes.map(hole => hole.at))
+      and not lie_within(sites, board.width + 0.1, board.height + 0.1)
+      and not lie_within(sites, board.height + 0.1, board.width + 0.1)
+    :mounts => not mounting.are_among(facts.mounts, sites.map(site => site.at))
     :spread => facts.mounts.size == 0
-      and holes.size >= 4
+      and sites.size >= 4
       and facts.board is some(board)
-      and (huddle(holes, board.width, board.height) or huddle(holes, board.height, board.width))
+      and (huddle(sites, board.width, board.height) or huddle(sites, board.height, board.width))
     :spacing => false
   }
 }
@@ -102,19 +102,19 @@ pub spec fn has_doubtful_size(file: DrillFile, convention: Convention) -> Bool {
 
 pub spec fn has_odd_drill(reading: Layout) -> Bool {
   any drill in reading.drills {
-    not (0.1 <= drill.diameter <= 10) and any hole in reading.holes { hole.tool == drill.tool }
+    not (0.1 <= drill.diameter <= 10) and any site in reading.sites { site.tool == drill.tool }
   }
 }
 
-pub spec fn lie_within(holes: [Hole], width: Millimetres, height: Millimetres) -> Bool {
-  every a in holes {
-    every b in holes { a.at.x - b.at.x <= width and a.at.y - b.at.y <= height }
+pub spec fn lie_within(sites: [Site], width: Millimetres, height: Millimetres) -> Bool {
+  every a in sites {
+    every b in sites { a.at.x - b.at.x <= width and a.at.y - b.at.y <= height }
   }
 }
 
-pub spec fn huddle(holes: [Hole], width: Millimetres, height: Millimetres) -> Bool {
-  every a in holes {
-    every b in holes {
+pub spec fn huddle(sites: [Site], width: Millimetres, height: Millimetres) -> Bool {
+  every a in sites {
+    every b in sites {
       (a.at.x - b.at.x) * 4 < width and (a.at.y - b.at.y) * 4 < height
     }
   }

@@ -99,7 +99,7 @@ fn judge_alone(
   file: DrillFile,
   facts: Facts,
 ) -> Trial {
-  proved require placed.holes.size == file.hits.size
+  proved require placed.sites.size == file.hits.size
   claim result.convention == convention, result.layout == old placed
   claim is_judged_alone(result, file, facts)
 
@@ -121,22 +121,22 @@ fn settled_by_declaration(file: DrillFile) -> List<Check> {
 }
 
 spec fn Measures.describe(self, reading: Layout, facts: Facts) -> Bool {
-  holes = reading.holes
-  (every hole in holes {
-    @x.low <= hole.at.x <= @x.high and @y.low <= hole.at.y <= @y.high
+  sites = reading.sites
+  (every site in sites {
+    @x.low <= site.at.x <= @x.high and @y.low <= site.at.y <= @y.high
   })
-    and (any hole in holes { hole.at.x == @x.low })
-    and (any hole in holes { hole.at.x == @x.high })
-    and (any hole in holes { hole.at.y == @y.low })
-    and (any hole in holes { hole.at.y == @y.high })
+    and (any site in sites { site.at.x == @x.low })
+    and (any site in sites { site.at.x == @x.high })
+    and (any site in sites { site.at.y == @y.low })
+    and (any site in sites { site.at.y == @y.high })
     and (@drills.low < 0.1 or @drills.high > 10) == check_rules.has_odd_drill(reading)
-    and (@mounts is not none) == mounting.are_among(facts.mounts, holes.map(hole => hole.at))
+    and (@mounts is not none) == mounting.are_among(facts.mounts, sites.map(site => site.at))
 }
 
 fn measure(placed: Layout, facts: Facts) -> Measures {
   claim result.describe(placed, facts)
 
-  points = placed.holes.map(hole => hole.at)
+  points = placed.sites.map(site => site.at)
   pitches = if facts.pitches.is_empty() {
     spacing.common_pitches
   } else {
@@ -161,7 +161,7 @@ fn used_diameters(placed: Layout) -> List<Length> {
 
 fn range_of(lengths: [Length]) -> Range {
   (some(low), some(high)) =
-    (lengths.min(), lengths.max()) else panic("there's a hole, and it has a tool")
+    (lengths.min(), lengths.max()) else panic("there's a site, and it has a tool")
   Range { low, high }
 }
 
@@ -174,7 +174,7 @@ fn failed_checks(
 ) -> List<Check> {
   claim every reading: Layout {
     every check: Check {
-      if measures.describe(reading, facts) and reading.holes.size == file.hits.size {
+      if measures.describe(reading, facts) and reading.sites.size == file.hits.size {
         result.has(check) == fails_alone(check, convention, reading, file, facts)
       }
     }

@@ -4,14 +4,17 @@ import ./excellon { DrillFile, Hit, Move, Note, Remark, ToolNumber }
 import ./length { Length }
 
 pub data Point { x: Length, y: Length }
-pub data Hole { tool: ToolNumber, at: Point }
+
+// A place where a tool is in the board.
+pub data Site { tool: ToolNumber, at: Point }
+
 pub data Drill { tool: ToolNumber, diameter: Length, notes: List<Note> = [] }
-pub data Layout { drills: List<Drill>, holes: List<Hole> }
+pub data Layout { drills: List<Drill>, sites: List<Site> }
 
 // Says that a layout has exactly the file's holes, in order, each with its tool and in its place.
 pub spec fn is_reading_of(layout: Layout, file: DrillFile, convention: Convention) -> Bool {
-  layout.holes.size == file.hits.size
-    and follows(layout.holes, file.hits, convention)
+  layout.sites.size == file.hits.size
+    and follows(layout.sites, file.hits, convention)
     and layout.drills.size == file.tools.size
     and every i in 0..file.tools.size {
       layout.drills[i].tool == file.tools[i].number
@@ -20,11 +23,11 @@ pub spec fn is_reading_of(layout: Layout, file: DrillFile, convention: Conventio
     }
 }
 
-spec fn follows(holes: [Hole], hits: [Hit], convention: Convention) -> Bool {
-  holes.size <= hits.size and every i in 0..holes.size {
-    holes[i].tool == hits[i].tool
-      and is_move(if i == 0 { 0 } else { holes[i - 1].at.x }, holes[i].at.x, hits[i].x, convention)
-      and is_move(if i == 0 { 0 } else { holes[i - 1].at.y }, holes[i].at.y, hits[i].y, convention)
+spec fn follows(sites: [Site], hits: [Hit], convention: Convention) -> Bool {
+  sites.size <= hits.size and every i in 0..sites.size {
+    sites[i].tool == hits[i].tool
+      and is_move(if i == 0 { 0 } else { sites[i - 1].at.x }, sites[i].at.x, hits[i].x, convention)
+      and is_move(if i == 0 { 0 } else { sites[i - 1].at.y }, sites[i].at.y, hits[i].y, convention)
   }
 }
 
@@ -51,17 +54,17 @@ pub fn place(file: DrillFile, convention: Convention) -> Layout {
     drills.push(Drill { tool: tool.number, diameter, notes: tool.notes })
   }
 
-  var holes = List<Hole>(), at = Point { x: 0, y: 0 }
+  var sites = List<Site>(), at = Point { x: 0, y: 0 }
   for index, hit in file.hits {
-    invariant at == if index == 0 { Point { x: 0, y: 0 } } else { holes[index - 1].at }
+    invariant at == if index == 0 { Point { x: 0, y: 0 } } else { sites[index - 1].at }
 
     x = moved(at.x, hit.x, convention) else fail misfit(hit.line, convention)
     y = moved(at.y, hit.y, convention) else fail misfit(hit.line, convention)
     at = Point { x, y }
-    holes.push(Hole { tool: hit.tool, at })
+    sites.push(Site { tool: hit.tool, at })
   }
 
-  Layout { drills, holes }
+  Layout { drills, sites: sites }
 }
 
 fn moved(from: Length, move: Move, convention: Convention) -> Length? {
@@ -79,14 +82,14 @@ fn misfit(line: Int, convention: Convention) -> Remark {
 // Returns how many holes each tool makes. A tool that makes none is left out.
 pub fn Layout.count_by_tool(self) -> Map<Int, Int> {
   claim every tool: Int {
-    (result.get(tool) else 0) == @holes.count(hole => hole.tool == tool)
+    (result.get(tool) else 0) == @sites.count(site => site.tool == tool)
   }
 
   claim every tool: Int {
-    result.has(tool) == any hole in @holes { hole.tool == tool }
+    result.has(tool) == any site in @sites { site.tool == tool }
   }
 
   var counts = Map<Int, Int>()
-  for hole in @holes { counts.increment(hole.tool) }
+  for site in @sites { counts.increment(site.tool) }
   counts
 }

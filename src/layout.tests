@@ -1,11 +1,11 @@
 import ./samples { layout_of }
 
-fn hole(tool: Int, x: Length, y: Length) -> Hole { Hole { tool, at: Point { x, y } } }
+fn hole(tool: Int, x: Length, y: Length) -> Site { Site { tool, at: Point { x, y } } }
 
 test "a missing coordinate repeats the previous one, even across a change of tool" {
   expect layout_of("T1C800\nY500\nX1000\nT2C1.2\nY-2000\nX0", "mm-3.3-omit-leading") == Layout {
     drills: [Drill { tool: 1, diameter: 0.8 }, Drill { tool: 2, diameter: 1.2 }],
-    holes: [hole(1, 0, 0.5), hole(1, 1, 0.5), hole(2, 1, -2), hole(2, 0, -2)],
+    sites: [hole(1, 0, 0.5), hole(1, 1, 0.5), hole(2, 1, -2), hole(2, 0, -2)],
   }
 }
 
@@ -24,13 +24,13 @@ test "a place that's drilled twice counts twice" {
 }
 
 test "a repeat steps on from the last hole" {
-  expect layout_of("T1C1.\nX1.Y1.\nR2X-2.5\nY9.", "mm").holes
+  expect layout_of("T1C1.\nX1.Y1.\nR2X-2.5\nY9.", "mm").sites
     == [hole(1, 1, 1), hole(1, -1.5, 1), hole(1, -4, 1), hole(1, -4, 9)]
 }
 
 test "incremental coordinates add up" {
   text = "{each("G91", "ICI", "ICI,ON")}\nT1C1.\nX1.Y1.\nX1.\n{each("G90", "ICI,OFF")}\nY5."
-  expect layout_of(text, "mm").holes == [hole(1, 1, 1), hole(1, 2, 1), hole(1, 2, 5)]
+  expect layout_of(text, "mm").sites == [hole(1, 1, 1), hole(1, 2, 1), hole(1, 2, 5)]
 }
 
 test "steps that go beyond any length are refused" {

@@ -109,7 +109,7 @@ fn converts(
   written = layout_of(metric_file.write(trial.layout), "mm")
   expect written.drills.map(drill => drill.diameter)
     == diameters.map(size => length_of(size, style))
-  expect written.holes.map(hole => (Int(hole.tool), hole.at.x, hole.at.y))
+  expect written.sites.map(hole => (Int(hole.tool), hole.at.x, hole.at.y))
     == made.holes.map(((tool, x, y)) => (tool + 1, length_of(x, style), length_of(y, style)))
   true
 }

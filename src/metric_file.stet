@@ -1,7 +1,7 @@
 // Writes a layout as an Excellon file that can be read in only one way.
 import ./drilling { Job, State, Stroke, ToolSize, Word, command_on, words_of }
 import ./excellon { ToolNumber }
-import ./layout { Drill, Hole, Layout }
+import ./layout { Drill, Site, Layout }
 import ./length { exact_text, is_exactly }
 import ./numerals { are_number_chars }
 
@@ -10,7 +10,7 @@ part metric_file_proofs
 // Says that a job has just a layout's drills and holes, in order. Each hole has its own tool and
 // both of its coordinates, which are absolute. Every number is exact, and has a decimal point.
 pub spec fn makes(job: Job, layout: Layout) -> Bool {
-  are_sizes_of(job.sizes, layout.drills) and are_strokes_of(job.strokes, layout.holes)
+  are_sizes_of(job.sizes, layout.drills) and are_strokes_of(job.strokes, layout.sites)
 }
 
 pub spec fn are_sizes_of(sizes: [ToolSize], drills: [Drill]) -> Bool {
@@ -21,18 +21,18 @@ pub spec fn is_size_of(size: ToolSize, drill: Drill) -> Bool {
   size.tool == drill.tool and is_exactly(size.diameter, drill.diameter)
 }
 
-pub spec fn are_strokes_of(strokes: [Stroke], holes: [Hole]) -> Bool {
-  strokes.size == holes.size and every i in 0..holes.size { is_stroke_of(strokes[i], holes[i]) }
+pub spec fn are_strokes_of(strokes: [Stroke], sites: [Site]) -> Bool {
+  strokes.size == sites.size and every i in 0..sites.size { is_stroke_of(strokes[i], sites[i]) }
 }
 
-pub spec fn is_stroke_of(stroke: Stroke, hole: Hole) -> Bool {
-  stroke.tool == hole.tool
+pub spec fn is_stroke_of(stroke: Stroke, site: Site) -> Bool {
+  stroke.tool == site.tool
     and stroke.mode == :absolute
     and not stroke.is_repeat
     and stroke.x is some(x)
-    and is_exactly(x, hole.at.x)
+    and is_exactly(x, site.at.x)
     and stroke.y is some(y)
-    and is_exactly(y, hole.at.y)
+    and is_exactly(y, site.at.y)
 }
 
 const opening = "M48\nFMAT,2\nMETRIC\n"
@@ -48,7 +48,7 @@ pub fn write(layout: Layout) -> Text {
   add_line(edit text, "%")
   add_line(edit text, "G90")
   add_line(edit text, "G05")
-  add_holes(edit text, layout.holes)
+  add_sites(edit text, layout.sites)
   proof end_drills_nothing(job_in(text))
   add_line(edit text, "M30")
   proof tidy_text_needs_no_cleaning(text)
@@ -79,26 +79,26 @@ fn add_drills(edit text: Text, drills: [Drill]) {
   }
 }
 
-fn add_holes(edit text: Text, holes: [Hole]) {
+fn add_sites(edit text: Text, sites: [Site]) {
   proved require is_tidy(text), is_drilling(job_in(text)), job_in(text).strokes == []
   claim is_tidy(text),
     job_in(text).sizes == job_in(old text).sizes,
-    are_strokes_of(job_in(text).strokes, holes)
+    are_strokes_of(job_in(text).strokes, sites)
 
   var current_tool: Int? = none
-  for done, hole in holes {
+  for done, site in sites {
     invariant is_tidy(text), is_drilling(job_in(text)), job_in(text).sizes == job_in(old text).sizes
-    invariant are_strokes_of(job_in(text).strokes, holes[..done])
+    invariant are_strokes_of(job_in(text).strokes, sites[..done])
     invariant current_tool is none or job_in(text).state.tool == current_tool
 
-    if current_tool != hole.tool {
-      proof tool_is_picked(job_in(text), hole.tool)
-      add_line(edit text, tool_name(hole.tool))
-      current_tool = hole.tool
+    if current_tool != site.tool {
+      proof tool_is_picked(job_in(text), site.tool)
+      add_line(edit text, tool_name(site.tool))
+      current_tool = site.tool
     }
 
-    (x, y) = (exact_text(hole.at.x), exact_text(hole.at.y))
-    proof hole_is_drilled(job_in(text), hole, x, y)
+    (x, y) = (exact_text(site.at.x), exact_text(site.at.y))
+    proof hole_is_drilled(job_in(text), site, x, y)
     add_line(edit text, "X{x}Y{y}")
   }
 }

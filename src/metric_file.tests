@@ -1,4 +1,4 @@
-import ./layout { Drill, Hole, Point }
+import ./layout { Drill, Site, Point }
 import ./length { Length }
 import ./samples { layout_of }
 
@@ -40,7 +40,7 @@ test "what's written reads back exactly, whatever format is assumed" (
 ) {
   written = Layout {
     drills: List.filled_by(3, tool => Drill { tool, diameter: sizes[tool].abs() }),
-    holes: holes.map(((tool, at)) => Hole { tool, at }),
+    sites: holes.map(((tool, at)) => Site { tool, at }),
   }
 
   expect layout_of(write(written), each("mm", "mm-3.3-omit-leading", "mm-4.2-omit-trailing"))

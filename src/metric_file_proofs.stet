@@ -123,7 +123,7 @@ proof fn tool_is_picked(job: Job, tool: ToolNumber) {
   one_word('T', zero_padded(tool, 2))
 }
 
-proof fn hole_is_drilled(job: Job, hole: Hole, x: [u8], y: [u8]) {
+proof fn hole_is_drilled(job: Job, hole: Site, x: [u8], y: [u8]) {
   require is_exactly(x, hole.at.x), is_exactly(y, hole.at.y)
 
   spec line = "X" + x + "Y" + y

@@ -43,7 +43,7 @@ fn counts(placed: Layout) -> Text {
     ])
   }
 
-  rows.push(["total", "", "{placed.holes.size}"])
+  rows.push(["total", "", "{placed.sites.size}"])
   unicode.format_table(rows, [:left, :left, :right])
 }
 
@@ -79,7 +79,7 @@ fn disputes(trials: [Trial]) -> List<Dispute> {
 }
 
 fn first_dispute(one: Layout, other: Layout) -> Dispute {
-  for index in 0..one.holes.size {
+  for index in 0..one.sites.size {
     if drilled(one, index) != drilled(other, index) { return :hole(index) }
   }
 
@@ -107,12 +107,12 @@ fn Dispute.cells(self, placed: Layout) -> List<Text> {
   }
 }
 
-// Returns a hole's position and diameter.
+// Returns a site's position and diameter.
 fn drilled(placed: Layout, index: Int) -> (Point, Length) {
-  hole = placed.holes[index]
+  site = placed.sites[index]
   drill =
-    placed.drills.first_where(each => each.tool == hole.tool) else panic("a hole's tool has a size")
-  (hole.at, drill.diameter)
+    placed.drills.first_where(each => each.tool == site.tool) else panic("a site's tool has a size")
+  (site.at, drill.diameter)
 }
 
 fn no_fit(gathered: Evidence) -> Text {
