@@ -4,7 +4,7 @@ import ./convention { Convention, Number, Omitted }
 import ./evidence { Check, Trial }
 import ./excellon { DrillFile, has_point_or_width }
 import ./facts { Facts }
-import ./layout { Site, Layout }
+import ./layout { Point, Site, Layout }
 import ./length { Millimetres }
 import ./mounting
 import ./spacing { Spacing }
@@ -60,13 +60,17 @@ pub spec fn fails_alone(
     :board => facts.board is some(board)
       and not lie_within(sites, board.width + 0.1, board.height + 0.1)
       and not lie_within(sites, board.height + 0.1, board.width + 0.1)
-    :mounts => not mounting.are_among(facts.mounts, sites.map(site => site.at))
+    :mounts => not mounting.are_among(facts.mounts, holes_of(reading))
     :spread => facts.mounts.size == 0
-      and sites.size >= 4
+      and holes_of(reading).size >= 4
       and facts.board is some(board)
       and (huddle(sites, board.width, board.height) or huddle(sites, board.height, board.width))
     :spacing => false
   }
+}
+
+pub spec fn holes_of(reading: Layout) -> List<Point> {
+  reading.sites.filter(site => site.role == :hole).map(site => site.at)
 }
 
 pub spec fn has_stray_zeros(file: DrillFile, convention: Convention) -> Bool {
@@ -96,7 +100,7 @@ pub spec fn has_doubtful_size(file: DrillFile, convention: Convention) -> Bool {
   format.omitted == :leading and any tool in file.tools {
     (has_zero(tool.size, :leading) and tool.size is :bare(_, width) and width < full
         or tool.zeros is some(count) and count < full)
-      and any hit in file.hits { hit.tool == tool.number }
+      and any hit in file.hits { hit.work.tool == tool.number }
   }
 }
 

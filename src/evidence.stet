@@ -30,8 +30,9 @@ pub fn Range.span(self) -> Millimetres { @high - @low }
 
 pub data Measures {
   drills: Range,  // of the tools that are used
-  x: Range,
+  x: Range,       // of the holes and the slots
   y: Range,
+  holes: Size,
   mounts: Shift?,
   spacing: Spacing,
 }
@@ -99,7 +100,6 @@ fn judge_alone(
   file: DrillFile,
   facts: Facts,
 ) -> Trial {
-  proved require placed.sites.size == file.hits.size
   claim result.convention == convention, result.layout == old placed
   claim is_judged_alone(result, file, facts)
 
@@ -130,13 +130,14 @@ spec fn Measures.describe(self, reading: Layout, facts: Facts) -> Bool {
     and (any site in sites { site.at.y == @y.low })
     and (any site in sites { site.at.y == @y.high })
     and (@drills.low < 0.1 or @drills.high > 10) == check_rules.has_odd_drill(reading)
-    and (@mounts is not none) == mounting.are_among(facts.mounts, sites.map(site => site.at))
+    and (@mounts is not none) == mounting.are_among(facts.mounts, check_rules.holes_of(reading))
+    and @holes == check_rules.holes_of(reading).size
 }
 
 fn measure(placed: Layout, facts: Facts) -> Measures {
   claim result.describe(placed, facts)
 
-  points = placed.sites.map(site => site.at)
+  holes = placed.sites.filter(site => site.role == :hole).map(site => site.at)
   pitches = if facts.pitches.is_empty() {
     spacing.common_pitches
   } else {
@@ -145,10 +146,11 @@ fn measure(placed: Layout, facts: Facts) -> Measures {
 
   Measures {
     drills: range_of(used_diameters(placed)),
-    x: range_of(points.map(point => point.x)),
-    y: range_of(points.map(point => point.y)),
-    mounts: mounting.find(facts.mounts, points),
-    spacing: spacing.measure(points, pitches),
+    x: range_of(placed.sites.map(site => site.at.x)),
+    y: range_of(placed.sites.map(site => site.at.y)),
+    holes: holes.size,
+    mounts: mounting.find(facts.mounts, holes),
+    spacing: spacing.measure(holes, pitches),
   }
 }
 
@@ -174,7 +176,7 @@ fn failed_checks(
 ) -> List<Check> {
   claim every reading: Layout {
     every check: Check {
-      if measures.describe(reading, facts) and reading.sites.size == file.hits.size {
+      if measures.describe(reading, facts) {
         result.has(check) == fails_alone(check, convention, reading, file, facts)
       }
     }
@@ -191,7 +193,7 @@ fn failed_checks(
   if measures.mounts is none { failed.push(:mounts) }
 
   // Mounting holes fix the scale, so with them it doesn't matter how much of the board is empty.
-  tests_spread = facts.mounts.is_empty() and file.hits.size >= fewest_holes_for_spread
+  tests_spread = facts.mounts.is_empty() and measures.holes >= fewest_holes_for_spread
   if tests_spread and facts.board is some(board) and is_huddled_on(board, measures) {
     failed.push(:spread)
   }

@@ -17,6 +17,7 @@ test "a reading is measured" {
       drills: Range { low: 0.8128, high: 3.175 },
       x: Range { low: 5.08, high: 96.52 },
       y: Range { low: 5.08, high: 71.12 },
+      holes: 8,
       mounts: Shift { x: 5.08, y: 5.08 },
       spacing: Spacing { gaps: 7, matches: 3 },
     }
@@ -77,4 +78,19 @@ test "nothing fits if spread and spacing disagree" {
 test "a convention that can't read the file has no trial" {
   evidence = gather(excellon.read("T1C.1\nX1234567Y1"), [named(right)], Facts {})
   expect evidence.trials.is_empty() and evidence.unreadable[0].1.line == 2
+}
+
+test "a slot counts for zeros, drills and the span" {
+  expect failures("T1C.1\nX125Y5\n{each("X0125G85X5", "G85X0125")}", right) == "zeros"
+  expect failures("T1C1.\nX1.Y1.\nT2C99.\nG85X2.", "mm") == "drills"
+  expect failures("T1C1.\nX0Y0G85X100.2", "mm", facts_of("100x80mm")) == "board"
+  expect failures("T1C1.\nX1.Y1.\nR3X1.\nG85X26.", "mm", facts_of("100x100mm")) == ""
+  expect failures("T1C1.\nX1.Y1.\nR3X1.\nG85X25.9", "mm", facts_of("100x100mm")) == "spread"
+}
+
+test "only holes count for mounts, for spacing and toward the four that spread needs" {
+  text = "T1C1.\nX0Y0\nX2.\nX4.\nX6.G85X8."
+  expect failures(text, "mm", facts_of(mounts: ["0,0mm", each("6,0mm", "8,0mm")])) == "mounts"
+  expect trial_of(text, "mm").measures.spacing == Spacing { gaps: 2, matches: 2 }
+  expect failures(text, "mm", facts_of("100x100mm")) == ""
 }

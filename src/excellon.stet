@@ -7,7 +7,7 @@ import ./drilling { Job, State, Stroke, ToolSize, value_of }
 import ./plating { Plating }
 import ./statements
 
-part excellon_proofs
+part excellon_proofs, excellon_slots
 
 // What a line says about one coordinate.
 pub type Move = same | to(Number) | by(Number)
@@ -21,8 +21,13 @@ pub type ToolNumber = Int where it >= 0
 // A note is written back out as one comment, where a line break would let it add a hole.
 pub type Note = Text where not it.has('\n') and not it.has('\r')
 
-// One stroke of the drill, which makes one hole.
-pub data Hit { line: Int, tool: ToolNumber, x: Move, y: Move, is_repeat: Bool = false }
+// What a position is to the hole or the slot that it belongs to.
+pub type Role = hole | drilled_start | drilled_end
+
+pub data Work { tool: ToolNumber, role: Role }
+
+// One position that the file gives, and what's done there.
+pub data Hit { line: Int, work: Work, x: Move, y: Move, is_repeat: Bool = false }
 
 // `notes` are the comments before it that say whether holes are plated, which a fabricator needs.
 pub data Tool {
@@ -122,7 +127,7 @@ pub spec fn DrillFile.records(self, job: Job) -> Bool {
 pub spec fn Hit.records(self, stroke: Stroke, stated: Notation?) -> Bool {
   unset: Notation? = if stated == :incremental { none } else { :absolute }
   notation = if stroke.is_repeat { some(Notation.incremental) } else { stroke.mode else unset }
-  stroke.tool == @tool
+  stroke.tool == @work.tool
     and stroke.is_repeat == @is_repeat
     and @x.records(stroke.x, notation)
     and @y.records(stroke.y, notation)
@@ -197,7 +202,7 @@ fn check_as_declared(hit: Hit, move: Move, stated: Declared) {
   if stated.notation is some(notation) and notation != written and not hit.is_repeat {
     fail Remark {
       line: hit.line,
-      message: "this hole is {written.name}, but the FORMAT comment says {notation.name}",
+      message: "this {noun(hit.work.role)} is {written.name}, but the FORMAT comment says {notation.name}",
     }
   }
 
@@ -207,6 +212,10 @@ fn check_as_declared(hit: Hit, move: Move, stated: Declared) {
       message: "a number has no point, but the FORMAT comment says decimal",
     }
   }
+}
+
+fn noun(role: Role) -> Str {
+  if role == :hole { "hole" } else { "slot" }
 }
 
 const max_repeats = 9999  // Excellon gives a repeat four digits.
@@ -225,6 +234,10 @@ fn is_setting_value(value: Str) -> Bool {
 
 // A letter and the number after it, such as X-125.
 data Word { letter: Char, value: Str }
+
+fn Word.is_code(self, letter: Char, number: Int) -> Bool {
+  @letter == letter and @value.parse_digits(10) == number
+}
 
 type Reader {
   file: DrillFile = DrillFile {},
@@ -318,7 +331,11 @@ fn Reader.read_command(edit self, command: Str) {
 
   match split_words(command) {
     some([Word { letter: 'M', value: "47" }]) => {}  // an empty message for the operator
-    some(words) => @read_words(words)
+    some(words) => if words.find_where(word => word.is_code('G', 85)) is some(at) {
+      @read_drilled_slot(words, at)
+    } else {
+      @read_words(words)
+    }
     none => @read_keywords(command)
   }
 }
@@ -429,6 +446,17 @@ fn split_words(command: Str) -> List<Word>? {
 }
 
 // A line has codes, then a tool, then a position, and any of them may be missing.
+fn parts_of(words: [Word]) -> ([Word], [Word], [Word]) {
+  claim said(words) == said(result.0) + said(result.1) + said(result.2)
+
+  codes_end = words.find_where(word => word.letter is not ('G' | 'M' | 'N')) else words.size
+  (codes, rest) = (words[..codes_end], words[codes_end..])
+  tool_end = rest.find_where(word => word.letter is 'R' | 'X' | 'Y') else rest.size
+  (tool, position) = (rest[..tool_end], rest[tool_end..])
+  prove said(words) == said(codes) + said(rest), said(rest) == said(tool) + said(position)
+  (codes, tool, position)
+}
+
 fn Reader.read_words(edit self, words: [Word]) {
   claim if succeeds { @has_followed(old self, said(words)) }
   claim if succeeds {
@@ -438,12 +466,8 @@ fn Reader.read_words(edit self, words: [Word]) {
     }
   }
 
-  codes_end = words.find_where(word => word.letter is not ('G' | 'M' | 'N')) else words.size
-  (codes, rest) = (words[..codes_end], words[codes_end..])
-  tool_end = rest.find_where(word => word.letter is 'R' | 'X' | 'Y') else rest.size
-  (tool, position) = (rest[..tool_end], rest[tool_end..])
-  prove said(words) == said(codes) + said(rest), said(rest) == said(tool) + said(position)
-
+  (codes, tool, position) = parts_of(words)
+  rest = words[codes.size..]
   if codes is [Word { letter: 'G', value: "93" }] {
     @read_origin(rest)
     proof parts_are_independent(@state(), said(codes), [], said(rest))
@@ -468,8 +492,12 @@ fn Reader.read_position(edit self, words: [Word]) {
       @read_repeat(words[0], words[1..])
       proof first_word_is_apart(said(words), said(words[1..]))
     }
-    else => @drill(@moves(words, (@mode else @file.declared.notation) == :incremental))
+    else => @read_point(words, :hole)
   }
+}
+
+fn Reader.read_point(edit self, words: [Word], role: Role) {
+  @drill(@moves(words, (@mode else @file.declared.notation) == :incremental), role)
 }
 
 // Many files set the origin to where it already is. That line has coordinates, but drills nothing.
@@ -612,6 +640,8 @@ fn Reader.read_repeat(edit self, repeat: Word, step: [Word]) {
     fail @remark("a repeat needs a step, and a hole before it")
   }
 
+  if @file.hits.last()?.work.role != :hole { fail @remark("a repeat can't follow a slot") }
+
   moves = @moves(step, true)
   for done in 0..count {
     invariant are_added(old @file.hits, @file, done, Stroke {
@@ -619,7 +649,7 @@ fn Reader.read_repeat(edit self, repeat: Word, step: [Word]) {
       is_repeat: true,
     })
 
-    @drill(moves, is_repeat: true)
+    @drill(moves, :hole, is_repeat: true)
   }
 }
 
@@ -641,15 +671,15 @@ fn Reader.moves(self, words: [Word], is_relative: Bool) -> (Move, Move) {
   (x, y)
 }
 
-fn Reader.drill(edit self, moves: (Move, Move), is_repeat: Bool = false) {
+fn Reader.drill(edit self, moves: (Move, Move), role: Role, is_repeat: Bool = false) {
   (x, y) = moves
-  tool = @tool else fail @remark("this hole has no tool")
+  tool = @tool else fail @remark("this {noun(role)} has no tool")
   if @is_in_header {
-    fail @remark("this hole is inside a header, where tools are only listed")
+    fail @remark("this {noun(role)} is inside a header, where tools are only listed")
   }
 
   if not @file.tools.any(each => each.number == tool) {
-    fail @remark("this hole's tool, T{tool}, has no size")
+    fail @remark("this {noun(role)}'s tool, T{tool}, has no size")
   }
 
   if @file.hits.is_empty() and (x is :same or y is :same) {
@@ -657,7 +687,7 @@ fn Reader.drill(edit self, moves: (Move, Move), is_repeat: Bool = false) {
   }
 
   @plating.add_hole(tool)
-  @file.hits.push(Hit { line: @line, tool, x, y, is_repeat })
+  @file.hits.push(Hit { line: @line, work: Work { tool, role }, x, y, is_repeat })
 }
 
 fn Reader.number(self, word: Word) -> Number {
@@ -669,9 +699,9 @@ fn Reader.whole_number(self, word: Word) -> Int {
 }
 
 fn Reader.unexpected(self, word: Word) -> Remark {
-  is_routing = word.letter == 'G' and word.value.to_int() is some(0..=3 | 32 | 33 | 84 | 85 | 87)
+  is_routing = word.letter == 'G' and word.value.to_int() is some(0..=3 | 32 | 33 | 84 | 87)
   reason = if is_routing {
-    "cuts a slot or a route, and only holes are supported"
+    "cuts a slot or a route of a kind that isn't supported"
   } else {
     "isn't supported here"
   }

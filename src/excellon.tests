@@ -1,11 +1,9 @@
 import ./convention { Digits }
+import ./samples { refusal }
 
-fn tools_used(text: Str) -> List<Int> { read(text).hits.map(hit => hit.tool) }
+fn tools_used(text: Str) -> List<Int> { read(text).hits.map(hit => hit.work.tool) }
 
-fn refusal(text: Str) -> Text {
-  _ = read(text) catch remark { return "{remark.line}: {remark.message}" }
-  "accepted"
-}
+fn hole(tool: Int) -> Work { Work { tool, role: :hole } }
 
 test "tools and holes are read as they were written" {
   expect read("M48\nT01F200S65C0320\nT2C.04\n%\nT01\nX0125Y-5\nY0\nT2\nX1.5\nT0\nM30\n")
@@ -15,9 +13,9 @@ test "tools and holes are read as they were written" {
         Tool { line: 3, number: 2, size: :explicit(4, 2) },
       ],
       hits: [
-        Hit { line: 6, tool: 1, x: :to(:bare(125, 4)), y: :to(:bare(-5, 1)) },
-        Hit { line: 7, tool: 1, x: :same, y: :to(:explicit(0, 0)) },
-        Hit { line: 9, tool: 2, x: :to(:explicit(15, 1)), y: :same },
+        Hit { line: 6, work: hole(1), x: :to(:bare(125, 4)), y: :to(:bare(-5, 1)) },
+        Hit { line: 7, work: hole(1), x: :same, y: :to(:explicit(0, 0)) },
+        Hit { line: 9, work: hole(2), x: :to(:explicit(15, 1)), y: :same },
       ],
     }
 }
@@ -44,7 +42,7 @@ test "line ends, padding, case, spaces and comments make no difference" {
     "\u{1a}",
   ]
   file = read(lines.join(each("\n", "\r\n", "\r")))
-  expect file.hits == [Hit { line: 7, tool: 1, x: :to(:bare(1, 1)), y: :to(:bare(2, 1)) }]
+  expect file.hits == [Hit { line: 7, work: hole(1), x: :to(:bare(1, 1)), y: :to(:bare(2, 1)) }]
   expect file.warnings.is_empty()
 }
 
@@ -61,8 +59,8 @@ test "a hole must have a tool with one size" {
 }
 
 test "whatever might move, add or hide a hole is refused" {
-  slot = "cuts a slot or a route, and only holes are supported"
-  expect refusal("T1C.1\nX1Y1G85X2Y2") == "2: G85 {slot}"
+  slot = "cuts a slot or a route of a kind that isn't supported"
+  expect refusal("T1C.1\nX1Y1G87X2Y2") == "2: G87 {slot}"
   expect refusal("T1C.1\nG00X1Y1") == "2: G00 {slot}"
   expect refusal("T1C.1\nM02X1Y1") == "2: M02 isn't supported here"
   expect refusal("T1C.1\nX1Y1X2") == "2: X2 isn't supported here"

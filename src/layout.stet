@@ -1,12 +1,12 @@
-// Where a drill file's holes are, when it's read by one convention.
+// Where a drill file's holes and slots are, when it's read by one convention.
 import ./convention { Convention }
-import ./excellon { DrillFile, Hit, Move, Note, Remark, ToolNumber }
+import ./excellon { DrillFile, Hit, Move, Note, Remark, Role, ToolNumber }
 import ./length { Length }
 
 pub data Point { x: Length, y: Length }
 
-// A place where a tool is in the board.
-pub data Site { tool: ToolNumber, at: Point }
+// A place where a tool is in the board: a hole, or one of a slot's points, which come in a row.
+pub data Site { tool: ToolNumber, at: Point, role: Role }
 
 pub data Drill { tool: ToolNumber, diameter: Length, notes: List<Note> = [] }
 pub data Layout { drills: List<Drill>, sites: List<Site> }
@@ -25,7 +25,8 @@ pub spec fn is_reading_of(layout: Layout, file: DrillFile, convention: Conventio
 
 spec fn follows(sites: [Site], hits: [Hit], convention: Convention) -> Bool {
   sites.size <= hits.size and every i in 0..sites.size {
-    sites[i].tool == hits[i].tool
+    sites[i].tool == hits[i].work.tool
+      and sites[i].role == hits[i].work.role
       and is_move(if i == 0 { 0 } else { sites[i - 1].at.x }, sites[i].at.x, hits[i].x, convention)
       and is_move(if i == 0 { 0 } else { sites[i - 1].at.y }, sites[i].at.y, hits[i].y, convention)
   }
@@ -61,7 +62,7 @@ pub fn place(file: DrillFile, convention: Convention) -> Layout {
     x = moved(at.x, hit.x, convention) else fail misfit(hit.line, convention)
     y = moved(at.y, hit.y, convention) else fail misfit(hit.line, convention)
     at = Point { x, y }
-    sites.push(Site { tool: hit.tool, at })
+    sites.push(Site { tool: hit.work.tool, at, role: hit.work.role })
   }
 
   Layout { drills, sites: sites }
@@ -79,17 +80,33 @@ fn misfit(line: Int, convention: Convention) -> Remark {
   Remark { line, message: "a number doesn't fit {convention}" }
 }
 
-// Returns how many holes each tool makes. A tool that makes none is left out.
-pub fn Layout.count_by_tool(self) -> Map<Int, Int> {
+pub data Count { holes: Int = 0, slots: Int = 0 }
+
+// Returns how many holes and slots each tool makes. A tool that makes none is left out.
+pub fn Layout.count_by_tool(self) -> Map<Int, Count> {
   claim every tool: Int {
-    (result.get(tool) else 0) == @sites.count(site => site.tool == tool)
+    (result.get(tool) else Count {}).holes
+      == @sites.count(site => site.tool == tool and site.role == :hole)
+  }
+
+  claim every tool: Int {
+    (result.get(tool) else Count {}).slots
+      == @sites.count(site => site.tool == tool and site.role == :drilled_start)
   }
 
   claim every tool: Int {
     result.has(tool) == any site in @sites { site.tool == tool }
   }
 
-  var counts = Map<Int, Int>()
-  for site in @sites { counts.increment(site.tool) }
+  var counts = Map<Int, Count>()
+  for site in @sites {
+    edit count = counts.get_or_insert(site.tool, Count {})
+    match site.role {
+      :hole => count.holes += 1
+      :drilled_start => count.slots += 1
+      :drilled_end => {}
+    }
+  }
+
   counts
 }

@@ -1,6 +1,6 @@
 import ./samples { layout_of }
 
-fn hole(tool: Int, x: Length, y: Length) -> Site { Site { tool, at: Point { x, y } } }
+fn hole(tool: Int, x: Length, y: Length) -> Site { Site { tool, at: Point { x, y }, role: :hole } }
 
 test "a missing coordinate repeats the previous one, even across a change of tool" {
   expect layout_of("T1C800\nY500\nX1000\nT2C1.2\nY-2000\nX0", "mm-3.3-omit-leading") == Layout {
@@ -20,7 +20,7 @@ test "a number that doesn't fit is reported by its line" {
 
 test "a place that's drilled twice counts twice" {
   counts = layout_of("T1C1.\nX0Y0\nX0Y0\nT2C2.\nX1.\nT3C3.\nT1\nX2.", "mm").count_by_tool()
-  expect counts == Map.of_pairs([(1, 3), (2, 1)])
+  expect counts == Map.of_pairs([(1, Count { holes: 3 }), (2, Count { holes: 1 })])
 }
 
 test "a repeat steps on from the last hole" {

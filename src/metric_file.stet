@@ -1,7 +1,7 @@
 // Writes a layout as an Excellon file that can be read in only one way.
 import ./drilling { Job, State, Stroke, ToolSize, Word, command_on, words_of }
 import ./excellon { ToolNumber }
-import ./layout { Drill, Site, Layout }
+import ./layout { Point, Drill, Site, Layout }
 import ./length { exact_text, is_exactly }
 import ./numerals { are_number_chars }
 
@@ -97,11 +97,16 @@ fn add_sites(edit text: Text, sites: [Site]) {
       current_tool = site.tool
     }
 
-    (x, y) = (exact_text(site.at.x), exact_text(site.at.y))
-    proof hole_is_drilled(job_in(text), site, x, y)
-    add_line(edit text, "X{x}Y{y}")
+    here = coordinates(site.at)
+    match site.role {
+      :hole => add_line(edit text, here)
+      :drilled_start => {}  // It shares a line with its end.
+      :drilled_end => add_line(edit text, "{coordinates(sites[done - 1].at)}G85{here}")
+    }
   }
 }
+
+fn coordinates(point: Point) -> Text { "X{exact_text(point.x)}Y{exact_text(point.y)}" }
 
 fn add_line(edit text: Text, line: Str) {
   proved require is_tidy(text), is_one_line(line)

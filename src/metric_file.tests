@@ -40,7 +40,7 @@ test "what's written reads back exactly, whatever format is assumed" (
 ) {
   written = Layout {
     drills: List.filled_by(3, tool => Drill { tool, diameter: sizes[tool].abs() }),
-    sites: holes.map(((tool, at)) => Site { tool, at }),
+    sites: holes.map(((tool, at)) => Site { tool, at, role: :hole }),
   }
 
   expect layout_of(write(written), each("mm", "mm-3.3-omit-leading", "mm-4.2-omit-trailing"))

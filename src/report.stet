@@ -3,7 +3,7 @@ import unicode
 import ./evidence { Check, Evidence, Measures, Trial }
 import ./excellon { DrillFile }
 import ./facts { Facts }
-import ./layout { Layout, Point }
+import ./layout { Count, Layout, Point }
 import ./length { Length, Millimetres, exact_text }
 import ./metric_file { tool_name }
 import ./verdict { Basis, Findings }
@@ -34,23 +34,26 @@ table reason(basis: Basis) -> Str {
 
 fn counts(placed: Layout) -> Text {
   by_tool = placed.count_by_tool()
-  var rows: List<List<Text>> = [["tool", "diameter (mm)", "holes"]]
+  var rows: List<List<Text>> = [["tool", "diameter (mm)", "holes", "slots"]], total = Count {}
   for drill in placed.drills {
-    rows.push([
-      tool_name(drill.tool),
-      exact_text(drill.diameter),
-      "{by_tool.get(drill.tool) else 0}",
-    ])
+    Count { holes, slots } = (by_tool.get(drill.tool) else Count {})
+    rows.push([tool_name(drill.tool), exact_text(drill.diameter), "{holes}", "{slots}"])
+    total.holes += holes
+    total.slots += slots
   }
 
-  rows.push(["total", "", "{placed.sites.size}"])
-  unicode.format_table(rows, [:left, :left, :right])
+  rows.push(["total", "", "{total.holes}", "{total.slots}"])
+  if total.slots == 0 {
+    for edit row in rows { _ = row.pop() }
+  }
+
+  unicode.format_table(rows, [:left, :left, :right, :right])
 }
 
 // Something that two readings disagree about, by its index in their layouts.
-type Dispute = hole(Int) | unused_drill(Int)
+type Dispute = hole(Int) | slot(Int) | unused_drill(Int)
 
-// Shows holes that the readings disagree about, so that they can be measured on a real board.
+// Shows places that the readings disagree about, so that they can be measured on a real board.
 fn tie(file: DrillFile, trials: [Trial]) -> Text {
   shown = disputes(trials)
   var rows: List<List<Text>> = [[""] + shown.flat_map(dispute => dispute.headings(file))]
@@ -79,8 +82,12 @@ fn disputes(trials: [Trial]) -> List<Dispute> {
 }
 
 fn first_dispute(one: Layout, other: Layout) -> Dispute {
-  for index in 0..one.sites.size {
-    if drilled(one, index) != drilled(other, index) { return :hole(index) }
+  for index, site in one.sites {
+    if site.role == :hole and drilled(one, index) != drilled(other, index) { return :hole(index) }
+  }
+
+  for index, site in one.sites {
+    if site.role != :hole and drilled(one, index) != drilled(other, index) { return :slot(index) }
   }
 
   for index, drill in one.drills {
@@ -93,13 +100,14 @@ fn first_dispute(one: Layout, other: Layout) -> Dispute {
 fn Dispute.headings(self, file: DrillFile) -> List<Text> {
   match self {
     :hole(index) => ["hole on line {file.hits[index].line} (mm)", "its drill (mm)"]
+    :slot(index) => ["slot on line {file.hits[index].line} (mm)", "its drill (mm)"]
     :unused_drill(index) => ["unused {tool_name(file.tools[index].number)} (mm)"]
   }
 }
 
 fn Dispute.cells(self, placed: Layout) -> List<Text> {
   match self {
-    :hole(index) => {
+    :hole(index) | :slot(index) => {
       (at, diameter) = drilled(placed, index)
       ["X{exact_text(at.x)} Y{exact_text(at.y)}", exact_text(diameter)]
     }

@@ -42,3 +42,11 @@ test "no two readings in a tie look alike" {
   rows = choices("{heading}\n{tools}\nX{first}Y0\nY{second}\nM30") else return
   expect Set.of(rows[1..].map(row => row[1..].join("|"))).size == rows.size - 1
 }
+
+fn headings(text: Str) -> List<Text> { (choices(text) else panic("it's a tie"))[0] }
+
+test "a tie shows a slot only if no hole will do, but before an unused tool" {
+  start = "METRIC,TZ\nT3C900\nT1C1.\nX1.Y1.G85X2.\n{each("G85X5000", "T2C800G85X3.")}"
+  expect headings("{start}\nT1X3.") == ["slot on line 5 (mm)", "its drill (mm)"]
+  expect headings("{start}\nT1X3000") == ["hole on line 6 (mm)", "its drill (mm)"]
+}

@@ -8,6 +8,11 @@ pub fn named(name: Str) -> Convention { Convention.read(name) else panic("that's
 
 pub fn layout_of(text: Str, name: Str) -> Layout { layout.place(excellon.read(text), named(name)) }
 
+pub fn refusal(text: Str) -> Text {
+  _ = excellon.read(text) catch remark { return "{remark.line}: {remark.message}" }
+  "accepted"
+}
+
 pub fn facts_of(board: Str? = none, mounts: [Str] = []) -> Facts {
   Facts {
     board: board.map(text => Board.read(text) else panic("that's a board")),

@@ -195,7 +195,7 @@ fn check_sizes(file: DrillFile, convention: Convention) {
   claim fails == has_doubtful_size(file, convention)
 
   some(Format { digits, omitted: :leading }) = convention.format else return
-  used = Set.of(file.hits.map(hit => hit.tool))
+  used = Set.of(file.hits.map(hit => hit.work.tool))
   for tool in file.tools {
     if tool.is_partly_padded(digits.width()) and used.has(tool.number) {
       fail Refusal.doubtful_size(Remark {
