@@ -100,7 +100,7 @@ pub spec fn has_doubtful_size(file: DrillFile, convention: Convention) -> Bool {
   format.omitted == :leading and any tool in file.tools {
     (has_zero(tool.size, :leading) and tool.size is :bare(_, width) and width < full
         or tool.zeros is some(count) and count < full)
-      and any hit in file.hits { hit.work.tool == tool.number }
+      and any hit in file.hits { hit.work?.tool == tool.number }
   }
 }
 

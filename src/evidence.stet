@@ -53,7 +53,7 @@ pub spec fn has_trial(trials: [Trial], convention: Convention, reading: Layout) 
 }
 
 pub fn gather(file: DrillFile, conventions: [Convention], facts: Facts) -> Evidence {
-  require not file.hits.is_empty()
+  require file.has_work()
   claim every trial in result.trials {
     conventions.has(trial.convention) and layout.is_reading_of(trial.layout, file, trial.convention)
   }

@@ -22,12 +22,17 @@ pub type ToolNumber = Int where it >= 0
 pub type Note = Text where not it.has('\n') and not it.has('\r')
 
 // What a position is to the hole or the slot that it belongs to.
-pub type Role = hole | drilled_start | drilled_end
+pub type Role =
+  | hole
+  | drilled_start
+  | drilled_end
+  | routed_start  // where M15 lowers the tool
+  | routed_cut    // where a straight cut ends
 
 pub data Work { tool: ToolNumber, role: Role }
 
-// One position that the file gives, and what's done there.
-pub data Hit { line: Int, work: Work, x: Move, y: Move, is_repeat: Bool = false }
+// One position that the file gives, and what's done there. A G00 only moves, so it has no work.
+pub data Hit { line: Int, work: Work?, x: Move, y: Move, is_repeat: Bool = false }
 
 // `notes` are the comments before it that say whether holes are plated, which a fabricator needs.
 pub data Tool {
@@ -54,6 +59,9 @@ pub data DrillFile {
   hits: List<Hit> = [],
   warnings: List<Remark> = [],
 }
+
+// Returns whether it has a hole or a slot.
+pub fn DrillFile.has_work(self) -> Bool { @hits.any(hit => hit.work is not none) }
 
 pub fn DrillFile.has_bare_sizes(self) -> Bool { @tools.any(tool => tool.size is :bare(_, _)) }
 
@@ -127,7 +135,7 @@ pub spec fn DrillFile.records(self, job: Job) -> Bool {
 pub spec fn Hit.records(self, stroke: Stroke, stated: Notation?) -> Bool {
   unset: Notation? = if stated == :incremental { none } else { :absolute }
   notation = if stroke.is_repeat { some(Notation.incremental) } else { stroke.mode else unset }
-  stroke.tool == @work.tool
+  stroke.tool == @work?.tool
     and stroke.is_repeat == @is_repeat
     and @x.records(stroke.x, notation)
     and @y.records(stroke.y, notation)
@@ -173,6 +181,10 @@ pub fn read(text: Str) -> DrillFile {
   // Files that began on paper tape or DOS can have bare CRs, and NULs or a Ctrl-Z as padding.
   cleaned = text.trim_prefix("\u{feff}").replace("\r\n", "\n").replace("\r", "\n")
   var reader = read_lines(cleaned.trim_suffix("\n"))
+  if reader.lowered_on is some(line) {
+    fail Remark { line, message: "this route's tool is never lifted" }
+  }
+
   settle_plating(edit reader.file, edit reader.plating)
   if not reader.has_ended {
     reader.warn("there's no M30 at the end, so the file may be cut short")
@@ -202,7 +214,7 @@ fn check_as_declared(hit: Hit, move: Move, stated: Declared) {
   if stated.notation is some(notation) and notation != written and not hit.is_repeat {
     fail Remark {
       line: hit.line,
-      message: "this {noun(hit.work.role)} is {written.name}, but the FORMAT comment says {notation.name}",
+      message: "this {noun(hit.work?.role)} is {written.name}, but the FORMAT comment says {notation.name}",
     }
   }
 
@@ -214,8 +226,10 @@ fn check_as_declared(hit: Hit, move: Move, stated: Declared) {
   }
 }
 
-fn noun(role: Role) -> Str {
-  if role == :hole { "hole" } else { "slot" }
+table noun(role: Role?) -> Str {
+  none        => "move"
+  some(:hole) => "hole"
+  some(_)     => "slot"
 }
 
 const max_repeats = 9999  // Excellon gives a repeat four digits.
@@ -248,6 +262,8 @@ type Reader {
   plating: Plating = Plating(),
   is_in_header: Bool = false,
   mode: Notation? = none,  // as G90, G91 or ICI last set it
+  is_routing: Bool = false,
+  lowered_on: Int? = none,  // the line of the M15, while the tool is down
   has_ended: Bool = false,
 }
 
@@ -321,6 +337,7 @@ fn Reader.read_command(edit self, command: Str) {
 
   if command.is_empty() { return }
   if command == "%" {
+    @check_is_up()
     @end_header()
     return
   }
@@ -330,7 +347,8 @@ fn Reader.read_command(edit self, command: Str) {
   }
 
   match split_words(command) {
-    some([Word { letter: 'M', value: "47" }]) => {}  // an empty message for the operator
+    // an empty message for the operator
+    some([Word { letter: 'M', value: "47" }]) => @check_is_up()
     some(words) => if words.find_where(word => word.is_code('G', 85)) is some(at) {
       @read_drilled_slot(words, at)
     } else {
@@ -342,7 +360,7 @@ fn Reader.read_command(edit self, command: Str) {
 
 fn Reader.end_header(edit self) {
   // The first header needn't begin with M48.
-  has_header = @is_in_header or @file.hits.is_empty() and not @plating.is_past_a_header()
+  has_header = @is_in_header or not @file.has_work() and not @plating.is_past_a_header()
   @plating.end_header(@line, if has_header { @last_command } else { none })
   @is_in_header = false
   if @is_picked_by_size { @tool = none }
@@ -359,6 +377,7 @@ fn Reader.read_keywords(edit self, command: Str) {
     }
   }
 
+  @check_is_up()
   (keyword, setting) = command.cut(',')
   unsupported = @remark("this isn't a drill command that's supported")
   match (keyword.trim(), (setting else "").trim()) {
@@ -394,7 +413,7 @@ fn Reader.read_comment(edit self, comment: Str) {
   }
 
   if plating.is_mark(capitals) {
-    @plating.add_mark(@line, comment, not @file.hits.is_empty() and not @is_in_header)
+    @plating.add_mark(@line, comment, @file.has_work() and not @is_in_header)
   } else if plating.is_mentioned(capitals) {
     @plating.add_free_text()
     @warn(lost_plating)
@@ -477,6 +496,7 @@ fn Reader.read_words(edit self, words: [Word]) {
   @read_codes(codes)
   if @has_ended and not rest.is_empty() { fail @remark("the end of the program must stand alone") }
   @read_tool(tool)
+  @check_routing(codes, position)
   @read_position(position)
   proof parts_are_independent((old self).state(), said(codes), said(tool), said(position))
 }
@@ -492,18 +512,19 @@ fn Reader.read_position(edit self, words: [Word]) {
       @read_repeat(words[0], words[1..])
       proof first_word_is_apart(said(words), said(words[1..]))
     }
-    else => @read_point(words, :hole)
+    else => @read_point(words, @plain_role())
   }
 }
 
-fn Reader.read_point(edit self, words: [Word], role: Role) {
-  @drill(@moves(words, (@mode else @file.declared.notation) == :incremental), role)
+fn Reader.read_point(edit self, words: [Word], role: Role?) {
+  @add_hit(@moves(words, (@mode else @file.declared.notation) == :incremental), role)
 }
 
 // Many files set the origin to where it already is. That line has coordinates, but drills nothing.
 fn Reader.read_origin(self, words: [Word]) {
   claim if succeeds { is_position(said(words)) }
 
+  @check_is_up()
   (x, y) = @moves(words, false)
   if not [x, y].all(move => move is :same | :to(:explicit(0, _))) {
     fail @remark("moving the origin with G93 isn't supported")
@@ -540,7 +561,12 @@ fn Reader.read_code(edit self, code: Word) {
   }
 
   match (code.letter, @whole_number(code)) {
-    ('N', _) | ('G', 5 | 81) => {}  // a block number, or drill mode
+    ('N', _) => return  // a block number
+    ('G', 1) => return @check_is_down()
+    ('M', 15) => return @lower()
+    ('M', 16 | 17) => return @lift()
+    ('G', 0) => @is_routing = true
+    ('G', 5 | 81) => @is_routing = false
     ('G', 90) => @mode = :absolute
     ('G', 91) => @mode = :incremental
     ('M', 48) => @is_in_header = true
@@ -550,6 +576,8 @@ fn Reader.read_code(edit self, code: Word) {
     ('M', 0 | 30) => @has_ended = true
     else => fail @unexpected(code)
   }
+
+  @check_is_up()
 }
 
 fn Reader.read_tool(edit self, words: [Word]) {
@@ -561,6 +589,7 @@ fn Reader.read_tool(edit self, words: [Word]) {
 
   [name, ..] = words else return
   if name.letter != 'T' { fail @unexpected(name) }
+  @check_is_up()
   number = @whole_number(name)
   settings = words[1..]
   given = @size_among(settings)
@@ -640,7 +669,7 @@ fn Reader.read_repeat(edit self, repeat: Word, step: [Word]) {
     fail @remark("a repeat needs a step, and a hole before it")
   }
 
-  if @file.hits.last()?.work.role != :hole { fail @remark("a repeat can't follow a slot") }
+  if @last_role() != :hole { fail @remark("a repeat can't follow a slot or a move") }
 
   moves = @moves(step, true)
   for done in 0..count {
@@ -649,7 +678,7 @@ fn Reader.read_repeat(edit self, repeat: Word, step: [Word]) {
       is_repeat: true,
     })
 
-    @drill(moves, :hole, is_repeat: true)
+    @add_hit(moves, :hole, is_repeat: true)
   }
 }
 
@@ -671,23 +700,32 @@ fn Reader.moves(self, words: [Word], is_relative: Bool) -> (Move, Move) {
   (x, y)
 }
 
-fn Reader.drill(edit self, moves: (Move, Move), role: Role, is_repeat: Bool = false) {
+fn Reader.add_hit(edit self, moves: (Move, Move), role: Role?, is_repeat: Bool = false) {
   (x, y) = moves
-  tool = @tool else fail @remark("this {noun(role)} has no tool")
-  if @is_in_header {
-    fail @remark("this {noun(role)} is inside a header, where tools are only listed")
-  }
-
-  if not @file.tools.any(each => each.number == tool) {
-    fail @remark("this {noun(role)}'s tool, T{tool}, has no size")
-  }
-
+  work = if role is some(its) { some(@start_work(its)) } else { none }
   if @file.hits.is_empty() and (x is :same or y is :same) {
     @warn("the first hole has no coordinate to repeat, so the missing one is taken as 0")
   }
 
+  @file.hits.push(Hit { line: @line, work, x, y, is_repeat })
+}
+
+// Applies the rules that holes and slots share.
+fn Reader.start_work(edit self, role: Role) -> Work {
+  tool = @tool else fail @remark("this {noun(role)} has no tool")
+  @check_outside_header(role)
+  if not @file.tools.any(each => each.number == tool) {
+    fail @remark("this {noun(role)}'s tool, T{tool}, has no size")
+  }
+
   @plating.add_hole(tool)
-  @file.hits.push(Hit { line: @line, work: Work { tool, role }, x, y, is_repeat })
+  Work { tool, role }
+}
+
+fn Reader.check_outside_header(self, role: Role?) {
+  if @is_in_header {
+    fail @remark("this {noun(role)} is inside a header, where tools are only listed")
+  }
 }
 
 fn Reader.number(self, word: Word) -> Number {
@@ -699,7 +737,7 @@ fn Reader.whole_number(self, word: Word) -> Int {
 }
 
 fn Reader.unexpected(self, word: Word) -> Remark {
-  is_routing = word.letter == 'G' and word.value.to_int() is some(0..=3 | 32 | 33 | 84 | 87)
+  is_routing = word.letter == 'G' and word.value.to_int() is some(2 | 3 | 32 | 33 | 84 | 87)
   reason = if is_routing {
     "cuts a slot or a route of a kind that isn't supported"
   } else {

@@ -1,7 +1,7 @@
 import ./convention { Digits }
 import ./samples { refusal }
 
-fn tools_used(text: Str) -> List<Int> { read(text).hits.map(hit => hit.work.tool) }
+fn tools_used(text: Str) -> List<Int> { read(text).hits.filter_map(hit => hit.work?.tool) }
 
 fn hole(tool: Int) -> Work { Work { tool, role: :hole } }
 
@@ -61,7 +61,7 @@ test "a hole must have a tool with one size" {
 test "whatever might move, add or hide a hole is refused" {
   slot = "cuts a slot or a route of a kind that isn't supported"
   expect refusal("T1C.1\nX1Y1G87X2Y2") == "2: G87 {slot}"
-  expect refusal("T1C.1\nG00X1Y1") == "2: G00 {slot}"
+  expect refusal("T1C.1\nG02X1Y1") == "2: G02 {slot}"
   expect refusal("T1C.1\nM02X1Y1") == "2: M02 isn't supported here"
   expect refusal("T1C.1\nX1Y1X2") == "2: X2 isn't supported here"
   expect refusal("T1C.1\nX1Y1T2") == "2: T2 isn't supported here"

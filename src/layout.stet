@@ -1,6 +1,6 @@
 // Where a drill file's holes and slots are, when it's read by one convention.
 import ./convention { Convention }
-import ./excellon { DrillFile, Hit, Move, Note, Remark, Role, ToolNumber }
+import ./excellon { DrillFile, Hit, Move, Note, Remark, Role, ToolNumber, Work }
 import ./length { Length }
 
 pub data Point { x: Length, y: Length }
@@ -11,10 +11,12 @@ pub data Site { tool: ToolNumber, at: Point, role: Role }
 pub data Drill { tool: ToolNumber, diameter: Length, notes: List<Note> = [] }
 pub data Layout { drills: List<Drill>, sites: List<Site> }
 
-// Says that a layout has exactly the file's holes, in order, each with its tool and in its place.
+// Says that a layout has exactly the file's holes and slots, in order, each with its tool and in
+// its place.
 pub spec fn is_reading_of(layout: Layout, file: DrillFile, convention: Convention) -> Bool {
-  layout.sites.size == file.hits.size
-    and follows(layout.sites, file.hits, convention)
+  (any path: List<Point> {
+    follows(path, file.hits, convention) and layout.sites == sites_of(file.hits, path)
+  })
     and layout.drills.size == file.tools.size
     and every i in 0..file.tools.size {
       layout.drills[i].tool == file.tools[i].number
@@ -23,13 +25,20 @@ pub spec fn is_reading_of(layout: Layout, file: DrillFile, convention: Conventio
     }
 }
 
-spec fn follows(sites: [Site], hits: [Hit], convention: Convention) -> Bool {
-  sites.size <= hits.size and every i in 0..sites.size {
-    sites[i].tool == hits[i].work.tool
-      and sites[i].role == hits[i].work.role
-      and is_move(if i == 0 { 0 } else { sites[i - 1].at.x }, sites[i].at.x, hits[i].x, convention)
-      and is_move(if i == 0 { 0 } else { sites[i - 1].at.y }, sites[i].at.y, hits[i].y, convention)
+// Says that `path` has the position of each hit, even if it only moves.
+pub spec fn follows(path: [Point], hits: [Hit], convention: Convention) -> Bool {
+  path.size == hits.size and every i in 0..path.size {
+    is_move(if i == 0 { 0 } else { path[i - 1].x }, path[i].x, hits[i].x, convention)
+      and is_move(if i == 0 { 0 } else { path[i - 1].y }, path[i].y, hits[i].y, convention)
   }
+}
+
+// Each hit makes a site, unless it only moves.
+pub spec fn sites_of(hits: [Hit], path: [Point]) -> List<Site> {
+  (some(hit), some(at)) = (hits.last(), path.get(hits.size - 1)) else return []
+  earlier = sites_of(hits[..hits.size - 1], path)
+  Work { tool, role } = hit.work else return earlier
+  earlier + [Site { tool, at, role }]
 }
 
 spec fn is_move(previous: Length, next: Length, move: Move, convention: Convention) -> Bool {
@@ -55,17 +64,42 @@ pub fn place(file: DrillFile, convention: Convention) -> Layout {
     drills.push(Drill { tool: tool.number, diameter, notes: tool.notes })
   }
 
-  var sites = List<Site>(), at = Point { x: 0, y: 0 }
-  for index, hit in file.hits {
-    invariant at == if index == 0 { Point { x: 0, y: 0 } } else { sites[index - 1].at }
+  Layout { drills, sites: sites_along(path_of(file.hits, convention), file.hits) }
+}
+
+fn path_of(hits: [Hit], convention: Convention) -> List<Point> {
+  claim if succeeds { follows(result, hits, convention) }
+  claim every path: List<Point> {
+    if follows(path, hits, convention) { succeeds and result == path }
+  }
+
+  var points = List<Point>(), at = Point { x: 0, y: 0 }
+  for index, hit in hits {
+    invariant at == if index == 0 { Point { x: 0, y: 0 } } else { points[index - 1] }
 
     x = moved(at.x, hit.x, convention) else fail misfit(hit.line, convention)
     y = moved(at.y, hit.y, convention) else fail misfit(hit.line, convention)
     at = Point { x, y }
-    sites.push(Site { tool: hit.work.tool, at, role: hit.work.role })
+    points.push(at)
   }
 
-  Layout { drills, sites: sites }
+  points
+}
+
+// Moves are left out, so two readings that differ only in a move are the same.
+fn sites_along(path: [Point], hits: [Hit]) -> List<Site> {
+  proved require path.size == hits.size
+  claim result == sites_of(hits, path)
+
+  var sites = List<Site>()
+  for index, hit in hits {
+    invariant sites == sites_of(hits[..index], path)
+
+    Work { tool, role } = hit.work else continue
+    sites.push(Site { tool, at: path[index], role })
+  }
+
+  sites
 }
 
 fn moved(from: Length, move: Move, convention: Convention) -> Length? {
@@ -91,7 +125,7 @@ pub fn Layout.count_by_tool(self) -> Map<Int, Count> {
 
   claim every tool: Int {
     (result.get(tool) else Count {}).slots
-      == @sites.count(site => site.tool == tool and site.role == :drilled_start)
+      == @sites.count(site => site.tool == tool and site.role is :drilled_start | :routed_start)
   }
 
   claim every tool: Int {
@@ -103,8 +137,8 @@ pub fn Layout.count_by_tool(self) -> Map<Int, Count> {
     edit count = counts.get_or_insert(site.tool, Count {})
     match site.role {
       :hole => count.holes += 1
-      :drilled_start => count.slots += 1
-      :drilled_end => {}
+      :drilled_start | :routed_start => count.slots += 1
+      :drilled_end | :routed_cut => {}
     }
   }
 

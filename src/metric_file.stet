@@ -102,6 +102,17 @@ fn add_sites(edit text: Text, sites: [Site]) {
       :hole => add_line(edit text, here)
       :drilled_start => {}  // It shares a line with its end.
       :drilled_end => add_line(edit text, "{coordinates(sites[done - 1].at)}G85{here}")
+      :routed_start => {
+        add_line(edit text, "G00{here}")
+        add_line(edit text, "M15")
+      }
+      :routed_cut => {
+        add_line(edit text, "G01{here}")
+        if sites.get(done + 1)?.role != :routed_cut {
+          add_line(edit text, "M16")
+          add_line(edit text, "G05")
+        }
+      }
     }
   }
 }

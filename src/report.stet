@@ -99,10 +99,14 @@ fn first_dispute(one: Layout, other: Layout) -> Dispute {
 
 fn Dispute.headings(self, file: DrillFile) -> List<Text> {
   match self {
-    :hole(index) => ["hole on line {file.hits[index].line} (mm)", "its drill (mm)"]
-    :slot(index) => ["slot on line {file.hits[index].line} (mm)", "its drill (mm)"]
+    :hole(index) => ["hole on line {line_of(file, index)} (mm)", "its drill (mm)"]
+    :slot(index) => ["slot on line {line_of(file, index)} (mm)", "its drill (mm)"]
     :unused_drill(index) => ["unused {tool_name(file.tools[index].number)} (mm)"]
   }
+}
+
+fn line_of(file: DrillFile, site: Int) -> Int {
+  file.hits.filter(hit => hit.work is not none)[site].line
 }
 
 fn Dispute.cells(self, placed: Layout) -> List<Text> {

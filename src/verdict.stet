@@ -117,11 +117,11 @@ pub fn investigate(file: DrillFile, facts: Facts, choice: Convention?) -> Findin
     follows_from(result.verdict, result.evidence.trials)
   }
 
-  // A file with holes isn't refused if the chosen convention can read it, or else any open one.
-  // The one exception is a doubtful size in the very reading that would have been converted.
+  // A file with holes or slots isn't refused if the chosen convention can read it, or else any open
+  // one. The one exception is a doubtful size in the very reading that would have been converted.
   claim every convention: Convention {
     every reading: Layout {
-      if file.hits.size > 0
+      if file.has_work()
           and is_eligible(convention, file, choice)
           and layout.is_reading_of(reading, file, convention) {
         succeeds
@@ -130,7 +130,7 @@ pub fn investigate(file: DrillFile, facts: Facts, choice: Convention?) -> Findin
     }
   }
 
-  if file.hits.is_empty() { fail Refusal.no_holes }
+  if not file.has_work() { fail Refusal.no_holes }
   if choice is some(chosen) and not file.declared.allows(chosen) {
     fail Refusal.contradicts_file(chosen)
   }
@@ -165,7 +165,7 @@ proof fn rivals_are_ruled_out(winner: Layout, trials: [Trial], file: DrillFile, 
 }
 
 fn try_all(file: DrillFile, facts: Facts, choice: Convention?) -> (List<Convention>, Evidence) {
-  require not file.hits.is_empty()
+  require file.has_work()
   claim covers_every_rival(result.1.trials, file), are_judged_rightly(result.1.trials, file, facts)
 
   var conventions = candidates.for_file(file)
@@ -195,7 +195,7 @@ fn check_sizes(file: DrillFile, convention: Convention) {
   claim fails == has_doubtful_size(file, convention)
 
   some(Format { digits, omitted: :leading }) = convention.format else return
-  used = Set.of(file.hits.map(hit => hit.work.tool))
+  used = Set.of(file.hits.filter_map(hit => hit.work?.tool))
   for tool in file.tools {
     if tool.is_partly_padded(digits.width()) and used.has(tool.number) {
       fail Refusal.doubtful_size(Remark {
