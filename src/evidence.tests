@@ -94,3 +94,7 @@ test "only holes count for mounts, for spacing and toward the four that spread n
   expect trial_of(text, "mm").measures.spacing == Spacing { gaps: 2, matches: 2 }
   expect failures(text, "mm", facts_of("100x100mm")) == ""
 }
+
+test "a move counts for zeros, but not for drills or the span" {
+  expect failures("T1C.1\nX125Y5\nT2C9.\nG00X099999", right, facts_of("1x1in")) == "zeros"
+}

@@ -193,7 +193,7 @@ test "a declared board comes back exactly, given another board's facts" (
 
 const every_feature =
   ";FILE_FORMAT=2:4\nM48\nINCH,TZ\n;TYPE=PLATED\nT1F9C320\nT2C.1\n%\nG93X0Y0\nT1\n"
-    + "X1000Y-20\nR3X1000\nG91\nT2\nY.5\nG90\nX99\nM30\n"
+    + "X1000Y-20\nR3X1000\nG91\nT2\nY.5\nG90\nX99\nX5G85Y7\nG00X1\nM15\nG01X2\nY3\nM16\nM30\n"
 
 test "a damaged file is reported on or refused, without a crash" (
   skipped: u8,

@@ -113,3 +113,12 @@ test "free text about plating means that no comment is kept, wherever it is" {
   expect outcome("M48 {plated} T1C1. {free} % T1 X1Y1") == (0, [2, 4])
   expect outcome("{free} M48 {plated} T1C1. {unplated} % T1 X1Y1") == (0, [1, 3, 5])
 }
+
+test "a slot counts as a hole does, and a move doesn't" {
+  slot = each("X1Y1G85X2 G85X3 G85X4 G85X5", "G00X1Y1 M15 G01X2 M16")
+  expect outcome("{plated} T1C1. {slot} {unplated} T2C2. {slot}") == (2, [])
+  expect outcome("{plated} T1C1. {unplated} {slot} T2C2.") == (0, [1, 3])
+  expect outcome("{plated} T1C1. {slot} {unplated} T2C2. T1 {slot}") == (0, [1, 7])
+  expect outcome("{plated} T1C1. G00X1Y1 M15 G01X2 {unplated} X3 M16 T2C2.") == (0, [1, 6])
+  expect outcome("{plated} T1C1. X1Y1 {unplated} G00X2 T2C2. M15 G01X3 M16") == (2, [])
+}

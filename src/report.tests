@@ -50,3 +50,9 @@ test "a tie shows a slot only if no hole will do, but before an unused tool" {
   expect headings("{start}\nT1X3.") == ["slot on line 5 (mm)", "its drill (mm)"]
   expect headings("{start}\nT1X3000") == ["hole on line 6 (mm)", "its drill (mm)"]
 }
+
+test "a tie names the line that gives a routed slot's point" {
+  (start, end, line) = each(("5000", "2.", 4), ("1.", "5000", 7))
+  expect headings("METRIC,TZ\nT1C1.\nG00X9Y1.\nG00X{start}\nM15\nG01Y2.\nX{end}\nM16")
+    == ["slot on line {line} (mm)", "its drill (mm)"]
+}

@@ -1,11 +1,14 @@
 // Follows slots from an original's lines to the converted file's. A space stands for a line break.
 import ./excellon
+import ./layout { Count, Layout }
 import ./metric_file
 import ./samples { layout_of }
 
-// Returns the converted file's body, for a body whose tools are T1, which is picked, and T2.
+// Reads a body whose tools are T1, which is picked, and T2.
+fn placed(body: Str) -> Layout { layout_of("T2C2. T1C1. {body}".replace(" ", "\n"), "mm") }
+
 fn converted(body: Str) -> Text {
-  text = metric_file.write(layout_of("T2C2. T1C1. {body}".replace(" ", "\n"), "mm"))
+  text = metric_file.write(placed(body))
   (text.cut_text("G05\n").1 else panic("it has a body")).trim_suffix("\nM30\n").replace("\n", " ")
 }
 
@@ -108,4 +111,165 @@ test "the rules for a hole go for a routed slot, and those for its coordinates g
     == "3: this move is inside a header, where tools are only listed"
   expect refusal(`;FORMAT={ABSOLUTE} T1C1. X1Y1 G91 G00X2`)
     == "5: this move is incremental, but the FORMAT comment says absolute"
+}
+
+type Small = Int where -9 <= it <= 9
+type Target = x(Small) | y(Small) | both(Small, Small)
+
+type Step =
+  | change_tool
+  | change_notation
+  | hole(Target)
+  | drilled(Target?, Target)
+  | move(Target)
+  | routed(Target, List<(Bool, Target)>)  // the first cut, and then others, with G01 or without
+
+// Writes an original and what it should become, side by side. It shares no code with the program.
+data Model {
+  original: List<Text> = [],
+  expected: List<Text> = [],
+  counts: Map<Int, Count> = Map(),
+  at: (Int, Int) = (0, 0),
+  tool: Int = 1,
+  written_tool: Int? = none,
+  is_incremental: Bool = false,
+  is_routing: Bool = false,
+}
+
+// Goes to a target, and returns its coordinates as the original gives them.
+fn Model.go(edit self, target: Target) -> Text {
+  (from_x, from_y) = if @is_incremental { @at } else { (0, 0) }
+  var text = ""
+  if target is :x(x) | :both(x, _) {
+    text.add("X{x - from_x}.")
+    @at.0 = x
+  }
+
+  if target is :y(y) | :both(_, y) {
+    text.add("Y{y - from_y}.")
+    @at.1 = y
+  }
+
+  text
+}
+
+fn Model.here(self) -> Text { "X{@at.0}.000Y{@at.1}.000" }
+
+fn Model.begin(edit self, is_slot: Bool) {
+  if @written_tool != @tool { @expected.push("T0{@tool}") }
+  @written_tool = @tool
+  edit count = @counts.get_or_insert(@tool, Count {})
+  if is_slot { count.slots += 1 } else { count.holes += 1 }
+}
+
+fn Model.follow(edit self, step: Step) {
+  if @is_routing and step is :hole(_) | :drilled(_, _) {
+    @original.push("G05")
+    @is_routing = false
+  }
+
+  line: Text = match step {
+    :change_tool => {
+      @tool = 3 - @tool
+      "T{@tool}"
+    }
+    :change_notation => {
+      @is_incremental = not @is_incremental
+      if @is_incremental { "G91" } else { "G90" }
+    }
+    :hole(target) => {
+      @begin(is_slot: false)
+      text = @go(target)
+      @expected.push(@here())
+      text
+    }
+    :drilled(start, end) => {
+      @begin(is_slot: true)
+      var text: Text = if start is some(target) { @go(target) } else { "" }
+      from = @here()
+      text.add("G85{@go(end)}")
+      @expected.push("{from}G85{@here()}")
+      text
+    }
+    :move(target) => {
+      @is_routing = true
+      "G00{@go(target)}"
+    }
+    :routed(first, others) => {
+      var text: Text = if @is_routing { "" } else { "G00{@go(:x(1))} " }
+      @is_routing = true
+      @begin(is_slot: true)
+      @expected.push("G00{@here()} M15")
+      text.add("M15")
+      for (has_code, target) in [(true, first)] + others {
+        text.add(" {if has_code { "G01" } else { "" }}{@go(target)}")
+        @expected.push("G01{@here()}")
+      }
+
+      @expected.push("M16 G05")
+      text + " M17"
+    }
+  }
+
+  @original.push(line)
+}
+
+test "any mix of holes, slots and moves converts as a model says, and then to itself" (
+  steps: List<Step>,
+  last: Target,
+) {
+  var model = Model {}
+  for step in steps + [:hole(last)] { model.follow(step) }
+  body = model.original.join(" ")
+  expect converted(body) == model.expected.join(" ")
+
+  first = placed(body)
+  expect first.count_by_tool() == model.counts
+  expect layout_of(metric_file.write(first), each("mm", "mm-4.2-omit-trailing")) == first
+}
+
+// Counts a body's holes and slots, or returns none if it breaks a rule about their order.
+fn model_count(lines: [Text]) -> Count? {
+  var count = Count {}, is_routing = false, is_down = false, can_repeat = false, previous = ""
+  for line in lines {
+    if previous == "M15" and line != "G01X1." { return none }
+    if is_down and line is not ("G01X1." | "Y2." | "M16") { return none }
+    match line {
+      "T2" => {}
+      "G00X3." => (is_routing, can_repeat) = (true, false)
+      "G05" => is_routing = false
+      "M16" => is_down = false
+      "G01X1." | "Y2." if is_down => {}
+      "M15" if is_routing => (count.slots, is_down) = (count.slots + 1, true)
+      "G85X4." if not is_routing => (count.slots, can_repeat) = (count.slots + 1, false)
+      "Y2." if not is_routing => (count.holes, can_repeat) = (count.holes + 1, true)
+      "R2X1." if can_repeat => count.holes += 2
+      else => return none
+    }
+
+    previous = line
+  }
+
+  if is_down { none } else { count }
+}
+
+const commands: List<Text> = [
+  "T2", "G00X3.", "G05", "M15", "M16", "G01X1.", "Y2.", "G85X4.", "R2X1.",
+]
+
+test "five commands in any order are refused or counted as a model says" {
+  for order in 0..commands.size.pow(5) {
+    lines = List.filled_by(5, place => commands[order / commands.size.pow(place) % commands.size])
+    body = lines.join(" ")
+    reading = placed(body) catch _ {
+      // The body is there to be shown if this fails.
+      expect (body, model_count(lines)) == (body, none)
+      continue
+    }
+
+    counts = reading.count_by_tool().values()
+    total = Count { holes: counts.sum(each => each.holes), slots: counts.sum(each => each.slots) }
+    expect (body, model_count(lines)) == (body, some(total))
+    expect layout_of(metric_file.write(reading), "mm") == reading
+  }
 }

@@ -145,3 +145,17 @@ test "mounting holes that are each a little out, in opposite directions, are fou
   expect outcome(text, facts_of(mounts: mounts)) == "inferred mm-3.3-omit-leading"
   expect outcome(text, facts_of(mounts: ["4.101,4mm", "95.9,76mm"])) == "no fit"
 }
+
+test "readings differ if a slot does, but not if only a move does" {
+  (start, facts) = ("METRIC,TZ\nT1C1.\nX1.Y1.\nG00X5000", facts_of("5x5mm"))
+  expect outcome(start, facts) == "inferred mm-3.2-omit-leading"
+  expect outcome("{start}\nM15\nG01X2.\nM16", facts)
+    == "tie mm-3.3-omit-leading mm-3.4-omit-leading"
+}
+
+test "a move uses no tool, but its digits have to fit" {
+  start = "INCH,TZ,00.0000\nT1C.1"
+  expect outcome("{start}\nG00X1Y1") fails :no_holes
+  expect outcome("{start}\nX1Y1\nT2C040\nG00X2") == "declared inch-2.4-omit-leading"
+  expect outcome("{start}\nX1Y1\nG00X1234567") fails :unreadable(Remark { line: 4, .. })
+}
