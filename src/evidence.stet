@@ -137,7 +137,7 @@ spec fn Measures.describe(self, reading: Layout, facts: Facts) -> Bool {
 fn measure(placed: Layout, facts: Facts) -> Measures {
   claim result.describe(placed, facts)
 
-  holes = placed.sites.filter(site => site.role == :hole).map(site => site.at)
+  holes = placed.sites.filter_map(site => if site.role == :hole { site.at } else { none })
   pitches = if facts.pitches.is_empty() {
     spacing.common_pitches
   } else {

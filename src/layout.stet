@@ -14,15 +14,19 @@ pub data Layout { drills: List<Drill>, sites: List<Site> }
 // Says that a layout has exactly the file's holes and slots, in order, each with its tool and in
 // its place.
 pub spec fn is_reading_of(layout: Layout, file: DrillFile, convention: Convention) -> Bool {
-  (any path: List<Point> {
-    follows(path, file.hits, convention) and layout.sites == sites_of(file.hits, path)
-  })
+  are_sites_of(layout.sites, file.hits, convention)
     and layout.drills.size == file.tools.size
     and every i in 0..file.tools.size {
       layout.drills[i].tool == file.tools[i].number
         and layout.drills[i].notes == file.tools[i].notes
         and convention.means(file.tools[i].size, layout.drills[i].diameter)
     }
+}
+
+pub spec fn are_sites_of(sites: [Site], hits: [Hit], convention: Convention) -> Bool {
+  any path: List<Point> {
+    follows(path, hits, convention) and sites == sites_of(hits, path)
+  }
 }
 
 // Says that `path` has the position of each hit, even if it only moves.
@@ -35,8 +39,8 @@ pub spec fn follows(path: [Point], hits: [Hit], convention: Convention) -> Bool 
 
 // Each hit makes a site, unless it only moves.
 pub spec fn sites_of(hits: [Hit], path: [Point]) -> List<Site> {
-  (some(hit), some(at)) = (hits.last(), path.get(hits.size - 1)) else return []
-  earlier = sites_of(hits[..hits.size - 1], path)
+  (some(hit), some(at)) = (hits.last(), path.last()) else return []
+  earlier = sites_of(hits[..hits.size - 1], path[..path.size - 1])
   Work { tool, role } = hit.work else return earlier
   earlier + [Site { tool, at, role }]
 }
@@ -64,39 +68,31 @@ pub fn place(file: DrillFile, convention: Convention) -> Layout {
     drills.push(Drill { tool: tool.number, diameter, notes: tool.notes })
   }
 
-  Layout { drills, sites: sites_along(path_of(file.hits, convention), file.hits) }
+  Layout { drills, sites: place_hits(file.hits, convention) }
 }
 
-fn path_of(hits: [Hit], convention: Convention) -> List<Point> {
-  claim if succeeds { follows(result, hits, convention) }
+// Moves are left out, so two readings that differ only in a move are the same.
+fn place_hits(hits: [Hit], convention: Convention) -> List<Site> {
+  claim if succeeds { are_sites_of(result, hits, convention) }
   claim every path: List<Point> {
-    if follows(path, hits, convention) { succeeds and result == path }
+    if follows(path, hits, convention) { succeeds and result == sites_of(hits, path) }
   }
 
-  var points = List<Point>(), at = Point { x: 0, y: 0 }
+  var sites = List<Site>(), at = Point { x: 0, y: 0 }
+  sites.reserve(hits.size)
+  spec var visited: List<Point> = []
   for index, hit in hits {
-    invariant at == if index == 0 { Point { x: 0, y: 0 } } else { points[index - 1] }
+    invariant follows(visited, hits[..index], convention), sites == sites_of(hits[..index], visited)
+    invariant at == if index == 0 { Point { x: 0, y: 0 } } else { visited[index - 1] }
+    invariant every path: List<Point> {
+      if follows(path, hits, convention) { visited == path[..index] }
+    }
 
     x = moved(at.x, hit.x, convention) else fail misfit(hit.line, convention)
     y = moved(at.y, hit.y, convention) else fail misfit(hit.line, convention)
     at = Point { x, y }
-    points.push(at)
-  }
-
-  points
-}
-
-// Moves are left out, so two readings that differ only in a move are the same.
-fn sites_along(path: [Point], hits: [Hit]) -> List<Site> {
-  proved require path.size == hits.size
-  claim result == sites_of(hits, path)
-
-  var sites = List<Site>()
-  for index, hit in hits {
-    invariant sites == sites_of(hits[..index], path)
-
-    Work { tool, role } = hit.work else continue
-    sites.push(Site { tool, at: path[index], role })
+    spec visited += [at]
+    if hit.work is some(work) { sites.push(Site { tool: work.tool, at, role: work.role }) }
   }
 
   sites
