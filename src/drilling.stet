@@ -1,10 +1,12 @@
 // For claims only: what a drill file's text tells a machine to do. The file that's read and the
 // file that's written are both held to it. It refuses nothing, and shares no code with either.
 import ./declared { Notation }
+import ./excellon { Role }
 
-// One hole, with its coordinates as they're written.
+// One hole, point of a slot or move, with its coordinates as they're written.
 pub spec data Stroke {
   tool: Int?,
+  role: Role?,  // none if it only moves
   x: List<u8>?,
   y: List<u8>?,
   mode: Notation?,  // as G90, G91 or ICI last set it
@@ -14,11 +16,17 @@ pub spec data Stroke {
 pub spec data ToolSize { tool: Int?, diameter: List<u8> }
 pub spec data Word { letter: Char, value: List<u8> }
 
+pub spec fn Word.is_code(self, letter: Char, number: Int) -> Bool {
+  @letter == letter and @value.parse_digits(10) == number
+}
+
 pub spec data State {
   tool: Int? = none,
   is_picked_by_size: Bool = false,  // and by nothing else
   mode: Notation? = none,
   is_in_header: Bool = false,
+  is_routing: Bool = false,
+  is_down: Bool = false,
 }
 
 pub spec data Job {
@@ -29,8 +37,14 @@ pub spec data Job {
 
 pub spec fn job_of(text: [u8]) -> Job { job_after(lines_of(text)) }
 
-// The tool of each hole, in order.
-pub spec fn tools_used(text: [u8]) -> List<Int?> { job_of(text).strokes.map(stroke => stroke.tool) }
+// The tool and the role of each hole and each point of a slot, in order.
+pub spec fn work_in(text: [u8]) -> List<(Int?, Role)> { work_of(job_of(text).strokes) }
+
+pub spec fn work_of(strokes: [Stroke]) -> List<(Int?, Role)> {
+  stroke = strokes.last() else return []
+  earlier = work_of(strokes[..strokes.size - 1])
+  if stroke.role is some(role) { earlier + [(stroke.tool, role)] } else { earlier }
+}
 
 pub spec fn lines_of(text: [u8]) -> List<List<u8>> {
   plain = (text.strip_prefix("\u{feff}") else text).replace("\r\n", "\n").replace("\r", "\n")
@@ -47,7 +61,7 @@ pub spec fn Job.after(self, command: [u8]) -> Job {
   Job {
     state,
     sizes: @sizes + sizes_in(words),
-    strokes: @strokes + range_list(0, count_in(words)).map(_ => stroke_of(words, state)),
+    strokes: @strokes + (plunges_in(words, @state) + strokes_in(words, state)),
   }
 }
 
@@ -84,7 +98,29 @@ pub spec fn sets_origin(words: [Word]) -> Bool {
   words.size > 0 and words[0].letter == 'G' and words[0].value == "93"
 }
 
-// A line with an X or a Y makes one hole, or as many as its R says.
+// Each M15 starts a routed slot, wherever the tool is.
+pub spec fn plunges_in(words: [Word], state: State) -> List<Stroke> {
+  word = words.last() else return []
+  front = words[..words.size - 1]
+  earlier = plunges_in(front, state)
+  if word.is_code('M', 15) { earlier + [plunge(state.after_codes(front).tool)] } else { earlier }
+}
+
+pub spec fn plunge(tool: Int?) -> Stroke {
+  Stroke { tool, role: :routed_start, x: none, y: none, mode: none, is_repeat: false }
+}
+
+// A G85 comes between the two ends of a drilled slot.
+pub spec fn strokes_in(words: [Word], state: State) -> List<Stroke> {
+  at = words.find_where(word => word.is_code('G', 85)) else return plain_strokes(words, state)
+  [stroke_of(words[..at], state, :drilled_start), stroke_of(words[at + 1..], state, :drilled_end)]
+}
+
+pub spec fn plain_strokes(words: [Word], state: State) -> List<Stroke> {
+  range_list(0, count_in(words)).map(_ => stroke_of(words, state, :hole))
+}
+
+// A line with an X or a Y makes one stroke, or as many as its R says.
 pub spec fn count_in(words: [Word]) -> Int {
   if sets_origin(words) or value_of(words, 'X') is none and value_of(words, 'Y') is none {
     return 0
@@ -93,9 +129,10 @@ pub spec fn count_in(words: [Word]) -> Int {
   if value_of(words, 'R') is some(count) { count.parse_digits(10) else 0 } else { 1 }
 }
 
-pub spec fn stroke_of(words: [Word], state: State) -> Stroke {
+pub spec fn stroke_of(words: [Word], state: State, when_drilling: Role) -> Stroke {
   Stroke {
     tool: state.tool,
+    role: if state.is_down { :routed_cut } else if state.is_routing { none } else { when_drilling },
     x: value_of(words, 'X'),
     y: value_of(words, 'Y'),
     mode: state.mode,
@@ -123,6 +160,10 @@ pub spec fn State.after_codes(self, words: [Word]) -> State {
 
 pub spec fn State.after_code(self, word: Word) -> State {
   match (word.letter, word.value.parse_digits(10)) {
+    ('G', some(0)) => State { ..self, is_routing: true }
+    ('G', some(5 | 81)) => State { ..self, is_routing: false }
+    ('M', some(15)) => State { ..self, is_down: true }
+    ('M', some(16 | 17)) => State { ..self, is_down: false }
     ('G', some(90)) => State { ..self, mode: :absolute }
     ('G', some(91)) => State { ..self, mode: :incremental }
     ('M', some(48)) => State { ..self, is_in_header: true }
@@ -143,7 +184,8 @@ pub spec fn State.after_tool(self, words: [Word]) -> State {
 
 // A size never picks the tool for the holes after a % or an M95.
 pub spec fn State.after_header(self) -> State {
-  State { tool: if @is_picked_by_size { none } else { @tool }, mode: @mode }
+  tool = if @is_picked_by_size { none } else { @tool }
+  State { ..self, tool, is_picked_by_size: false, is_in_header: false }
 }
 
 pub spec fn is_tool_setting(letter: Char) -> Bool { letter is 'B' | 'C' | 'F' | 'H' | 'S' | 'Z' }

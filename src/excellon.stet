@@ -122,8 +122,8 @@ pub fn DrillFile.coordinates(self) -> List<Number> {
   numbers
 }
 
-// Says that these are just the holes and the tools of a text. The holes are in order, each with the
-// tool that was picked for it and the numbers that were written for it.
+// Says that these are just the strokes and the tools of a text. The hits are in order, each with
+// its role, the tool that was picked for it and the numbers that were written for it.
 pub spec fn DrillFile.records(self, job: Job) -> Bool {
   have_sizes(@tools, job.sizes)
     and @hits.size == job.strokes.size
@@ -135,7 +135,8 @@ pub spec fn DrillFile.records(self, job: Job) -> Bool {
 pub spec fn Hit.records(self, stroke: Stroke, stated: Notation?) -> Bool {
   unset: Notation? = if stated == :incremental { none } else { :absolute }
   notation = if stroke.is_repeat { some(Notation.incremental) } else { stroke.mode else unset }
-  stroke.tool == @work?.tool
+  stroke.role == @work?.role
+    and (if @work is some(work) { stroke.tool == work.tool })
     and stroke.is_repeat == @is_repeat
     and @x.records(stroke.x, notation)
     and @y.records(stroke.y, notation)
@@ -349,10 +350,9 @@ fn Reader.read_command(edit self, command: Str) {
   match split_words(command) {
     // an empty message for the operator
     some([Word { letter: 'M', value: "47" }]) => @check_is_up()
-    some(words) => if words.find_where(word => word.is_code('G', 85)) is some(at) {
-      @read_drilled_slot(words, at)
-    } else {
-      @read_words(words)
+    some(words) => match find_g85(words) {
+      some(at) => @read_drilled_slot(words, at)
+      none => @read_words(words)
     }
     none => @read_keywords(command)
   }
@@ -477,6 +477,7 @@ fn parts_of(words: [Word]) -> ([Word], [Word], [Word]) {
 }
 
 fn Reader.read_words(edit self, words: [Word]) {
+  proved require g85_in(said(words)) is none
   claim if succeeds { @has_followed(old self, said(words)) }
   claim if succeeds {
     every all: Declared {
@@ -494,16 +495,25 @@ fn Reader.read_words(edit self, words: [Word]) {
   }
 
   @read_codes(codes)
+  spec lowered = @file.hits
   if @has_ended and not rest.is_empty() { fail @remark("the end of the program must stand alone") }
   @read_tool(tool)
   @check_routing(codes, position)
   @read_position(position)
   proof parts_are_independent((old self).state(), said(codes), said(tool), said(position))
+  proof hits_join(
+    old @file.hits,
+    lowered,
+    @file,
+    drilling.plunges_in(said(words), (old self).state()),
+    drilling.strokes_in(said(words), @state()),
+  )
 }
 
 fn Reader.read_position(edit self, words: [Word]) {
   claim if succeeds {
-    is_position(said(words)) and are_drilled(old @file.hits, @file, said(words), @state())
+    is_position(said(words))
+      and @file.has_added(old @file.hits, drilling.plain_strokes(said(words), @state()))
   }
 
   match words {
@@ -517,6 +527,12 @@ fn Reader.read_position(edit self, words: [Word]) {
 }
 
 fn Reader.read_point(edit self, words: [Word], role: Role?) {
+  claim if succeeds {
+    are_coordinates(said(words)) and @file.has_added(old @file.hits, [
+      Stroke { ..drilling.stroke_of(said(words), @state(), :hole), role },
+    ])
+  }
+
   @add_hit(@moves(words, (@mode else @file.declared.notation) == :incremental), role)
 }
 
@@ -535,6 +551,7 @@ fn Reader.read_codes(edit self, codes: [Word]) {
   claim if succeeds {
     @state() == (old self).state().after_codes(said(codes))
       and not drilling.sets_origin(said(codes))
+      and @file.has_added(old @file.hits, drilling.plunges_in(said(codes), (old self).state()))
   }
 
   claim if succeeds {
@@ -544,13 +561,23 @@ fn Reader.read_codes(edit self, codes: [Word]) {
     }
   }
 
-  for code in codes { @read_code(code) }
+  for done, code in codes {
+    invariant @state() == (old self).state().after_codes(said(codes)[..done])
+    invariant @file.has_added(
+      old @file.hits,
+      drilling.plunges_in(said(codes)[..done], (old self).state()),
+    )
+
+    @read_code(code)
+  }
 }
 
 fn Reader.read_code(edit self, code: Word) {
   claim if succeeds {
     @state() == (old self).state().after_code(code.said())
       and not drilling.sets_origin([code.said()])
+      and @file.declared.notation == old @file.declared.notation
+      and @file.has_added(old @file.hits, drilling.plunges_in([code.said()], (old self).state()))
   }
 
   claim if succeeds {
@@ -657,10 +684,7 @@ fn Reader.read_repeat(edit self, repeat: Word, step: [Word]) {
     step.size > 0
       and are_coordinates(said(step))
       and repeat.said().value.parse_digits(10) is some(times)
-      and are_added(old @file.hits, @file, times, Stroke {
-        ..drilling.stroke_of(said(step), @state()),
-        is_repeat: true,
-      })
+      and @file.has_added(old @file.hits, repeats(times, said(step), @state()))
   }
 
   count = @whole_number(repeat)
@@ -673,12 +697,9 @@ fn Reader.read_repeat(edit self, repeat: Word, step: [Word]) {
 
   moves = @moves(step, true)
   for done in 0..count {
-    invariant are_added(old @file.hits, @file, done, Stroke {
-      ..drilling.stroke_of(said(step), @state()),
-      is_repeat: true,
-    })
+    invariant @file.has_added(old @file.hits, repeats(done, said(step), @state()))
 
-    @add_hit(moves, :hole, is_repeat: true)
+    @add_hit(moves, @plain_role(), is_repeat: true)
   }
 }
 

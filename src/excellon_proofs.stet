@@ -11,6 +11,8 @@ spec fn Reader.state(self) -> State {
     is_picked_by_size: @is_picked_by_size,
     mode: @mode,
     is_in_header: @is_in_header,
+    is_routing: @is_routing,
+    is_down: @lowered_on is not none,
   }
 }
 
@@ -20,28 +22,49 @@ spec fn Reader.has_obeyed(self, before: Reader, command: [u8]) -> Bool {
   words = drilling.words_of(command) else []
   @state() == before.state().after(command)
     and @file.declared.includes(before.file.declared)
-    and are_drilled(before.file.hits, @file, words, @state())
+    and @has_hits_of(before, words)
     and are_defined(before.file.tools, @file.tools, drilling.sizes_in(words))
 }
 
 spec fn Reader.has_followed(self, before: Reader, words: [drilling.Word]) -> Bool {
   @state() == before.state().after_codes(words).after_tool(words)
     and @file.declared.includes(before.file.declared)
-    and are_drilled(before.file.hits, @file, words, @state())
+    and @has_hits_of(before, words)
     and are_defined(before.file.tools, @file.tools, drilling.sizes_in(words))
 }
 
-spec fn are_drilled(before: [Hit], file: DrillFile, words: [drilling.Word], state: State) -> Bool {
-  are_added(before, file, drilling.count_in(words), drilling.stroke_of(words, state))
+spec fn Reader.has_hits_of(self, before: Reader, words: [drilling.Word]) -> Bool {
+  strokes = drilling.plunges_in(words, before.state()) + drilling.strokes_in(words, @state())
+  @file.has_added(before.file.hits, strokes)
 }
 
-spec fn are_added(before: [Hit], file: DrillFile, count: Int, stroke: Stroke) -> Bool {
-  hits = file.hits
-  count >= 0
-    and hits.size == before.size + count
-    and hits[..before.size] == before
-    and every i in before.size..hits.size { hits[i].records(stroke, file.declared.notation) }
+spec fn DrillFile.has_added(self, before: [Hit], strokes: [Stroke]) -> Bool {
+  are_added(before, @hits, strokes, @declared.notation)
 }
+
+spec fn are_added(before: [Hit], hits: [Hit], strokes: [Stroke], stated: Notation?) -> Bool {
+  hits.size == before.size + strokes.size
+    and hits[..before.size] == before
+    and every i in before.size..hits.size { hits[i].records(strokes[i - before.size], stated) }
+}
+
+proof fn hits_join(
+  before: [Hit],
+  between: [Hit],
+  file: DrillFile,
+  front: [Stroke],
+  back: [Stroke],
+) {
+  require are_added(before, between, front, file.declared.notation), file.has_added(between, back)
+  claim file.has_added(before, front + back)
+}
+
+spec fn repeats(count: Int, step: [drilling.Word], state: State) -> List<Stroke> {
+  range_list(0, count)
+    .map(_ => Stroke { ..drilling.stroke_of(step, state, :hole), is_repeat: true })
+}
+
+spec fn g85_in(words: [drilling.Word]) -> Int? { words.find_where(word => word.is_code('G', 85)) }
 
 // A line has at most one size, which is that of a known tool or of a new one.
 spec fn are_defined(before: [Tool], tools: [Tool], sizes: [ToolSize]) -> Bool {
@@ -94,9 +117,10 @@ proof fn first_word_is_apart(words: [drilling.Word], rest: [drilling.Word]) {
   }
 }
 
-proof fn only_codes_count(state: State, codes: [drilling.Word], rest: [drilling.Word]) {
-  require every word in rest { word.letter is not ('G' | 'M') }
+pub proof fn only_codes_count(state: State, codes: [drilling.Word], rest: [drilling.Word]) {
+  require every word in rest { word.letter is not ('G' | 'M') or word.is_code('G', 85) }
   claim state.after_codes(codes + rest) == state.after_codes(codes)
+  claim drilling.plunges_in(codes + rest, state) == drilling.plunges_in(codes, state)
 
   if rest.size > 0 { only_codes_count(state, codes, rest[..rest.size - 1]) }
 }
@@ -113,6 +137,7 @@ proof fn parts_are_independent(
 
   spec words = codes + tool + position
   claim state.after_codes(words).after_tool(words) == state.after_codes(codes).after_tool(tool)
+  claim drilling.plunges_in(words, state) == drilling.plunges_in(codes, state)
   claim drilling.sizes_in(words) == drilling.sizes_in(tool)
   claim drilling.sets_origin(words) == drilling.sets_origin(codes),
     not drilling.sets_origin(position)
@@ -130,6 +155,22 @@ proof fn parts_are_independent(
     later_word_wins(codes, tool, letter)
     later_word_wins(codes + tool, position, letter)  // The position comes last, so it wins.
   }
+}
+
+// A G85 and its coordinates change no mode and no tool.
+proof fn slot_end_is_apart(state: State, words: [drilling.Word], at: Int) {
+  require 0 <= at < words.size, words[at].is_code('G', 85), are_coordinates(words[at + 1..])
+
+  spec front = words[..at]
+  claim state.after_codes(words).after_tool(words) == state.after_codes(front).after_tool(front)
+  claim drilling.plunges_in(words, state) == drilling.plunges_in(front, state)
+  claim drilling.sizes_in(words) == drilling.sizes_in(front)
+
+  prove words == front + words[at..]
+  prove every word in words[at..] { word.letter is 'X' | 'Y' or word.is_code('G', 85) }
+  only_codes_count(state, front, words[at..])
+  later_word_wins(front, words[at..], 'T')
+  later_word_wins(front, words[at..], 'C')
 }
 
 proof fn one_more_line(before: Reader, reader: Reader, lines: [List<u8>]) {

@@ -1,18 +1,46 @@
 // Reads the commands that cut slots.
 part of excellon
 
+fn find_g85(words: [Word]) -> Int? {
+  claim result == g85_in(said(words))
+
+  words.find_where(word => word.is_code('G', 85))
+}
+
 // X1Y1G85X2Y2 is a slot from the position before the G85, which is `words[at]`, to the one after.
 fn Reader.read_drilled_slot(edit self, words: [Word], at: Int) {
+  proved require g85_in(said(words)) == at
+  claim if succeeds { @has_followed(old self, said(words)) }
+  claim if succeeds {
+    every all: Declared {
+      all.includes(@file.declared)
+        == (all.includes(old @file.declared) and statements.keeps_words(all, said(words)))
+    }
+  }
+
   (codes, tool, start) = parts_of(words[..at])
   end = words[at + 1..]
   @read_codes(codes)
+  spec lowered = @file.hits
   if @has_ended { fail @remark("the end of the program must stand alone") }
   if end.is_empty() { fail @remark("G85 needs a coordinate after it") }
+  @check_is_up()
   if @is_routing { fail @remark("G85 can't come in route mode, which G05 ends") }
   @check_routing(codes, [])
   @read_tool(tool)
   @read_point(start, :drilled_start)
   @read_point(end, :drilled_end)
+
+  prove said(words)[..at] == said(words[..at]), said(words)[at + 1..] == said(end)
+  proof parts_are_independent((old self).state(), said(codes), said(tool), said(start))
+  proof slot_end_is_apart((old self).state(), said(words), at)
+  proof hits_join(
+    old @file.hits,
+    lowered,
+    @file,
+    drilling.plunges_in(said(words), (old self).state()),
+    drilling.strokes_in(said(words), @state()),
+  )
 }
 
 fn Reader.lower(edit self) {

@@ -3,12 +3,16 @@ import cli
 import io
 import system
 import ./convention { Convention, DigitCount }
-import ./drilling
-import ./excellon { Remark }
+import ./declared { Notation }
+import ./drilling { Stroke }
+import ./excellon { DrillFile, Hit, Remark, Role }
 import ./facts { Board, Facts, Mount, Pitch }
+import ./layout { Point, Site }
 import ./metric_file
 import ./report
 import ./verdict { Refusal }
+
+part main_proofs
 
 // The only file that's ever written holds the reading that the verdict says to convert.
 claim before io.save(_, bytes, _) {
@@ -29,10 +33,11 @@ claim before verdict.investigate(file, known, choice) {
     and choice == options.choose
 }
 
-// From the lines read to the lines written, no hole is lost, added or given another tool.
+// From the lines read to the lines written, no hole or slot is lost, added or given another tool.
+// Each slot keeps its kind and its number of points, and no move becomes a cut.
 claim before io.save(_, bytes, _) {
   last io.read returned original
-    and drilling.tools_used(bytes) == drilling.tools_used(original.utf8_lossy())
+    and drilling.work_in(bytes) == drilling.work_in(original.utf8_lossy())
 }
 
 claim before io.save(path, _, _) {
@@ -78,9 +83,10 @@ fn run(options: Options) {
   }
 
   if findings.verdict is :convert(trial, _) and options.out is some(out) {
-    io.save(out.path(), metric_file.write(trial.layout)) catch e {
-      fail Failure.write_failed("{e}")
-    }
+    converted = metric_file.write(trial.layout)
+    proof work_is_read(text, file, trial.convention, trial.layout.sites)
+    proof work_is_written(drilling.job_of(converted).strokes, trial.layout.sites)
+    io.save(out.path(), converted) catch e { fail Failure.write_failed("{e}") }
   }
 
   io.write_stdout(report.write(file, known, findings)) catch e {

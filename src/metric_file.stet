@@ -1,16 +1,19 @@
 // Writes a layout as an Excellon file that can be read in only one way.
 import ./drilling { Job, State, Stroke, ToolSize, Word, command_on, words_of }
-import ./excellon { ToolNumber }
-import ./layout { Point, Drill, Site, Layout }
+import ./excellon { Role, ToolNumber }
+import ./layout { Drill, Layout, Point, Site }
 import ./length { exact_text, is_exactly }
 import ./numerals { are_number_chars }
 
 part metric_file_proofs
 
-// Says that a job has just a layout's drills and holes, in order. Each hole has its own tool and
-// both of its coordinates, which are absolute. Every number is exact, and has a decimal point.
+// Says that a job has just a layout's drills and sites, in order, and leaves the tool up. Each site
+// has its own tool and role, and both of its coordinates, which are absolute. Every number is
+// exact, and has a decimal point.
 pub spec fn makes(job: Job, layout: Layout) -> Bool {
-  are_sizes_of(job.sizes, layout.drills) and are_strokes_of(job.strokes, layout.sites)
+  are_sizes_of(job.sizes, layout.drills)
+    and are_strokes_of(job.strokes, layout.sites)
+    and not job.state.is_down
 }
 
 pub spec fn are_sizes_of(sizes: [ToolSize], drills: [Drill]) -> Bool {
@@ -21,18 +24,27 @@ pub spec fn is_size_of(size: ToolSize, drill: Drill) -> Bool {
   size.tool == drill.tool and is_exactly(size.diameter, drill.diameter)
 }
 
+// The only moves are those to the start of a routed slot, where the tool then goes straight down.
 pub spec fn are_strokes_of(strokes: [Stroke], sites: [Site]) -> Bool {
-  strokes.size == sites.size and every i in 0..sites.size { is_stroke_of(strokes[i], sites[i]) }
+  site = sites.last() else return strokes.size == 0
+  first = strokes.size - if site.role == :routed_start { 2 } else { 1 }
+  first >= 0
+    and are_strokes_of(strokes[..first], sites[..sites.size - 1])
+    and goes_to(strokes[first], site.at)
+    and if site.role == :routed_start {
+      strokes[first].role is none and strokes[first + 1] == drilling.plunge(site.tool)
+    } else {
+      strokes[first].role == site.role and strokes[first].tool == site.tool
+    }
 }
 
-pub spec fn is_stroke_of(stroke: Stroke, site: Site) -> Bool {
-  stroke.tool == site.tool
-    and stroke.mode == :absolute
+pub spec fn goes_to(stroke: Stroke, point: Point) -> Bool {
+  stroke.mode == :absolute
     and not stroke.is_repeat
     and stroke.x is some(x)
-    and is_exactly(x, site.at.x)
+    and is_exactly(x, point.x)
     and stroke.y is some(y)
-    and is_exactly(y, site.at.y)
+    and is_exactly(y, point.y)
 }
 
 const opening = "M48\nFMAT,2\nMETRIC\n"
@@ -81,43 +93,100 @@ fn add_drills(edit text: Text, drills: [Drill]) {
 
 fn add_sites(edit text: Text, sites: [Site]) {
   proved require is_tidy(text), is_drilling(job_in(text)), job_in(text).strokes == []
-  claim is_tidy(text),
-    job_in(text).sizes == job_in(old text).sizes,
-    are_strokes_of(job_in(text).strokes, sites)
+  claim has_written(text, old text, sites), is_drilling(job_in(text))
 
-  var current_tool: Int? = none
-  for done, site in sites {
-    invariant is_tidy(text), is_drilling(job_in(text)), job_in(text).sizes == job_in(old text).sizes
-    invariant are_strokes_of(job_in(text).strokes, sites[..done])
+  var current_tool: Int? = none, done = 0
+  while done < sites.size {
+    invariant 0 <= done <= sites.size
+    invariant has_written(text, old text, sites[..done]), is_drilling(job_in(text))
     invariant current_tool is none or job_in(text).state.tool == current_tool
 
+    site = sites[done]
     if current_tool != site.tool {
       proof tool_is_picked(job_in(text), site.tool)
       add_line(edit text, tool_name(site.tool))
       current_tool = site.tool
     }
 
-    here = coordinates(site.at)
-    match site.role {
-      :hole => add_line(edit text, here)
-      :drilled_start => {}  // It shares a line with its end.
-      :drilled_end => add_line(edit text, "{coordinates(sites[done - 1].at)}G85{here}")
-      :routed_start => {
-        add_line(edit text, "G00{here}")
-        add_line(edit text, "M15")
-      }
-      :routed_cut => {
-        add_line(edit text, "G01{here}")
-        if sites.get(done + 1)?.role != :routed_cut {
-          add_line(edit text, "M16")
-          add_line(edit text, "G05")
-        }
-      }
+    done = match site.role {
+      :hole => add_hole(edit text, sites, done)
+      :drilled_start => add_drilled_slot(edit text, sites, done)
+      :routed_start => add_routed_slot(edit text, sites, done)
+      :drilled_end | :routed_cut => panic("a slot begins with its start")
     }
   }
 }
 
-fn coordinates(point: Point) -> Text { "X{exact_text(point.x)}Y{exact_text(point.y)}" }
+// Like the two below, it writes what begins at `sites[first]`, and returns the index after that.
+fn add_hole(edit text: Text, sites: [Site], first: Int) -> Int {
+  proved require is_ready_for(text, sites, first, :hole)
+  claim has_reached(text, old text, sites, result)
+
+  (x, y) = texts_of(sites[first].at)
+  proof hole_is_drilled(job_in(text), x, y)
+  add_line(edit text, "X{x}Y{y}")
+  proof one_more_site(job_in(old text).strokes, job_in(text).strokes, sites, first)
+  first + 1
+}
+
+fn add_drilled_slot(edit text: Text, sites: [Site], first: Int) -> Int {
+  proved require is_ready_for(text, sites, first, :drilled_start)
+  claim has_reached(text, old text, sites, result)
+
+  (start, end) = (sites[first], sites[first + 1])
+  if end.role != :drilled_end or end.tool != start.tool { panic("a drilled slot has an end") }
+  (x, y) = texts_of(start.at)
+  (end_x, end_y) = texts_of(end.at)
+  proof slot_is_drilled(job_in(text), x, y, end_x, end_y)
+  add_line(edit text, "X{x}Y{y}G85X{end_x}Y{end_y}")
+
+  spec started = job_in(old text).strokes + [stroke_to(job_in(old text), :drilled_start, x, y)]
+  proof one_more_site(job_in(old text).strokes, started, sites, first)
+  proof one_more_site(started, job_in(text).strokes, sites, first + 1)
+  first + 2
+}
+
+fn add_routed_slot(edit text: Text, sites: [Site], first: Int) -> Int {
+  proved require is_ready_for(text, sites, first, :routed_start)
+  claim has_reached(text, old text, sites, result)
+
+  start = sites[first]
+  (x, y) = texts_of(start.at)
+  proof route_starts(job_in(text), x, y)
+  add_line(edit text, "G00X{x}Y{y}")
+  add_line(edit text, "M15")
+  proof one_more_site(job_in(old text).strokes, job_in(text).strokes, sites, first)
+
+  var next = first + 1
+  while next < sites.size and sites[next].role == :routed_cut and sites[next].tool == start.tool {
+    invariant first < next <= sites.size, has_written(text, old text, sites[..next])
+    invariant job_in(text).state
+      == State { ..job_in(old text).state, is_routing: true, is_down: true }
+
+    (end_x, end_y) = texts_of(sites[next].at)
+    spec job = job_in(text)
+    proof route_goes_on(job, end_x, end_y)
+    add_line(edit text, "G01X{end_x}Y{end_y}")
+    proof one_more_site(job.strokes, job_in(text).strokes, sites, next)
+    next += 1
+  }
+
+  if next == first + 1 { panic("a routed slot has a cut") }
+  proof route_ends(job_in(text))
+  add_line(edit text, "M16")
+  add_line(edit text, "G05")
+  next
+}
+
+fn texts_of(point: Point) -> (Text, Text) {
+  claim is_exactly(result.0, point.x), is_exactly(result.1, point.y)
+  claim are_number_chars(result.0), are_number_chars(result.1)
+
+  (x, y) = (exact_text(point.x), exact_text(point.y))
+  proof numerals.has_number_chars(x)
+  proof numerals.has_number_chars(y)
+  (x, y)
+}
 
 fn add_line(edit text: Text, line: Str) {
   proved require is_tidy(text), is_one_line(line)
