@@ -1,7 +1,7 @@
 # drillscale
 
-Works out the units and omitted zeros of an old Excellon drill file. It writes the same holes as a
-metric file with explicit coordinates, and prints a count of holes by tool and its evidence.
+Works out the units and omitted zeros of an old Excellon drill file. It writes the same holes and
+slots as a metric file with explicit coordinates, and prints a count by tool and its evidence.
 
 Build it with `stet release -o out/drillscale`.
 
@@ -22,8 +22,8 @@ The report begins like this, and goes on to a table of every convention that was
 leading zeros left out. The other endings are `omit-trailing` and `omit-none`. A file that has
 decimal points throughout is just `inch` or `mm`.
 
-If several readings fit, nothing is written. The report shows enough holes to tell them all apart,
-so that you can measure those on a real board and then choose:
+If several readings fit, nothing is written. The report shows enough holes, or else points of
+slots, to tell them all apart, so that you can measure those on a real board and then choose:
 
     out/drillscale examples/strip.drl --board 20x20mm -o /tmp/strip.drl
     out/drillscale examples/strip.drl --board 20x20mm -o /tmp/strip.drl --choose mm-3.3-omit-leading
@@ -39,12 +39,21 @@ so that you can measure those on a real board and then choose:
 
 It exits with 0 if it settled on a convention, 1 if several fit or none does, 2 for a bad file or
 option, and 3 if it couldn't write. A 3 can also mean that the file was saved, and only the report
-failed. Slots, routes, step-and-repeat patterns and any `VER` but `VER,1` are refused.
+failed. Arcs, circles, cutter compensation, `G87`, step-and-repeat patterns and any `VER` but
+`VER,1` are refused.
+
+Slots keep their kind, and their order among the holes. If a file has any, the count by tool gains a
+`slots` column. A move that gives no slot's start is dropped. NOTES.md has the rules for reading them.
+
+| Slot | Its lines in the converted file |
+|-|-|
+| drilled | `X20.000Y10.000G85X25.000Y10.000` |
+| routed | `G00X…Y…`, `M15`, a `G01X…Y…` for each cut, `M16` and `G05` |
 
 `;TYPE=PLATED`, `;TYPE=NON_PLATED` and the `;#@!` comments about plating stay with their tools. If
 one of them can't, the converted file has none, and each gets a warning, so tell the board shop
-which holes to plate. One that heads an empty group at the end of the header is dropped alone. So
-is free text, such as `;NPTH`, so check the converted file if that gets a warning.
+which holes to plate. One that heads an empty group at the end of the header is dropped alone. Free
+text about plating, such as `;NPTH`, always means that none is kept.
 
 ## How it decides
 
@@ -59,9 +68,9 @@ to 4.4, with either kind of zeros omitted. A guess has to pass every check:
 | digits | a number is too long for it |
 | zeros | the coordinates still have zeros that it would omit |
 | drills | a drill that's used is under 0.1 mm or over 10 mm |
-| board | the holes span more than the board |
+| board | the holes and slots span more than the board |
 | mounts | no one shift brings each mounting hole within 0.1 mm of a hole, in both X and Y. A single one isn't shifted |
-| spread | the holes span under a quarter of the board each way, and no mounting holes were given |
+| spread | the holes and slots span under a quarter of the board each way, there are four holes or more, and no mounting holes were given |
 | spacing | a rival reading has over twice as many neighbouring holes at a common pitch |
 
 These checks are rules of thumb. Even with the board's true size, a guess can be wrong if the board
@@ -83,41 +92,50 @@ Proved, from the bytes that are read to the bytes that are saved:
 - **Holes.** The converted file's lines drill as many holes as the original's, in the same order,
   each with the same tool. A missing coordinate repeats the previous one, and steps add up. A size
   that's given before a `%` never picks the tool for a hole after it.
+- **Slots.** The converted file's lines cut the same slots as the original's, in the same order
+  among the holes. Each keeps its tool, its kind and all its points, in order. Slots and moves set
+  the position, as holes do. No move becomes a cut: the converted file moves only to the start of a
+  routed slot, with the tool up, and it leaves the tool up at the end.
 - **Numbers.** A number's point is where it falls once the omitted zeros are put back, or for a
   size, where `--size-decimals` says. The converted file begins by declaring `METRIC`, and gives
-  each size and both absolute coordinates of each hole with a point, and with nothing rounded.
+  each size and both absolute coordinates of each hole and slot point with a decimal point, and with
+  nothing rounded.
 - **Sizes.** No reading is converted that omits leading zeros while a used tool's short size has
   one, unless you give `--size-decimals`. Counting the digits of a size of 0 is only tested.
 - **Ties.** Every usual convention that the file allows, and that can read it, is tried, or else
   one that reads it alike. Unless you choose, a reading is converted only if each of those gives the
-  same holes and drills, or fails a check. One that fails only on spacing has lost to the very
-  reading that's converted. No file is saved but the one made from that reading.
+  same holes, slots and drills, or fails a check. One that fails only on spacing has lost to the
+  very reading that's converted. No file is saved but the one made from that reading.
 - **Checks.** A reading fits just if it passes the checks above, apart from those that NOTES.md
   excuses. One that doesn't fit is converted only if you choose it, or there's nothing to guess.
   The board and spread checks ignore which side of the board you give first, and the mounts check
   ignores the order of the mounting holes, and the origin of two or more.
 - **No needless doubt.** A tie has two or more readings that fit, all different, and "no convention
-  fits" means that none did. Once a file with holes has been read, it isn't refused if your choice
-  is allowed and can read it, or, with no choice, if an allowed usual convention can. The one
+  fits" means that none did. Once a file with holes or slots has been read, it isn't refused if your
+  choice is allowed and can read it, or, with no choice, if an allowed usual convention can. The one
   exception is such a size, under the convention that would have been used.
 
 Where the proofs stop:
 - They take the meaning of a file's text from `src/drilling.stet`, `src/statements.stet` and
   `src/numerals.stet`, and the checks from `src/check_rules.stet`. Those are our own account of
   Excellon, and haven't been compared with a real machine or real files.
-- That account ignores any command but those for holes, tools, modes and declarations. So it's only
-  tested that a slot or a hole after `M30` is refused, and that the converted file ends with its one
-  `M30` and has no stray command or second declaration.
+- That account ignores any command but those for holes, slots, moves, tools, modes and declarations.
+  So it's only tested that an arc or a hole after `M30` is refused, and that the converted file ends
+  with its one `M30` and has no stray command or second declaration.
+- It takes any coordinates as a cut while the tool is down, so it's only tested that each cut is
+  written with `G01`.
 - A comment in any other form isn't a declaration to them.
 - They don't say that a guess is right, or that a run can't crash.
 
-Only tested: which lines are refused, and so that a good file's text is accepted; counting the gaps
-for the spacing check; reading the options; keeping the comments about plating, and that they mark
-no hole the other way; and the text of the report and its warnings, though the counts by tool behind
-it are proved. The tests also write made-up boards in every usual convention and compare each hole
-that comes back, damage files to look for crashes, cut the power during a save, and convert a panel
-of 200,000 holes.
+Only tested: which lines are refused, and so that a good file's text is accepted; that converting a
+converted file gives the same holes and slots again; counting the gaps for the spacing check, among
+holes alone; reading the options; keeping the comments about plating, and that they mark no hole or
+slot the other way; and the text of the report and its warnings, with what a tie shows, though the
+counts by tool behind it are proved. The tests also write made-up boards in every usual convention
+and compare each hole that comes back, compare mixes of holes, slots and moves with a model, damage
+files to look for crashes, cut the power during a save, and convert panels of 200,000 holes and of
+50,000 slots.
 
 Checked on every run: the output isn't the original file, and it's proved that nothing is saved
-without that check. A comment that's kept has no line break. The program can read and write only
-the two files that you name.
+without that check. A comment that's kept has no line break. A slot that's written has a start, an
+end and just one tool. The program can read and write only the two files that you name.

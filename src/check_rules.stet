@@ -1,10 +1,10 @@
-// For claims only: the checks as README.md and NOTES.md word them. They speak of the holes
+// For claims only: the checks as README.md and NOTES.md word them. They speak of the sites
 // themselves, and give their own limits, so that they share no slip with evidence.stet.
 import ./convention { Convention, Number, Omitted }
 import ./evidence { Check, Trial }
 import ./excellon { DrillFile, has_point_or_width }
 import ./facts { Facts }
-import ./layout { Point, Site, Layout }
+import ./layout { Layout, Point, Site }
 import ./length { Millimetres }
 import ./mounting
 import ./spacing { Spacing }
