@@ -170,6 +170,12 @@ pub proof fn a_leader_fits(own: Spacing, trials: [Trial], file: DrillFile, facts
   prove leaders.size > 0
   if leaders.max_by(trial => trial.measures.spacing.matches) is some(best) {
     prove trials.has(best), passes_alone(best, file, facts)
+
+    // A rival that fails a check would have to lead every reading that passes, and none would fit.
+    prove every rival in trials {
+      if competes(rival, trials, file, facts) { passes_alone(rival, file, facts) }
+    }
+
     prove not is_outspaced(best.measures.spacing, trials, file, facts)
     prove best.fits
   }

@@ -72,6 +72,7 @@ pub fn gather(file: DrillFile, conventions: [Convention], facts: Facts) -> Evide
 
   var evidence = Evidence {}
   for convention in conventions {
+    // Spacing has to wait until all the readings are there to compare.
     invariant every trial in evidence.trials { is_judged_alone(trial, file, facts) }
 
     placed = layout.place(file, convention) catch remark {

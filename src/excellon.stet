@@ -286,8 +286,10 @@ fn read_lines(text: Str) -> Reader {
   for line in text.split('\n') {
     invariant 0 <= reader.line <= lines.size, _rest.remaining() == lines[reader.line..]
 
-    // The reader has just the holes, the tools and the declarations of the lines so far.
+    // The reader has just the hits and the tools of the lines so far.
     invariant reader.has_done(drilling.job_after(lines[..reader.line]))
+
+    // It has just their declarations, too.
     invariant every all: Declared {
       all.includes(reader.file.declared)
         == every i in 0..reader.line { statements.keeps_line(all, lines[i]) }
@@ -471,9 +473,7 @@ fn parts_of(words: [Word]) -> ([Word], [Word], [Word]) {
   codes_end = words.find_where(word => word.letter is not ('G' | 'M' | 'N')) else words.size
   (codes, rest) = (words[..codes_end], words[codes_end..])
   tool_end = rest.find_where(word => word.letter is 'R' | 'X' | 'Y') else rest.size
-  (tool, position) = (rest[..tool_end], rest[tool_end..])
-  prove said(words) == said(codes) + said(rest), said(rest) == said(tool) + said(position)
-  (codes, tool, position)
+  (codes, rest[..tool_end], rest[tool_end..])
 }
 
 fn Reader.read_words(edit self, words: [Word]) {
@@ -561,15 +561,7 @@ fn Reader.read_codes(edit self, codes: [Word]) {
     }
   }
 
-  for done, code in codes {
-    invariant @state() == (old self).state().after_codes(said(codes)[..done])
-    invariant @file.has_added(
-      old @file.hits,
-      drilling.plunges_in(said(codes)[..done], (old self).state()),
-    )
-
-    @read_code(code)
-  }
+  for code in codes { @read_code(code) }
 }
 
 fn Reader.read_code(edit self, code: Word) {

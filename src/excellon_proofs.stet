@@ -166,11 +166,8 @@ proof fn slot_end_is_apart(state: State, words: [drilling.Word], at: Int) {
   claim drilling.plunges_in(words, state) == drilling.plunges_in(front, state)
   claim drilling.sizes_in(words) == drilling.sizes_in(front)
 
-  prove words == front + words[at..]
-  prove every word in words[at..] { word.letter is 'X' | 'Y' or word.is_code('G', 85) }
   only_codes_count(state, front, words[at..])
   later_word_wins(front, words[at..], 'T')
-  later_word_wins(front, words[at..], 'C')
 }
 
 proof fn one_more_line(before: Reader, reader: Reader, lines: [List<u8>]) {

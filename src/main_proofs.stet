@@ -24,7 +24,6 @@ proof fn work_is_written(strokes: [Stroke], sites: [Site]) {
   if sites.last() is some(site) {
     spec first = strokes.size - if site.role == :routed_start { 2 } else { 1 }
     work_is_written(strokes[..first], sites[..sites.size - 1])
-    prove drilling.work_of(strokes[..strokes.size - 1]) == drilling.work_of(strokes[..first])
   }
 }
 

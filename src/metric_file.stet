@@ -97,7 +97,6 @@ fn add_sites(edit text: Text, sites: [Site]) {
 
   var current_tool: Int? = none, done = 0
   while done < sites.size {
-    invariant 0 <= done <= sites.size
     invariant has_written(text, old text, sites[..done]), is_drilling(job_in(text))
     invariant current_tool is none or job_in(text).state.tool == current_tool
 
@@ -125,7 +124,6 @@ fn add_hole(edit text: Text, sites: [Site], first: Int) -> Int {
   (x, y) = texts_of(sites[first].at)
   proof hole_is_drilled(job_in(text), x, y)
   add_line(edit text, "X{x}Y{y}")
-  proof one_more_site(job_in(old text).strokes, job_in(text).strokes, sites, first)
   first + 1
 }
 
@@ -142,7 +140,6 @@ fn add_drilled_slot(edit text: Text, sites: [Site], first: Int) -> Int {
 
   spec started = job_in(old text).strokes + [stroke_to(job_in(old text), :drilled_start, x, y)]
   proof one_more_site(job_in(old text).strokes, started, sites, first)
-  proof one_more_site(started, job_in(text).strokes, sites, first + 1)
   first + 2
 }
 
@@ -155,7 +152,6 @@ fn add_routed_slot(edit text: Text, sites: [Site], first: Int) -> Int {
   proof route_starts(job_in(text), x, y)
   add_line(edit text, "G00X{x}Y{y}")
   add_line(edit text, "M15")
-  proof one_more_site(job_in(old text).strokes, job_in(text).strokes, sites, first)
 
   var next = first + 1
   while next < sites.size and sites[next].role == :routed_cut and sites[next].tool == start.tool {
@@ -167,7 +163,6 @@ fn add_routed_slot(edit text: Text, sites: [Site], first: Int) -> Int {
     spec job = job_in(text)
     proof route_goes_on(job, end_x, end_y)
     add_line(edit text, "G01X{end_x}Y{end_y}")
-    proof one_more_site(job.strokes, job_in(text).strokes, sites, next)
     next += 1
   }
 
@@ -182,10 +177,7 @@ fn texts_of(point: Point) -> (Text, Text) {
   claim is_exactly(result.0, point.x), is_exactly(result.1, point.y)
   claim are_number_chars(result.0), are_number_chars(result.1)
 
-  (x, y) = (exact_text(point.x), exact_text(point.y))
-  proof numerals.has_number_chars(x)
-  proof numerals.has_number_chars(y)
-  (x, y)
+  (exact_text(point.x), exact_text(point.y))
 }
 
 fn add_line(edit text: Text, line: Str) {

@@ -131,11 +131,8 @@ proof fn header_ends(job: Job) {
 
   spec ended = Job { ..job, state: job.state.after_header() }
   spec absolute = Job { ..job, state: State { ..ended.state, mode: :absolute } }
-  is_its_own_command("%")
   prove after_line(job, "%") == ended
-  one_word('G', "90")
   line_is_obeyed(ended, "G90", [word('G', "90")], absolute.state, [])
-  one_word('G', "05")
   line_is_obeyed(
     absolute,
     "G05",
@@ -199,7 +196,6 @@ proof fn code_and_position(code: [u8], x: [u8], y: [u8]) {
     words_of(line) == [word('G', code), word('X', x), word('Y', y)]
 
   is_its_own_command(line)
-  word_comes_first('Y', y, [], [])
   word_comes_first('X', x, "Y" + y, [word('Y', y)])
   word_comes_first('G', code, "X" + x + "Y" + y, [word('X', x), word('Y', y)])
 }
@@ -246,8 +242,6 @@ proof fn slot_is_drilled(job: Job, x: [u8], y: [u8], end_x: [u8], end_y: [u8]) {
   slot_has_five_words(x, y, end_x, end_y)
   excellon.only_codes_count(job.state, [], words)
   prove words.find_where(each => each.is_code('G', 85)) == 2
-  prove words[..2] == [word('X', x), word('Y', y)],
-    words[3..] == [word('X', end_x), word('Y', end_y)]
   line_is_obeyed(job, line, words, job.state, ends)
 }
 
@@ -297,7 +291,6 @@ proof fn route_ends(job: Job) {
   spec lifted = State { ..job.state, is_down: false }
   one_word('M', "16")
   line_is_obeyed(job, "M16", [word('M', "16")], lifted, [])
-  one_word('G', "05")
   line_is_obeyed(
     after_line(job, "M16"),
     "G05",
