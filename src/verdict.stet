@@ -121,7 +121,7 @@ pub fn investigate(file: DrillFile, facts: Facts, choice: Convention?) -> Findin
   // one. The one exception is a doubtful size in the very reading that would have been converted.
   claim every convention: Convention {
     every reading: Layout {
-      if file.has_work()
+      if (any hit in file.hits { hit.work is not none })
           and is_eligible(convention, file, choice)
           and layout.is_reading_of(reading, file, convention) {
         succeeds
