@@ -43,7 +43,7 @@ failed. Arcs, circles, cutter compensation, `G87`, step-and-repeat patterns and 
 `VER,1` are refused.
 
 Slots keep their kind, and their order among the holes. If a file has any, the count by tool gains a
-`slots` column. A move that gives no slot's start is dropped. NOTES.md has the rules for reading them.
+`slots` column. A move that gives no slot's start is dropped. NOTES.md has the other rules.
 
 | Slot | Its lines in the converted file |
 |-|-|

@@ -213,9 +213,10 @@ fn check_as_declared(hit: Hit, move: Move, stated: Declared) {
   (:to(number) | :by(number)) = move else return
   written: Notation = if move is :by(_) { :incremental } else { :absolute }
   if stated.notation is some(notation) and notation != written and not hit.is_repeat {
+    what = noun(hit.work?.role)
     fail Remark {
       line: hit.line,
-      message: "this {noun(hit.work?.role)} is {written.name}, but the FORMAT comment says {notation.name}",
+      message: "this {what} is {written.name}, but the FORMAT comment says {notation.name}",
     }
   }
 
