@@ -1,14 +1,15 @@
 # Notes
 
 ## Open questions
-- **Which line is at fault if `M30` comes while the tool is down?** Two refusals fit. We name the
-  `M30`, as for any other command there, and the message gives the line of the `M15`. A route is
-  refused at its `M15` if the text just stops.
-- **Does a move need a tool?** We take it that it doesn't, since a slot's tool is the one at its
-  `M15`. Nor does a move count as a hole for plating. But one inside a header is still refused.
+- **What if `--tool` names a tool that the file gives a size?** The ticket doesn't say, and rule 1
+  protects the file's size. We refuse the file at that size's line, even if the two might agree,
+  since that can depend on the convention.
+- **Should a `--tool` tool that the original doesn't mark cost the file its comments on plating?**
+  It's listed last, so the shop would see it under the last comment. Rule 8 forbids that only if the
+  original marks it the other way. We won't make a mark up either, so we keep none, with warnings.
 
 ## Rules that must always hold
-1. What my file declares is never overruled, by a guess or by `--choose`.
+1. What my file declares is never overruled, by a guess, by `--choose` or by `--tool`.
 2. If several conventions fit equally and place holes or slots differently, I get no converted file
    until I choose one.
 3. No hole is lost or added, and every hole keeps its tool.
@@ -24,6 +25,8 @@
     points, in order.
 11. The converted file never cuts where my original only moved.
 12. Converting a converted file gives the same holes and slots again.
+13. A size that I give is never scaled by a convention, or rounded.
+14. No hole or slot is ever converted with a made-up size.
 
 ## Other rules
 - `LZ` means that leading zeros are kept, and `TZ` that trailing zeros are. An `omit-none`
@@ -101,10 +104,12 @@
 - Each hole, slot point and move sets the position that the next one repeats or steps from.
 - The rules for a hole's tool, header, coordinates and plating go for slots too, and those for its
   coordinates go for moves. A tool that cuts only slots is used.
+- A move needs no tool, and doesn't count as a hole for plating, but one inside a header is refused.
 - These are refused at their line: `G00`, `G01` or `G85` with no coordinate after it; `M15` outside
   route mode; `G01` with the tool up; a hole or a `G85` in route mode; any command but `G01` directly
   after `M15`, or but a cut or a lift while the tool is down; a repeat, if a slot or a move came
   after the last hole; and the `M15` of a route that's never lifted.
+- An `M30` with the tool down is refused at its own line, and the message gives that of the `M15`.
 - A comment, a blank line or a block number isn't a command, so it may come while the tool is down.
 - A line has its codes, then its tool, then its coordinates, so `T2G00X1` is refused, as `T2G05` is.
   The only codes that may come between `G00` and its coordinates are `G90` and `G91`.
@@ -115,3 +120,11 @@
 - The count by tool has a `slots` column just if the file has slots.
 - The converted file keeps holes and slots in order. A routed slot is written as `G00`, `M15`, a
   `G01` for each cut, `M16` and `G05`. A move that gives no slot's start is dropped.
+
+### Sizes from `--tool`
+- Its `T` is a capital. Two for one tool are refused even if they agree.
+- The table's `drills (mm)` range shows such a size to three places, as it does any other.
+- A hole or a slot under a `T0` with no size is refused, and told that `--tool` can't give it one.
+- Such a tool is marked by the comment about plating whose reach has its first `T`, if any. Each
+  later `T` counts as listing it again. If it's used, and the last comment to be written isn't its
+  mark, none is kept, and each gets a warning.
