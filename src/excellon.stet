@@ -4,6 +4,7 @@
 import ./convention { DigitCount, Number }
 import ./declared { Declared, Notation }
 import ./drilling { Job, State, Stroke, ToolSize, value_of }
+import ./length { Length }
 import ./plating { Plating }
 import ./statements
 
@@ -49,6 +50,9 @@ pub fn Tool.is_partly_padded(self, full: Int) -> Bool {
   @size is :bare(value, width) and width < full and value.abs() < Int(10).pow(width - 1)
 }
 
+// A tool whose size comes from the user, and not from the file, so no convention applies to it.
+pub data GivenTool { number: ToolNumber, diameter: Length }
+
 // Something to tell the user about a line.
 pub data Remark { line: Int, message: Text }
 
@@ -56,12 +60,15 @@ pub data DrillFile {
   declared: Declared = Declared {},
   declarations: List<Remark> = [],  // the lines that `declared` came from
   tools: List<Tool> = [],
+  given_tools: List<GivenTool> = [],  // in order of number
   hits: List<Hit> = [],
   warnings: List<Remark> = [],
 }
 
 // Returns whether it has a hole or a slot.
 pub fn DrillFile.has_work(self) -> Bool { @hits.any(hit => hit.work is not none) }
+
+fn DrillFile.is_given(self, tool: Int) -> Bool { @given_tools.any(each => each.number == tool) }
 
 pub fn DrillFile.has_bare_sizes(self) -> Bool { @tools.any(tool => tool.size is :bare(_, _)) }
 
@@ -168,7 +175,7 @@ pub spec fn Tool.records(self, size: ToolSize) -> Bool {
 }
 
 // Fails with a Remark about the first line that can't be read.
-pub fn read(text: Str) -> DrillFile {
+pub fn read(text: Str, given: [GivenTool] = []) -> DrillFile {
   claim if succeeds { result.records(drilling.job_of(text)) }
 
   // No declaration is lost, and none is made up.
@@ -181,7 +188,7 @@ pub fn read(text: Str) -> DrillFile {
 
   // Files that began on paper tape or DOS can have bare CRs, and NULs or a Ctrl-Z as padding.
   cleaned = text.trim_prefix("\u{feff}").replace("\r\n", "\n").replace("\r", "\n")
-  var reader = read_lines(cleaned.trim_suffix("\n"))
+  var reader = read_lines(cleaned.trim_suffix("\n"), given.sorted_by(tool => tool.number))
   if reader.lowered_on is some(line) {
     fail Remark { line, message: "this route's tool is never lifted" }
   }
@@ -273,7 +280,7 @@ fn Reader.remark(self, message: Str) -> Remark { Remark { line: @line, message }
 
 fn Reader.warn(edit self, message: Str) { @file.warnings.push(@remark(message)) }
 
-fn read_lines(text: Str) -> Reader {
+fn read_lines(text: Str, take given_tools: List<GivenTool>) -> Reader {
   claim if succeeds { result.has_done(drilling.job_after(text.parts('\n'))) }
   claim if succeeds {
     every all: Declared {
@@ -283,7 +290,7 @@ fn read_lines(text: Str) -> Reader {
   }
 
   spec lines = text.parts('\n')
-  var reader = Reader {}
+  var reader = Reader { file: DrillFile { given_tools } }
   for line in text.split('\n') {
     invariant 0 <= reader.line <= lines.size, _rest.remaining() == lines[reader.line..]
 
@@ -658,6 +665,10 @@ fn Reader.define_tool(edit self, number: Int, size: Number, zeros: Size?) {
 
   (:explicit(value, _) | :bare(value, _)) = size
   if value < 0 { fail @remark("a tool's size can't be negative") }
+  if @file.is_given(number) {
+    fail @remark("T{number} has a size here, so --tool can't give it one")
+  }
+
   if @file.tools.first_where(tool => tool.number == number) is some(earlier) {
     if earlier.size != size {
       fail @remark("T{number} was given another size on line {earlier.line}")
@@ -728,7 +739,7 @@ fn Reader.add_hit(edit self, moves: (Move, Move), role: Role?, is_repeat: Bool =
 fn Reader.start_work(edit self, role: Role) -> Work {
   tool = @tool else fail @remark("this {noun(role)} has no tool")
   @check_outside_header(role)
-  if not @file.tools.any(each => each.number == tool) {
+  if not @file.tools.any(each => each.number == tool) and not @file.is_given(tool) {
     fail @remark("this {noun(role)}'s tool, T{tool}, has no size")
   }
 

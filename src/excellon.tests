@@ -219,3 +219,19 @@ test "any VER but VER,1 is refused, while a tool's Z is dropped" {
     == "2: {version} may turn the axes, so only VER,1 is supported"
   expect refusal("ver , 1\nT1C.8Z-.5\nX1.Y2.") == "accepted"
 }
+
+const given_two: List<GivenTool> = [GivenTool { number: 2, diameter: 0.8 }]
+
+test "a given tool makes holes and slots, but gives no other tool a size" {
+  work = each("\nX1Y1", "\nX1Y1G85X2", "G00X1Y1\nM15\nG01X2\nM16")
+  expect read("T02\n{work}", given_two).hits == read("T2C.8\n{work}").hits
+  expect read("{each("T1", "T20", "")}\n{work}", given_two) fails Remark { line: 3, .. }
+}
+
+test "a tool that has a size anywhere in the file can't be given one" {
+  text = each("METRIC\n\nT2C0.8\nX1Y1", "T1C1.\nX1Y1\nT02C320", "T2\nX1Y1\nT2C1.", "M48\n\nT2C0")
+  expect read(text, given_two) fails Remark {
+    line: 3,
+    message: "T2 has a size here, so --tool can't give it one",
+  }
+}

@@ -1,6 +1,6 @@
 // Where a drill file's holes and slots are, when it's read by one convention.
 import ./convention { Convention }
-import ./excellon { DrillFile, Hit, Move, Note, Remark, Role, ToolNumber, Work }
+import ./excellon { DrillFile, GivenTool, Hit, Move, Note, Remark, Role, ToolNumber, Work }
 import ./length { Length }
 
 pub data Point { x: Length, y: Length }
@@ -8,17 +8,25 @@ pub data Point { x: Length, y: Length }
 // A place where a tool is in the board: a hole, or one of a slot's points, which come in a row.
 pub data Site { tool: ToolNumber, at: Point, role: Role }
 
-pub data Drill { tool: ToolNumber, diameter: Length, notes: List<Note> = [] }
+pub data Drill {
+  tool: ToolNumber,
+  diameter: Length,
+  notes: List<Note> = [],
+  is_given: Bool = false,  // by the user
+}
+
 pub data Layout { drills: List<Drill>, sites: List<Site> }
 
 // Says that a layout has exactly the file's holes and slots, in order, each with its tool and in
-// its place.
+// its place. The file's own tools come first, and then those that the user gave.
 pub spec fn is_reading_of(layout: Layout, file: DrillFile, convention: Convention) -> Bool {
   are_sites_of(layout.sites, file.hits, convention)
-    and layout.drills.size == file.tools.size
+    and layout.drills.size == file.tools.size + file.given_tools.size
+    and layout.drills[file.tools.size..] == file.given_tools.map(given_drill)
     and every i in 0..file.tools.size {
       layout.drills[i].tool == file.tools[i].number
         and layout.drills[i].notes == file.tools[i].notes
+        and not layout.drills[i].is_given
         and convention.means(file.tools[i].size, layout.drills[i].diameter)
     }
 }
@@ -68,7 +76,12 @@ pub fn place(file: DrillFile, convention: Convention) -> Layout {
     drills.push(Drill { tool: tool.number, diameter, notes: tool.notes })
   }
 
+  drills += file.given_tools.map(given_drill)
   Layout { drills, sites: place_hits(file.hits, convention) }
+}
+
+fn given_drill(tool: GivenTool) -> Drill {
+  Drill { tool: tool.number, diameter: tool.diameter, is_given: true }
 }
 
 // Moves are left out, so two readings that differ only in a move are the same.

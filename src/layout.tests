@@ -1,4 +1,4 @@
-import ./samples { layout_of }
+import ./samples { layout_of, named }
 
 fn hole(tool: Int, x: Length, y: Length) -> Site { Site { tool, at: Point { x, y }, role: :hole } }
 
@@ -35,4 +35,15 @@ test "incremental coordinates add up" {
 
 test "steps that go beyond any length are refused" {
   expect layout_of("T1C1.\nX1.Y1.\nR9X900000000.", "mm") fails Remark { line: 3, .. }
+}
+
+test "given tools follow the file's own in order of number, whatever the convention" {
+  given = [GivenTool { number: 10, diameter: 0.79375 }, GivenTool { number: 2, diameter: 12 }]
+  name = each("mm-3.3-omit-leading", "inch-2.4-omit-leading")
+  diameter: Length = if name.starts_with("mm") { 0.4 } else { 1.016 }
+  expect place(excellon.read("T5C400\nT2\nX1Y1", given), named(name)).drills == [
+    Drill { tool: 5, diameter },
+    Drill { tool: 2, diameter: 12, is_given: true },
+    Drill { tool: 10, diameter: 0.79375, is_given: true },
+  ]
 }
