@@ -106,7 +106,9 @@ pub spec fn has_doubtful_size(file: DrillFile, convention: Convention) -> Bool {
 
 pub spec fn has_odd_drill(reading: Layout) -> Bool {
   any drill in reading.drills {
-    not (0.1 <= drill.diameter <= 10) and any site in reading.sites { site.tool == drill.tool }
+    not drill.is_given
+      and not (0.1 <= drill.diameter <= 10)
+      and any site in reading.sites { site.tool == drill.tool }
   }
 }
 

@@ -3,7 +3,7 @@ import ./check_rules { fails_alone, is_excused }
 import ./convention { Convention }
 import ./excellon { DrillFile, Remark }
 import ./facts { Board, Facts, tolerance }
-import ./layout { Layout }
+import ./layout { Drill, Layout }
 import ./length { Length, Millimetres }
 import ./mounting { Shift }
 import ./spacing { Spacing }
@@ -32,6 +32,7 @@ pub data Measures {
   drills: Range,  // of the tools that are used
   x: Range,       // of the holes and the slots
   y: Range,
+  has_odd_drill: Bool,
   holes: Size,
   mounts: Shift?,
   spacing: Spacing,
@@ -130,7 +131,7 @@ spec fn Measures.describe(self, reading: Layout, facts: Facts) -> Bool {
     and (any site in sites { site.at.x == @x.high })
     and (any site in sites { site.at.y == @y.low })
     and (any site in sites { site.at.y == @y.high })
-    and (@drills.low < 0.1 or @drills.high > 10) == check_rules.has_odd_drill(reading)
+    and @has_odd_drill == check_rules.has_odd_drill(reading)
     and (@mounts is not none) == mounting.are_among(facts.mounts, check_rules.holes_of(reading))
     and @holes == check_rules.holes_of(reading).size
 }
@@ -145,21 +146,28 @@ fn measure(placed: Layout, facts: Facts) -> Measures {
     facts.pitches.map(pitch => pitch.gap)
   }
 
+  drills = used_drills(placed)
   Measures {
-    drills: range_of(used_diameters(placed)),
+    drills: range_of(drills.map(drill => drill.diameter)),
     x: range_of(placed.sites.map(site => site.at.x)),
     y: range_of(placed.sites.map(site => site.at.y)),
+    has_odd_drill: drills.any(is_odd),
     holes: holes.size,
     mounts: mounting.find(facts.mounts, holes),
     spacing: spacing.measure(holes, pitches),
   }
 }
 
-fn used_diameters(placed: Layout) -> List<Length> {
-  claim result.any(diameter => diameter < 0.1 or diameter > 10) == check_rules.has_odd_drill(placed)
+fn used_drills(placed: Layout) -> List<Drill> {
+  claim result.any(is_odd) == check_rules.has_odd_drill(placed)
 
   counts = placed.count_by_tool()
-  placed.drills.filter(drill => counts.has(drill.tool)).map(drill => drill.diameter)
+  placed.drills.filter(drill => counts.has(drill.tool))
+}
+
+// A size that the user gave is the same in every reading, so it counts against none.
+fn is_odd(drill: Drill) -> Bool {
+  not drill.is_given and (drill.diameter < smallest_drill or drill.diameter > largest_drill)
 }
 
 fn range_of(lengths: [Length]) -> Range {
@@ -185,11 +193,7 @@ fn failed_checks(
 
   var failed = List<Check>()
   if has_zeros_to_omit(file, convention) { failed.push(:zeros) }
-
-  if measures.drills.low < smallest_drill or measures.drills.high > largest_drill {
-    failed.push(:drills)
-  }
-
+  if measures.has_odd_drill { failed.push(:drills) }
   if facts.board is some(board) and not fits_on(board, measures) { failed.push(:board) }
   if measures.mounts is none { failed.push(:mounts) }
 

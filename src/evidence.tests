@@ -1,3 +1,4 @@
+import ./excellon { GivenTool }
 import ./facts { Pitch }
 import ./samples { facts_of, header_board, named }
 
@@ -17,6 +18,7 @@ test "a reading is measured" {
       drills: Range { low: 0.8128, high: 3.175 },
       x: Range { low: 5.08, high: 96.52 },
       y: Range { low: 5.08, high: 71.12 },
+      has_odd_drill: false,
       holes: 8,
       mounts: Shift { x: 5.08, y: 5.08 },
       spacing: Spacing { gaps: 7, matches: 3 },
@@ -35,6 +37,19 @@ test "zeros that a convention would omit count against it, unless every number i
 test "the drills that are used must be of a real size" {
   expect failures("T1C{each("0.1", "10.")}\nX1.Y1.\nT2C99.", "mm") == ""
   expect failures("T1C{each("0.099", "10.001", "0")}\nX1.Y1.", "mm") == "drills"
+}
+
+test "a given size is in the range if it's used, but only the file's own can fail the check" {
+  given = [
+    GivenTool { number: 2, diameter: 12 },
+    GivenTool { number: 3, diameter: 0.01 },
+    GivenTool { number: 4, diameter: 99 },
+  ]
+  (own, is_real) = each(("1.", true), ("11.", false), (".05", false))
+  file = excellon.read("T1C{own}\nX1.Y1.\nT2\nX2.\nT3\nX3.G85X4.", given)
+  trial = gather(file, [named("mm")], Facts {}).trials[0]
+  expect trial.measures.drills == Range { low: 0.01, high: 12 }
+  expect trial.failed == if is_real { [] } else { [:drills] }
 }
 
 test "the holes must fit on the board, either way round and wherever its corner is" {
