@@ -619,14 +619,15 @@ fn Reader.read_tool(edit self, words: [Word]) {
   @check_is_up()
   number = @whole_number(name)
   settings = words[1..]
-  given = @size_among(settings)
-  if given is some(size) { @define_tool(number, size, zeros_among(settings)) }
+  written = @size_among(settings)
+  if written is some(size) { @define_tool(number, size, zeros_among(settings)) }
+  if @file.is_given(number) { @plating.name_given_tool(number) }
   proof first_word_is_apart(said(words), said(settings))
 
   // A header only lists tools. Some files don't close theirs before they pick the first one.
   if settings.is_empty() { @is_in_header = false }
   if @is_in_header { return }
-  @is_picked_by_size = given is not none and (@is_picked_by_size or @tool != number)
+  @is_picked_by_size = written is not none and (@is_picked_by_size or @tool != number)
   @tool = number
 }
 

@@ -14,7 +14,10 @@ pub type Plating {
   waiting_lines: List<Int> = [],
   latest: Comment? = none,
   header_end: Int = 0,            // the line of the last % or M95
-  marks: Map<Int, Note> = Map(),  // the comment that each tool will be under
+  marks: Map<Int, Note> = Map(),  // the comment that each tool belongs under
+  last_written: Note? = none,
+  given_tools: Set<Int> = Set(),  // those named so far whose sizes the user gave
+  used_given_tools: Set<Int> = Set(),
   has_free_text: Bool = false,
 }
 
@@ -58,8 +61,16 @@ pub fn Plating.add_tool(edit self, tool: Int) -> List<Note> {
     if not can_be_written(comment.note) { _ = @empty_groups.swap_remove(comment.line) }
   }
 
+  if @waiting.last() is some(note) { @last_written = note }
   @waiting_lines.clear()
   replace(edit @waiting, [])
+}
+
+// A given tool has no size for a comment to come before, so its first T says how it's marked.
+pub fn Plating.name_given_tool(edit self, tool: Int) {
+  if @given_tools.has(tool) { return @compare_mark(tool) }
+  @given_tools.add(tool)
+  if @latest is some(comment) and comment.line >= @header_end { @marks[tool] = comment.note }
 }
 
 pub fn Plating.list_again(edit self, tool: Int) {
@@ -69,6 +80,7 @@ pub fn Plating.list_again(edit self, tool: Int) {
 
 pub fn Plating.add_hole(edit self, tool: Int) {
   @lose_waiting()
+  if @given_tools.has(tool) { @used_given_tools.add(tool) }
   if @latest is some(comment) and comment.is_among_holes { @compare_mark(tool) }
 }
 
@@ -93,9 +105,16 @@ pub fn Plating.end_header(edit self, line: Int, last_command: Int?) {
   if command < comment.line < line { @empty_groups.add(comment.line) }
 }
 
+// Given tools are written after the file's own, so they come under the last comment.
+fn Plating.would_mismark_given_tool(self) -> Bool {
+  last = @last_written else return false
+  @used_given_tools.any(tool => @marks.get(tool) != last)
+}
+
 // Returns whether the tools may keep their comments, and the lines of the comments to warn of.
 pub fn Plating.finish(edit self) -> (Bool, List<Int>) {
   @lose_waiting()
-  are_kept = not @has_free_text and @empty_groups.has_all(@lost_lines)
+  are_kept =
+    not @has_free_text and @empty_groups.has_all(@lost_lines) and not @would_mismark_given_tool()
   if are_kept { (true, @lost_lines.keys()) } else { (false, @lines) }
 }

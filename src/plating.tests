@@ -1,14 +1,16 @@
 // Compares how an original and its converted file mark each hole, as plated or unplated.
 // The model here shares no code with the reader.
-import ./excellon
+import ./excellon { GivenTool }
+import ./layout
 import ./metric_file
-import ./samples { layout_of }
+import ./samples { layout_of, named }
 
 // Returns the comment that marks each hole, or "" if there's none.
 //
 // A comment marks the tools that are listed below it, though not an old tool whose size comes again
 // after a `%`. Until then, it also marks the holes below it, whatever their tools, unless it comes
-// before all the holes and heads a list of tools.
+// before all the holes and heads a list of tools. A tool that has no size is listed by its first T,
+// and by any that has a feed, but not under a comment from before a `%`.
 fn marks_in(text: Str) -> List<Text> {
   var marks = List<Text>(), by_tool = Map<Text, Text>(), tool = "", comment = ""
   var is_open = false, heads_holes = false
@@ -19,10 +21,12 @@ fn marks_in(text: Str) -> List<Text> {
     } else if line == "%" {
       (is_open, heads_holes) = (false, false)
     } else if line.starts_with("T") {
-      tool = line.cut('C').0
+      tool = line.cut('C').0.cut('F').0
       if line.has('C') {
         if is_open or not by_tool.has(tool) { by_tool[tool] = comment }
         if marks.is_empty() { heads_holes = false }
+      } else if not by_tool.has(tool) or is_open and line.has('F') {
+        by_tool[tool] = if is_open { comment } else { "" }
       }
     } else if line.starts_with("X") {
       marks.push(if heads_holes { comment } else { by_tool.get(tool) else panic("it has a size") })
@@ -50,9 +54,29 @@ test "no hole is marked the other way, whatever order five lines come in" {
   }
 }
 
+const given_nine: List<GivenTool> = [GivenTool { number: 9, diameter: 0.8 }]
+
+const lines_with_given: List<Text> = [
+  ";TYPE=PLATED", ";TYPE=NON_PLATED", "T9F200", "T2C2.", "T9", "X1.Y1.", "%",
+]
+
+test "nor is a given tool's hole, and it gains no mark" {
+  start = each("", "M48\n") + each("", ";TYPE=PLATED\nT1C1.\n")
+  count = lines_with_given.size
+  for order in 0..count.pow(5) {
+    middle = List.filled_by(5, place => lines_with_given[order / count.pow(place) % count])
+    text = "{start}{middle.join("\n")}\nT9\nX2.Y2.\nM30"
+    file = excellon.read(text, given_nine) catch _ { continue }
+    original = marks_in(text)
+    for hole, mark in marks_in(metric_file.write(layout.place(file, named("mm")))) {
+      if mark != "" { expect (text, mark) == (text, original[hole]) }
+    }
+  }
+}
+
 // Returns how many comments are kept, and the lines that get a warning. A space is a line break.
-fn outcome(text: Str) -> (Int, List<Int>) {
-  file = excellon.read("{text} M30".replace(" ", "\n"))
+fn outcome(text: Str, given: [GivenTool] = []) -> (Int, List<Int>) {
+  file = excellon.read("{text} M30".replace(" ", "\n"), given)
   (file.tools.sum(tool => tool.notes.size), file.warnings.map(warning => warning.line))
 }
 
@@ -121,4 +145,23 @@ test "a slot counts as a hole does, and a move doesn't" {
   expect outcome("{plated} T1C1. {slot} {unplated} T2C2. T1 {slot}") == (0, [1, 7])
   expect outcome("{plated} T1C1. G00X1Y1 M15 G01X2 {unplated} X3 M16 T2C2.") == (0, [1, 6])
   expect outcome("{plated} T1C1. X1Y1 {unplated} G00X2 T2C2. M15 G01X3 M16") == (2, [])
+}
+
+test "comments are kept if a given tool belongs under the last one, or is never used" {
+  text = each(
+    "M48 {plated} T1C1. {unplated} T2C2. T9F200 % T9 X1Y1",
+    "M48 {plated} T1C1. {unplated} T9F200 T2C2. % T9 X1Y1G85X2",
+    "{plated} T1C1. X1Y1 {unplated} T2C2. X2 T9 X3",
+    "M48 {plated} T1C1. T9F200 {unplated} T2C2. % T1 X1Y1 T9 G00X2",
+    "M48 {plated} T1C1. {unplated} T2C2. % T1 X1Y1",
+  )
+  expect outcome(text, given_nine) == (2, [])
+}
+
+test "none is kept if a used given tool would come under a comment that isn't its own" {
+  body = "% T9 {each("X1Y1", "X1Y1G85X2", "G00X1Y1 M15 G01X2 M16")}"
+  expect outcome("M48 {plated} T1C1. T9F200 {unplated} T2C2. {body}", given_nine) == (0, [2, 5])
+  expect outcome("M48 {plated} T1C1. {unplated} T9F200 {body}", given_nine) == (0, [2, 4])
+  expect outcome("M48 {plated} T1C1. {unplated} T2C2. {body}", given_nine) == (0, [2, 4])
+  expect outcome("M48 {plated} T1C1. {unplated} {body}", given_nine) == (0, [2, 4])
 }
