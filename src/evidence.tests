@@ -1,5 +1,4 @@
-import ./excellon { GivenTool }
-import ./facts { Pitch }
+import ./facts { GivenTool, Pitch }
 import ./samples { facts_of, header_board, named }
 
 fn trial_of(text: Str, name: Str, facts: Facts = Facts {}) -> Trial {

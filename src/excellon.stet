@@ -4,7 +4,7 @@
 import ./convention { DigitCount, Number }
 import ./declared { Declared, Notation }
 import ./drilling { Job, State, Stroke, ToolSize, value_of }
-import ./length { Length }
+import ./facts { GivenTool }
 import ./plating { Plating }
 import ./statements
 
@@ -49,9 +49,6 @@ pub fn Tool.is_partly_padded(self, full: Int) -> Bool {
   if @zeros is some(count) and count < full { return true }
   @size is :bare(value, width) and width < full and value.abs() < Int(10).pow(width - 1)
 }
-
-// A tool whose size comes from the user, and not from the file, so no convention applies to it.
-pub data GivenTool { number: ToolNumber, diameter: Length }
 
 // Something to tell the user about a line.
 pub data Remark { line: Int, message: Text }
@@ -741,7 +738,8 @@ fn Reader.start_work(edit self, role: Role) -> Work {
   tool = @tool else fail @remark("this {noun(role)} has no tool")
   @check_outside_header(role)
   if not @file.tools.any(each => each.number == tool) and not @file.is_given(tool) {
-    fail @remark("this {noun(role)}'s tool, T{tool}, has no size")
+    advice = if tool == 0 { "and --tool can't give T0 one" } else { "so give it one with --tool" }
+    fail @remark("this {noun(role)}'s tool, T{tool}, has no size, {advice}")
   }
 
   @plating.add_hole(tool)

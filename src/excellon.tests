@@ -53,7 +53,8 @@ test "a missing first coordinate and a missing end are pointed out" {
 test "a hole must have a tool with one size" {
   expect refusal("X1Y1") == "1: this hole has no tool"
   expect refusal("M48\nT1C.1\n%\nX1Y1") == "4: this hole has no tool"
-  expect refusal("T1C.1\nT0\nX1Y1") == "3: this hole's tool, T0, has no size"
+  expect refusal("T1C.1\nT0\nX1Y1")
+    == "3: this hole's tool, T0, has no size, and --tool can't give T0 one"
   expect refusal("T1C.1\nT1C.2") == "2: T1 was given another size on line 1"
   expect refusal("T1C-.1") == "1: a tool's size can't be negative"
 }

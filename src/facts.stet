@@ -1,7 +1,9 @@
 // What the user knows about the board, and how it's written on the command line.
 import ./convention { Number }
+import ./excellon { ToolNumber }
 import ./layout { Point }
 import ./length { Length, Millimetres, Unit, exact_text }
+import ./metric_file { tool_name }
 
 // How far a hole may be from where the facts put it. It allows for rounding in the old file, and
 // for a drawing in other units.
@@ -13,6 +15,9 @@ pub data Board { width: Length, height: Length }
 pub data Mount { at: Point }
 pub data Pitch { gap: Length }
 
+// A tool whose size comes from the user, and not from the file, so no convention applies to it.
+pub data GivenTool { number: ToolNumber, diameter: Length }
+
 // Returns whether no single hole could pass for two of the mounting holes.
 pub fn are_distinct(mounts: [Mount]) -> Bool {
   every i in 0..mounts.size {
@@ -21,6 +26,10 @@ pub fn are_distinct(mounts: [Mount]) -> Bool {
         > tolerance * 2
     )
   }
+}
+
+pub fn name_each_tool_once(tools: [GivenTool]) -> Bool {
+  every i in 0..tools.size { tools[..i].all(other => other.number != tools[i].number) }
 }
 
 pub Board is Shown {
@@ -62,6 +71,21 @@ pub Pitch is FromText {
   }
 }
 
+pub GivenTool is Shown {
+  fn text(self) -> Text { "{tool_name(@number)}={exact_text(@diameter)}mm" }
+}
+
+pub GivenTool is FromText {
+  misfit = "must be a tool from T1 up and a size above zero with its unit, such as T2=0.8mm"
+
+  fn read(text: Str) -> GivenTool? {
+    (name, size) = text.cut('=')
+    number = try (try name.strip_prefix("T")).parse_digits(10)
+    [diameter] = try read_lengths(try size, ',') else return none
+    if number > 0 and diameter > 0 { GivenTool { number, diameter } } else { none }
+  }
+}
+
 // The unit has no default, since a wrong unit is the very mistake that we're looking for.
 fn read_lengths(text: Str, separator: Ascii) -> List<Length>? {
   unit: Unit = if text.ends_with("mm") {
@@ -95,6 +119,20 @@ test "a fact needs a unit, and the right count of sensible numbers" {
     is none
   expect Mount.read(each("5,5", "5mm", "5,mm")) is none
   expect Pitch.read(each("2.54", "0mm", "2,54mm")) is none
+}
+
+test "a tool's size is read exactly, in either unit" {
+  expect GivenTool.read(each("T2=0.8mm", "T02=.80mm")) == GivenTool { number: 2, diameter: 0.8 }
+  expect GivenTool.read("T100=0.03125in") == GivenTool { number: 100, diameter: 0.79375 }
+  expect GivenTool.read("T1=012mm") == GivenTool { number: 1, diameter: 12 }
+}
+
+test "a tool's size is refused in any other form, or if it would be rounded" {
+  expect GivenTool.read("{each("T0", "T00", "T", "2", "t2", "T-2", "T+2", "T2.", "T2 ", "")}=1mm")
+    is none
+  expect GivenTool.read("T2={each("0.8", "8cm", "0mm", "-1in", "mm", "0,8mm", "1mm=1mm", "")}")
+    is none
+  expect GivenTool.read(each("T2", "T2C0.8mm", "T2=0.8000000001mm", "T2=0.031250001in")) is none
 }
 
 test "mounting holes that one hole could match aren't distinct" {

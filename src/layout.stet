@@ -1,6 +1,7 @@
 // Where a drill file's holes and slots are, when it's read by one convention.
 import ./convention { Convention }
-import ./excellon { DrillFile, GivenTool, Hit, Move, Note, Remark, Role, ToolNumber, Work }
+import ./excellon { DrillFile, Hit, Move, Note, Remark, Role, ToolNumber, Work }
+import ./facts { GivenTool }
 import ./length { Length }
 
 pub data Point { x: Length, y: Length }

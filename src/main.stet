@@ -6,7 +6,7 @@ import ./convention { Convention, DigitCount }
 import ./declared { Notation }
 import ./drilling { Stroke }
 import ./excellon { DrillFile, Hit, Remark, Role }
-import ./facts { Board, Facts, Mount, Pitch }
+import ./facts { Board, Facts, GivenTool, Mount, Pitch }
 import ./layout { Point, Site }
 import ./metric_file
 import ./report
@@ -26,7 +26,8 @@ claim before io.save(_, bytes, _) {
 claim before verdict.investigate(file, known, choice) {
   last cli.read<Options> returned options
     and last io.read returned original
-    and last excellon.read(text) returned parsed
+    and last excellon.read(text, given) returned parsed
+    and given == options.tools
     and text.bytes == original.utf8_lossy()
     and file.is_resizing_of(parsed, options.size_decimals)
     and known == Facts { board: options.board, mounts: options.mounts, pitches: options.pitches }
@@ -55,7 +56,10 @@ data Options {
   pitches: List<Pitch>,  // a hole spacing to expect in place of the common ones, such as 0.1in
   choose: Convention?,  // settle a tie with a convention, such as inch-2.4-omit-leading
   size_decimals: DigitCount?,  // the decimals in tool sizes that have no point, such as 3 for mils
-} where facts.are_distinct(mounts), "two --mount holes are in the same place"
+  tools: List<GivenTool>,  // the diameter of a tool that has no size in the file, such as T2=0.8mm
+}
+  where facts.are_distinct(mounts), "two --mount holes are in the same place",
+    facts.name_each_tool_once(tools), "two --tool options are for the same tool"
 
 Options is cli.Cli {
   file as "FILE",
@@ -64,7 +68,8 @@ Options is cli.Cli {
   mounts as "--mount X,Y",
   pitches as "--pitch LENGTH",
   choose as "--choose CONVENTION",
-  size_decimals as "--size-decimals N"
+  size_decimals as "--size-decimals N",
+  tools as "--tool Tn=LENGTH"
 }
 
 // The ways that a run can fail. Each one holds the message for the user.
@@ -75,7 +80,10 @@ fn run(options: Options) {
 
   name = options.file.text()
   text = read_input(options)
-  var file = excellon.read(text) catch remark { fail Failure.bad_input(located(name, remark)) }
+  var file = excellon.read(text, options.tools) catch remark {
+    fail Failure.bad_input(located(name, remark))
+  }
+
   if options.size_decimals is some(decimals) { file.set_size_decimals(decimals) }
   known = Facts { board: options.board, mounts: options.mounts, pitches: options.pitches }
   findings = verdict.investigate(file, known, options.choose) catch refusal {

@@ -1,6 +1,7 @@
 // Compares how an original and its converted file mark each hole, as plated or unplated.
 // The model here shares no code with the reader.
-import ./excellon { GivenTool }
+import ./excellon
+import ./facts { GivenTool }
 import ./layout
 import ./metric_file
 import ./samples { layout_of, named }

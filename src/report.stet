@@ -173,15 +173,17 @@ fn has_odd_drills(findings: Findings) -> Bool {
 
 fn premises(file: DrillFile, facts: Facts) -> Text {
   declarations = file.declarations.map(each => "{each.message} (line {each.line})")
-  unicode.format_table(
-    [
-      ["Declared:", listed(declarations, "nothing")],
-      ["Board:", facts.board.map(board => "{board}") else "not given"],
-      ["Mounting holes:", listed(facts.mounts.map(mount => "{mount}"), "not given")],
-      ["Pitches:", listed(facts.pitches.map(pitch => "{pitch}"), "the common ones")],
-    ],
-    [],
-  )
+  var rows: List<List<Text>> = [
+    ["Declared:", listed(declarations, "nothing")],
+    ["Board:", facts.board.map(board => "{board}") else "not given"],
+    ["Mounting holes:", listed(facts.mounts.map(mount => "{mount}"), "not given")],
+    ["Pitches:", listed(facts.pitches.map(pitch => "{pitch}"), "the common ones")],
+  ]
+  if not file.given_tools.is_empty() {
+    rows.push(["Tool sizes:", file.given_tools.map(tool => "{tool}").join("; ")])
+  }
+
+  unicode.format_table(rows, [])
 }
 
 fn listed(items: [Text], if_empty: Str) -> Text {

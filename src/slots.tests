@@ -38,7 +38,8 @@ test "a drilled slot has one end, and can't be repeated" {
 
 test "the rules for a hole go for a drilled slot" {
   expect refusal("X1Y1G85X2") == "1: this slot has no tool"
-  expect refusal("T1 X1Y1G85X2") == "2: this slot's tool, T1, has no size"
+  expect refusal("T1 X1Y1G85X2")
+    == "2: this slot's tool, T1, has no size, so give it one with --tool"
   expect refusal("T1C1. M48 G85X2")
     == "3: this slot is inside a header, where tools are only listed"
   expect refusal(`;FORMAT={ABSOLUTE} T1C1. G91 G85X2`)

@@ -40,3 +40,4 @@ cmp old.drl original
 
 expect_exit 0 "$PROGRAM" --help
 expect_text out usage
+expect_text out '--tool Tn=LENGTH'
