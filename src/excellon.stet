@@ -85,6 +85,7 @@ pub spec fn has_point_or_width(number: Number?, full: Int?) -> Bool {
 pub spec fn DrillFile.is_resizing_of(self, before: DrillFile, decimals: DigitCount?) -> Bool {
   @declared == before.declared
     and @hits == before.hits
+    and @given_tools == before.given_tools
     and @tools.size == before.tools.size
     and every i in 0..@tools.size { @tools[i] == before.tools[i].resized(decimals) }
 }
@@ -171,9 +172,25 @@ pub spec fn Tool.records(self, size: ToolSize) -> Bool {
   size.tool == @number and @size.is_written_as(size.diameter)
 }
 
+// Says that each tool that's used has a size from the file or from the user, and none from both.
+pub spec fn DrillFile.is_sized(self) -> Bool {
+  (every hit in @hits {
+    if hit.work is some(work) {
+      (any tool in @tools { tool.number == work.tool })
+        or any given in @given_tools { given.number == work.tool }
+    }
+  })
+    and every tool in @tools {
+      every given in @given_tools { given.number != tool.number }
+    }
+}
+
 // Fails with a Remark about the first line that can't be read.
 pub fn read(text: Str, given: [GivenTool] = []) -> DrillFile {
   claim if succeeds { result.records(drilling.job_of(text)) }
+  claim if succeeds {
+    result.is_sized() and is_permutation(result.given_tools, given)
+  }
 
   // No declaration is lost, and none is made up.
   claim if succeeds { statements.are_read_from(text, result.declared) }
@@ -272,6 +289,7 @@ type Reader {
   lowered_on: Int? = none,  // the line of the M15, while the tool is down
   has_ended: Bool = false,
 }
+  claim @file.is_sized()
 
 fn Reader.remark(self, message: Str) -> Remark { Remark { line: @line, message } }
 
@@ -279,6 +297,7 @@ fn Reader.warn(edit self, message: Str) { @file.warnings.push(@remark(message)) 
 
 fn read_lines(text: Str, take given_tools: List<GivenTool>) -> Reader {
   claim if succeeds { result.has_done(drilling.job_after(text.parts('\n'))) }
+  claim if succeeds { result.file.given_tools == old given_tools }
   claim if succeeds {
     every all: Declared {
       all.includes(result.file.declared)

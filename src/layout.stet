@@ -23,7 +23,10 @@ pub data Layout { drills: List<Drill>, sites: List<Site> }
 pub spec fn is_reading_of(layout: Layout, file: DrillFile, convention: Convention) -> Bool {
   are_sites_of(layout.sites, file.hits, convention)
     and layout.drills.size == file.tools.size + file.given_tools.size
-    and layout.drills[file.tools.size..] == file.given_tools.map(given_drill)
+    and (every i, given in file.given_tools {
+      layout.drills[file.tools.size + i]
+        == Drill { tool: given.number, diameter: given.diameter, is_given: true }
+    })
     and every i in 0..file.tools.size {
       layout.drills[i].tool == file.tools[i].number
         and layout.drills[i].notes == file.tools[i].notes
@@ -77,12 +80,11 @@ pub fn place(file: DrillFile, convention: Convention) -> Layout {
     drills.push(Drill { tool: tool.number, diameter, notes: tool.notes })
   }
 
-  drills += file.given_tools.map(given_drill)
-  Layout { drills, sites: place_hits(file.hits, convention) }
-}
+  for given in file.given_tools {
+    drills.push(Drill { tool: given.number, diameter: given.diameter, is_given: true })
+  }
 
-fn given_drill(tool: GivenTool) -> Drill {
-  Drill { tool: tool.number, diameter: tool.diameter, is_given: true }
+  Layout { drills, sites: place_hits(file.hits, convention) }
 }
 
 // Moves are left out, so two readings that differ only in a move are the same.

@@ -4,10 +4,11 @@ import io
 import system
 import ./convention { Convention, DigitCount }
 import ./declared { Notation }
-import ./drilling { Stroke }
-import ./excellon { DrillFile, Hit, Remark, Role }
+import ./drilling { Stroke, ToolSize }
+import ./excellon { DrillFile, Hit, Remark, Role, Tool }
 import ./facts { Board, Facts, GivenTool, Mount, Pitch }
-import ./layout { Point, Site }
+import ./layout { Layout, Point, Site }
+import ./length { Length, is_exactly }
 import ./metric_file
 import ./report
 import ./verdict { Refusal }
@@ -39,6 +40,22 @@ claim before verdict.investigate(file, known, choice) {
 claim before io.save(_, bytes, _) {
   last io.read returned original
     and drilling.work_in(bytes) == drilling.work_in(original.utf8_lossy())
+}
+
+// Each size that's given is written exactly, and its tool has no other.
+claim before io.save(_, bytes, _) {
+  last cli.read<Options> returned options
+    and keep_given_sizes(drilling.job_of(bytes).sizes, options.tools)
+}
+
+// Each hole and slot that's written has a size, and no size is made up.
+claim before io.save(_, bytes, _) {
+  last cli.read<Options> returned options
+    and last io.read returned original
+    and last verdict.investigate returned findings
+    and findings.verdict is :convert(trial, _)
+    and cover_work(drilling.job_of(bytes).sizes, drilling.work_in(bytes))
+    and have_sources(drilling.job_of(bytes).sizes, original.utf8_lossy(), trial.convention, options)
 }
 
 claim before io.save(path, _, _) {
@@ -84,6 +101,7 @@ fn run(options: Options) {
     fail Failure.bad_input(located(name, remark))
   }
 
+  spec parsed = file
   if options.size_decimals is some(decimals) { file.set_size_decimals(decimals) }
   known = Facts { board: options.board, mounts: options.mounts, pitches: options.pitches }
   findings = verdict.investigate(file, known, options.choose) catch refusal {
@@ -94,6 +112,22 @@ fn run(options: Options) {
     converted = metric_file.write(trial.layout)
     proof work_is_read(text, file, trial.convention, trial.layout.sites)
     proof work_is_written(drilling.job_of(converted).strokes, trial.layout.sites)
+    proof sizes_are_kept(
+      drilling.job_of(converted).sizes,
+      trial.layout,
+      file,
+      trial.convention,
+      options.tools,
+    )
+    proof sizes_have_sources(
+      drilling.job_of(converted).sizes,
+      trial.layout,
+      parsed,
+      file,
+      text,
+      trial.convention,
+      options,
+    )
     io.save(out.path(), converted) catch e { fail Failure.write_failed("{e}") }
   }
 
