@@ -166,8 +166,8 @@ proof fn slot_end_is_apart(state: State, words: [drilling.Word], at: Int) {
   claim drilling.plunges_in(words, state) == drilling.plunges_in(front, state)
   claim drilling.sizes_in(words) == drilling.sizes_in(front)
 
-  only_codes_count(state, front, words[at..])
-  later_word_wins(front, words[at..], 'T')
+  only_codes_count(state, front, words[at..])  // The end has no code that sets a mode.
+  later_word_wins(front, words[at..], 'T')     // Nor does it name a tool.
 }
 
 proof fn one_more_line(before: Reader, reader: Reader, lines: [List<u8>]) {

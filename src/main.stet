@@ -110,24 +110,11 @@ fn run(options: Options) {
 
   if findings.verdict is :convert(trial, _) and options.out is some(out) {
     converted = metric_file.write(trial.layout)
+    spec job = drilling.job_of(converted)
     proof work_is_read(text, file, trial.convention, trial.layout.sites)
-    proof work_is_written(drilling.job_of(converted).strokes, trial.layout.sites)
-    proof sizes_are_kept(
-      drilling.job_of(converted).sizes,
-      trial.layout,
-      file,
-      trial.convention,
-      options.tools,
-    )
-    proof sizes_have_sources(
-      drilling.job_of(converted).sizes,
-      trial.layout,
-      parsed,
-      file,
-      text,
-      trial.convention,
-      options,
-    )
+    proof work_is_written(job.strokes, trial.layout.sites)
+    proof sizes_are_kept(job.sizes, trial.layout, file, trial.convention, options.tools)
+    proof sizes_have_sources(job.sizes, trial.layout, parsed, file, text, trial.convention, options)
     io.save(out.path(), converted) catch e { fail Failure.write_failed("{e}") }
   }
 

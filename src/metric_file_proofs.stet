@@ -289,7 +289,6 @@ proof fn route_ends(job: Job) {
     == Job { ..job, state: State { ..job.state, is_routing: false, is_down: false } }
 
   spec lifted = State { ..job.state, is_down: false }
-  one_word('M', "16")
   line_is_obeyed(job, "M16", [word('M', "16")], lifted, [])
   line_is_obeyed(
     after_line(job, "M16"),
