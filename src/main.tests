@@ -2,6 +2,7 @@
 import server/scenarios {
   CommandResult, check_all_or_nothing, check_concurrent, read_file, run_command, write_file,
 }
+import ./length { Unit }
 import ./samples { header_board, two_ways }
 
 fn with_tool(scene: fn()) {
@@ -626,5 +627,32 @@ test "a given tool's plated holes aren't listed under a comment that says unplat
     expect (read_file("out.drl") else "").contains("\nMETRIC\nT02C3.200\nT01C0.800\n%\n")
     lost = "this comment about plating isn't kept with its holes"
     expect run.stdout.contains("\n\nWarning: line 3: {lost}\nWarning: line 5: {lost}\n\n")
+  })
+}
+
+type Millionths = Int where 1 <= it <= 999_999_999
+
+test "a typed size comes out exactly under any convention, and converts again" (
+  size: Millionths,
+  is_in_inches: Bool,
+  unit: Unit,
+  omits_leading: Bool,
+  size_decimals: DigitCount?,
+) with scenarios {
+  typed = "{size / 1_000_000}.{(size % 1_000_000).zero_pad(6)}"
+  tool = "--tool T2={typed}{if is_in_inches { "in" } else { "mm" }}"
+  choice = "--choose {unit.name}-2.4-omit-{if omits_leading { "leading" } else { "trailing" }}"
+  decimals = size_decimals.map(count => "--size-decimals {count}") else ""
+
+  // This has seven places, and the last four go if they're trailing zeros.
+  digits = (size * if is_in_inches { 254 } else { 10 }).zero_pad(8)
+  var expected = "{digits[..digits.size - 7]}.{digits[digits.size - 7..]}"
+  for _ in 0..4 { expected = expected.trim_suffix("0") }
+
+  with_tool(() => {
+    expect convert("T5C100 X1Y1 T2 X2 G85X3 M30", "{tool} {choice} {decimals}").exit_code == 0
+    expect (read_file("out.drl") else "").contains("\nT02C{expected}\n%\n")
+    expect run_command("out.drl -o again").exit_code == 0
+    expect read_file("again") == read_file("out.drl")
   })
 }

@@ -25,3 +25,9 @@ grep -q '^Convention: inch-2.4-omit-leading ' report
 grep -q '^T02  *1.016  *100000$' report
 grep -q '^total  *200000$' report
 sed '1,/^G05$/d' metric.drl | cmp - expected
+
+# The same panel with no sizes gives the same file, once they're given.
+sed 1,2d panel.drl > sizeless.drl
+"$PROGRAM" sizeless.drl --tool T2=1.016mm --tool T1=0.032in \
+  --board 51x41in --mount 0,0in --mount 0,39.9in -o given.drl > report
+cmp given.drl metric.drl
