@@ -36,11 +36,19 @@ slots, to tell them all apart, so that you can measure those on a real board and
 | `--pitch 0.1in` | A hole spacing to expect, in place of the common ones. It can be repeated. |
 | `--choose CONVENTION` | Use this convention, with any digit counts. It can't contradict the file. |
 | `--size-decimals 3` | Read tool sizes that have no point with this many decimals, as when `C035` is 0.035. |
+| `--tool T2=0.8mm` | The diameter of a tool that has no size in the file. Give one for each such tool. |
 
 It exits with 0 if it settled on a convention, 1 if several fit or none does, 2 for a bad file or
 option, and 3 if it couldn't write. A 3 can also mean that the file was saved, and only the report
 failed. Arcs, circles, cutter compensation, `G87`, step-and-repeat patterns and any `VER` but
 `VER,1` are refused.
+
+If the drill sizes are only on the drawing, give them as `--tool T1=0.125in --tool T2=0.8mm`. Each
+must be above zero. It's the same under every convention and any `--size-decimals`, and says nothing
+about the file's unit. `T02` and `T2` are one tool. The count and the converted file list these
+tools after the file's own, in order of number, even if they're unused, and the report gains a
+`Tool sizes:` line. It exits with 2 if you give `T0`, one tool twice or a tool that has a size in
+the file, or if a hole's or a slot's tool still has no size.
 
 Slots keep their kind, and their order among the holes. If a file has any, the count by tool gains a
 `slots` column. A move that gives no slot's start is dropped. NOTES.md has the other rules.
@@ -53,7 +61,8 @@ Slots keep their kind, and their order among the holes. If a file has any, the c
 `;TYPE=PLATED`, `;TYPE=NON_PLATED` and the `;#@!` comments about plating stay with their tools. If
 one of them can't, the converted file has none, and each gets a warning, so tell the board shop
 which holes to plate. One that heads an empty group at the end of the header is dropped alone. Free
-text about plating, such as `;NPTH`, always means that none is kept.
+text about plating, such as `;NPTH`, always means that none is kept. A tool from `--tool` would come
+under the last comment, so if it's used, and your file doesn't put it there too, none is kept.
 
 ## How it decides
 
@@ -67,7 +76,7 @@ to 4.4, with either kind of zeros omitted. A guess has to pass every check:
 |-|-|
 | digits | a number is too long for it |
 | zeros | the coordinates still have zeros that it would omit |
-| drills | a drill that's used is under 0.1 mm or over 10 mm |
+| drills | a drill that's used is under 0.1 mm or over 10 mm, unless its size is from `--tool` |
 | board | the holes and slots span more than the board |
 | mounts | no one shift brings each mounting hole within 0.1 mm of a hole, in both X and Y. A single one isn't shifted |
 | spread | the holes and slots span under a quarter of the board each way, there are four holes or more, and no mounting holes were given |
@@ -102,6 +111,10 @@ Proved, from the bytes that are read to the bytes that are saved:
   nothing rounded.
 - **Sizes.** No reading is converted that omits leading zeros while a used tool's short size has
   one, unless you give `--size-decimals`. Counting the digits of a size of 0 is only tested.
+- **Given sizes.** The converted file has each size from `--tool` exactly, whatever the convention,
+  and no other size for that tool. Every hole's and slot's tool has a size there, and each size is
+  either yours or the original's for that tool, as the convention or `--size-decimals` reads it.
+  Reading the length that you type is only tested, and so is the order of these tools.
 - **Ties.** Every usual convention that the file allows, and that can read it, is tried, or else
   one that reads it alike. Unless you choose, a reading is converted only if each of those gives the
   same holes, slots and drills, or fails a check. One that fails only on spacing has lost to the
