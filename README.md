@@ -94,41 +94,48 @@ can't catch them all: `C125` alone is still read like a coordinate, so under
 
 ## What's proved, and what's tested
 
-Proved, from the bytes that are read to the bytes that are saved:
+A *reading* is the holes, slots and drills that one convention gives for your file. These rules are
+proved, within the limits that follow them:
 - **Declarations.** None in the forms above is lost or made up, and the convention that's converted
   agrees with them all. If they give the unit, the digits and the zeros, or you choose a convention,
   the result is never a tie or another convention. Under `KEEP ZEROS`, no zero is added to a number.
-- **Holes.** The converted file's lines drill as many holes as the original's, in the same order,
-  each with the same tool. A missing coordinate repeats the previous one, and steps add up. A size
-  that's given before a `%` never picks the tool for a hole after it.
-- **Slots.** The converted file's lines cut the same slots as the original's, in the same order
-  among the holes. Each keeps its tool, its kind and all its points, in order. Slots and moves set
-  the position, as holes do. No move becomes a cut: the converted file moves only to the start of a
+- **Holes.** The converted file drills as many holes as the original, in the same order, each with
+  the same tool. A missing coordinate repeats the previous one, and incremental steps add up.
+- **Tool lists.** A line that sets a size before a `%`, such as `T2C0.8`, never picks the tool for a
+  hole after that `%`. A line with no size, such as `T2`, can pick it, even in a header.
+- **Slots.** The converted file cuts the same slots as the original, in the same order among the
+  holes. Each keeps its tool, its kind and all its points, in order. Slots and moves set the
+  position, as holes do. No move becomes a cut: the converted file moves only to the start of a
   routed slot, with the tool up, and it leaves the tool up at the end.
-- **Numbers.** A number's point is where it falls once the omitted zeros are put back, or for a
-  size, where `--size-decimals` says. The converted file begins by declaring `METRIC`, and gives
-  each size and both absolute coordinates of each hole and slot point with a decimal point, and with
+- **Numbers.** A number with no point is read by putting its omitted zeros back, or for a size, by
+  `--size-decimals` if you give it. The converted file begins by declaring `METRIC`. It gives each
+  size, and both absolute coordinates of each hole and slot point, with a decimal point and with
   nothing rounded.
-- **Sizes.** No reading is converted that omits leading zeros while a used tool's short size has
-  one, unless you give `--size-decimals`. Counting the digits of a size of 0 is only tested.
+- **Doubtful sizes.** If a used tool's size begins with 0 and is short of its full digits, as `C040`
+  is, the file is never converted by an `omit-leading` convention without `--size-decimals`.
 - **Given sizes.** The converted file has each size from `--tool` exactly, whatever the convention,
-  and no other size for that tool. Every hole's and slot's tool has a size there, and each size is
-  either yours or the original's for that tool, as the convention or `--size-decimals` reads it.
-  Reading the length that you type is only tested, and so is the order of these tools.
-- **Ties.** Every usual convention that the file allows, and that can read it, is tried, or else
-  one that reads it alike. Unless you choose, a reading is converted only if each of those gives the
-  same holes, slots and drills, or fails a check. One that fails only on spacing has lost to the
+  and no other size for that tool. Every hole's and slot's tool has a size there. Each size is
+  either yours, or the original's for that tool, even if that is 0.
+- **Ties.** Unless you choose, a reading is converted only if every usual convention that the file
+  allows gives that same reading, or fails a check. One that fails only on spacing has lost to the
   very reading that's converted. No file is saved but the one made from that reading.
-- **Checks.** A reading fits just if it passes the checks above, apart from those that NOTES.md
-  excuses. One that doesn't fit is converted only if you choose it, or there's nothing to guess.
-  The board and spread checks ignore which side of the board you give first, and the mounts check
-  ignores the order of the mounting holes, and the origin of two or more.
-- **No needless doubt.** A tie has two or more readings that fit, all different, and "no convention
-  fits" means that none did. Once a file with holes or slots has been read, it isn't refused if your
-  choice is allowed and can read it, or, with no choice, if an allowed usual convention can. The one
-  exception is such a size, under the convention that would have been used.
+- **Checks.** A reading fits just if it passes the checks above. The zeros check doesn't count if
+  the file declares its zeros, nor the drills check if the file declares its unit and each size has
+  a point or `--size-decimals`. A reading that doesn't fit is converted only if you choose it, or
+  there's nothing to guess. It doesn't matter which side of the board you give first, what order
+  the mounting holes come in, or where two or more of them are measured from.
+- **No needless doubt.** A tie has two or more different readings that fit, and "no convention fits"
+  means that none did. Once its lines are accepted, a file with holes or slots gets a convention, a
+  tie or "no convention fits", so long as the file allows a convention that can read it: yours if
+  you choose, or else a usual one. The one exception is a doubtful size.
 
 Where the proofs stop:
+- They don't say that a guess is right, or that a run can't crash.
+- The spacing check's counts of holes at a pitch are only tested. The last three rules take them on
+  trust, so a miscount could turn a tie into a guess.
+- They start once the options have been read, so reading what you type, such as the `T2=0.8mm` of
+  `--tool`, is only tested. They end at the decision and the saved file, so the exit code, the
+  report and its warnings are only tested too. The counts by tool behind the report are proved.
 - They take the meaning of a file's text from `src/drilling.stet`, `src/statements.stet` and
   `src/numerals.stet`, and the checks from `src/check_rules.stet`. Those are our own account of
   Excellon, and haven't been compared with a real machine or real files.
@@ -137,17 +144,15 @@ Where the proofs stop:
   with its one `M30` and has no stray command or second declaration.
 - It takes any coordinates as a cut while the tool is down, so it's only tested that each cut is
   written with `G01`.
-- A comment in any other form isn't a declaration to them.
-- They don't say that a guess is right, or that a run can't crash.
+- It ignores every comment but `;FILE_FORMAT=` and `;FORMAT={…}`. So it isn't proved that comments
+  about plating are kept, or that they mark no hole or slot the other way.
 
-Only tested: which lines are refused, and so that a good file's text is accepted; that converting a
-converted file gives the same holes and slots again; counting the gaps for the spacing check, among
-holes alone; reading the options; keeping the comments about plating, and that they mark no hole or
-slot the other way; and the text of the report and its warnings, with what a tie shows, though the
-counts by tool behind it are proved. The tests also write made-up boards in every usual convention
-and compare each hole that comes back, compare mixes of holes, slots and moves with a model, damage
-files to look for crashes, cut the power during a save, and convert panels of 200,000 holes and of
-50,000 slots.
+Also only tested: which lines are refused, and so that a good file's text is accepted; that
+converting a converted file gives the same holes and slots again; the order of the tools from
+`--tool`; and that a size of all zeros, such as `C000`, counts as doubtful. The tests also write
+made-up boards in every usual convention and compare each hole that comes back, compare mixes of
+holes, slots and moves with a model, damage files to look for crashes, cut the power during a save,
+and convert panels of 200,000 holes and of 50,000 slots.
 
 Checked on every run: the output isn't the original file, and it's proved that nothing is saved
 without that check. A comment that's kept has no line break. A slot that's written has a start, an
