@@ -60,3 +60,84 @@ Each follows README.md or NOTES.md, but could hurt. The first three exit with 0 
   `-o /dev/stdout` puts the report after the converted file, so that pipe is refused.
 - A million holes took 5 s, 60,000 stacked holes with near-miss mounts 4 s, and 200,000 holes with
   999 `--tool` options under 1 s.
+
+## 2027-01-08, second review, at baced44
+
+The code is as it was, so both bugs above are still open. Each space in a file is a line break.
+
+### Bugs, worst first
+
+1. **Two true mounting holes give a board ten times too large, with no warning.**
+   - Input: `METRIC,TZ T1C3.2 X5000Y5000 X55000 T2C0.3 X20000Y10000 R3X500 T3C1.0 X30000Y20000
+     X35000 M30`, with `--mount 5,5mm --mount 55,5mm`. It's mm 3.3, with the two mounting holes,
+     four vias 0.5 mm apart, and a part whose leads are 5 mm apart.
+   - Right answer: `mm-3.3-omit-leading`, or no file, or at the least a warning. That reading has
+     both mounting holes just where they were given, and spans 50 x 15 mm. Adding `--board 60x30mm`
+     gives it.
+   - It did: exit 0, no warning, and a file in `mm-3.2-omit-leading`, which spans 500 x 150 mm. It
+     takes the part's leads for the mounting holes, `shifted 295,195`, and fails the true reading,
+     whose mounts are `found`, on spacing alone. With no facts it makes the same guess, but warns
+     "confirm it with --board or --mount", so following that advice only removes the warning.
+   - README.md allows a wrong guess at an uncommon pitch, but calls two mounting holes the best
+     evidence, so its rules are part of the bug. The counts below show that four can fail too.
+
+2. **A tool that's marked in the header and sized in the body is marked the other way.**
+   - Input: `M48 METRIC ;TYPE=PLATED T1F200S65 ;TYPE=NON_PLATED T2F200S65 % T1C0.8 X1.0Y1.0 T2C3.2
+     X5.0Y5.0 M30`.
+   - Right answer: T1 under `;TYPE=PLATED`, as in the original, or no marks and a warning for each,
+     as happens when the sizes come from `--tool`. See rule 8 in NOTES.md.
+   - It did: exit 0, no warning, and `;TYPE=PLATED ;TYPE=NON_PLATED T01C0.800 T02C3.200`, so T1's
+     hole is unplated. A header with plain `T1` and `T2` does the same. So does a mixed one: in
+     `M48 METRIC ;TYPE=PLATED T1C0.8 T3F200S65 ;TYPE=NON_PLATED T2C3.2 % T1 X1.0Y1.0 T3C1.0 X2.0 T2
+     X5.0Y5.0 M30`, T3 is written as unplated. Unlike in the question above, the original marks it.
+
+3. **The first review's bug 1 doesn't need the mounting hole to be at the origin.**
+   - Input: `INCH,TZ T1C.04 X2000Y2000 X38000 Y28000 X2000 X5000Y20000 R3X5000 M30`, with the true
+     facts `--board 4x3in --mount 0.2,0.2in`. It's inch 2.4, with a row of holes half an inch apart.
+   - Right answer: `inch-2.4-omit-leading`, or no file, as with `--board` alone, or a warning. The
+     mounting hole is `found` in both readings, so it's no evidence for either.
+   - It did: exit 0, no warning, and a file in `inch-2.5-omit-leading`, which spans 9.144 x 6.604
+     mm in place of 91.44 x 66.04. It takes the hole at 2,2 inches for the mounting hole.
+
+### For the owner to decide
+
+All but the last exit with 0.
+
+- **Should a short size be doubtful when trailing zeros are omitted, too?** In `M48 INCH,LZ,00.0000
+  T1C0032 % T1 X01Y01 M30`, the drill is 8.128 mm with no warning, though 32 mils is far likelier.
+  With `TZ`, the same size is refused until `--size-decimals` is given.
+- **Should an operator's message be read as a comment is?** `M47,NON-PLATED HOLES` before a tool's
+  holes is dropped with no warning, and that tool stays under the header's `;TYPE=PLATED`.
+  `M47,INCREMENTAL` is dropped silently too, though `;INCREMENTAL` gets a warning.
+- **Should a mark end where the original ends it?** If `;#@! TD`, which deletes the attributes, comes
+  between a `NonPlated` tool and the next, it's dropped, and the next tool is written as unplated.
+  And a comment at the end of a tool's own line, as in `T2C3.2 ;TYPE=NON_PLATED`, is written as a
+  heading, so it also marks the tools below. Neither gets a warning.
+- **Should a file that says it has both kinds of hole keep its marks?** The comment
+  `; #@! TF.FileFunction,MixedPlating,1,2` lacks the word `PLATED`, so every tool loses its own
+  `Plated` or `NonPlated` mark, with warnings, though each could have been kept.
+- **Is a slow "no convention fits" acceptable with many mounting holes?** On a grid of 202,500 holes,
+  22 mounts of which two just missed took 38 s, and 102 were stopped after a minute. Two that missed
+  took under 1 s. A real board is unlikely to meet this.
+
+### What else was tried
+
+- 2,000 made-up boards had parts in rows and grids, at pitches from 0.5 to 25.4 mm, and half took
+  their sizes from `--tool`. Fine pitches were commoner than on old boards. Each ran with six sets
+  of true facts, and no wrong file had a warning:
+
+  | Facts | Right | Undecided | Wrong |
+  |-|-|-|-|
+  | the board, and two mounts on one side | 2,000 | 0 | 0 |
+  | one mount, with the board or without | 1,967 | 30 | 3 |
+  | two mounts on one side | 1,905 | 66 | 29 |
+  | two mounts at opposite corners | 1,947 | 35 | 18 |
+  | four mounts | 1,981 | 15 | 4 |
+
+- The original survived being read through `/dev/stdin`, being appended to through `/dev/stdout`,
+  and `-o` given twice or with a trailing slash. A dangling link, a 254-byte name and names that
+  aren't UTF-8 worked. Two runs that saved to one file at once never mixed it, in 50 tries.
+- Late declarations, second headers, codes on a hole's line, repeats across a tool change, and moves
+  before holes all followed NOTES.md.
+- Lengths at the 1,000 km limit, and conventions from 0.0 to 9.9, caused no panic. A route of 300,000
+  cuts, 20,000 tools, 50,000 plating comments and a 10 MB line each took under 1 s.
