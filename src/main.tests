@@ -656,3 +656,75 @@ test "a typed size comes out exactly under any convention, and converts again" (
     expect read_file("again") == read_file("out.drl")
   })
 }
+
+test "spacing doesn't pick a board ten times too large over two true mounting holes"
+    with scenarios {
+  with_tool(() => {
+    text = "METRIC,TZ T1C3.2 X5000Y5000 X55000 T2C0.3 X20000Y10000 R3X500 T3C1.0 X30000Y20000 "
+      + "X35000 M30"
+    expect convert(text, "--mount 5,5mm --mount 55,5mm") == CommandResult {
+      exit_code: 1,
+      stderr: "drillscale: several conventions fit, so nothing was converted\n",
+      stdout: """
+        Undecided: 2 readings fit equally. Give more facts about the board, or choose one.
+
+                                      hole on line 3 (mm)  its drill (mm)
+        --choose mm-3.2-omit-leading  X50.000 Y50.000      3.200
+        --choose mm-3.3-omit-leading  X5.000 Y5.000        3.200
+
+        Declared:        METRIC,TZ (line 1)
+        Board:           not given
+        Mounting holes:  5.000,5.000mm; 55.000,5.000mm
+        Pitches:         the common ones
+
+        convention           drills (mm)  span (mm)  mounts           at a pitch  fails
+        mm-3.2-omit-leading  0.3 to 3.2   500 x 150  shifted 295,195  3 of 5      nothing
+        mm-3.3-omit-leading  0.3 to 3.2   50 x 15    found            1 of 5      nothing
+        mm-4.2-omit-leading  0.3 to 3.2   500 x 150  shifted 295,195  3 of 5      nothing
+        mm-4.3-omit-leading  0.3 to 3.2   50 x 15    found            1 of 5      nothing
+        mm-3.4-omit-leading  0.3 to 3.2   5 x 1.5    missing          1 of 5      mounts, spacing
+        mm-4.4-omit-leading  0.3 to 3.2   5 x 1.5    missing          1 of 5      mounts, spacing
+
+        mounts:   the mounting holes aren't there
+        spacing:  another reading has far more holes at a common pitch
+
+        """,
+    }
+
+    expect read_file("out.drl") is none
+  })
+}
+
+test "nor one ten times too small over one true mounting hole" with scenarios {
+  with_tool(() => {
+    text = "INCH,TZ T1C.04 X2000Y2000 X38000 Y28000 X2000 X5000Y20000 R3X5000 M30"
+    expect convert(text, "--board 4x3in --mount 0.2,0.2in") == CommandResult {
+      exit_code: 1,
+      stderr: "drillscale: several conventions fit, so nothing was converted\n",
+      stdout: """
+        Undecided: 2 readings fit equally. Give more facts about the board, or choose one.
+
+                                        hole on line 3 (mm)  its drill (mm)
+        --choose inch-2.4-omit-leading  X5.080 Y5.080        1.016
+        --choose inch-2.5-omit-leading  X0.508 Y0.508        1.016
+
+        Declared:        INCH,TZ (line 1)
+        Board:           101.600x76.200mm
+        Mounting holes:  5.080,5.080mm
+        Pitches:         the common ones
+
+        convention             drills (mm)     span (mm)      mounts   at a pitch  fails
+        inch-2.4-omit-leading  1.016 to 1.016  91.44 x 66.04  found    0 of 7      nothing
+        inch-2.5-omit-leading  1.016 to 1.016  9.144 x 6.604  found    3 of 7      nothing
+        inch-2.3-omit-leading  1.016 to 1.016  914.4 x 660.4  missing  0 of 7      board, mounts, spacing
+
+        board:    the holes don't fit on the board
+        mounts:   the mounting holes aren't there
+        spacing:  another reading has far more holes at a common pitch
+
+        """,
+    }
+
+    expect read_file("out.drl") is none
+  })
+}
