@@ -32,12 +32,20 @@ pub spec fn is_ruled_out(
   file: DrillFile,
   facts: Facts,
 ) -> Bool {
-  (any check: Check {
+  is_ruled_out_alone(convention, reading, file, facts) or any own in trials {
+    own.layout == reading and trails_one_that_fits(own.measures.spacing, trials)
+  }
+}
+
+pub spec fn is_ruled_out_alone(
+  convention: Convention,
+  reading: Layout,
+  file: DrillFile,
+  facts: Facts,
+) -> Bool {
+  any check: Check {
     fails_alone(check, convention, reading, file, facts) and not is_excused(check, file)
-  })
-    or any own in trials {
-      own.layout == reading and trails_one_that_fits(own.measures.spacing, trials)
-    }
+  }
 }
 
 pub spec fn trails_one_that_fits(own: Spacing, trials: [Trial]) -> Bool {

@@ -127,6 +127,19 @@ test "the board's size and two mounting holes find the convention" (
   expect converts(made, style, zeros, made.facts(true))
 }
 
+test "true mounting holes never give a wrong convention, whatever the board's pitch" (
+  seed: u32,
+  style: Style,
+  zeros: Zeros,
+) {
+  var made = make_board(seed)
+  pitch = each(200, 500, 12_700, 25_400)  // Each is a common one at a wrong scale.
+  made.holes = List.filled_by(8, pin => (2, pin * pitch, 0)) + made.holes[..4]
+  origin = Mount { at: Point { x: 0, y: 0 } }  // Every reading has a hole there.
+  mounts = each<List<Mount>>([origin], made.facts(true).mounts)
+  _ = converts(made, style, zeros, Facts { mounts })
+}
+
 test "the board's size alone usually finds the convention, and never a wrong one" {
   (style, zeros) = (each(Style.all), each(Zeros.all))
   var converted = 0

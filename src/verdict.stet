@@ -45,6 +45,18 @@ pub spec fn has_no_rival(winner: Layout, trials: [Trial], file: DrillFile, facts
   }
 }
 
+// Says that any other reading fails a check by itself, whatever its spacing.
+pub spec fn stands_alone(winner: Layout, file: DrillFile, facts: Facts) -> Bool {
+  opaque
+  every rival: Convention {
+    every reading: Layout {
+      if candidates.is_open(file, rival) and layout.is_reading_of(reading, file, rival) {
+        reading == winner or check_rules.is_ruled_out_alone(rival, reading, file, facts)
+      }
+    }
+  }
+}
+
 pub spec fn follows_from(verdict: Verdict, trials: [Trial]) -> Bool {
   match verdict {
     :convert(winner, _) => winner.fits and trials.has(winner) and every trial in trials {
@@ -110,6 +122,11 @@ pub fn investigate(file: DrillFile, facts: Facts, choice: Convention?) -> Findin
   // has far worse spacing than the very reading that's converted.
   claim if succeeds and choice is none and result.verdict is :convert(trial, _) {
     has_no_rival(trial.layout, result.evidence.trials, file, facts)
+  }
+
+  // With a mounting hole, nothing is converted if two readings pass every check but spacing.
+  claim if succeeds and choice is none and result.verdict is :convert(trial, _) {
+    facts.mounts.is_empty() or stands_alone(trial.layout, file, facts)
   }
 
   // Nor is a file left undecided without cause, or a guess made that doesn't fit.
