@@ -27,6 +27,8 @@
 12. Converting a converted file gives the same holes and slots again.
 13. A size that I give is never scaled by a convention, or rounded.
 14. No hole or slot is ever converted with a made-up size.
+15. If I give mounting holes, and two different readings pass every check but spacing, I get no
+    converted file until I choose.
 
 ## Other rules
 - `LZ` means that leading zeros are kept, and `TZ` that trailing zeros are. An `omit-none`
@@ -67,6 +69,7 @@
   such gaps, and a tenth of all its gaps.
 - A rival in the spacing check has to pass the other checks. One that fails only spread, or drills
   where a size has no point, counts just if it beats every reading that passes. Then nothing fits.
+  That holds with `--mount` too, and a reading that fails another check can still fail spacing.
 - A missing coordinate on the first hole, slot or move is 0. The warning calls any of them a hole.
 - A file with no `M30` is converted, with a warning, and the converted file has one.
 - Repeats (`R3X100`) and incremental coordinates are written out as separate, absolute holes.

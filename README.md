@@ -80,7 +80,7 @@ to 4.4, with either kind of zeros omitted. A guess has to pass every check:
 | board | the holes and slots span more than the board |
 | mounts | no one shift brings each mounting hole within 0.1 mm of a hole, in both X and Y. A single one isn't shifted |
 | spread | the holes and slots span under a quarter of the board each way, there are four holes or more, and no mounting holes were given |
-| spacing | a rival reading has over twice as many neighbouring holes at a common pitch |
+| spacing | a rival reading has over twice as many neighbouring holes at a common pitch. With any `--mount`, two readings that pass the other checks don't count against each other, even with `--pitch` |
 
 These checks are rules of thumb. Even with the board's true size, a guess can be wrong if the board
 has an uncommon pitch or a very large drill, or its file has unusual digits. Two mounting holes are
@@ -118,7 +118,8 @@ proved, within the limits that follow them:
   either yours, or the original's for that tool, even if that is 0.
 - **Ties.** Unless you choose, a reading is converted only if every usual convention that the file
   allows gives that same reading, or fails a check. One that fails only on spacing has lost to the
-  very reading that's converted. No file is saved but the one made from that reading.
+  very reading that's converted, and that can't happen if you give a mounting hole. No file is saved
+  but the one made from that reading.
 - **Checks.** A reading fits just if it passes the checks above. The zeros check doesn't count if
   the file declares its zeros, nor the drills check if the file declares its unit and each size has
   a point or `--size-decimals`. A reading that doesn't fit is converted only if you choose it, or

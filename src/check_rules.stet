@@ -16,7 +16,7 @@ pub spec fn are_judged_rightly(trials: [Trial], file: DrillFile, facts: Facts) -
     (every check: Check {
       trial.failed.has(check)
         == if check == :spacing {
-          is_outspaced(trial.measures.spacing, trials, file, facts)
+          is_outspaced(trial, trials, file, facts)
         } else {
           fails_alone(check, trial.convention, trial.layout, file, facts)
         }
@@ -150,10 +150,16 @@ spec fn has_exact_sizes(file: DrillFile) -> Bool {
 }
 
 // Says that a reading that competes has far more gaps at a common pitch than `own` has.
-pub spec fn is_outspaced(own: Spacing, trials: [Trial], file: DrillFile, facts: Facts) -> Bool {
+pub spec fn is_outspaced(own: Trial, trials: [Trial], file: DrillFile, facts: Facts) -> Bool {
   any rival in trials {
-    leads(rival.measures.spacing, own) and competes(rival, trials, file, facts)
+    leads(rival.measures.spacing, own.measures.spacing)
+      and competes(rival, trials, file, facts)
+      and not are_tied_by_mounts(rival, own, file, facts)
   }
+}
+
+pub spec fn are_tied_by_mounts(one: Trial, other: Trial, file: DrillFile, facts: Facts) -> Bool {
+  facts.mounts.size > 0 and passes_alone(one, file, facts) and passes_alone(other, file, facts)
 }
 
 pub spec fn competes(rival: Trial, trials: [Trial], file: DrillFile, facts: Facts) -> Bool {
@@ -169,24 +175,29 @@ pub spec fn passes_alone(trial: Trial, file: DrillFile, facts: Facts) -> Bool {
   }
 }
 
+// A rival that fails a check would have to lead every reading that passes, and none would fit.
+pub proof fn every_rival_passes(trials: [Trial], file: DrillFile, facts: Facts) {
+  require are_judged_rightly(trials, file, facts), any trial in trials { trial.fits }
+  claim every rival in trials {
+    if competes(rival, trials, file, facts) { passes_alone(rival, file, facts) }
+  }
+}
+
 // If anything fits, then so does the best of the readings that lead `own`.
-pub proof fn a_leader_fits(own: Spacing, trials: [Trial], file: DrillFile, facts: Facts) {
+pub proof fn a_leader_fits(own: Trial, trials: [Trial], file: DrillFile, facts: Facts) {
   require are_judged_rightly(trials, file, facts), any trial in trials { trial.fits }
   require is_outspaced(own, trials, file, facts)
-  claim trails_one_that_fits(own, trials)
+  claim trails_one_that_fits(own.measures.spacing, trials)
 
-  spec leaders =
-    trials.filter(trial => passes_alone(trial, file, facts) and leads(trial.measures.spacing, own))
+  every_rival_passes(trials, file, facts)
+  spec leaders = trials.filter(
+    trial => passes_alone(trial, file, facts)
+      and leads(trial.measures.spacing, own.measures.spacing)
+  )
   prove leaders.size > 0
   if leaders.max_by(trial => trial.measures.spacing.matches) is some(best) {
     prove trials.has(best), passes_alone(best, file, facts)
-
-    // A rival that fails a check would have to lead every reading that passes, and none would fit.
-    prove every rival in trials {
-      if competes(rival, trials, file, facts) { passes_alone(rival, file, facts) }
-    }
-
-    prove not is_outspaced(best.measures.spacing, trials, file, facts)
+    prove not is_outspaced(best, trials, file, facts)
     prove best.fits
   }
 }

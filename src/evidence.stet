@@ -85,7 +85,7 @@ pub fn gather(file: DrillFile, conventions: [Convention], facts: Facts) -> Evide
   }
 
   spec alone = evidence.trials
-  compare_spacings(edit evidence.trials, file)
+  compare_spacings(edit evidence.trials, file, facts)
   proof spacing_completes_judging(alone, evidence.trials, file, facts)
   evidence
 }
@@ -269,22 +269,28 @@ fn is_contender(trial: Trial, alone: [Trial], file: DrillFile) -> Bool {
     )
 }
 
-fn compare_spacings(edit trials: List<Trial>, file: DrillFile) {
-  claim are_compared(old trials, trials, file)
+// A wrong reading can match the mounting holes by chance, and have the better spacing too. So with
+// any of those, spacing doesn't choose between two readings that fit.
+fn outspaces(rival: Trial, own: Trial, facts: Facts) -> Bool {
+  if rival.fits and own.fits and not facts.mounts.is_empty() { return false }
+  rival.measures.spacing.clearly_beats(own.measures.spacing)
+}
 
-  rivals =
-    trials.filter(trial => is_contender(trial, trials, file)).map(trial => trial.measures.spacing)
+fn compare_spacings(edit trials: List<Trial>, file: DrillFile, facts: Facts) {
+  claim are_compared(old trials, trials, file, facts)
+
+  rivals = trials.filter(trial => is_contender(trial, trials, file))
   for edit trial in trials {
-    if rivals.any(rival => rival.clearly_beats(trial.measures.spacing)) {
+    if rivals.any(rival => outspaces(rival, trial, facts)) {
       trial.failed.push(:spacing)
       trial.fits = false
     }
   }
 }
 
-spec fn are_compared(alone: [Trial], compared: [Trial], file: DrillFile) -> Bool {
+spec fn are_compared(alone: [Trial], compared: [Trial], file: DrillFile, facts: Facts) -> Bool {
   compared.size == alone.size and every i in 0..alone.size {
-    is_compared(alone[i], compared[i], is_beaten(alone[i].measures.spacing, alone, file))
+    is_compared(alone[i], compared[i], is_beaten(alone[i], alone, file, facts))
   }
 }
 
@@ -296,9 +302,9 @@ spec fn is_compared(alone: Trial, compared: Trial, has_lost: Bool) -> Bool {
     and compared.fits == (alone.fits and not has_lost)
 }
 
-spec fn is_beaten(own: Spacing, alone: [Trial], file: DrillFile) -> Bool {
+spec fn is_beaten(own: Trial, alone: [Trial], file: DrillFile, facts: Facts) -> Bool {
   any rival in alone {
-    check_rules.leads(rival.measures.spacing, own) and contends(rival, alone, file)
+    outspaces(rival, own, facts) and contends(rival, alone, file)
   }
 }
 
@@ -319,7 +325,7 @@ proof fn spacing_completes_judging(
   file: DrillFile,
   facts: Facts,
 ) {
-  require are_compared(alone, compared, file),
+  require are_compared(alone, compared, file, facts),
     every trial in alone { is_judged_alone(trial, file, facts) }
   claim check_rules.are_judged_rightly(compared, file, facts)
 

@@ -85,6 +85,14 @@ test "spacing decides between readings that are both possible" {
   expect fitting(facts_of("40x30mm")) == [false, true]
 }
 
+test "with a mounting hole it doesn't, even at a pitch that's given" {
+  file = excellon.read("T1C320\nX0Y0\nR3X1000")
+  pitches = each<List<Pitch>>([], [Pitch { gap: 1 }])
+  facts = Facts { ..facts_of(mounts: ["0,0mm"]), pitches }
+  trials = gather(file, [named(right), named("mm-3.3-omit-leading")], facts).trials
+  expect trials.map(trial => trial.fits) == [true, true]
+}
+
 test "nothing fits if spread and spacing disagree" {
   expect fitting(Facts { ..facts_of("300x300mm"), pitches: [Pitch { gap: 1 }] }) == [false, false]
 }

@@ -58,6 +58,10 @@ test "sizes in mils don't lead to a guess that's ten times too large" {
   expect outcome("T1C35\nX10000Y10000\nX11000\nX12000\nX13000") == "no fit"
 }
 
+test "a rival that beats every reading that passes still does so with a mounting hole" {
+  expect outcome("T1C35\nX0Y0\nR3X1000", facts_of(mounts: ["0,0in"])) == "no fit"
+}
+
 test "the board may lie either way round" {
   strip = "METRIC,TZ\nT1C.8\nX1000Y1000\nX181000\nY16000\nX1000\nM30"
   expect outcome(strip, facts_of(each("200x20mm", "20x200mm"))) == "inferred mm-3.3-omit-leading"
