@@ -83,8 +83,15 @@ to 4.4, with either kind of zeros omitted. A guess has to pass every check:
 | spacing | a rival reading has over twice as many neighbouring holes at a common pitch. With any `--mount`, two readings that pass the other checks don't count against each other, even with `--pitch` |
 
 These checks are rules of thumb. Even with the board's true size, a guess can be wrong if the board
-has an uncommon pitch or a very large drill, or its file has unusual digits. Two mounting holes are
-the best evidence that you can give, and a guess that has none gets a warning.
+has an uncommon pitch or a very large drill, or its file has unusual digits. The board's size with
+two or more mounting holes is the best evidence that you can give, and a guess with fewer than two
+gets a warning.
+
+A guess can still be wrong with true mounting holes. A wrong reading can match them to other holes
+by chance, and a hole at 0,0 is there in every reading. That gives a tie if the right reading passes
+too. But the wrong one is converted if the right one is never tried, because its digits are unusual,
+or if it fails a check, as it can with a 12 mm drill or a mounting hole that isn't in this file. So
+compare the report's span with the real board.
 
 A tool's size with no point is read like a coordinate, though some files write sizes in their own
 way. If the convention to be used omits leading zeros, and a used tool's size begins with 0 and is

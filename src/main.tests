@@ -229,14 +229,16 @@ test "the report shows a shift that puts no mounting hole exactly on its hole" w
   })
 }
 
-test "a guess from the board's size gets a warning, unless there's a mounting hole" with scenarios {
+test "a guess from the board's size gets a warning, unless it has two mounting holes"
+    with scenarios {
   with_tool(() => {
     holes = "T1C.125\nX2000Y2000\nX38000\nY28000\nX2000\nM30\n"
     write_file("in", "INCH,TZ\n{holes}")
     write_file("declared", "INCH,TZ,00.0000\n{holes}")
     warning = "Warning: this guess rests on the board's size, so confirm it with two --mount holes"
     expect run_command("in --board 4x3in").stdout.contains(" 4\n\n{warning}\n\nDeclared:")
-    for rest in ["in --mount 0.2,0.2in", "in --choose inch-2.4-omit-leading", "declared"] {
+    mounts = "--mount 0.2,0.2in --mount 3.8,2.8in"
+    for rest in ["in {mounts}", "in --choose inch-2.4-omit-leading", "declared"] {
       run = run_command("--board 4x3in {rest}")
       expect run.exit_code == 0 and not run.stdout.contains("Warning")
     }
@@ -726,5 +728,43 @@ test "nor one ten times too small over one true mounting hole" with scenarios {
     }
 
     expect read_file("out.drl") is none
+  })
+}
+
+test "a guess from one mounting hole gets a warning, and only a guess does" with scenarios {
+  with_tool(() => {
+    (holes, mount) = ("T1C.125 X2000Y2000 X38000 Y28000 X2000 M30", "--mount 0.2,0.2in")
+    expect convert("INCH,TZ {holes}", mount) == CommandResult {
+      stdout: """
+        Convention: inch-2.4-omit-leading (inferred: no other way of placing the holes fits)
+
+        tool   diameter (mm)  holes
+        T01    3.175              4
+        total                     4
+
+        Warning: this guess rests on one mounting hole, so confirm it with a second
+
+        Declared:        INCH,TZ (line 1)
+        Board:           not given
+        Mounting holes:  5.080,5.080mm
+        Pitches:         the common ones
+
+        convention             drills (mm)     span (mm)      mounts   at a pitch  fails
+        inch-2.4-omit-leading  3.175 to 3.175  91.44 x 66.04  found    0 of 4      nothing
+        inch-2.3-omit-leading  3.175 to 3.175  914.4 x 660.4  missing  0 of 4      mounts
+        inch-2.5-omit-leading  3.175 to 3.175  9.144 x 6.604  missing  0 of 4      mounts
+
+        mounts:  the mounting holes aren't there
+
+        """,
+    }
+
+    known = "{mount} --board 4x3in"
+    warning = "Warning: this guess rests on one mounting hole, so confirm it with a second"
+    expect convert("INCH,TZ {holes}", known).stdout.contains(" 4\n\n{warning}\n\nDeclared:")
+    for (heading, choice) in [("TZ", "--choose inch-2.4-omit-leading"), ("INCH,TZ,00.0000", "")] {
+      run = convert("{heading} {holes}", "{known} {choice}")
+      expect run.exit_code == 0 and not run.stdout.contains("Warning")
+    }
   })
 }

@@ -145,9 +145,11 @@ fn warnings(file: DrillFile, facts: Facts, findings: Findings) -> List<Text> {
   var cautions = file.warnings.map(warning => "line {warning.line}: {warning.message}")
   if findings.verdict is :convert(trial, basis) {
     for check in trial.failed { cautions.push("as converted, {check.failure}") }
-    if basis is :inferred and facts.mounts.is_empty() {
+    if basis is :inferred and facts.mounts.size < 2 {
       cautions.push(
-        if facts.board is none {
+        if facts.mounts.size == 1 {
+          "this guess rests on one mounting hole, so confirm it with a second"
+        } else if facts.board is none {
           "this guess rests on the file alone, so confirm it with --board or --mount"
         } else {
           "this guess rests on the board's size, so confirm it with two --mount holes"
