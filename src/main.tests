@@ -768,3 +768,65 @@ test "a guess from one mounting hole gets a warning, and only a guess does" with
     }
   })
 }
+
+test "a tool that's marked in the header and sized in the body isn't marked the other way"
+    with scenarios {
+  with_tool(() => {
+    header = "M48 METRIC ;TYPE=PLATED T1F200S65 ;TYPE=NON_PLATED T2F200S65 %"
+    expect convert("{header} T1C0.8 X1.0Y1.0 T2C3.2 X5.0Y5.0 M30") == CommandResult {
+      stdout: """
+        Convention: mm (declared by the file)
+
+        tool   diameter (mm)  holes
+        T01    0.800              1
+        T02    3.200              1
+        total                     2
+
+        Warning: line 3: this comment about plating isn't kept with its holes
+        Warning: line 5: this comment about plating isn't kept with its holes
+
+        Declared:        METRIC (line 2)
+        Board:           not given
+        Mounting holes:  not given
+        Pitches:         the common ones
+
+        convention  drills (mm)  span (mm)  mounts  at a pitch  fails
+        mm          0.8 to 3.2   4 x 4      -       0 of 0      nothing
+
+        """,
+    }
+
+    expect not (read_file("out.drl") else panic("it was converted")).has(';')
+  })
+}
+
+test "nor is a tool that drills under a comment from before the first hole" with scenarios {
+  with_tool(() => {
+    header = "M48 METRIC ;TYPE=PLATED T1C0.8 T2C3.2 %"
+    expect convert("{header} ;TYPE=NON_PLATED T3C4.0 X1.0Y1.0 T2 X5.0Y5.0 M30") == CommandResult {
+      stdout: """
+        Convention: mm (declared by the file)
+
+        tool   diameter (mm)  holes
+        T01    0.800              0
+        T02    3.200              1
+        T03    4.000              1
+        total                     2
+
+        Warning: line 3: this comment about plating isn't kept with its holes
+        Warning: line 7: this comment about plating isn't kept with its holes
+
+        Declared:        METRIC (line 2)
+        Board:           not given
+        Mounting holes:  not given
+        Pitches:         the common ones
+
+        convention  drills (mm)  span (mm)  mounts  at a pitch  fails
+        mm          3.2 to 4     4 x 4      -       0 of 0      nothing
+
+        """,
+    }
+
+    expect not (read_file("out.drl") else panic("it was converted")).has(';')
+  })
+}
