@@ -75,6 +75,40 @@ test "nor is a given tool's hole, and it gains no mark" {
   }
 }
 
+// Returns, for each hole, all the comments whose reach has that hole or any T line of its tool.
+fn comments_reaching(text: Str) -> List<List<Text>> {
+  var holes = List<(Text, Text)>(), by_tool = Map<Text, List<Text>>(), tool = "", comment = ""
+  for line in text.lines() {
+    if line.starts_with(";") {
+      comment = line
+    } else if line == "%" {
+      comment = ""
+    } else if line.starts_with("T") {
+      tool = line[..2]
+      by_tool.get_or_insert(tool, []).push(comment)
+    } else if line.starts_with("X") {
+      holes.push((tool, comment))
+    }
+  }
+
+  holes.map(((its_tool, above)) => (by_tool[its_tool] + [above]).filter(each => each != ""))
+}
+
+test "a hole's mark agrees with every comment that reaches it or names its tool" {
+  start = each("", "M48\n") + ";TYPE=PLATED\n" + each("T1C1.", "T1F200", "T1", "T9F200")
+  choices = [";TYPE=NON_PLATED", "T1C1.", "T2C2.", each("T1", "T1F200", "T9"), "X1.Y1.", "%"]
+  for order in 0..choices.size.pow(5) {
+    middle = List.filled_by(5, place => choices[order / choices.size.pow(place) % choices.size])
+    text = "{start}\n{middle.join("\n")}\nX2.Y2.\nM30"
+    file = excellon.read(text, given_nine) catch _ { continue }
+    original = comments_reaching(text)
+    for hole, mark in marks_in(metric_file.write(layout.place(file, named("mm")))) {
+      if mark == "" { continue }
+      for comment in original[hole] { expect (text, mark) == (text, comment) }
+    }
+  }
+}
+
 // Returns how many comments are kept, and the lines that get a warning. A space is a line break.
 fn outcome(text: Str, given: [GivenTool] = []) -> (Int, List<Int>) {
   file = excellon.read("{text} M30".replace(" ", "\n"), given)
