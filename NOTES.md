@@ -1,12 +1,9 @@
 # Notes
 
 ## Open questions
-- **What if `--tool` names a tool that the file gives a size?** The ticket doesn't say, and rule 1
-  protects the file's size. We refuse the file at that size's line, even if the two might agree,
-  since that can depend on the convention.
-- **Should a `--tool` tool that the original doesn't mark cost the file its comments on plating?**
-  It's listed last, so the shop would see it under the last comment. Rule 8 forbids that only if the
-  original marks it the other way. We won't make a mark up either, so we keep none, with warnings.
+- **Is no mark a "different mark"?** In `M48 T1C0.8 % ;TYPE=NON_PLATED T2C3.2 X1.0Y1.0 T1 X2.0`, the
+  comment marks T1, which is written above it, with no mark. That isn't the other way, so we keep
+  the comment, with no warning. But a shop may well plate an unmarked hole.
 
 ## Rules that must always hold
 1. What my file declares is never overruled, by a guess, by `--choose` or by `--tool`.
@@ -88,8 +85,11 @@
 - A comment that begins `TYPE=` or `#@!`, and says whether holes are plated, is kept before the next
   new tool's size. It can't be if a hole, an old tool's size or the file's end comes first, or if it
   lacks the word `PLATED`, as `TYPE=NPTH` does. Then none is kept, and each gets a warning.
-- Nor can it be kept if a tool that another comment marks differently is listed again below it, or,
-  if it comes among the holes, drills below it. The next such comment, `%` or `M95` ends its reach.
+- It marks every tool that's named within its reach, with a size or without, even before the first
+  hole. The next such comment, `%` or `M95` ends its reach. If a used tool that it marks would be
+  written under a different mark, none is kept. Two marks differ if their texts do.
+- Nor is any kept if a tool that's listed under one is listed again under a different one, even if
+  that tool is never used.
 - One that's directly before the `%` or `M95` that ends a header, with no command or other such
   comment between, gets its warning alone.
 - If the body then lists a new tool, that comment is written before the tool, though it has its
@@ -128,6 +128,6 @@
 - Its `T` is a capital. Two for one tool are refused even if they agree.
 - The table's `drills (mm)` range shows such a size to three places, as it does any other.
 - A hole or a slot under a `T0` with no size is refused, and told that `--tool` can't give it one.
-- Such a tool is marked by the comment about plating whose reach has its first `T`, if any. Each
-  later `T` counts as listing it again. If it's used, and the last comment to be written isn't its
-  mark, none is kept, and each gets a warning.
+- If the file gives the tool a size, it's refused at that line, even if the two might agree.
+- For plating, each of such a tool's `T` lines lists it. It's written under the last comment, so if
+  it's used and no comment marks it, none is kept, and each gets a warning.

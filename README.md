@@ -58,11 +58,15 @@ Slots keep their kind, and their order among the holes. If a file has any, the c
 | drilled | `X20.000Y10.000G85X25.000Y10.000` |
 | routed | `G00X…Y…`, `M15`, a `G01X…Y…` for each cut, `M16` and `G05` |
 
-`;TYPE=PLATED`, `;TYPE=NON_PLATED` and the `;#@!` comments about plating stay with their tools. If
-one of them can't, the converted file has none, and each gets a warning, so tell the board shop
-which holes to plate. One that heads an empty group at the end of the header is dropped alone. Free
-text about plating, such as `;NPTH`, always means that none is kept. A tool from `--tool` would come
-under the last comment, so if it's used, and your file doesn't put it there too, none is kept.
+`;TYPE=PLATED`, `;TYPE=NON_PLATED` and the `;#@!` comments about plating stay with their tools. Each
+marks every tool that's named below it, up to the next such comment, `%` or `M95`. If one of them
+can't be kept, or a used tool that it marks would be written under a different one, the converted
+file has none, and each gets a warning, so tell the board shop which holes to plate. One that heads
+an empty group at the end of the header is dropped alone. A tool from `--tool` would come under the
+last comment, so if it's used, and your file doesn't put it there too, none is kept. Otherwise a
+mark runs on to the tools that are written below it, even past `;#@! TD`.
+
+Free text about plating, such as `;NPTH`, always means that none is kept.
 
 ## How it decides
 

@@ -439,7 +439,7 @@ fn Reader.read_comment(edit self, comment: Str) {
   }
 
   if plating.is_mark(capitals) {
-    @plating.add_mark(@line, comment, @file.has_work() and not @is_in_header)
+    @plating.add_mark(@line, comment)
   } else if plating.is_mentioned(capitals) {
     @plating.add_free_text()
     @warn(lost_plating)
@@ -637,6 +637,7 @@ fn Reader.read_tool(edit self, words: [Word]) {
   settings = words[1..]
   written = @size_among(settings)
   if written is some(size) { @define_tool(number, size, zeros_among(settings)) }
+  @plating.name_tool(number)
   if @file.is_given(number) { @plating.name_given_tool(number) }
   proof first_word_is_apart(said(words), said(settings))
 

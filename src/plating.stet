@@ -4,20 +4,20 @@
 // were dropped alone, its holes would get the mark of the one before it.
 import ./excellon { Note }
 
-data Comment { line: Int, note: Note, is_among_holes: Bool }
+// It marks `tools`, which are named within its reach. The next comment, % or M95 ends that.
+data Comment { line: Int, note: Note, tools: Set<Int> = Set() }
 
 pub type Plating {
-  lines: List<Int> = [],           // of all the comments
+  comments: List<Comment> = [],
   lost_lines: Set<Int> = Set(),    // of those that can't be kept with their holes
   empty_groups: Set<Int> = Set(),  // the lines of those directly before the end of a header
   waiting: List<Note> = [],        // for the next new tool
   waiting_lines: List<Int> = [],
-  latest: Comment? = none,
   header_end: Int = 0,            // the line of the last % or M95
-  marks: Map<Int, Note> = Map(),  // the comment that each tool belongs under
+  marks: Map<Int, Note> = Map(),  // the comment that each tool is first listed under
   last_written: Note? = none,
   given_tools: Set<Int> = Set(),  // those named so far whose sizes the user gave
-  used_given_tools: Set<Int> = Set(),
+  used_tools: Set<Int> = Set(),
   has_free_text: Bool = false,
 }
 
@@ -38,9 +38,8 @@ pub fn is_mentioned(capitals: Str) -> Bool {
 // A mark such as TYPE=NPTH is never kept.
 fn can_be_written(note: Str) -> Bool { note.upper_ascii().contains("PLATED") }
 
-pub fn Plating.add_mark(edit self, line: Int, note: Note, is_among_holes: Bool) {
-  @lines.push(line)
-  @latest = Comment { line, note, is_among_holes }
+pub fn Plating.add_mark(edit self, line: Int, note: Note) {
+  @comments.push(Comment { line, note })
   if can_be_written(note) {
     @waiting.push(note)
     @waiting_lines.push(line)
@@ -54,7 +53,7 @@ pub fn Plating.add_free_text(edit self) { @has_free_text = true }
 
 // Returns the comments to write before the tool.
 pub fn Plating.add_tool(edit self, tool: Int) -> List<Note> {
-  if @latest is some(comment) {
+  if @comments.last() is some(comment) {
     @marks[tool] = comment.note
 
     // Its group isn't empty after all, and this tool would be under an earlier comment.
@@ -66,11 +65,18 @@ pub fn Plating.add_tool(edit self, tool: Int) -> List<Note> {
   replace(edit @waiting, [])
 }
 
-// A given tool has no size for a comment to come before, so its first T says how it's marked.
+pub fn Plating.name_tool(edit self, tool: Int) {
+  edit comment = @comments.last() else return
+  if comment.line >= @header_end { comment.tools.add(tool) }
+}
+
+// A given tool has no size for a comment to come before, so each T lists it.
 pub fn Plating.name_given_tool(edit self, tool: Int) {
   if @given_tools.has(tool) { return @compare_mark(tool) }
   @given_tools.add(tool)
-  if @latest is some(comment) and comment.line >= @header_end { @marks[tool] = comment.note }
+  if @comments.last() is some(comment) and comment.line >= @header_end {
+    @marks[tool] = comment.note
+  }
 }
 
 pub fn Plating.list_again(edit self, tool: Int) {
@@ -80,8 +86,7 @@ pub fn Plating.list_again(edit self, tool: Int) {
 
 pub fn Plating.add_hole(edit self, tool: Int) {
   @lose_waiting()
-  if @given_tools.has(tool) { @used_given_tools.add(tool) }
-  if @latest is some(comment) and comment.is_among_holes { @compare_mark(tool) }
+  @used_tools.add(tool)
 }
 
 // A comment is written before the next new tool, so it misses whatever comes first.
@@ -92,7 +97,8 @@ fn Plating.lose_waiting(edit self) {
 
 // A tool is written just once, so it can't be under the latest comment and under another.
 fn Plating.compare_mark(edit self, tool: Int) {
-  (some(comment), some(mark)) = (@latest, @marks.get(tool)) else return
+  comment = @comments.last() else return
+  mark = @marks.get(tool) else return
   if comment.line >= @header_end and comment.note != mark { @lost_lines.add(comment.line) }
 }
 
@@ -101,20 +107,35 @@ pub fn Plating.is_past_a_header(self) -> Bool { @header_end > 0 }
 // `last_command` is the line of the header's last command, or none if there was no header to end.
 pub fn Plating.end_header(edit self, line: Int, last_command: Int?) {
   @header_end = line
-  (some(comment), some(command)) = (@latest, last_command) else return
+  comment = @comments.last() else return
+  command = last_command else return
   if command < comment.line < line { @empty_groups.add(comment.line) }
 }
 
 // Given tools are written after the file's own, so they come under the last comment.
-fn Plating.would_mismark_given_tool(self) -> Bool {
-  last = @last_written else return false
-  @used_given_tools.any(tool => @marks.get(tool) != last)
+fn Plating.written_mark(self, tool: Int) -> Note? {
+  if @given_tools.has(tool) { @last_written } else { @marks.get(tool) }
+}
+
+fn Plating.would_change_a_mark(self) -> Bool {
+  @comments.any(
+    comment => comment.tools.any(
+      tool => @used_tools.has(tool) and @written_mark(tool) is some(mark) and mark != comment.note
+    )
+  )
+}
+
+fn Plating.would_make_up_a_mark(self) -> Bool {
+  marked = Set.of(@comments.flat_map(comment => comment.tools.keys()))
+  @last_written is not none and not marked.has_all(@given_tools.intersection(@used_tools))
 }
 
 // Returns whether the tools may keep their comments, and the lines of the comments to warn of.
 pub fn Plating.finish(edit self) -> (Bool, List<Int>) {
   @lose_waiting()
-  are_kept =
-    not @has_free_text and @empty_groups.has_all(@lost_lines) and not @would_mismark_given_tool()
-  if are_kept { (true, @lost_lines.keys()) } else { (false, @lines) }
+  are_kept = not @has_free_text
+    and @empty_groups.has_all(@lost_lines)
+    and not @would_change_a_mark()
+    and not @would_make_up_a_mark()
+  if are_kept { (true, @lost_lines.keys()) } else { (false, @comments.map(each => each.line)) }
 }

@@ -9,28 +9,24 @@ import ./samples { layout_of, named }
 // Returns the comment that marks each hole, or "" if there's none.
 //
 // A comment marks the tools that are listed below it, though not an old tool whose size comes again
-// after a `%`. Until then, it also marks the holes below it, whatever their tools, unless it comes
-// before all the holes and heads a list of tools. A tool that has no size is listed by its first T,
-// and by any that has a feed, but not under a comment from before a `%`.
+// after a `%`. Until then, it also marks the holes below it, whatever their tools. A tool that has
+// no size is listed by each of its T lines, but not under a comment from before a `%`.
 fn marks_in(text: Str) -> List<Text> {
   var marks = List<Text>(), by_tool = Map<Text, Text>(), tool = "", comment = ""
-  var is_open = false, heads_holes = false
+  var is_open = false
   for line in text.lines() {
     if line.starts_with(";") {
       comment = line
-      (is_open, heads_holes) = (true, true)
+      is_open = true
     } else if line == "%" {
-      (is_open, heads_holes) = (false, false)
+      is_open = false
     } else if line.starts_with("T") {
       tool = line.cut('C').0.cut('F').0
-      if line.has('C') {
-        if is_open or not by_tool.has(tool) { by_tool[tool] = comment }
-        if marks.is_empty() { heads_holes = false }
-      } else if not by_tool.has(tool) or is_open and line.has('F') {
-        by_tool[tool] = if is_open { comment } else { "" }
+      if is_open or not by_tool.has(tool) {
+        by_tool[tool] = if is_open or line.has('C') { comment } else { "" }
       }
     } else if line.starts_with("X") {
-      marks.push(if heads_holes { comment } else { by_tool.get(tool) else panic("it has a size") })
+      marks.push(if is_open { comment } else { by_tool.get(tool) else panic("it has a size") })
     }
   }
 
@@ -70,7 +66,9 @@ test "nor is a given tool's hole, and it gains no mark" {
     file = excellon.read(text, given_nine) catch _ { continue }
     original = marks_in(text)
     for hole, mark in marks_in(metric_file.write(layout.place(file, named("mm")))) {
-      if mark != "" { expect (text, mark) == (text, original[hole]) }
+      // A comment that names its tool only further down marks it too.
+      is_marked_later = original[hole] == "" and comments_reaching(text)[hole].has(mark)
+      if mark != "" and not is_marked_later { expect (text, mark) == (text, original[hole]) }
     }
   }
 }
@@ -124,8 +122,9 @@ test "comments that each head their own tools are all kept" {
     each(
       "M48 {tools} % T1 X1Y1 T2 X2 T1 X3",
       "M48 {tools} M95 T1C1. X1Y1 T2C2. X2",
-      "M48 {tools} T1 X1Y1 T2 X2",
-      "{tools} T1 X1Y1 T2 X2",
+      "M48 {tools} T2 X1Y1",
+      "{tools} T1 G00X1Y1 G05 T2 X2",
+      "M48 {plated} T1C1. {unplated} T2F200 % T2C2. X1Y1 T1 X2",
       "{plated} T1C1. X1Y1 {unplated} T2C2. X2",
       "{plated} T1C1. X1Y1 {plated} T2C2. X2 T1 X3",
       "{plated} T1C1. X1Y1 M48 {unplated} T2C2. % T1 X2",
@@ -140,6 +139,16 @@ test "if one comment can't be kept, none is" {
   next = each(" T2 X2", " T2C2. X2", " X2", " T3C3. X2 T2 X3", " T3C3. T2C2.", " % T2 X2", "")
   expect outcome("{start} {unplated}{next}") == (0, [2, 8])
   expect outcome("{start} ;TYPE={each("NPTH", "PTH")} T3C3. X2") == (0, [2, 8])
+}
+
+test "none is kept if a used tool is named under a comment that it wouldn't be written under" {
+  tools = "{each("M48", "METRIC")} {plated} T1C1. T3F200 {unplated} T2C2."
+  work = each("X1Y1", "X1Y1G85X2", "G00X1Y1 M15 G01X2 M16 G05")
+  expect outcome("{tools} {each("T1", "% T3C3.")} {work} T2 X2") == (0, [2, 5])
+}
+
+test "a tool that would be written under no comment isn't under a different one" {
+  expect outcome("M48 T1C1. % {unplated} T2C2. X1Y1 T1 X2") == (1, [])
 }
 
 test "each comment gets one warning, in line order" {
@@ -187,6 +196,7 @@ test "comments are kept if a given tool belongs under the last one, or is never 
     "M48 {plated} T1C1. {unplated} T2C2. T9F200 % T9 X1Y1",
     "M48 {plated} T1C1. {unplated} T9F200 T2C2. % T9 X1Y1G85X2",
     "{plated} T1C1. X1Y1 {unplated} T2C2. X2 T9 X3",
+    "M48 T9F200 % {plated} T1C1. X1Y1 {unplated} T2C2. X2 T9 X3",
     "M48 {plated} T1C1. T9F200 {unplated} T2C2. % T1 X1Y1 T9 G00X2",
     "M48 {plated} T1C1. {unplated} T2C2. % T1 X1Y1",
   )
