@@ -830,3 +830,35 @@ test "nor is a tool that drills under a comment from before the first hole" with
     expect not (read_file("out.drl") else panic("it was converted")).has(';')
   })
 }
+
+test "PTH, and a message that says not to plate, are free text about plating" with scenarios {
+  with_tool(() => {
+    header = "M48\nMETRIC\n;TEMPLATE DEPTH 1.6\n;TYPE=NON_PLATED\nT1C3.2\n;PTH\nT2C0.8\n%\n"
+    write_file("a.drl", "{header}T2\nX1.0Y1.0\nM47,DO NOT PLATE\nT1\nX5.0Y5.0\nM30\n")
+    expect run_command("a.drl -o out.drl") == CommandResult {
+      stdout: """
+        Convention: mm (declared by the file)
+
+        tool   diameter (mm)  holes
+        T01    3.200              1
+        T02    0.800              1
+        total                     2
+
+        Warning: line 4: this comment about plating isn't kept with its holes
+        Warning: line 6: this comment about plating isn't kept with its holes
+        Warning: line 11: this comment about plating isn't kept with its holes
+
+        Declared:        METRIC (line 2)
+        Board:           not given
+        Mounting holes:  not given
+        Pitches:         the common ones
+
+        convention  drills (mm)  span (mm)  mounts  at a pitch  fails
+        mm          0.8 to 3.2   4 x 4      -       0 of 0      nothing
+
+        """,
+    }
+
+    expect not (read_file("out.drl") else panic("it was converted")).has(';')
+  })
+}
