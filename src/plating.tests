@@ -182,6 +182,28 @@ test "free text about plating means that no comment is kept, wherever it is" {
   expect outcome("{free} M48 {plated} T1C1. {unplated} % T1 X1Y1") == (0, [1, 3, 5])
 }
 
+test "any comment or message is about plating just if it has one of the words" {
+  carrier = each(";", ";TYPE=", ";#@!", "G90;", "M47,", "m47,STOP,", "M47;")
+  (word, must_stand_alone) =
+    each(("Pth", true), ("Plate", true), ("Plated", false), ("Plating", false), ("Npth", false))
+  spelled = each<Text>(word, word.upper_ascii(), word.lower_ascii())
+  letters: List<Text> = ["de", "S", "é"]
+  neighbours = letters + ["", "-", "_", "2", "\t", "\u{a0}", "”", "\u{fffd}"]
+  for before in neighbours {
+    for after in neighbours {
+      is_touched = letters.has(before) or letters.has(after)
+      text = "{plated} T1C1. X1Y1 {carrier}{before}{spelled}{after} X2"
+      expected: (Int, List<Int>) = if must_stand_alone and is_touched {
+        (1, [])
+      } else {
+        (0, [1, 4])
+      }
+
+      expect (text, outcome(text)) == (text, expected)
+    }
+  }
+}
+
 test "a slot counts as a hole does, and a move doesn't" {
   slot = each("X1Y1G85X2 G85X3 G85X4 G85X5", "G00X1Y1 M15 G01X2 M16")
   expect outcome("{plated} T1C1. {slot} {unplated} T2C2. {slot}") == (2, [])
