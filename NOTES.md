@@ -95,7 +95,9 @@
 - If the body then lists a new tool, that comment is written before the tool, though it has its
   warning if a hole came first.
 - Any other comment about plating, such as `;NPTH`, means that none is kept, wherever it is. Each
-  gets a warning.
+  gets a warning. So does an `M47` message about plating, even if it begins `TYPE=`.
+- A letter of any alphabet stops `PTH` or `PLATE` from counting if it touches the word. A digit or
+  `_` doesn't.
 - Warnings about lines come in line order.
 - A conversion replaces an existing output file. A run that converts nothing leaves it as it was.
 

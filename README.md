@@ -66,7 +66,11 @@ an empty group at the end of the header is dropped alone. A tool from `--tool` w
 last comment, so if it's used, and your file doesn't put it there too, none is kept. Otherwise a
 mark runs on to the tools that are written below it, even past `;#@! TD`.
 
-Free text about plating, such as `;NPTH`, always means that none is kept.
+Free text about plating, such as `;NPTH` or `M47,DO NOT PLATE`, always means that none is kept. A
+comment or an `M47` message is about plating if it has `PLATED`, `PLATING` or `NPTH` anywhere, or
+`PTH` or `PLATE` with no letter touching it, in capitals or not. So `;DEPTH` and `;TEMPLATE` aren't.
+Other wording, such as `;NO COPPER`, is missed with no warning, and its tools stay under the mark
+before it.
 
 ## How it decides
 

@@ -410,7 +410,7 @@ fn Reader.read_keywords(edit self, command: Str) {
     ("ICI", "" | "ON") => @mode = :incremental
     ("ICI", "OFF") => @mode = :absolute
     ("ICI", _) => fail unsupported
-    ("M47", _) => {}  // a message for the operator
+    ("M47", message) => @read_free_text(message)  // for the operator
     ("VER", version) if version != "1" and is_setting_value(version) =>
       fail @remark("{command} may turn the axes, so only VER,1 is supported")
     (name, value) if machine_settings.has(name) => if not is_setting_value(value) {
@@ -440,7 +440,13 @@ fn Reader.read_comment(edit self, comment: Str) {
 
   if plating.is_mark(capitals) {
     @plating.add_mark(@line, comment)
-  } else if plating.is_mentioned(capitals) {
+  } else {
+    @read_free_text(capitals)
+  }
+}
+
+fn Reader.read_free_text(edit self, capitals: Str) {
+  if plating.is_mentioned(capitals) {
     @plating.add_free_text()
     @warn(lost_plating)
   }

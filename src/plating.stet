@@ -2,6 +2,7 @@
 //
 // There, each one comes before a new tool's size, and marks every tool down to the next. So if one
 // were dropped alone, its holes would get the mark of the one before it.
+import unicode
 import ./excellon { Note }
 
 // It marks `tools`, which are named within its reach. The next comment, % or M95 ends that.
@@ -25,14 +26,22 @@ pub fn Plating.new() -> Plating { Plating {} }
 
 // Returns whether a comment in capitals is in a form that CAD programs use to mark tools.
 pub fn is_mark(capitals: Str) -> Bool {
-  (capitals.starts_with("TYPE=") or capitals.starts_with("#@!"))
-    and (is_mentioned(capitals) or capitals.split_in(non_letters).has("PTH"))
+  (capitals.starts_with("TYPE=") or capitals.starts_with("#@!")) and is_mentioned(capitals)
 }
-
-const non_letters = ascii_set_where(byte => not byte.is_letter())
 
 pub fn is_mentioned(capitals: Str) -> Bool {
   ["PLATED", "PLATING", "NPTH"].any(term => capitals.contains(term))
+    or only_letters(capitals).words().any(word => word is "PTH" | "PLATE")  // not DEPTH or TEMPLATE
+}
+
+// Turns everything else into spaces.
+fn only_letters(text: Str) -> Text {
+  var letters = ""
+  for char in text.chars {
+    letters.push_char(if unicode.is_letter(char) { char } else { ' ' })
+  }
+
+  letters
 }
 
 // A mark such as TYPE=NPTH is never kept.

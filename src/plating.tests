@@ -187,7 +187,7 @@ test "any comment or message is about plating just if it has one of the words" {
   (word, must_stand_alone) =
     each(("Pth", true), ("Plate", true), ("Plated", false), ("Plating", false), ("Npth", false))
   spelled = each<Text>(word, word.upper_ascii(), word.lower_ascii())
-  letters: List<Text> = ["de", "S", "é"]
+  letters: List<Text> = ["tem", "S", "é"]
   neighbours = letters + ["", "-", "_", "2", "\t", "\u{a0}", "”", "\u{fffd}"]
   for before in neighbours {
     for after in neighbours {
