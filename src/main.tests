@@ -862,3 +862,14 @@ test "PTH, and a message that says not to plate, are free text about plating" wi
     expect not (read_file("out.drl") else panic("it was converted")).has(';')
   })
 }
+
+test "a list of tools with no sizes doesn't pick its last one" with scenarios {
+  with_tool(() => {
+    for header in ["METRIC T1F200S65 T2F200S65 %", "M48 METRIC T1 T2 %"] {
+      expect convert("{header} X1.0Y1.0 T2 X5.0Y5.0 M30", "--tool T1=0.8mm --tool T2=3.2mm")
+        == refused("a.drl:{header.words().count() + 1}: this hole has no tool")
+    }
+
+    expect read_file("out.drl") is none
+  })
+}
