@@ -236,3 +236,39 @@ test "a tool that has a size anywhere in the file can't be given one" {
     message: "T2 has a size here, so --tool can't give it one",
   }
 }
+
+// Returns the tool that's still picked if a % follows. It shares no code with the reader.
+fn pick_past_header(lines: [Text]) -> Int? {
+  // From an M48 to the next bare T, a T with settings only lists its tool.
+  var picks = List<Int>(), is_listing = false
+  for at, line in lines {
+    if line == "M48" { is_listing = true }
+    if line is "T1" | "T2" { is_listing = false }
+    if line.starts_with("T") and not is_listing { picks.push(at) }
+  }
+
+  name = lines[try picks.last()][..2]
+  header_start = lines.find_last_where(line => line == "M48") else 0
+  follows_work = lines[header_start..].any(line => line.starts_with("X"))
+  for at in reverse picks {
+    if not lines[at].starts_with(name) { break }
+    is_named_again = lines[..at].any(line => line.starts_with(name))
+    if not lines[at].has('C') and (is_named_again or follows_work) { return name[1..].to_int() }
+  }
+
+  none
+}
+
+test "merely listing a tool in a header never gives it a hole or a slot" {
+  (end, work) = (each("%", "M95"), each("X2Y2", "X2Y2G85X3", "G00X2Y2\nM15\nG01X3\nM16"))
+  choices: List<Text> = ["T1C.1", "T1", "T2F200", "T2", "M48", "X1Y1"]
+  for order in 0..choices.size.pow(5) {
+    lines = List.filled_by(5, place => choices[order / choices.size.pow(place) % choices.size])
+    _ = read(lines.join("\n"), given_two) catch _ { continue }
+    text = "{lines.join("\n")}\n{end}\n{work}"
+    tool: Int? = (read(text, given_two).hits.last()?.work?.tool) catch _ { none }
+    picked = pick_past_header(lines)
+    has_size = picked == 2 or lines.has("T1C.1")
+    expect (text, tool) == (text, if has_size { picked } else { none })
+  }
+}
