@@ -4,6 +4,8 @@
 - **Is no mark a "different mark"?** In `M48 T1C0.8 % ;TYPE=NON_PLATED T2C3.2 X1.0Y1.0 T1 X2.0`, the
   comment marks T1, which is written above it, with no mark. That isn't the other way, so we keep
   the comment, with no warning. But a shop may well plate an unmarked hole.
+- **Does a bare `T2` in a second header pick it,** as in `T1C0.8 X1.0Y1.0 M48 T2 % X2.0`? The
+  ticket's rule names only a `%` before any hole, but rule 16 covers every header. We refuse it.
 
 ## Rules that must always hold
 1. What my file declares is never overruled, by a guess, by `--choose` or by `--tool`.
@@ -26,6 +28,7 @@
 14. No hole or slot is ever converted with a made-up size.
 15. If I give mounting holes, and two different readings pass every check but spacing, I get no
     converted file until I choose.
+16. Merely listing a tool in a header never gives it a hole or a slot.
 
 ## Other rules
 - `LZ` means that leading zeros are kept, and `TZ` that trailing zeros are. An `omit-none`
@@ -78,6 +81,8 @@
 - There's no limit on holes, though each takes up to about 1 KB of memory.
 - Outside an `M48` header, a size picks its tool, but only up to the next `%` or `M95`. A hole after
   that is refused, unless the tool was also picked by a `T` with no size.
+- A tool's first `T` doesn't count for that if no hole or slot has come before the `%` or `M95`,
+  since the file's start or its last `M48`. The tool that was picked before it doesn't come back.
 - A length has to be under 1,000 km and a whole number of picometres, or it's refused.
 - Feeds, speeds, machine settings and most comments are dropped. A setting whose value isn't `ON`,
   `OFF` or a number is refused. A tool's `Z` is dropped too.

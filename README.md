@@ -117,7 +117,9 @@ proved, within the limits that follow them:
 - **Holes.** The converted file drills as many holes as the original, in the same order, each with
   the same tool. A missing coordinate repeats the previous one, and incremental steps add up.
 - **Tool lists.** A line that sets a size before a `%`, such as `T2C0.8`, never picks the tool for a
-  hole after that `%`. A line with no size, such as `T2`, can pick it, even in a header.
+  hole or a slot after that `%`. Nor does a tool's first `T` line, unless a hole or a slot came
+  before the `%`, and after any `M48`. The same goes for `M95`. Naming a listed tool again with no
+  size, as in `T2`, can pick it, even in a header.
 - **Slots.** The converted file cuts the same slots as the original, in the same order among the
   holes. Each keeps its tool, its kind and all its points, in order. Slots and moves set the
   position, as holes do. No move becomes a cut: the converted file moves only to the start of a

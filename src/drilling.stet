@@ -23,6 +23,9 @@ pub spec fn Word.is_code(self, letter: Char, number: Int) -> Bool {
 pub spec data State {
   tool: Int? = none,
   is_picked_by_size: Bool = false,  // and by nothing else
+  is_only_listed: Bool = false,     // Nothing but its first T or a size has picked it.
+  named_tools: List<Int> = [],
+  has_worked: Bool = false,  // since the start, or the last M48
   mode: Notation? = none,
   is_in_header: Bool = false,
   is_routing: Bool = false,
@@ -146,11 +149,24 @@ pub spec fn sizes_in(words: [Word]) -> List<ToolSize> {
 }
 
 pub spec fn State.after(self, command: [u8]) -> State {
-  if words_of(command) is some(words) { return @after_codes(words).after_tool(words) }
+  if words_of(command) is some(words) { return @after_words(words) }
   if command == "%" { return @after_header() }
   (keyword, setting) = command.cut(',')
   if keyword.trim() != "ICI" { return self }
   State { ..self, mode: if (setting else []).trim() == "OFF" { :absolute } else { :incremental } }
+}
+
+pub spec fn State.after_words(self, words: [Word]) -> State {
+  ready = @after_codes(words).after_tool(words)
+  ready.after_strokes(strokes_in(words, ready).size)
+}
+
+pub spec fn State.after_strokes(self, count: Int) -> State {
+  if count > 0 and (@is_down or not @is_routing) {
+    State { ..self, has_worked: true }
+  } else {
+    self
+  }
 }
 
 pub spec fn State.after_codes(self, words: [Word]) -> State {
@@ -162,11 +178,11 @@ pub spec fn State.after_code(self, word: Word) -> State {
   match (word.letter, word.value.parse_digits(10)) {
     ('G', some(0)) => State { ..self, is_routing: true }
     ('G', some(5 | 81)) => State { ..self, is_routing: false }
-    ('M', some(15)) => State { ..self, is_down: true }
+    ('M', some(15)) => State { ..self, is_down: true, has_worked: true }
     ('M', some(16 | 17)) => State { ..self, is_down: false }
     ('G', some(90)) => State { ..self, mode: :absolute }
     ('G', some(91)) => State { ..self, mode: :incremental }
-    ('M', some(48)) => State { ..self, is_in_header: true }
+    ('M', some(48)) => State { ..self, is_in_header: true, has_worked: false }
     ('M', some(95)) => @after_header()
     else => self
   }
@@ -175,17 +191,25 @@ pub spec fn State.after_code(self, word: Word) -> State {
 // A T picks the tool for the holes that follow, unless a header lists it with its settings.
 pub spec fn State.after_tool(self, words: [Word]) -> State {
   name = value_of(words, 'T') else return self
-  if @is_in_header and any word in words { is_tool_setting(word.letter) } { return self }
-  tool = name.parse_digits(10)
-  was_picked = tool == @tool and not @is_picked_by_size
-  is_picked_by_size = value_of(words, 'C') is not none and not was_picked
-  State { ..self, tool, is_picked_by_size, is_in_header: false }
+  tool = name.parse_digits(10) else return State { ..self, tool: none }
+  is_first = not @named_tools.has(tool)
+  named = if is_first { State { ..self, named_tools: @named_tools + [tool] } } else { self }
+  if @is_in_header and any word in words { is_tool_setting(word.letter) } { return named }
+  has_size = value_of(words, 'C') is not none
+  State {
+    ..named,
+    tool,
+    is_picked_by_size: has_size and (@tool != tool or @is_picked_by_size),
+    is_only_listed: is_first or has_size and (@tool != tool or @is_only_listed),
+    is_in_header: false,
+  }
 }
 
-// A size never picks the tool for the holes after a % or an M95.
+// A size never picks the tool for the holes after a % or an M95. Nor does a tool's first T, unless
+// a hole or a slot came before that % or M95.
 pub spec fn State.after_header(self) -> State {
-  tool = if @is_picked_by_size { none } else { @tool }
-  State { ..self, tool, is_picked_by_size: false, is_in_header: false }
+  tool = if @is_picked_by_size or @is_only_listed and not @has_worked { none } else { @tool }
+  State { ..self, tool, is_in_header: false }
 }
 
 pub spec fn is_tool_setting(letter: Char) -> Bool { letter is 'B' | 'C' | 'F' | 'H' | 'S' | 'Z' }

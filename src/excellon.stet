@@ -281,7 +281,10 @@ type Reader {
   line: Int = 0,
   tool: Int? = none,
   is_picked_by_size: Bool = false,
-  last_command: Int = 0,  // its line
+  is_only_listed: Bool = false,  // Each line that picked the tool had a size, or was its first.
+  named_tools: Set<Int> = Set(),
+  has_worked: Bool = false,  // A hole or a slot has come since the start, or the last M48.
+  last_command: Int = 0,     // its line
   plating: Plating = Plating(),
   is_in_header: Bool = false,
   mode: Notation? = none,  // as G90, G91 or ICI last set it
@@ -389,8 +392,7 @@ fn Reader.end_header(edit self) {
   has_header = @is_in_header or not @file.has_work() and not @plating.is_past_a_header()
   @plating.end_header(@line, if has_header { @last_command } else { none })
   @is_in_header = false
-  if @is_picked_by_size { @tool = none }
-  @is_picked_by_size = false
+  if @is_picked_by_size or @is_only_listed and not @has_worked { @tool = none }
 }
 
 fn Reader.read_keywords(edit self, command: Str) {
@@ -543,6 +545,7 @@ fn Reader.read_words(edit self, words: [Word]) {
 fn Reader.read_position(edit self, words: [Word]) {
   claim if succeeds {
     is_position(said(words))
+      and @state() == (old self).state().after_strokes(drilling.count_in(said(words)))
       and @file.has_added(old @file.hits, drilling.plain_strokes(said(words), @state()))
   }
 
@@ -618,7 +621,7 @@ fn Reader.read_code(edit self, code: Word) {
     ('G', 5 | 81) => @is_routing = false
     ('G', 90) => @mode = :absolute
     ('G', 91) => @mode = :incremental
-    ('M', 48) => @is_in_header = true
+    ('M', 48) => (@is_in_header, @has_worked) = (true, false)
     ('M', 95) => @end_header()
     ('M', 71) => @declare(Declared { unit: :mm }, "M71")
     ('M', 70 | 72) => @declare(Declared { unit: :inch }, "M{code.value}")
@@ -640,6 +643,7 @@ fn Reader.read_tool(edit self, words: [Word]) {
   if name.letter != 'T' { fail @unexpected(name) }
   @check_is_up()
   number = @whole_number(name)
+  is_new = @named_tools.add(number)
   settings = words[1..]
   written = @size_among(settings)
   if written is some(size) { @define_tool(number, size, zeros_among(settings)) }
@@ -651,6 +655,7 @@ fn Reader.read_tool(edit self, words: [Word]) {
   if settings.is_empty() { @is_in_header = false }
   if @is_in_header { return }
   @is_picked_by_size = written is not none and (@is_picked_by_size or @tool != number)
+  @is_only_listed = is_new or written is not none and (@is_only_listed or @tool != number)
   @tool = number
 }
 
@@ -712,6 +717,7 @@ fn Reader.read_repeat(edit self, repeat: Word, step: [Word]) {
     step.size > 0
       and are_coordinates(said(step))
       and repeat.said().value.parse_digits(10) is some(times)
+      and @state() == (old self).state().after_strokes(times)
       and @file.has_added(old @file.hits, repeats(times, said(step), @state()))
   }
 
@@ -725,6 +731,7 @@ fn Reader.read_repeat(edit self, repeat: Word, step: [Word]) {
 
   moves = @moves(step, true)
   for done in 0..count {
+    invariant @state() == (old self).state().after_strokes(done)
     invariant @file.has_added(old @file.hits, repeats(done, said(step), @state()))
 
     @add_hit(moves, @plain_role(), is_repeat: true)
@@ -768,6 +775,7 @@ fn Reader.start_work(edit self, role: Role) -> Work {
     fail @remark("this {noun(role)}'s tool, T{tool}, has no size, {advice}")
   }
 
+  @has_worked = true
   @plating.add_hole(tool)
   Work { tool, role }
 }

@@ -210,7 +210,8 @@ test "past a header's end, a hole only has a tool that a line with no size picke
 }
 
 test "a pick lasts past a %, unless another tool's size has come since" {
-  expect tools_used("{each("T1C.1\nT2C.2\nT1", "T1\nT1C.1")}\n%\nX1Y1\nT2C.2\nX2") == [1, 2]
+  expect tools_used("{each("T1C.1\nT2C.2\nT1", "T1\nT1\nT1C.1")}\n%\nX1Y1\nT2C.2\nX2") == [1, 2]
+  expect refusal("T1\nT1C.1\n%\nX1Y1") == "4: this hole has no tool"
   expect refusal("M48\nT1C.1\nT1\nT2C.2\n%\nX1Y1") == "6: this hole has no tool"
 }
 
@@ -234,6 +235,15 @@ test "a tool that has a size anywhere in the file can't be given one" {
   expect read(text, given_two) fails Remark {
     line: 3,
     message: "T2 has a size here, so --tool can't give it one",
+  }
+}
+
+test "a tool's first line picks it past a % that follows a hole or a slot, but not just a move" {
+  work = each("X1Y1", "X1Y1G85X2", "G00X1Y1\nM15\nG01X2\nM16\nG05")
+  expect read("T1C.1\n{work}\nT2\n%\nX3", given_two).hits.last()?.work == hole(2)
+  expect read("T2\nG00X1Y1\n%\nM15", given_two) fails Remark {
+    line: 4,
+    message: "this slot has no tool",
   }
 }
 

@@ -9,6 +9,9 @@ spec fn Reader.state(self) -> State {
   State {
     tool: @tool,
     is_picked_by_size: @is_picked_by_size,
+    is_only_listed: @is_only_listed,
+    named_tools: @named_tools.keys(),
+    has_worked: @has_worked,
     mode: @mode,
     is_in_header: @is_in_header,
     is_routing: @is_routing,
@@ -27,7 +30,7 @@ spec fn Reader.has_obeyed(self, before: Reader, command: [u8]) -> Bool {
 }
 
 spec fn Reader.has_followed(self, before: Reader, words: [drilling.Word]) -> Bool {
-  @state() == before.state().after_codes(words).after_tool(words)
+  @state() == before.state().after_words(words)
     and @file.declared.includes(before.file.declared)
     and @has_hits_of(before, words)
     and are_defined(before.file.tools, @file.tools, drilling.sizes_in(words))

@@ -68,13 +68,11 @@ pub fn write(layout: Layout) -> Text {
 }
 
 fn add_drills(edit text: Text, drills: [Drill]) {
-  proved require is_tidy(text), job_in(text) == header_with([])
-  claim is_tidy(text),
-    job_in(text) == header_with(job_in(text).sizes),
-    are_sizes_of(job_in(text).sizes, drills)
+  proved require is_tidy(text), is_listing(job_in(text)), job_in(text).sizes == []
+  claim is_tidy(text), is_listing(job_in(text)), are_sizes_of(job_in(text).sizes, drills)
 
   for done, drill in drills {
-    invariant is_tidy(text), job_in(text) == header_with(job_in(text).sizes)
+    invariant is_tidy(text), is_listing(job_in(text))
     invariant are_sizes_of(job_in(text).sizes, drills[..done])
 
     spec job = job_in(text)
@@ -157,7 +155,7 @@ fn add_routed_slot(edit text: Text, sites: [Site], first: Int) -> Int {
   while next < sites.size and sites[next].role == :routed_cut and sites[next].tool == start.tool {
     invariant first < next <= sites.size, has_written(text, old text, sites[..next])
     invariant job_in(text).state
-      == State { ..job_in(old text).state, is_routing: true, is_down: true }
+      == State { ..job_in(old text).state, is_routing: true, is_down: true, has_worked: true }
 
     (end_x, end_y) = texts_of(sites[next].at)
     spec job = job_in(text)

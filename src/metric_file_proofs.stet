@@ -18,7 +18,13 @@ spec fn after_line(job: Job, line: [u8]) -> Job {
   job.after(command_on(line))
 }
 
-spec fn header_with(sizes: [ToolSize]) -> Job { Job { state: State { is_in_header: true }, sizes } }
+spec fn is_listing(job: Job) -> Bool {
+  job.state.is_in_header and not job.state.is_down and job.strokes == []
+}
+
+spec fn after_drilling(job: Job, strokes: [Stroke]) -> Job {
+  Job { ..job, state: State { ..job.state, has_worked: true }, strokes: job.strokes + strokes }
+}
 
 spec fn is_drilling(job: Job) -> Bool {
   job.state.mode == :absolute
@@ -42,7 +48,7 @@ spec fn is_ready_for(text: [u8], sites: [Site], next: Int, role: Role) -> Bool {
 spec fn has_reached(text: [u8], before: [u8], sites: [Site], next: Int) -> Bool {
   0 <= next <= sites.size
     and has_written(text, before, sites[..next])
-    and job_in(text).state == job_in(before).state
+    and job_in(text).state == State { ..job_in(before).state, has_worked: true }
 }
 
 spec fn stroke_to(job: Job, role: Role?, x: [u8], y: [u8]) -> Stroke {
@@ -117,17 +123,19 @@ proof fn two_words(first: u8, value: [u8], second: u8, other: [u8]) {
 }
 
 proof fn opening_starts_a_header() {
-  claim is_tidy(opening), job_in(opening) == header_with([])
+  spec header = Job { state: State { is_in_header: true } }
+  claim is_tidy(opening), job_in(opening) == header
 
   parts_join("M48", '\n', "FMAT,2")
   parts_join("M48\nFMAT,2", '\n', "METRIC")
-  prove drilling.job_after(["M48", "FMAT,2", "METRIC"]) == header_with([])
+  prove drilling.job_after(["M48", "FMAT,2", "METRIC"]) == header
 }
 
 proof fn header_ends(job: Job) {
-  require not job.state.is_picked_by_size, not job.state.is_down
-  claim after_line(after_line(after_line(job, "%"), "G90"), "G05")
-    == Job { ..job, state: State { tool: job.state.tool, mode: :absolute } }
+  claim after_line(after_line(after_line(job, "%"), "G90"), "G05") == Job {
+    ..job,
+    state: State { ..job.state.after_header(), mode: :absolute, is_routing: false },
+  }
 
   spec ended = Job { ..job, state: job.state.after_header() }
   spec absolute = Job { ..job, state: State { ..ended.state, mode: :absolute } }
@@ -151,12 +159,12 @@ proof fn end_drills_nothing(job: Job) {
 proof fn comment_does_nothing(job: Job, note: [u8]) { claim after_line(job, ";" + note) == job }
 
 proof fn tool_is_listed(job: Job, drill: Drill, diameter: [u8]) {
-  require job.state.is_in_header, is_exactly(diameter, drill.diameter)
+  require is_listing(job), is_exactly(diameter, drill.diameter)
 
   spec line = "T" + zero_padded(drill.tool, 2) + "C" + diameter
   claim is_one_line(line),
-    after_line(job, line)
-      == Job { ..job, sizes: job.sizes + [ToolSize { tool: drill.tool, diameter }] }
+    is_listing(after_line(job, line)),
+    after_line(job, line).sizes == job.sizes + [ToolSize { tool: drill.tool, diameter }]
 
   number_reads_back(drill.tool, 2)
   numerals.has_number_chars(diameter)
@@ -167,9 +175,9 @@ proof fn tool_is_picked(job: Job, tool: ToolNumber) {
   require is_drilling(job)
 
   spec line = "T" + zero_padded(tool, 2)
-  claim is_one_line(line),
-    after_line(job, line)
-      == Job { ..job, state: State { ..job.state, tool, is_picked_by_size: false } }
+  spec picked = after_line(job, line)
+  claim is_one_line(line), is_drilling(picked), picked.state.tool == tool
+  claim picked.sizes == job.sizes, picked.strokes == job.strokes
 
   number_reads_back(tool, 2)
   one_word('T', zero_padded(tool, 2))
@@ -182,7 +190,7 @@ proof fn hole_is_drilled(job: Job, x: [u8], y: [u8]) {
 
   spec line = "X" + x + "Y" + y
   claim is_one_line(line),
-    after_line(job, line) == Job { ..job, strokes: job.strokes + [stroke_to(job, :hole, x, y)] }
+    after_line(job, line) == after_drilling(job, [stroke_to(job, :hole, x, y)])
 
   two_words('X', x, 'Y', y)
 }
@@ -221,7 +229,9 @@ proof fn line_is_obeyed(job: Job, line: [u8], words: [Word], state: State, strok
   require words_of(command_on(line)) == words, every each in words { each.letter != 'T' }
   require job.state.after_codes(words) == state
   require drilling.plunges_in(words, job.state) + drilling.strokes_in(words, state) == strokes
-  claim after_line(job, line) == Job { ..job, state, strokes: job.strokes + strokes }
+
+  spec after = state.after_strokes(drilling.strokes_in(words, state).size)
+  claim after_line(job, line) == Job { ..job, state: after, strokes: job.strokes + strokes }
 }
 
 proof fn slot_is_drilled(job: Job, x: [u8], y: [u8], end_x: [u8], end_y: [u8]) {
@@ -230,7 +240,7 @@ proof fn slot_is_drilled(job: Job, x: [u8], y: [u8], end_x: [u8], end_y: [u8]) {
 
   spec line = "X" + x + "Y" + y + "G85X" + end_x + "Y" + end_y
   spec ends = [stroke_to(job, :drilled_start, x, y), stroke_to(job, :drilled_end, end_x, end_y)]
-  claim is_one_line(line), after_line(job, line) == Job { ..job, strokes: job.strokes + ends }
+  claim is_one_line(line), after_line(job, line) == after_drilling(job, ends)
 
   spec words: List<Word> = [
     word('X', x),
@@ -252,7 +262,7 @@ proof fn route_starts(job: Job, x: [u8], y: [u8]) {
   claim is_one_line(line),
     after_line(after_line(job, line), "M15") == Job {
       ..job,
-      state: State { ..job.state, is_routing: true, is_down: true },
+      state: State { ..job.state, is_routing: true, is_down: true, has_worked: true },
       strokes: job.strokes + [stroke_to(job, none, x, y), drilling.plunge(job.state.tool)],
     }
 
@@ -267,7 +277,7 @@ proof fn route_starts(job: Job, x: [u8], y: [u8]) {
     after_line(job, line),
     "M15",
     [word('M', "15")],
-    State { ..routing, is_down: true },
+    State { ..routing, is_down: true, has_worked: true },
     [drilling.plunge(job.state.tool)],
   )
 }
@@ -277,7 +287,7 @@ proof fn route_goes_on(job: Job, x: [u8], y: [u8]) {
 
   spec line = "G01X" + x + "Y" + y
   spec cut = stroke_to(job, :routed_cut, x, y)
-  claim is_one_line(line), after_line(job, line) == Job { ..job, strokes: job.strokes + [cut] }
+  claim is_one_line(line), after_line(job, line) == after_drilling(job, [cut])
 
   code_and_position("01", x, y)
   excellon.only_codes_count(job.state, [word('G', "01")], [word('X', x), word('Y', y)])
