@@ -873,3 +873,33 @@ test "a list of tools with no sizes doesn't pick its last one" with scenarios {
     expect read_file("out.drl") is none
   })
 }
+
+test "--tool fills in a size of zero" with scenarios {
+  with_tool(() => {
+    text = "M48 METRIC T1C0.0 T2C0.8 % T1 X1.0Y1.0 T2 X5.0Y5.0 M30"
+    expect convert(text, "--tool T1=1mm") == CommandResult {
+      stdout: """
+        Convention: mm (declared by the file)
+
+        tool   diameter (mm)  holes
+        T02    0.800              1
+        T01    1.000              1
+        total                     2
+
+        Declared:        METRIC (line 2)
+        Board:           not given
+        Mounting holes:  not given
+        Pitches:         the common ones
+        Tool sizes:      T01=1.000mm
+
+        convention  drills (mm)  span (mm)  mounts  at a pitch  fails
+        mm          0.8 to 1     4 x 4      -       0 of 0      nothing
+
+        """,
+    }
+
+    expect (read_file("out.drl") else "").contains("\nMETRIC\nT02C0.800\nT01C1.000\n%\n")
+    expect convert(text).exit_code == 0
+    expect (read_file("out.drl") else "").contains("\nMETRIC\nT01C0.000\nT02C0.800\n%\n")
+  })
+}
