@@ -282,3 +282,19 @@ test "merely listing a tool in a header never gives it a hole or a slot" {
     expect (text, tool) == (text, if has_size { picked } else { none })
   }
 }
+
+fn file_or_refusal(text: Str) -> (DrillFile?, Remark?) {
+  file = read(text, given_two) catch remark { return (none, remark) }
+  (file, none)
+}
+
+test "a given tool's zero is read just as a line with no size is, wherever it comes" {
+  zero = each("C0", "C0.0", "C000", "C.0", "C-0.", "F200C+00S65")
+  choices: List<Text> = ["T2?", "T2", "T2C.2", "T1C0", "M48", "%", "X1Y1", ";TYPE=PLATED"]
+  for order in 0..choices.size.pow(4) {
+    lines = List.filled_by(4, place => choices[order / choices.size.pow(place) % choices.size])
+    text = "{lines.join("\n")}\nX2Y2\nT2?G85X3"
+    expect (text, file_or_refusal(text.replace("?", zero)))
+      == (text, file_or_refusal(text.replace("?", "F200")))
+  }
+}
