@@ -40,8 +40,8 @@
   `--choose mm-9.0-omit-leading` reads it as whole, but that's never guessed.
 - A size with no point is read by the same convention as a position, unless `--size-decimals` is
   given. That works even if the file declares its digits, which are about its coordinates.
-- A short size with a leading zero is refused even if it has a sign, or is all zeros, as `C000` is.
-  If several used tools have one, the message names the first.
+- A short size with a leading zero is refused even if it has a sign, or is all zeros, as `C000` is,
+  unless `--tool` fills it in. If several used tools have one, the message names the first.
 - A wrong declaration has to be corrected in the file.
 - Declarations that contradict each other are refused. A comment in free text declares nothing, but
   gets a warning if it mentions units, zeros or a format.
@@ -136,5 +136,6 @@
 - The table's `drills (mm)` range shows such a size to three places, as it does any other.
 - A hole or a slot under a `T0` with no size is refused, and told that `--tool` can't give it one.
 - If the file gives the tool a size, it's refused at that line, even if the two might agree.
+- A zero isn't a size for such a tool, so `T2C0` is read as `T2F200` is, and doesn't end a header.
 - For plating, each of such a tool's `T` lines lists it. It's written under the last comment, so if
   it's used and no comment marks it, none is kept, and each gets a warning.

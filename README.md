@@ -36,7 +36,7 @@ slots, to tell them all apart, so that you can measure those on a real board and
 | `--pitch 0.1in` | A hole spacing to expect, in place of the common ones. It can be repeated. |
 | `--choose CONVENTION` | Use this convention, with any digit counts. It can't contradict the file. |
 | `--size-decimals 3` | Read tool sizes that have no point with this many decimals, as when `C035` is 0.035. |
-| `--tool T2=0.8mm` | The diameter of a tool that has no size in the file. Give one for each such tool. |
+| `--tool T2=0.8mm` | The diameter of a tool that has no size in the file, or a size of zero. Give one for each such tool. |
 
 It exits with 0 if it settled on a convention, 1 if several fit or none does, 2 for a bad file or
 option, and 3 if it couldn't write. A 3 can also mean that the file was saved, and only the report
@@ -48,7 +48,9 @@ must be above zero. It's the same under every convention and any `--size-decimal
 about the file's unit. `T02` and `T2` are one tool. The count and the converted file list these
 tools after the file's own, in order of number, even if they're unused, and the report gains a
 `Tool sizes:` line. It exits with 2 if you give `T0`, one tool twice or a tool that has a size in
-the file, or if a hole's or a slot's tool still has no size.
+the file, or if a hole's or a slot's tool still has no size. A zero, such as `C0`, `C0.0` or `C000`,
+is a placeholder: if `--tool` names its tool, that line lists it with no size. Otherwise it's read
+as a size of 0.
 
 Slots keep their kind, and their order among the holes. If a file has any, the count by tool gains a
 `slots` column. A move that gives no slot's start is dropped. NOTES.md has the other rules.

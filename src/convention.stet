@@ -1,6 +1,6 @@
 // Numbers as a drill file writes them, and the conventions that turn them into lengths.
 import ./length { Length, Unit, zeros_may_be_added }
-import ./numerals { numeral }
+import ./numerals { is_zero, numeral }
 
 pub type Number =
   | explicit(value: Int, decimals: Size)  // It has a decimal point, or it's zero.
@@ -22,6 +22,7 @@ pub spec fn Number.is_written_as(self, text: [u8]) -> Bool {
 // Reads a number such as -0125, 1.25 or .5.
 pub fn Number.read(text: Str) -> Number? {
   claim if result is some(number) { number.is_written_as(text) }
+  claim if result is some(number) { (number is :explicit(0, _)) == is_zero(text) }
 
   is_negative = text.starts_with("-")
   unsigned = text.strip_prefix("-") else text.trim_prefix("+")

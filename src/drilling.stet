@@ -2,6 +2,8 @@
 // file that's written are both held to it. It refuses nothing, and shares no code with either.
 import ./declared { Notation }
 import ./excellon { Role }
+import ./facts { GivenTool }
+import ./numerals { is_zero }
 
 // One hole, point of a slot or move, with its coordinates as they're written.
 pub spec data Stroke {
@@ -21,6 +23,7 @@ pub spec fn Word.is_code(self, letter: Char, number: Int) -> Bool {
 }
 
 pub spec data State {
+  given_tools: List<GivenTool> = [],  // from --tool, and never changed
   tool: Int? = none,
   is_picked_by_size: Bool = false,  // and by nothing else
   is_only_listed: Bool = false,     // Nothing but its first T or a size has picked it.
@@ -38,10 +41,12 @@ pub spec data Job {
   strokes: List<Stroke> = [],
 }
 
-pub spec fn job_of(text: [u8]) -> Job { job_after(lines_of(text)) }
+pub spec fn job_of(text: [u8], given: [GivenTool]) -> Job { job_after(lines_of(text), given) }
 
 // The tool and the role of each hole and each point of a slot, in order.
-pub spec fn work_in(text: [u8]) -> List<(Int?, Role)> { work_of(job_of(text).strokes) }
+pub spec fn work_in(text: [u8], given: [GivenTool]) -> List<(Int?, Role)> {
+  work_of(job_of(text, given).strokes)
+}
 
 pub spec fn work_of(strokes: [Stroke]) -> List<(Int?, Role)> {
   stroke = strokes.last() else return []
@@ -54,16 +59,16 @@ pub spec fn lines_of(text: [u8]) -> List<List<u8>> {
   (plain.strip_suffix("\n") else plain).parts('\n')
 }
 
-pub spec fn job_after(lines: [List<u8>]) -> Job {
-  line = lines.last() else return Job {}
-  job_after(lines[..lines.size - 1]).after(command_on(line))
+pub spec fn job_after(lines: [List<u8>], given: [GivenTool]) -> Job {
+  line = lines.last() else return Job { state: State { given_tools: given } }
+  job_after(lines[..lines.size - 1], given).after(command_on(line))
 }
 
 pub spec fn Job.after(self, command: [u8]) -> Job {
   (state, words) = (@state.after(command), words_of(command) else [])
   Job {
     state,
-    sizes: @sizes + sizes_in(words),
+    sizes: @sizes + sizes_in(words, @state.given_tools),
     strokes: @strokes + (plunges_in(words, @state) + strokes_in(words, state)),
   }
 }
@@ -143,9 +148,12 @@ pub spec fn stroke_of(words: [Word], state: State, when_drilling: Role) -> Strok
   }
 }
 
-pub spec fn sizes_in(words: [Word]) -> List<ToolSize> {
+// A zero is no size if its tool is given one.
+pub spec fn sizes_in(words: [Word], given: [GivenTool]) -> List<ToolSize> {
   (some(name), some(diameter)) = (value_of(words, 'T'), value_of(words, 'C')) else return []
-  [ToolSize { tool: name.parse_digits(10), diameter }]
+  tool = name.parse_digits(10)
+  if is_zero(diameter) and any each in given { tool == each.number } { return [] }
+  [ToolSize { tool, diameter }]
 }
 
 pub spec fn State.after(self, command: [u8]) -> State {
@@ -195,7 +203,7 @@ pub spec fn State.after_tool(self, words: [Word]) -> State {
   is_first = not @named_tools.has(tool)
   named = if is_first { State { ..self, named_tools: @named_tools + [tool] } } else { self }
   if @is_in_header and any word in words { is_tool_setting(word.letter) } { return named }
-  has_size = value_of(words, 'C') is not none
+  has_size = sizes_in(words, @given_tools).size > 0
   State {
     ..named,
     tool,

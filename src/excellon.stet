@@ -5,6 +5,7 @@ import ./convention { DigitCount, Number }
 import ./declared { Declared, Notation }
 import ./drilling { Job, State, Stroke, ToolSize, value_of }
 import ./facts { GivenTool }
+import ./numerals
 import ./plating { Plating }
 import ./statements
 
@@ -187,7 +188,7 @@ pub spec fn DrillFile.is_sized(self) -> Bool {
 
 // Fails with a Remark about the first line that can't be read.
 pub fn read(text: Str, given: [GivenTool] = []) -> DrillFile {
-  claim if succeeds { result.records(drilling.job_of(text)) }
+  claim if succeeds { result.records(drilling.job_of(text, given)) }
   claim if succeeds {
     result.is_sized() and is_permutation(result.given_tools, given)
   }
@@ -202,11 +203,12 @@ pub fn read(text: Str, given: [GivenTool] = []) -> DrillFile {
 
   // Files that began on paper tape or DOS can have bare CRs, and NULs or a Ctrl-Z as padding.
   cleaned = text.trim_prefix("\u{feff}").replace("\r\n", "\n").replace("\r", "\n")
-  var reader = read_lines(cleaned.trim_suffix("\n"), given.sorted_by(tool => tool.number))
+  var reader = read_lines(cleaned.trim_suffix("\n"), given)
   if reader.lowered_on is some(line) {
     fail Remark { line, message: "this route's tool is never lifted" }
   }
 
+  reader.file.given_tools.sort_by(tool => tool.number)
   settle_plating(edit reader.file, edit reader.plating)
   if not reader.has_ended {
     reader.warn("there's no M30 at the end, so the file may be cut short")
@@ -298,9 +300,12 @@ fn Reader.remark(self, message: Str) -> Remark { Remark { line: @line, message }
 
 fn Reader.warn(edit self, message: Str) { @file.warnings.push(@remark(message)) }
 
-fn read_lines(text: Str, take given_tools: List<GivenTool>) -> Reader {
-  claim if succeeds { result.has_done(drilling.job_after(text.parts('\n'))) }
-  claim if succeeds { result.file.given_tools == old given_tools }
+fn read_lines(text: Str, given_tools: [GivenTool]) -> Reader {
+  claim if succeeds {
+    result.has_done(drilling.job_after(text.parts('\n'), given_tools))
+  }
+
+  claim if succeeds { result.file.given_tools == given_tools }
   claim if succeeds {
     every all: Declared {
       all.includes(result.file.declared)
@@ -314,7 +319,7 @@ fn read_lines(text: Str, take given_tools: List<GivenTool>) -> Reader {
     invariant 0 <= reader.line <= lines.size, _rest.remaining() == lines[reader.line..]
 
     // The reader has just the hits and the tools of the lines so far.
-    invariant reader.has_done(drilling.job_after(lines[..reader.line]))
+    invariant reader.has_done(drilling.job_after(lines[..reader.line], given_tools))
 
     // It has just their declarations, too.
     invariant every all: Declared {
@@ -324,7 +329,7 @@ fn read_lines(text: Str, take given_tools: List<GivenTool>) -> Reader {
 
     spec before = reader
     reader.read_line(line)
-    proof one_more_line(before, reader, lines)
+    proof one_more_line(before, reader, lines, given_tools)
   }
 
   reader
@@ -636,7 +641,11 @@ fn Reader.read_tool(edit self, words: [Word]) {
   claim if succeeds {
     is_tool(said(words))
       and @state() == (old self).state().after_tool(said(words))
-      and are_defined(old @file.tools, @file.tools, drilling.sizes_in(said(words)))
+      and are_defined(
+        old @file.tools,
+        @file.tools,
+        drilling.sizes_in(said(words), @file.given_tools),
+      )
   }
 
   [name, ..] = words else return
@@ -645,7 +654,10 @@ fn Reader.read_tool(edit self, words: [Word]) {
   number = @whole_number(name)
   is_new = @named_tools.add(number)
   settings = words[1..]
-  written = @size_among(settings)
+  var written = @size_among(settings)
+
+  // A zero is a placeholder, which --tool may fill in.
+  if written is some(:explicit(0, _)) and @file.is_given(number) { written = none }
   if written is some(size) { @define_tool(number, size, zeros_among(settings)) }
   @plating.name_tool(number)
   if @file.is_given(number) { @plating.name_given_tool(number) }

@@ -231,7 +231,8 @@ test "a given tool makes holes and slots, but gives no other tool a size" {
 }
 
 test "a tool that has a size anywhere in the file can't be given one" {
-  text = each("METRIC\n\nT2C0.8\nX1Y1", "T1C1.\nX1Y1\nT02C320", "T2\nX1Y1\nT2C1.", "M48\n\nT2C0")
+  text =
+    each("METRIC\n\nT2C0.8\nX1Y1", "T1C1.\nX1Y1\nT02C320", "T2\nX1Y1\nT2C1.", "M48\nT2C0\nT2C001")
   expect read(text, given_two) fails Remark {
     line: 3,
     message: "T2 has a size here, so --tool can't give it one",

@@ -7,6 +7,7 @@ spec fn said(words: [Word]) -> List<drilling.Word> { words.map(word => word.said
 
 spec fn Reader.state(self) -> State {
   State {
+    given_tools: @file.given_tools,
     tool: @tool,
     is_picked_by_size: @is_picked_by_size,
     is_only_listed: @is_only_listed,
@@ -26,14 +27,22 @@ spec fn Reader.has_obeyed(self, before: Reader, command: [u8]) -> Bool {
   @state() == before.state().after(command)
     and @file.declared.includes(before.file.declared)
     and @has_hits_of(before, words)
-    and are_defined(before.file.tools, @file.tools, drilling.sizes_in(words))
+    and are_defined(
+      before.file.tools,
+      @file.tools,
+      drilling.sizes_in(words, before.file.given_tools),
+    )
 }
 
 spec fn Reader.has_followed(self, before: Reader, words: [drilling.Word]) -> Bool {
   @state() == before.state().after_words(words)
     and @file.declared.includes(before.file.declared)
     and @has_hits_of(before, words)
-    and are_defined(before.file.tools, @file.tools, drilling.sizes_in(words))
+    and are_defined(
+      before.file.tools,
+      @file.tools,
+      drilling.sizes_in(words, before.file.given_tools),
+    )
 }
 
 spec fn Reader.has_hits_of(self, before: Reader, words: [drilling.Word]) -> Bool {
@@ -84,7 +93,9 @@ spec fn are_defined(before: [Tool], tools: [Tool], sizes: [ToolSize]) -> Bool {
 
 spec fn is_size_among(size: Number?, settings: [drilling.Word]) -> Bool {
   text = value_of(settings, 'C') else return size is none
-  size is some(number) and number.is_written_as(text)
+  size is some(number)
+    and number.is_written_as(text)
+    and (number is :explicit(0, _)) == numerals.is_zero(text)
 }
 
 spec fn are_moves_of(moves: (Move, Move), words: [drilling.Word], is_relative: Bool) -> Bool {
@@ -141,7 +152,7 @@ proof fn parts_are_independent(
   spec words = codes + tool + position
   claim state.after_codes(words).after_tool(words) == state.after_codes(codes).after_tool(tool)
   claim drilling.plunges_in(words, state) == drilling.plunges_in(codes, state)
-  claim drilling.sizes_in(words) == drilling.sizes_in(tool)
+  claim drilling.sizes_in(words, state.given_tools) == drilling.sizes_in(tool, state.given_tools)
   claim drilling.sets_origin(words) == drilling.sets_origin(codes),
     not drilling.sets_origin(position)
   claim every letter: Char {
@@ -167,22 +178,22 @@ proof fn slot_end_is_apart(state: State, words: [drilling.Word], at: Int) {
   spec front = words[..at]
   claim state.after_codes(words).after_tool(words) == state.after_codes(front).after_tool(front)
   claim drilling.plunges_in(words, state) == drilling.plunges_in(front, state)
-  claim drilling.sizes_in(words) == drilling.sizes_in(front)
+  claim drilling.sizes_in(words, state.given_tools) == drilling.sizes_in(front, state.given_tools)
 
   only_codes_count(state, front, words[at..])  // The end has no code that sets a mode.
   later_word_wins(front, words[at..], 'T')     // Nor does it name a tool.
 }
 
-proof fn one_more_line(before: Reader, reader: Reader, lines: [List<u8>]) {
+proof fn one_more_line(before: Reader, reader: Reader, lines: [List<u8>], given: [GivenTool]) {
   require 0 <= before.line < lines.size
-  require before.has_done(drilling.job_after(lines[..before.line]))
+  require before.has_done(drilling.job_after(lines[..before.line], given))
   require reader.has_obeyed(before, drilling.command_on(lines[before.line]))
-  claim reader.has_done(drilling.job_after(lines[..before.line + 1]))
+  claim reader.has_done(drilling.job_after(lines[..before.line + 1], given))
 
   one_more_command(
     before,
     reader,
-    drilling.job_after(lines[..before.line]),
+    drilling.job_after(lines[..before.line], given),
     drilling.command_on(lines[before.line]),
   )
 }

@@ -38,14 +38,15 @@ claim before verdict.investigate(file, known, choice) {
 // From the lines read to the lines written, no hole or slot is lost, added or given another tool.
 // Each slot keeps its kind and its number of points, and no move becomes a cut.
 claim before io.save(_, bytes, _) {
-  last io.read returned original
-    and drilling.work_in(bytes) == drilling.work_in(original.utf8_lossy())
+  last cli.read<Options> returned options
+    and last io.read returned original
+    and drilling.work_in(bytes, []) == drilling.work_in(original.utf8_lossy(), options.tools)
 }
 
 // Each size that's given is written exactly, and its tool has no other.
 claim before io.save(_, bytes, _) {
   last cli.read<Options> returned options
-    and keep_given_sizes(drilling.job_of(bytes).sizes, options.tools)
+    and keep_given_sizes(drilling.job_of(bytes, []).sizes, options.tools)
 }
 
 // Each hole and slot that's written has a size, and no size is made up.
@@ -54,8 +55,13 @@ claim before io.save(_, bytes, _) {
     and last io.read returned original
     and last verdict.investigate returned findings
     and findings.verdict is :convert(trial, _)
-    and cover_work(drilling.job_of(bytes).sizes, drilling.work_in(bytes))
-    and have_sources(drilling.job_of(bytes).sizes, original.utf8_lossy(), trial.convention, options)
+    and cover_work(drilling.job_of(bytes, []).sizes, drilling.work_in(bytes, []))
+    and have_sources(
+      drilling.job_of(bytes, []).sizes,
+      original.utf8_lossy(),
+      trial.convention,
+      options,
+    )
 }
 
 claim before io.save(path, _, _) {
@@ -73,7 +79,7 @@ data Options {
   pitches: List<Pitch>,  // a hole spacing to expect in place of the common ones, such as 0.1in
   choose: Convention?,  // settle a tie with a convention, such as inch-2.4-omit-leading
   size_decimals: DigitCount?,  // the decimals in tool sizes that have no point, such as 3 for mils
-  tools: List<GivenTool>,  // the diameter of a tool that has no size in the file, such as T2=0.8mm
+  tools: List<GivenTool>,  // the diameter of a tool whose size is missing or 0, such as T2=0.8mm
 }
   where facts.are_distinct(mounts), "two --mount holes are in the same place",
     facts.name_each_tool_once(tools), "two --tool options are for the same tool"
@@ -110,8 +116,8 @@ fn run(options: Options) {
 
   if findings.verdict is :convert(trial, _) and options.out is some(out) {
     converted = metric_file.write(trial.layout)
-    spec job = drilling.job_of(converted)
-    proof work_is_read(text, file, trial.convention, trial.layout.sites)
+    spec job = drilling.job_of(converted, [])
+    proof work_is_read(text, options.tools, file, trial.convention, trial.layout.sites)
     proof work_is_written(job.strokes, trial.layout.sites)
     proof sizes_are_kept(job.sizes, trial.layout, file, trial.convention, options.tools)
     proof sizes_have_sources(job.sizes, trial.layout, parsed, file, text, trial.convention, options)

@@ -27,21 +27,27 @@ proof fn work_is_written(strokes: [Stroke], sites: [Site]) {
   }
 }
 
-proof fn work_is_read(text: [u8], file: DrillFile, convention: Convention, sites: [Site]) {
-  require has_hits_of(file, text), layout.are_sites_of(sites, file.hits, convention)
-  claim work_at(sites) == drilling.work_in(text)
+proof fn work_is_read(
+  text: [u8],
+  given: [GivenTool],
+  file: DrillFile,
+  convention: Convention,
+  sites: [Site],
+) {
+  require has_hits_of(file, text, given), layout.are_sites_of(sites, file.hits, convention)
+  claim work_at(sites) == drilling.work_in(text, given)
 
   prove every path: List<Point> {
     if path.size == file.hits.size {
-      work_at(layout.sites_of(file.hits, path)) == drilling.work_in(text)
+      work_at(layout.sites_of(file.hits, path)) == drilling.work_in(text, given)
     }
   } by {
-    work_is_placed(drilling.job_of(text).strokes, file.hits, file.declared.notation, path)
+    work_is_placed(drilling.job_of(text, given).strokes, file.hits, file.declared.notation, path)
   }
 }
 
-spec fn has_hits_of(file: DrillFile, text: [u8]) -> Bool {
-  strokes = drilling.job_of(text).strokes
+spec fn has_hits_of(file: DrillFile, text: [u8], given: [GivenTool]) -> Bool {
+  strokes = drilling.job_of(text, given).strokes
   strokes.size == file.hits.size
     and every i in 0..strokes.size { file.hits[i].records(strokes[i], file.declared.notation) }
 }
@@ -74,7 +80,7 @@ spec fn have_sources(
     (any given in options.tools {
       size.tool == given.number and is_exactly(size.diameter, given.diameter)
     })
-      or any own in drilling.job_of(original).sizes {
+      or any own in drilling.job_of(original, options.tools).sizes {
         is_conversion_of(size, own, convention, options.size_decimals)
       }
   }
@@ -136,7 +142,7 @@ proof fn sizes_have_sources(
 ) {
   require metric_file.are_sizes_of(sizes, reading.drills),
     layout.is_reading_of(reading, file, convention)
-  require excellon.have_sizes(parsed.tools, drilling.job_of(text).sizes)
+  require excellon.have_sizes(parsed.tools, drilling.job_of(text, options.tools).sizes)
   require file.is_resizing_of(parsed, options.size_decimals),
     is_permutation(file.given_tools, options.tools)
   claim have_sources(sizes, text, convention, options)

@@ -50,7 +50,7 @@ pub spec fn goes_to(stroke: Stroke, point: Point) -> Bool {
 const opening = "M48\nFMAT,2\nMETRIC\n"
 
 pub fn write(layout: Layout) -> Text {
-  claim makes(drilling.job_of(result), layout)
+  claim makes(drilling.job_of(result, []), layout)
   claim result.starts_with("M48\nFMAT,2\nMETRIC\n")
 
   var text: Text = opening

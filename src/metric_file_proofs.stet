@@ -10,7 +10,7 @@ spec fn is_one_line(line: [u8]) -> Bool { not line.has('\n') and not line.has('\
 
 spec fn job_in(text: [u8]) -> Job {
   opaque
-  drilling.job_after((text.strip_suffix("\n") else text).parts('\n'))
+  drilling.job_after((text.strip_suffix("\n") else text).parts('\n'), [])
 }
 
 spec fn after_line(job: Job, line: [u8]) -> Job {
@@ -19,7 +19,10 @@ spec fn after_line(job: Job, line: [u8]) -> Job {
 }
 
 spec fn is_listing(job: Job) -> Bool {
-  job.state.is_in_header and not job.state.is_down and job.strokes == []
+  job.state.is_in_header
+    and not job.state.is_down
+    and job.state.given_tools == []
+    and job.strokes == []
 }
 
 spec fn after_drilling(job: Job, strokes: [Stroke]) -> Job {
@@ -74,7 +77,7 @@ proof fn one_more_site(before: [Stroke], strokes: [Stroke], sites: [Site], next:
 
 proof fn tidy_text_needs_no_cleaning(text: [u8]) {
   require is_tidy(text)
-  claim drilling.job_of(text) == job_in(text), text.starts_with(opening)
+  claim drilling.job_of(text, []) == job_in(text), text.starts_with(opening)
 
   prove text.find_bytes("\r\n") is none, text.find_bytes("\r") is none
 }
@@ -128,7 +131,10 @@ proof fn opening_starts_a_header() {
 
   parts_join("M48", '\n', "FMAT,2")
   parts_join("M48\nFMAT,2", '\n', "METRIC")
-  prove drilling.job_after(["M48", "FMAT,2", "METRIC"]) == header
+  prove drilling.job_after([], []) == Job {}
+  prove drilling.job_after(["M48"], []) == header
+  prove drilling.job_after(["M48", "FMAT,2"], []) == header
+  prove drilling.job_after(["M48", "FMAT,2", "METRIC"], []) == header
 }
 
 proof fn header_ends(job: Job) {

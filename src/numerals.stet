@@ -17,6 +17,8 @@ pub spec fn numeral(text: [u8]) -> Numeral? {
   }
 }
 
+pub spec fn is_zero(text: [u8]) -> Bool { numeral(text)?.value == 0 }
+
 pub spec fn are_digits(text: [u8]) -> Bool {
   every byte in text { '0' <= byte <= '9' }
 }
