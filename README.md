@@ -107,7 +107,8 @@ A tool's size with no point is read like a coordinate, though some files write s
 way. If the convention to be used omits leading zeros, and a used tool's size begins with 0 and is
 short of its full digits, as `C040` is, the file is refused until you give `--size-decimals`. That
 can't catch them all: `C125` alone is still read like a coordinate, so under
-`inch-2.4-omit-leading` it's 12.5 mils and not 125.
+`inch-2.4-omit-leading` it's 12.5 mils and not 125. So is any short size under `omit-trailing`, with
+no warning: under `inch-2.4-omit-trailing`, `C0032` is 0.32 inches and not 32 mils.
 
 ## What's proved, and what's tested
 
