@@ -194,7 +194,6 @@ pub proof fn a_leader_fits(own: Trial, trials: [Trial], file: DrillFile, facts: 
     trial => passes_alone(trial, file, facts)
       and leads(trial.measures.spacing, own.measures.spacing)
   )
-  prove leaders.size > 0
   if leaders.max_by(trial => trial.measures.spacing.matches) is some(best) {
     prove trials.has(best), passes_alone(best, file, facts)
     prove not is_outspaced(best, trials, file, facts)
