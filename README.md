@@ -107,8 +107,8 @@ A tool's size with no point is read like a coordinate, though some files write s
 way. If the convention to be used omits leading zeros, and a used tool's size begins with 0 and is
 short of its full digits, as `C040` is, the file is refused until you give `--size-decimals`. That
 can't catch them all: `C125` alone is still read like a coordinate, so under
-`inch-2.4-omit-leading` it's 12.5 mils and not 125. So is any short size under `omit-trailing`, with
-no warning: under `inch-2.4-omit-trailing`, `C0032` is 0.32 inches and not 32 mils.
+`inch-2.4-omit-leading` it's 12.5 mils and not 125. A short size under `omit-trailing` is read like
+a coordinate too, so under `inch-2.4-omit-trailing`, `C0032` is 0.32 inches and not 32 mils.
 
 ## What's proved, and what's tested
 
@@ -120,9 +120,9 @@ proved, within the limits that follow them:
 - **Holes.** The converted file drills as many holes as the original, in the same order, each with
   the same tool. A missing coordinate repeats the previous one, and incremental steps add up.
 - **Tool lists.** A line that sets a size before a `%`, such as `T2C0.8`, never picks the tool for a
-  hole or a slot after that `%`. Nor does a tool's first `T` line, unless a hole or a slot came
-  before the `%`, and after any `M48`. The same goes for `M95`. Naming a listed tool again with no
-  size, as in `T2`, can pick it, even in a header.
+  hole or a slot after that `%`. Nor does a tool's first `T` line, if no hole or slot has come
+  between the `%` and the last `M48`, or the file's start. The same goes for `M95`. Naming a listed
+  tool again with no size, as in `T2`, can pick it, even in a header.
 - **Slots.** The converted file cuts the same slots as the original, in the same order among the
   holes. Each keeps its tool, its kind and all its points, in order. Slots and moves set the
   position, as holes do. No move becomes a cut: the converted file moves only to the start of a
