@@ -1,12 +1,5 @@
 # Notes
 
-## Open questions
-- **Is no mark a "different mark"?** In `M48 T1C0.8 % ;TYPE=NON_PLATED T2C3.2 X1.0Y1.0 T1 X2.0`, the
-  comment marks T1, which is written above it, with no mark. That isn't the other way, so we keep
-  the comment, with no warning. But a shop may well plate an unmarked hole.
-- **Does a bare `T2` in a second header pick it,** as in `T1C0.8 X1.0Y1.0 M48 T2 % X2.0`? The
-  ticket's rule names only a `%` before any hole, but rule 16 covers every header. We refuse it.
-
 ## Rules that must always hold
 1. What my file declares is never overruled, by a guess, by `--choose` or by `--tool`.
 2. If several conventions fit equally and place holes or slots differently, I get no converted file
@@ -82,7 +75,8 @@
 - Outside an `M48` header, a size picks its tool, but only up to the next `%` or `M95`. A hole after
   that is refused, unless the tool was also picked by a `T` with no size.
 - A tool's first `T` doesn't count for that if no hole or slot has come before the `%` or `M95`,
-  since the file's start or its last `M48`. The tool that was picked before it doesn't come back.
+  since the file's start or its last `M48`. The tool that was picked before it doesn't come back. So
+  a bare `T2` in a second header, as in `T1C0.8 X1.0Y1.0 M48 T2 % X2.0`, leaves the hole no tool.
 - A length has to be under 1,000 km and a whole number of picometres, or it's refused.
 - Feeds, speeds, machine settings and most comments are dropped. A setting whose value isn't `ON`,
   `OFF` or a number is refused. A tool's `Z` is dropped too.
@@ -93,6 +87,8 @@
 - It marks every tool that's named within its reach, with a size or without, even before the first
   hole. The next such comment, `%` or `M95` ends its reach. If a used tool that it marks would be
   written under a different mark, none is kept. Two marks differ if their texts do.
+- A tool that's written above every plating comment has no mark, and gets no warning, even if a later
+  comment marks it.
 - Nor is any kept if a tool that's listed under one is listed again under a different one, even if
   that tool is never used.
 - One that's directly before the `%` or `M95` that ends a header, with no command or other such
