@@ -209,7 +209,7 @@ pub fn read(text: Str, given: [GivenTool] = []) -> DrillFile {
   }
 
   reader.file.given_tools.sort_by(tool => tool.number)
-  settle_plating(edit reader.file, edit reader.plating)
+  settle_plating(edit reader.file, reader.plating)
   if not reader.has_ended {
     reader.warn("there's no M30 at the end, so the file may be cut short")
   }
@@ -461,8 +461,8 @@ fn Reader.read_free_text(edit self, capitals: Str) {
 
 const lost_plating = "this comment about plating isn't kept with its holes"
 
-fn settle_plating(edit file: DrillFile, edit comments: Plating) {
-  (are_kept, lost_lines) = comments.finish()
+fn settle_plating(edit file: DrillFile, comments: Plating) {
+  (are_kept, lost_lines) = comments.outcome()
   if not are_kept {
     for edit tool in file.tools { tool.notes.clear() }
   }
@@ -658,9 +658,14 @@ fn Reader.read_tool(edit self, words: [Word]) {
 
   // A zero is a placeholder, which --tool may fill in.
   if written is some(:explicit(0, _)) and @file.is_given(number) { written = none }
-  if written is some(size) { @define_tool(number, size, zeros_among(settings)) }
-  @plating.name_tool(number)
-  if @file.is_given(number) { @plating.name_given_tool(number) }
+  if written is some(size) {
+    @define_tool(number, size, zeros_among(settings))
+  } else if @file.is_given(number) {
+    @plating.list_given_tool(number)
+  } else {
+    @plating.name_tool(number)
+  }
+
   proof first_word_is_apart(said(words), said(settings))
 
   // A header only lists tools. Some files don't close theirs before they pick the first one.
@@ -715,11 +720,11 @@ fn Reader.define_tool(edit self, number: Int, size: Number, zeros: Size?) {
       fail @remark("T{number} was given another size on line {earlier.line}")
     }
 
-    @plating.list_again(number)
+    @plating.list_old_tool(number)
     return
   }
 
-  notes = @plating.add_tool(number)
+  notes = @plating.list_new_tool(number)
   @file.tools.push(Tool { line: @line, number, size, zeros, notes })
 }
 

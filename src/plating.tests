@@ -147,6 +147,12 @@ test "none is kept if a used tool is named under a comment that it wouldn't be w
   expect outcome("{tools} {each("T1", "% T3C3.")} {work} T2 X2") == (0, [2, 5])
 }
 
+test "an unused tool loses every comment if it's listed under two, but not if it's only named" {
+  start = "{plated} T1C1. T9F200 {unplated} T2C2. X1Y1"
+  expect outcome("{start} {each("T1C1.", "T9F200", "T9")}", given_nine) == (0, [1, 4])
+  expect outcome("{start} {each("T1F200", "T1")}", given_nine) == (2, [])
+}
+
 test "a tool that would be written under no comment isn't under a different one" {
   expect outcome("M48 T1C1. % {unplated} T2C2. X1Y1 T1 X2") == (1, [])
 }
