@@ -1,6 +1,6 @@
 // The conventions that are worth trying on a file.
 import ./convention { Convention, Digits, Format, Omitted }
-import ./excellon { DrillFile }
+import ./drill_file { DrillFile }
 import ./layout { Layout, is_reading_of }
 import ./length { Unit }
 

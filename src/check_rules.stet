@@ -1,8 +1,8 @@
 // For claims only: the checks as README.md and NOTES.md word them. They speak of the sites
 // themselves, and give their own limits, so that they share no slip with evidence.stet.
 import ./convention { Convention, Number, Omitted }
+import ./drill_file { DrillFile, has_point_or_width }
 import ./evidence { Check, Trial }
-import ./excellon { DrillFile, has_point_or_width }
 import ./facts { Facts }
 import ./layout { Layout, Point, Site }
 import ./length { Millimetres }

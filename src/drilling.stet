@@ -1,7 +1,7 @@
 // For claims only: what a drill file's text tells a machine to do. The file that's read and the
 // file that's written are both held to it. It refuses nothing, and shares no code with either.
 import ./declared { Notation }
-import ./excellon { Role }
+import ./drill_file { Role }
 import ./facts { GivenTool }
 import ./numerals { is_zero }
 

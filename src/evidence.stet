@@ -1,7 +1,7 @@
 // Tries conventions on a file, and tests each reading against what's known.
 import ./check_rules { fails_alone, is_excused }
 import ./convention { Convention }
-import ./excellon { DrillFile, Remark }
+import ./drill_file { DrillFile, Remark }
 import ./facts { Board, Facts, tolerance }
 import ./layout { Drill, Layout }
 import ./length { Length, Millimetres }

@@ -1,3 +1,4 @@
+import ./excellon
 import ./facts { GivenTool, Pitch }
 import ./samples { facts_of, header_board, named }
 

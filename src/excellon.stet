@@ -1,8 +1,9 @@
 // Reads an Excellon drill file, leaving its numbers as they were written.
 //
 // A command that we don't know might move or add holes, so it's refused and never skipped.
-import ./convention { DigitCount, Number }
+import ./convention { Number }
 import ./declared { Declared, Notation }
+import ./drill_file { DrillFile, Hit, Move, Remark, Role, Tool, Work }
 import ./drilling { Job, State, Stroke, ToolSize, value_of }
 import ./facts { GivenTool }
 import ./numerals
@@ -10,181 +11,6 @@ import ./plating { Plating }
 import ./statements
 
 part excellon_proofs, excellon_slots
-
-// What a line says about one coordinate.
-pub type Move = same | to(Number) | by(Number)
-
-pub spec fn Move.number(self) -> Number? {
-  if self is :to(number) | :by(number) { number } else { none }
-}
-
-pub type ToolNumber = Int where it >= 0
-
-// A note is written back out as one comment, where a line break would let it add a hole.
-pub type Note = Text where not it.has('\n') and not it.has('\r')
-
-// What a position is to the hole or the slot that it belongs to.
-pub type Role =
-  | hole
-  | drilled_start
-  | drilled_end
-  | routed_start  // where M15 lowers the tool
-  | routed_cut    // where a straight cut ends
-
-pub data Work { tool: ToolNumber, role: Role }
-
-// One position that the file gives, and what's done there. A G00 only moves, so it has no work.
-pub data Hit { line: Int, work: Work?, x: Move, y: Move, is_repeat: Bool = false }
-
-// `notes` are the comments before it that say whether holes are plated, which a fabricator needs.
-pub data Tool {
-  line: Int,
-  number: ToolNumber,
-  size: Number,
-  zeros: Size? = none,  // how many, if its size is nothing else, since a Number doesn't keep them
-  notes: List<Note> = [],
-}
-
-// Returns whether its size has no point, begins with 0, and has fewer than `full` digits.
-pub fn Tool.is_partly_padded(self, full: Int) -> Bool {
-  if @zeros is some(count) and count < full { return true }
-  @size is :bare(value, width) and width < full and value.abs() < Int(10).pow(width - 1)
-}
-
-// Something to tell the user about a line.
-pub data Remark { line: Int, message: Text }
-
-pub data DrillFile {
-  declared: Declared = Declared {},
-  declarations: List<Remark> = [],  // the lines that `declared` came from
-  tools: List<Tool> = [],
-  given_tools: List<GivenTool> = [],  // in order of number
-  hits: List<Hit> = [],
-  warnings: List<Remark> = [],
-}
-
-// Returns whether it has a hole or a slot.
-pub fn DrillFile.has_work(self) -> Bool { @hits.any(hit => hit.work is not none) }
-
-fn DrillFile.is_given(self, tool: Int) -> Bool { @given_tools.any(each => each.number == tool) }
-
-pub fn DrillFile.has_bare_sizes(self) -> Bool { @tools.any(tool => tool.size is :bare(_, _)) }
-
-// Says that each size and coordinate that has no point has this many digits. With none, it says
-// that there are no such numbers.
-pub spec fn DrillFile.has_only_width(self, full: Int?) -> Bool {
-  (every tool in @tools { has_point_or_width(tool.size, full) }) and every hit in @hits {
-    has_point_or_width(hit.x.number(), full) and has_point_or_width(hit.y.number(), full)
-  }
-}
-
-pub spec fn has_point_or_width(number: Number?, full: Int?) -> Bool {
-  number is not some(:bare(_, width)) or full == width
-}
-
-// Says that only the sizes with no point have changed, and only if `decimals` is given.
-pub spec fn DrillFile.is_resizing_of(self, before: DrillFile, decimals: DigitCount?) -> Bool {
-  @declared == before.declared
-    and @hits == before.hits
-    and @given_tools == before.given_tools
-    and @tools.size == before.tools.size
-    and every i in 0..@tools.size { @tools[i] == before.tools[i].resized(decimals) }
-}
-
-pub spec fn Tool.resized(self, decimals: DigitCount?) -> Tool {
-  count = decimals else return self
-  size: Number = if @size is :bare(value, _) { :explicit(value, count) } else { @size }
-  Tool { ..self, size, zeros: none }
-}
-
-// Some files write sizes in their own way, such as C035 for 0.035, whatever their coordinates do.
-pub fn DrillFile.set_size_decimals(edit self, decimals: DigitCount) {
-  claim @is_resizing_of(old self, decimals)
-
-  for edit tool in @tools {
-    if tool.size is :bare(value, _) { tool.size = :explicit(value, decimals) }
-    tool.zeros = none
-  }
-}
-
-// Returns each X and Y that the file gives.
-pub fn DrillFile.coordinates(self) -> List<Number> {
-  claim every number in result {
-    any hit in @hits { hit.x.number() == number or hit.y.number() == number }
-  }
-
-  claim every hit in @hits {
-    (if hit.x.number() is some(x) { result.has(x) })
-      and (if hit.y.number() is some(y) { result.has(y) })
-  }
-
-  var numbers = List<Number>()
-  for hit in @hits {
-    for move in [hit.x, hit.y] {
-      if move is :to(number) | :by(number) { numbers.push(number) }
-    }
-  }
-
-  numbers
-}
-
-// Says that these are just the strokes and the tools of a text. The hits are in order, each with
-// its role, the tool that was picked for it and the numbers that were written for it.
-pub spec fn DrillFile.records(self, job: Job) -> Bool {
-  have_sizes(@tools, job.sizes)
-    and @hits.size == job.strokes.size
-    and every i in 0..@hits.size { @hits[i].records(job.strokes[i], @declared.notation) }
-}
-
-// If no command has set the mode, a hole is absolute, unless a comment declares otherwise.
-// is_as_declared covers that case.
-pub spec fn Hit.records(self, stroke: Stroke, stated: Notation?) -> Bool {
-  unset: Notation? = if stated == :incremental { none } else { :absolute }
-  notation = if stroke.is_repeat { some(Notation.incremental) } else { stroke.mode else unset }
-  stroke.role == @work?.role
-    and (if @work is some(work) { stroke.tool == work.tool })
-    and stroke.is_repeat == @is_repeat
-    and @x.records(stroke.x, notation)
-    and @y.records(stroke.y, notation)
-}
-
-pub spec fn Move.records(self, text: List<u8>?, notation: Notation?) -> Bool {
-  match self {
-    :same => text is none
-    :to(number) =>
-      notation != :incremental and text is some(digits) and number.is_written_as(digits)
-    :by(number) => notation != :absolute and text is some(digits) and number.is_written_as(digits)
-  }
-}
-
-pub spec fn have_sizes(tools: [Tool], sizes: [ToolSize]) -> Bool {
-  (every size in sizes {
-    any tool in tools { tool.records(size) }
-  })
-    and (every tool in tools {
-      any size in sizes { tool.records(size) }
-    })
-    and every j in 0..tools.size {
-      every i in 0..j { tools[i].number != tools[j].number }
-    }
-}
-
-pub spec fn Tool.records(self, size: ToolSize) -> Bool {
-  size.tool == @number and @size.is_written_as(size.diameter)
-}
-
-// Says that each tool that's used has a size from the file or from the user, and none from both.
-pub spec fn DrillFile.is_sized(self) -> Bool {
-  (every hit in @hits {
-    if hit.work is some(work) {
-      (any tool in @tools { tool.number == work.tool })
-        or any given in @given_tools { given.number == work.tool }
-    }
-  })
-    and every tool in @tools {
-      every given in @given_tools { given.number != tool.number }
-    }
-}
 
 // Fails with a Remark about the first line that can't be read.
 pub fn read(text: Str, given: [GivenTool] = []) -> DrillFile {

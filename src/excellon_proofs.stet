@@ -50,16 +50,6 @@ spec fn Reader.has_hits_of(self, before: Reader, words: [drilling.Word]) -> Bool
   @file.has_added(before.file.hits, strokes)
 }
 
-spec fn DrillFile.has_added(self, before: [Hit], strokes: [Stroke]) -> Bool {
-  are_added(before, @hits, strokes, @declared.notation)
-}
-
-spec fn are_added(before: [Hit], hits: [Hit], strokes: [Stroke], stated: Notation?) -> Bool {
-  hits.size == before.size + strokes.size
-    and hits[..before.size] == before
-    and every i in before.size..hits.size { hits[i].records(strokes[i - before.size], stated) }
-}
-
 proof fn hits_join(
   before: [Hit],
   between: [Hit],
@@ -67,7 +57,8 @@ proof fn hits_join(
   front: [Stroke],
   back: [Stroke],
 ) {
-  require are_added(before, between, front, file.declared.notation), file.has_added(between, back)
+  require drill_file.are_added(before, between, front, file.declared.notation),
+    file.has_added(between, back)
   claim file.has_added(before, front + back)
 }
 

@@ -1,6 +1,6 @@
 // What the user knows about the board, and how it's written on the command line.
 import ./convention { Number }
-import ./excellon { ToolNumber }
+import ./drill_file { ToolNumber }
 import ./layout { Point }
 import ./length { Length, Millimetres, Unit, exact_text }
 import ./metric_file { tool_name }

@@ -1,6 +1,6 @@
 // Where a drill file's holes and slots are, when it's read by one convention.
 import ./convention { Convention }
-import ./excellon { DrillFile, Hit, Move, Note, Remark, Role, ToolNumber, Work }
+import ./drill_file { DrillFile, Hit, Move, Note, Remark, Role, ToolNumber, Work }
 import ./facts { GivenTool }
 import ./length { Length }
 

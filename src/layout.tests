@@ -1,3 +1,4 @@
+import ./excellon
 import ./samples { layout_of, named }
 
 fn hole(tool: Int, x: Length, y: Length) -> Site { Site { tool, at: Point { x, y }, role: :hole } }

@@ -4,8 +4,9 @@ import io
 import system
 import ./convention { Convention, DigitCount }
 import ./declared { Notation }
+import ./drill_file { DrillFile, Hit, Remark, Role, Tool }
 import ./drilling { Stroke, ToolSize }
-import ./excellon { DrillFile, Hit, Remark, Role, Tool }
+import ./excellon
 import ./facts { Board, Facts, GivenTool, Mount, Pitch }
 import ./layout { Layout, Point, Site }
 import ./length { Length, is_exactly }

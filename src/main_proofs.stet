@@ -142,7 +142,7 @@ proof fn sizes_have_sources(
 ) {
   require metric_file.are_sizes_of(sizes, reading.drills),
     layout.is_reading_of(reading, file, convention)
-  require excellon.have_sizes(parsed.tools, drilling.job_of(text, options.tools).sizes)
+  require drill_file.have_sizes(parsed.tools, drilling.job_of(text, options.tools).sizes)
   require file.is_resizing_of(parsed, options.size_decimals),
     is_permutation(file.given_tools, options.tools)
   claim have_sources(sizes, text, convention, options)

@@ -1,6 +1,7 @@
 // Writes a layout as an Excellon file that can be read in only one way.
+import ./drill_file { Role, ToolNumber }
 import ./drilling { Job, State, Stroke, ToolSize, Word, command_on, words_of }
-import ./excellon { Role, ToolNumber }
+import ./excellon
 import ./layout { Drill, Layout, Point, Site }
 import ./length { exact_text, is_exactly }
 import ./numerals { are_number_chars }

@@ -4,7 +4,7 @@
 // were dropped alone, its holes would get the mark of the one before it. The reader only records
 // what it meets, and `must_drop_all` decides at the end.
 import unicode
-import ./excellon { Note }
+import ./drill_file { Note }
 
 // Returns whether a comment in capitals is in a form that CAD programs use to mark tools.
 pub fn is_mark(capitals: Str) -> Bool {

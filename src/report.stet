@@ -1,7 +1,7 @@
 // Describes the findings for the person who ran the command.
 import unicode
+import ./drill_file { DrillFile }
 import ./evidence { Check, Evidence, Measures, Trial }
-import ./excellon { DrillFile }
 import ./facts { Facts }
 import ./layout { Count, Layout, Point }
 import ./length { Length, Millimetres, exact_text }

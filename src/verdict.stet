@@ -2,8 +2,8 @@
 import ./candidates
 import ./check_rules { are_judged_rightly, has_doubtful_size, is_ruled_out }
 import ./convention { Convention, Format }
+import ./drill_file { DrillFile, Remark }
 import ./evidence { Evidence, Trial }
-import ./excellon { DrillFile, Remark }
 import ./facts { Facts }
 import ./layout { Layout }
 

@@ -1,3 +1,4 @@
+import ./excellon
 import ./samples { facts_of, header_board, named, two_ways }
 
 fn outcome(text: Str, facts: Facts = Facts {}, choice: Str? = none) -> Text {
