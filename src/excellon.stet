@@ -10,7 +10,7 @@ import ./numerals
 import ./plating { Plating }
 import ./statements
 
-part excellon_proofs, excellon_slots
+part excellon_positions, excellon_proofs, excellon_slots, excellon_tools, excellon_words
 
 // Fails with a Remark about the first line that can't be read.
 pub fn read(text: Str, given: [GivenTool] = []) -> DrillFile {
@@ -95,13 +95,6 @@ const machine_settings: List<Text> = [
 // Anything else after a setting's name might be a declaration or a hole.
 fn is_setting_value(value: Str) -> Bool {
   value is "ON" | "OFF" or value.skip(0, number_chars) == value.size
-}
-
-// A letter and the number after it, such as X-125.
-data Word { letter: Char, value: Str }
-
-fn Word.is_code(self, letter: Char, number: Int) -> Bool {
-  @letter == letter and @value.parse_digits(10) == number
 }
 
 type Reader {
@@ -303,42 +296,6 @@ fn Reader.declare(edit self, more: Declared, source: Str) {
   @file.declarations.push(@remark(source))
 }
 
-fn split_words(command: Str) -> List<Word>? {
-  claim if result is some(found) {
-    drilling.words_of(command) == said(found)
-  } else {
-    drilling.words_of(command) is none
-  }
-
-  var words = List<Word>(), rest = command
-  while not rest.is_empty() {
-    invariant if drilling.words_of(rest) is some(more) {
-      drilling.words_of(command) == said(words) + more
-    } else {
-      drilling.words_of(command) is none
-    }
-
-    if not rest[0].is_letter() { return none }
-    after_letter = rest[1..].trim_start()
-    end = after_letter.skip(0, number_chars)
-    if end == 0 { return none }
-    words.push(Word { letter: Char(rest[0]), value: after_letter[..end] })
-    rest = after_letter[end..].trim_start()
-  }
-
-  words
-}
-
-// A line has codes, then a tool, then a position, and any of them may be missing.
-fn parts_of(words: [Word]) -> ([Word], [Word], [Word]) {
-  claim said(words) == said(result.0) + said(result.1) + said(result.2)
-
-  codes_end = words.find_where(word => word.letter is not ('G' | 'M' | 'N')) else words.size
-  (codes, rest) = (words[..codes_end], words[codes_end..])
-  tool_end = rest.find_where(word => word.letter is 'R' | 'X' | 'Y') else rest.size
-  (codes, rest[..tool_end], rest[tool_end..])
-}
-
 fn Reader.read_words(edit self, words: [Word]) {
   proved require g85_in(said(words)) is none
   claim if succeeds { @has_followed(old self, said(words)) }
@@ -371,44 +328,6 @@ fn Reader.read_words(edit self, words: [Word]) {
     drilling.plunges_in(said(words), (old self).state()),
     drilling.strokes_in(said(words), @state()),
   )
-}
-
-fn Reader.read_position(edit self, words: [Word]) {
-  claim if succeeds {
-    is_position(said(words))
-      and @state() == (old self).state().after_strokes(drilling.count_in(said(words)))
-      and @file.has_added(old @file.hits, drilling.plain_strokes(said(words), @state()))
-  }
-
-  match words {
-    [] => {}
-    [Word { letter: 'R', .. }, ..] => {
-      @read_repeat(words[0], words[1..])
-      proof first_word_is_apart(said(words), said(words[1..]))
-    }
-    else => @read_point(words, @plain_role())
-  }
-}
-
-fn Reader.read_point(edit self, words: [Word], role: Role?) {
-  claim if succeeds {
-    are_coordinates(said(words)) and @file.has_added(old @file.hits, [
-      Stroke { ..drilling.stroke_of(said(words), @state(), :hole), role },
-    ])
-  }
-
-  @add_hit(@moves(words, (@mode else @file.declared.notation) == :incremental), role)
-}
-
-// Many files set the origin to where it already is. That line has coordinates, but drills nothing.
-fn Reader.read_origin(self, words: [Word]) {
-  claim if succeeds { is_position(said(words)) }
-
-  @check_is_up()
-  (x, y) = @moves(words, false)
-  if not [x, y].all(move => move is :same | :to(:explicit(0, _))) {
-    fail @remark("moving the origin with G93 isn't supported")
-  }
 }
 
 fn Reader.read_codes(edit self, codes: [Word]) {
@@ -461,189 +380,4 @@ fn Reader.read_code(edit self, code: Word) {
   }
 
   @check_is_up()
-}
-
-fn Reader.read_tool(edit self, words: [Word]) {
-  claim if succeeds {
-    is_tool(said(words))
-      and @state() == (old self).state().after_tool(said(words))
-      and are_defined(
-        old @file.tools,
-        @file.tools,
-        drilling.sizes_in(said(words), @file.given_tools),
-      )
-  }
-
-  [name, ..] = words else return
-  if name.letter != 'T' { fail @unexpected(name) }
-  @check_is_up()
-  number = @whole_number(name)
-  is_new = @named_tools.add(number)
-  settings = words[1..]
-  var written = @size_among(settings)
-
-  // A zero is a placeholder, which --tool may fill in.
-  if written is some(:explicit(0, _)) and @file.is_given(number) { written = none }
-  if written is some(size) {
-    @define_tool(number, size, zeros_among(settings))
-  } else if @file.is_given(number) {
-    @plating.list_given_tool(number)
-  } else {
-    @plating.name_tool(number)
-  }
-
-  proof first_word_is_apart(said(words), said(settings))
-
-  // A header only lists tools. Some files don't close theirs before they pick the first one.
-  if settings.is_empty() { @is_in_header = false }
-  if @is_in_header { return }
-  @is_picked_by_size = written is not none and (@is_picked_by_size or @tool != number)
-  @is_only_listed = is_new or written is not none and (@is_only_listed or @tool != number)
-  @tool = number
-}
-
-fn Reader.size_among(self, settings: [Word]) -> Number? {
-  claim if succeeds {
-    (every word in said(settings) { drilling.is_tool_setting(word.letter) })
-      and is_size_among(result, said(settings))
-  }
-
-  var size: Number? = none
-  for setting in settings {
-    match setting.letter {
-      'C' if size is none or size == @number(setting) => size = @number(setting)
-      'B' | 'F' | 'H' | 'S' | 'Z' => {}  // feeds, speeds, tool life and depth
-      else => fail @unexpected(setting)
-    }
-  }
-
-  size
-}
-
-// Counts the digits of a size such as C000. Returns none for any other.
-fn zeros_among(settings: [Word]) -> Size? {
-  size = try settings.first_where(setting => setting.letter == 'C')
-  if size.value.bytes.any(byte => byte is '.' | '1'..='9') { none } else { size.value.count("0") }
-}
-
-fn Reader.define_tool(edit self, number: Int, size: Number, zeros: Size?) {
-  claim if succeeds {
-    every written: ToolSize {
-      if written.tool == number and size.is_written_as(written.diameter) {
-        are_defined(old @file.tools, @file.tools, [written])
-      }
-    }
-  }
-
-  (:explicit(value, _) | :bare(value, _)) = size
-  if value < 0 { fail @remark("a tool's size can't be negative") }
-  if @file.is_given(number) {
-    fail @remark("T{number} has a size here, so --tool can't give it one")
-  }
-
-  if @file.tools.first_where(tool => tool.number == number) is some(earlier) {
-    if earlier.size != size {
-      fail @remark("T{number} was given another size on line {earlier.line}")
-    }
-
-    @plating.list_old_tool(number)
-    return
-  }
-
-  notes = @plating.list_new_tool(number)
-  @file.tools.push(Tool { line: @line, number, size, zeros, notes })
-}
-
-// R3X100 makes three more holes, each one step on from the last.
-fn Reader.read_repeat(edit self, repeat: Word, step: [Word]) {
-  claim if succeeds {
-    step.size > 0
-      and are_coordinates(said(step))
-      and repeat.said().value.parse_digits(10) is some(times)
-      and @state() == (old self).state().after_strokes(times)
-      and @file.has_added(old @file.hits, repeats(times, said(step), @state()))
-  }
-
-  count = @whole_number(repeat)
-  if not (1 <= count <= max_repeats) { fail @remark("a repeat must be from R1 to R{max_repeats}") }
-  if step.is_empty() or @file.hits.is_empty() {
-    fail @remark("a repeat needs a step, and a hole before it")
-  }
-
-  if @last_role() != :hole { fail @remark("a repeat can't follow a slot or a move") }
-
-  moves = @moves(step, true)
-  for done in 0..count {
-    invariant @state() == (old self).state().after_strokes(done)
-    invariant @file.has_added(old @file.hits, repeats(done, said(step), @state()))
-
-    @add_hit(moves, @plain_role(), is_repeat: true)
-  }
-}
-
-fn Reader.moves(self, words: [Word], is_relative: Bool) -> (Move, Move) {
-  claim if succeeds {
-    are_coordinates(said(words)) and are_moves_of(result, said(words), is_relative)
-  }
-
-  var x = Move.same, y = Move.same
-  for word in words {
-    move: Move = if is_relative { :by(@number(word)) } else { :to(@number(word)) }
-    match word.letter {
-      'X' if x is :same => x = move
-      'Y' if y is :same => y = move
-      else => fail @unexpected(word)
-    }
-  }
-
-  (x, y)
-}
-
-fn Reader.add_hit(edit self, moves: (Move, Move), role: Role?, is_repeat: Bool = false) {
-  (x, y) = moves
-  work = if role is some(its) { some(@start_work(its)) } else { none }
-  if @file.hits.is_empty() and (x is :same or y is :same) {
-    @warn("the first hole has no coordinate to repeat, so the missing one is taken as 0")
-  }
-
-  @file.hits.push(Hit { line: @line, work, x, y, is_repeat })
-}
-
-// Applies the rules that holes and slots share.
-fn Reader.start_work(edit self, role: Role) -> Work {
-  tool = @tool else fail @remark("this {noun(role)} has no tool")
-  @check_outside_header(role)
-  if not @file.tools.any(each => each.number == tool) and not @file.is_given(tool) {
-    advice = if tool == 0 { "and --tool can't give T0 one" } else { "so give it one with --tool" }
-    fail @remark("this {noun(role)}'s tool, T{tool}, has no size, {advice}")
-  }
-
-  @has_worked = true
-  @plating.add_hole(tool)
-  Work { tool, role }
-}
-
-fn Reader.check_outside_header(self, role: Role?) {
-  if @is_in_header {
-    fail @remark("this {noun(role)} is inside a header, where tools are only listed")
-  }
-}
-
-fn Reader.number(self, word: Word) -> Number {
-  Number.read(word.value) else fail @remark("{word.letter}{word.value} has an invalid number")
-}
-
-fn Reader.whole_number(self, word: Word) -> Int {
-  word.value.parse_digits(10) else fail @remark("{word.letter}{word.value} has an invalid number")
-}
-
-fn Reader.unexpected(self, word: Word) -> Remark {
-  is_routing = word.letter == 'G' and word.value.to_int() is some(2 | 3 | 32 | 33 | 84 | 87)
-  reason = if is_routing {
-    "cuts a slot or a route of a kind that isn't supported"
-  } else {
-    "isn't supported here"
-  }
-
-  @remark("{word.letter}{word.value} {reason}")
 }
