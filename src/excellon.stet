@@ -7,6 +7,7 @@ import ./drill_file { DrillFile, Hit, Move, Remark, Role, Tool, Work }
 import ./drilling { Job, State, Stroke, ToolSize, value_of }
 import ./facts { GivenTool }
 import ./numerals
+import ./picker { Picker }
 import ./plating { Plating }
 import ./statements
 
@@ -100,15 +101,12 @@ fn is_setting_value(value: Str) -> Bool {
 type Reader {
   file: DrillFile = DrillFile {},
   line: Int = 0,
-  tool: Int? = none,
-  is_picked_by_size: Bool = false,
-  is_only_listed: Bool = false,  // Each line that picked the tool had a size, or was its first.
-  named_tools: Set<Int> = Set(),
-  has_worked: Bool = false,  // A hole or a slot has come since the start, or the last M48.
-  last_command: Int = 0,     // its line
+  last_command: Int = 0,  // its line
+  picker: Picker = Picker(),
   plating: Plating = Plating(),
-  is_in_header: Bool = false,
-  mode: Notation? = none,  // as G90, G91 or ICI last set it
+  is_in_header: Bool = false,  // one that M48 began
+  is_at_start: Bool = true,    // No hole, slot, % or M95 has come yet.
+  mode: Notation? = none,      // as G90, G91 or ICI last set it
   is_routing: Bool = false,
   lowered_on: Int? = none,  // the line of the M15, while the tool is down
   has_ended: Bool = false,
@@ -211,12 +209,17 @@ fn Reader.read_command(edit self, command: Str) {
   }
 }
 
+fn Reader.begin_header(edit self) {
+  @picker.begin_header()
+  @is_in_header = true
+}
+
 fn Reader.end_header(edit self) {
   // The first header needn't begin with M48.
-  has_header = @is_in_header or not @file.has_work() and not @plating.is_past_a_header()
+  has_header = @is_in_header or @is_at_start
   @plating.end_header(@line, if has_header { @last_command } else { none })
-  @is_in_header = false
-  if @is_picked_by_size or @is_only_listed and not @has_worked { @tool = none }
+  @picker.end_header()
+  (@is_in_header, @is_at_start) = (false, false)
 }
 
 fn Reader.read_keywords(edit self, command: Str) {
@@ -371,7 +374,7 @@ fn Reader.read_code(edit self, code: Word) {
     ('G', 5 | 81) => @is_routing = false
     ('G', 90) => @mode = :absolute
     ('G', 91) => @mode = :incremental
-    ('M', 48) => (@is_in_header, @has_worked) = (true, false)
+    ('M', 48) => @begin_header()
     ('M', 95) => @end_header()
     ('M', 71) => @declare(Declared { unit: :mm }, "M71")
     ('M', 70 | 72) => @declare(Declared { unit: :inch }, "M{code.value}")

@@ -96,14 +96,15 @@ fn Reader.add_hit(edit self, moves: (Move, Move), role: Role?, is_repeat: Bool =
 
 // Applies the rules that holes and slots share.
 fn Reader.start_work(edit self, role: Role) -> Work {
-  tool = @tool else fail @remark("this {noun(role)} has no tool")
+  tool = @picker.tool else fail @remark("this {noun(role)} has no tool")
   @check_outside_header(role)
   if not @file.tools.any(each => each.number == tool) and not @file.is_given(tool) {
     advice = if tool == 0 { "and --tool can't give T0 one" } else { "so give it one with --tool" }
     fail @remark("this {noun(role)}'s tool, T{tool}, has no size, {advice}")
   }
 
-  @has_worked = true
+  @is_at_start = false
+  @picker.add_work()
   @plating.add_hole(tool)
   Work { tool, role }
 }

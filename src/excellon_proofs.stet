@@ -7,12 +7,8 @@ spec fn said(words: [Word]) -> List<drilling.Word> { words.map(word => word.said
 
 spec fn Reader.state(self) -> State {
   State {
+    ..@picker.state(),
     given_tools: @file.given_tools,
-    tool: @tool,
-    is_picked_by_size: @is_picked_by_size,
-    is_only_listed: @is_only_listed,
-    named_tools: @named_tools.keys(),
-    has_worked: @has_worked,
     mode: @mode,
     is_in_header: @is_in_header,
     is_routing: @is_routing,

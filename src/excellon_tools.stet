@@ -16,7 +16,6 @@ fn Reader.read_tool(edit self, words: [Word]) {
   if name.letter != 'T' { fail @unexpected(name) }
   @check_is_up()
   number = @whole_number(name)
-  is_new = @named_tools.add(number)
   settings = words[1..]
   var written = @size_among(settings)
 
@@ -34,10 +33,11 @@ fn Reader.read_tool(edit self, words: [Word]) {
 
   // A header only lists tools. Some files don't close theirs before they pick the first one.
   if settings.is_empty() { @is_in_header = false }
-  if @is_in_header { return }
-  @is_picked_by_size = written is not none and (@is_picked_by_size or @tool != number)
-  @is_only_listed = is_new or written is not none and (@is_only_listed or @tool != number)
-  @tool = number
+  if @is_in_header {
+    @picker.list(number)
+  } else {
+    @picker.pick(number, has_size: written is not none)
+  }
 }
 
 fn Reader.size_among(self, settings: [Word]) -> Number? {

@@ -103,8 +103,6 @@ pub fn Plating.add_hole(edit self, tool: Int) {
   @tools[tool].is_used = true
 }
 
-pub fn Plating.is_past_a_header(self) -> Bool { @header_end > 0 }
-
 // `last_command` is the line of the header's last command, or none if there was no header to end.
 pub fn Plating.end_header(edit self, line: Int, last_command: Int?) {
   @header_end = line
