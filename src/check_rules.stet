@@ -107,7 +107,7 @@ pub spec fn has_doubtful_size(file: DrillFile, convention: Convention) -> Bool {
   full = format.digits.whole + format.digits.decimals
   format.omitted == :leading and any tool in file.tools {
     (has_zero(tool.size, :leading) and tool.size is :bare(_, width) and width < full
-        or tool.zeros is some(count) and count < full)
+        or tool.size is :zero(some(count)) and count < full)
       and any hit in file.hits { hit.work?.tool == tool.number }
   }
 }
@@ -146,7 +146,7 @@ pub spec fn is_overlooked(check: Check, file: DrillFile) -> Bool {
 }
 
 spec fn has_exact_sizes(file: DrillFile) -> Bool {
-  every tool in file.tools { tool.size is :explicit(_, _) }
+  every tool in file.tools { tool.size is :explicit(_, _) | :zero(_) }
 }
 
 // Says that a reading that competes has far more gaps at a common pitch than `own` has.

@@ -3,8 +3,9 @@ import ./length { Length, Unit, zeros_may_be_added }
 import ./numerals { is_zero, numeral }
 
 pub type Number =
-  | explicit(value: Int, decimals: Size)  // It has a decimal point, or it's zero.
-  | bare(value: Int, width: Size)         // It has `width` digits, counting any leading zeros.
+  | explicit(value: Int, decimals: Size)  // It has a decimal point.
+  | bare(value: Int, width: Size)  // It has `width` digits, counting any leading zeros.
+  | zero(width: Size?)  // It's 0 in every convention. With a point, it has no width.
 
 // Zeros at the end of a fraction may be dropped, and zero is the same in every convention.
 pub spec fn Number.is_written_as(self, text: [u8]) -> Bool {
@@ -13,7 +14,8 @@ pub spec fn Number.is_written_as(self, text: [u8]) -> Bool {
   match (self, written.decimals) {
     (:bare(value, width), none) => value == written.value and width == written.width
     (:bare(_, _), some(_)) => false
-    (:explicit(value, _), none) => value == 0 and written.value == 0
+    (:zero(_), _) => written.value == 0
+    (:explicit(_, _), none) => false
     (:explicit(value, kept), some(decimals)) =>
       kept <= decimals and value * Int(10).power(decimals - kept) == written.value
   }
@@ -22,7 +24,7 @@ pub spec fn Number.is_written_as(self, text: [u8]) -> Bool {
 // Reads a number such as -0125, 1.25 or .5.
 pub fn Number.read(text: Str) -> Number? {
   claim if result is some(number) { number.is_written_as(text) }
-  claim if result is some(number) { (number is :explicit(0, _)) == is_zero(text) }
+  claim if result is some(number) { (number is :zero(_)) == is_zero(text) }
 
   is_negative = text.starts_with("-")
   unsigned = text.strip_prefix("-") else text.trim_prefix("+")
@@ -44,8 +46,16 @@ pub fn Number.read(text: Str) -> Number? {
 
   magnitude = try Int.of(try digits.to_u64())
   value = if is_negative { -magnitude } else { magnitude }
-  if value == 0 { return :explicit(0, 0) }
+  if value == 0 {
+    return :zero(if fraction is none { digits.size } else { none })
+  }
+
   if fraction is none { :bare(value, digits.size) } else { :explicit(value, decimals) }
+}
+
+// Zeros agree however many digits they have.
+pub fn Number.agrees_with(self, other: Number) -> Bool {
+  self == other or self is :zero(_) and other is :zero(_)
 }
 
 pub type DigitCount = Int where 0 <= it <= 9
@@ -91,6 +101,7 @@ pub data Convention { unit: Unit, format: Format? }
 // format's digits, and the last `decimals` of those come after the point.
 pub spec fn Convention.means(self, number: Number, length: Length) -> Bool {
   match number {
+    :zero(_) => length == 0
     :explicit(value, decimals) => @unit.amounts_to(value, decimals, length)
     :bare(value, width) => {
       Format { digits, omitted } = @format else return false
@@ -110,6 +121,7 @@ pub fn Convention.length_of(self, number: Number) -> Length? {
   }
 
   match number {
+    :zero(_) => 0
     :explicit(value, decimals) => @unit.length(value, decimals)
     :bare(value, width) => {
       decimals = try (try @format).decimals_of(width)

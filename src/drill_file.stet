@@ -28,18 +28,15 @@ pub data Work { tool: ToolNumber, role: Role }
 pub data Hit { line: Int, work: Work?, x: Move, y: Move, is_repeat: Bool = false }
 
 // `notes` are the comments before it that say whether holes are plated, which a fabricator needs.
-pub data Tool {
-  line: Int,
-  number: ToolNumber,
-  size: Number,
-  zeros: Size? = none,  // how many, if its size is nothing else, since a Number doesn't keep them
-  notes: List<Note> = [],
-}
+pub data Tool { line: Int, number: ToolNumber, size: Number, notes: List<Note> = [] }
 
 // Returns whether its size has no point, begins with 0, and has fewer than `full` digits.
 pub fn Tool.is_partly_padded(self, full: Int) -> Bool {
-  if @zeros is some(count) and count < full { return true }
-  @size is :bare(value, width) and width < full and value.abs() < Int(10).pow(width - 1)
+  match @size {
+    :bare(value, width) => width < full and value.abs() < Int(10).pow(width - 1)
+    :zero(some(width)) => width < full
+    :zero(none) | :explicit(_, _) => false
+  }
 }
 
 // Something to tell the user about a line.
@@ -66,8 +63,11 @@ pub fn DrillFile.set_size_decimals(edit self, decimals: DigitCount) {
   claim @is_resizing_of(old self, decimals)
 
   for edit tool in @tools {
-    if tool.size is :bare(value, _) { tool.size = :explicit(value, decimals) }
-    tool.zeros = none
+    match tool.size {
+      :bare(value, _) => tool.size = :explicit(value, decimals)
+      :zero(_) => tool.size = :zero(none)
+      :explicit(_, _) => {}
+    }
   }
 }
 

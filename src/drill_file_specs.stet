@@ -28,8 +28,8 @@ pub spec fn DrillFile.is_resizing_of(self, before: DrillFile, decimals: DigitCou
 
 pub spec fn Tool.resized(self, decimals: DigitCount?) -> Tool {
   count = decimals else return self
-  size: Number = if @size is :bare(value, _) { :explicit(value, count) } else { @size }
-  Tool { ..self, size, zeros: none }
+  if @size is :zero(_) { return Tool { ..self, size: :zero(none) } }
+  if @size is :bare(value, _) { Tool { ..self, size: :explicit(value, count) } } else { self }
 }
 
 // Says that these are just the strokes and the tools of a text. The hits are in order, each with

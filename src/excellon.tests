@@ -14,7 +14,7 @@ test "tools and holes are read as they were written" {
       ],
       hits: [
         Hit { line: 6, work: hole(1), x: :to(:bare(125, 4)), y: :to(:bare(-5, 1)) },
-        Hit { line: 7, work: hole(1), x: :same, y: :to(:explicit(0, 0)) },
+        Hit { line: 7, work: hole(1), x: :same, y: :to(:zero(1)) },
         Hit { line: 9, work: hole(2), x: :to(:explicit(15, 1)), y: :same },
       ],
     }
@@ -57,6 +57,11 @@ test "a hole must have a tool with one size" {
     == "3: this hole's tool, T0, has no size, and --tool can't give T0 one"
   expect refusal("T1C.1\nT1C.2") == "2: T1 was given another size on line 1"
   expect refusal("T1C-.1") == "1: a tool's size can't be negative"
+}
+
+test "a tool's zeros agree however they're written, and the first is the one that's kept" {
+  again = "{each("", "\nT1")}C{each("0", "0.0", "-000000")}"
+  expect read("T1C000{again}").tools == [Tool { line: 1, number: 1, size: :zero(3) }]
 }
 
 test "whatever might move, add or hide a hole is refused" {

@@ -34,7 +34,7 @@ fn Reader.read_origin(self, words: [Word]) {
 
   @check_is_up()
   (x, y) = @moves(words, false)
-  if not [x, y].all(move => move is :same | :to(:explicit(0, _))) {
+  if not [x, y].all(move => move is :same | :to(:zero(_))) {
     fail @remark("moving the origin with G93 isn't supported")
   }
 }

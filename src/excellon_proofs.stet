@@ -82,7 +82,7 @@ spec fn is_size_among(size: Number?, settings: [drilling.Word]) -> Bool {
   text = value_of(settings, 'C') else return size is none
   size is some(number)
     and number.is_written_as(text)
-    and (number is :explicit(0, _)) == numerals.is_zero(text)
+    and (number is :zero(_)) == numerals.is_zero(text)
 }
 
 spec fn are_moves_of(moves: (Move, Move), words: [drilling.Word], is_relative: Bool) -> Bool {

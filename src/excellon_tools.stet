@@ -20,9 +20,9 @@ fn Reader.read_tool(edit self, words: [Word]) {
   var written = @size_among(settings)
 
   // A zero is a placeholder, which --tool may fill in.
-  if written is some(:explicit(0, _)) and @file.is_given(number) { written = none }
+  if written is some(:zero(_)) and @file.is_given(number) { written = none }
   if written is some(size) {
-    @define_tool(number, size, zeros_among(settings))
+    @define_tool(number, size)
   } else if @file.is_given(number) {
     @plating.list_given_tool(number)
   } else {
@@ -49,7 +49,8 @@ fn Reader.size_among(self, settings: [Word]) -> Number? {
   var size: Number? = none
   for setting in settings {
     match setting.letter {
-      'C' if size is none or size == @number(setting) => size = @number(setting)
+      'C' if size is none => size = @number(setting)
+      'C' if size is some(first) and first.agrees_with(@number(setting)) => {}
       'B' | 'F' | 'H' | 'S' | 'Z' => {}  // feeds, speeds, tool life and depth
       else => fail @unexpected(setting)
     }
@@ -58,13 +59,7 @@ fn Reader.size_among(self, settings: [Word]) -> Number? {
   size
 }
 
-// Counts the digits of a size such as C000. Returns none for any other.
-fn zeros_among(settings: [Word]) -> Size? {
-  size = try settings.first_where(setting => setting.letter == 'C')
-  if size.value.bytes.any(byte => byte is '.' | '1'..='9') { none } else { size.value.count("0") }
-}
-
-fn Reader.define_tool(edit self, number: Int, size: Number, zeros: Size?) {
+fn Reader.define_tool(edit self, number: Int, size: Number) {
   claim if succeeds {
     every written: ToolSize {
       if written.tool == number and size.is_written_as(written.diameter) {
@@ -73,14 +68,16 @@ fn Reader.define_tool(edit self, number: Int, size: Number, zeros: Size?) {
     }
   }
 
-  (:explicit(value, _) | :bare(value, _)) = size
-  if value < 0 { fail @remark("a tool's size can't be negative") }
+  if size is :explicit(value, _) | :bare(value, _) and value < 0 {
+    fail @remark("a tool's size can't be negative")
+  }
+
   if @file.is_given(number) {
     fail @remark("T{number} has a size here, so --tool can't give it one")
   }
 
   if @file.tools.first_where(tool => tool.number == number) is some(earlier) {
-    if earlier.size != size {
+    if not earlier.size.agrees_with(size) {
       fail @remark("T{number} was given another size on line {earlier.line}")
     }
 
@@ -89,5 +86,5 @@ fn Reader.define_tool(edit self, number: Int, size: Number, zeros: Size?) {
   }
 
   notes = @plating.list_new_tool(number)
-  @file.tools.push(Tool { line: @line, number, size, zeros, notes })
+  @file.tools.push(Tool { line: @line, number, size, notes })
 }

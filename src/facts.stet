@@ -99,6 +99,7 @@ fn read_lengths(text: Str, separator: Ascii) -> List<Length>? {
   var lengths = List<Length>()
   for part in text[..text.size - 2].split(separator) {
     lengths.push(try match try Number.read(part) {
+      :zero(_) => unit.length(0, 0)
       :explicit(value, decimals) => unit.length(value, decimals)
       :bare(value, _) => unit.length(value, 0)
     })
