@@ -1,5 +1,6 @@
 // For claims only: the checks as README.md and NOTES.md word them. They speak of the sites
-// themselves, and give their own limits, so that they share no slip with evidence.stet.
+// themselves, and give their own limits, so that they share no slip with evidence.stet. Where
+// the code has a function of the same name, `check_rules.beats` is the rule and `beats` the code.
 import ./convention { Convention, Number, Omitted }
 import ./drill_file { DrillFile, has_point_or_width }
 import ./evidence { Check, Trial }
@@ -9,6 +10,8 @@ import ./length { Millimetres }
 import ./mounting
 import ./spacing { Spacing }
 
+part check_rules_proofs
+
 // Says that each trial lists just the checks that it fails, and fits just if they're all excused.
 pub spec fn are_judged_rightly(trials: [Trial], file: DrillFile, facts: Facts) -> Bool {
   opaque
@@ -16,7 +19,7 @@ pub spec fn are_judged_rightly(trials: [Trial], file: DrillFile, facts: Facts) -
     (every check: Check {
       trial.failed.has(check)
         == if check == :spacing {
-          is_outspaced(trial, trials, file, facts)
+          fails_spacing(trial, trials, file, facts)
         } else {
           fails_alone(check, trial.convention, trial.layout, file, facts)
         }
@@ -33,7 +36,7 @@ pub spec fn is_ruled_out(
   facts: Facts,
 ) -> Bool {
   is_ruled_out_alone(convention, reading, file, facts) or any own in trials {
-    own.layout == reading and trails_one_that_fits(own.measures.spacing, trials)
+    own.layout == reading and one_that_fits_beats(own.measures.spacing, trials)
   }
 }
 
@@ -46,10 +49,6 @@ pub spec fn is_ruled_out_alone(
   any check: Check {
     fails_alone(check, convention, reading, file, facts) and not is_excused(check, file)
   }
-}
-
-pub spec fn trails_one_that_fits(own: Spacing, trials: [Trial]) -> Bool {
-  any leader in trials { leader.fits and leads(leader.measures.spacing, own) }
 }
 
 // Says that a reading fails a check, whatever the other readings are.
@@ -149,60 +148,10 @@ spec fn has_exact_sizes(file: DrillFile) -> Bool {
   every tool in file.tools { tool.size is :explicit(_, _) | :zero(_) }
 }
 
-// Says that a reading that competes has far more gaps at a common pitch than `own` has.
-pub spec fn is_outspaced(own: Trial, trials: [Trial], file: DrillFile, facts: Facts) -> Bool {
-  any rival in trials {
-    leads(rival.measures.spacing, own.measures.spacing)
-      and competes(rival, trials, file, facts)
-      and not are_tied_by_mounts(rival, own, file, facts)
-  }
-}
-
-pub spec fn are_tied_by_mounts(one: Trial, other: Trial, file: DrillFile, facts: Facts) -> Bool {
-  facts.mounts.size > 0 and passes_alone(one, file, facts) and passes_alone(other, file, facts)
-}
-
-pub spec fn competes(rival: Trial, trials: [Trial], file: DrillFile, facts: Facts) -> Bool {
-  if passes_alone(rival, file, facts) { return true }
-  is_plausible(rival.convention, rival.layout, file, facts) and every other in trials {
-    if passes_alone(other, file, facts) { leads(rival.measures.spacing, other.measures.spacing) }
-  }
-}
-
 pub spec fn passes_alone(trial: Trial, file: DrillFile, facts: Facts) -> Bool {
   every check: Check {
     if fails_alone(check, trial.convention, trial.layout, file, facts) { is_excused(check, file) }
   }
-}
-
-// A rival that fails a check would have to lead every reading that passes, and none would fit.
-pub proof fn every_rival_passes(trials: [Trial], file: DrillFile, facts: Facts) {
-  require are_judged_rightly(trials, file, facts), any trial in trials { trial.fits }
-  claim every rival in trials {
-    if competes(rival, trials, file, facts) { passes_alone(rival, file, facts) }
-  }
-}
-
-// If anything fits, then so does the best of the readings that lead `own`.
-pub proof fn a_leader_fits(own: Trial, trials: [Trial], file: DrillFile, facts: Facts) {
-  require are_judged_rightly(trials, file, facts), any trial in trials { trial.fits }
-  require is_outspaced(own, trials, file, facts)
-  claim trails_one_that_fits(own.measures.spacing, trials)
-
-  every_rival_passes(trials, file, facts)
-  spec leaders = trials.filter(
-    trial => passes_alone(trial, file, facts)
-      and leads(trial.measures.spacing, own.measures.spacing)
-  )
-  if leaders.max_by(trial => trial.measures.spacing.matches) is some(best) {
-    prove trials.has(best), passes_alone(best, file, facts)
-    prove not is_outspaced(best, trials, file, facts)
-    prove best.fits
-  }
-}
-
-pub spec fn leads(rival: Spacing, own: Spacing) -> Bool {
-  rival.matches >= 3 and rival.matches * 10 >= rival.gaps and rival.matches > 2 * own.matches
 }
 
 pub spec fn is_plausible(
@@ -214,4 +163,34 @@ pub spec fn is_plausible(
   every check: Check {
     if fails_alone(check, convention, reading, file, facts) { is_overlooked(check, file) }
   }
+}
+
+// The spacing check: a reading fails it if a contender beats it, unless mounting holes tie the two.
+pub spec fn fails_spacing(own: Trial, trials: [Trial], file: DrillFile, facts: Facts) -> Bool {
+  any other in trials {
+    beats(other.measures.spacing, own.measures.spacing)
+      and is_contender(other, trials, file, facts)
+      and not are_tied_by_mounts(other, own, file, facts)
+  }
+}
+
+// Says that one reading has far more gaps at a common pitch than another has.
+pub spec fn beats(one: Spacing, other: Spacing) -> Bool {
+  one.matches >= 3 and one.matches * 10 >= one.gaps and one.matches > 2 * other.matches
+}
+
+pub spec fn are_tied_by_mounts(one: Trial, other: Trial, file: DrillFile, facts: Facts) -> Bool {
+  facts.mounts.size > 0 and passes_alone(one, file, facts) and passes_alone(other, file, facts)
+}
+
+// Says that a reading passes the other checks, or else is plausible and beats each one that does.
+pub spec fn is_contender(trial: Trial, trials: [Trial], file: DrillFile, facts: Facts) -> Bool {
+  if passes_alone(trial, file, facts) { return true }
+  is_plausible(trial.convention, trial.layout, file, facts) and every other in trials {
+    if passes_alone(other, file, facts) { beats(trial.measures.spacing, other.measures.spacing) }
+  }
+}
+
+pub spec fn one_that_fits_beats(own: Spacing, trials: [Trial]) -> Bool {
+  any trial in trials { trial.fits and beats(trial.measures.spacing, own) }
 }

@@ -1,4 +1,5 @@
-// Tries conventions on a file, and tests each reading against what's known.
+// Tries conventions on a file, and tests each reading against what's known. Its claims hold it to
+// the rules in check_rules.stet.
 import ./check_rules { fails_alone, is_excused }
 import ./convention { Convention }
 import ./drill_file { DrillFile, Remark }
@@ -7,6 +8,8 @@ import ./layout { Drill, Layout }
 import ./length { Length, Millimetres }
 import ./mounting { Shift }
 import ./spacing { Spacing }
+
+part evidence_proofs
 
 // The tests that a guess has to pass, and what it means to fail each.
 pub table Check | failure: Str {
@@ -90,12 +93,6 @@ pub fn gather(file: DrillFile, conventions: [Convention], facts: Facts) -> Evide
   evidence
 }
 
-spec fn is_judged_alone(trial: Trial, file: DrillFile, facts: Facts) -> Bool {
-  (every check: Check {
-    trial.failed.has(check) == fails_alone(check, trial.convention, trial.layout, file, facts)
-  }) and trial.fits == every check in trial.failed { is_excused(check, file) }
-}
-
 fn judge_alone(
   convention: Convention,
   take placed: Layout,
@@ -120,20 +117,6 @@ fn settled_by_declaration(file: DrillFile) -> List<Check> {
   if file.declared.omission() is not none { checks.push(:zeros) }
   if file.declared.unit is not none and not file.has_bare_sizes() { checks.push(:drills) }
   checks
-}
-
-spec fn Measures.describe(self, reading: Layout, facts: Facts) -> Bool {
-  sites = reading.sites
-  (every site in sites {
-    @x.low <= site.at.x <= @x.high and @y.low <= site.at.y <= @y.high
-  })
-    and (any site in sites { site.at.x == @x.low })
-    and (any site in sites { site.at.x == @x.high })
-    and (any site in sites { site.at.y == @y.low })
-    and (any site in sites { site.at.y == @y.high })
-    and @has_odd_drill == check_rules.has_odd_drill(reading)
-    and (@mounts is not none) == mounting.are_among(facts.mounts, check_rules.holes_of(reading))
-    and @holes == check_rules.holes_of(reading).size
 }
 
 fn measure(placed: Layout, facts: Facts) -> Measures {
@@ -259,81 +242,39 @@ fn inconclusive_checks(file: DrillFile) -> List<Check> {
 // A reading that failed only `overlooked` checks can't choose among those that fit. But if it beats
 // them all, the evidence disagrees with itself, so nothing fits and the user decides.
 fn is_contender(trial: Trial, alone: [Trial], file: DrillFile) -> Bool {
-  claim result == contends(trial, alone, file)
+  claim every facts: Facts {
+    if is_judged_alone(trial, file, facts)
+        and every other in alone { is_judged_alone(other, file, facts) } {
+      result == check_rules.is_contender(trial, alone, file, facts)
+    }
+  }
 
   if trial.fits { return true }
   overlooked = settled_by_declaration(file) + inconclusive_checks(file)
   trial.failed.all(check => overlooked.has(check))
-    and alone.all(
-      other => not other.fits or trial.measures.spacing.clearly_beats(other.measures.spacing)
-    )
+    and alone.all(other => not other.fits or trial.measures.spacing.beats(other.measures.spacing))
 }
 
 // A wrong reading can match the mounting holes by chance, and have the better spacing too. So with
 // any of those, spacing doesn't choose between two readings that fit.
-fn outspaces(rival: Trial, own: Trial, facts: Facts) -> Bool {
-  if rival.fits and own.fits and not facts.mounts.is_empty() { return false }
-  rival.measures.spacing.clearly_beats(own.measures.spacing)
+fn are_tied_by_mounts(one: Trial, other: Trial, facts: Facts) -> Bool {
+  one.fits and other.fits and not facts.mounts.is_empty()
 }
 
+// A reading fails the spacing check if a contender beats it.
 fn compare_spacings(edit trials: List<Trial>, file: DrillFile, facts: Facts) {
+  proved require every trial in trials { is_judged_alone(trial, file, facts) }
   claim are_compared(old trials, trials, file, facts)
 
-  rivals = trials.filter(trial => is_contender(trial, trials, file))
+  contenders = trials.filter(trial => is_contender(trial, trials, file))
   for edit trial in trials {
-    if rivals.any(rival => outspaces(rival, trial, facts)) {
+    fails_spacing = contenders.any(
+      other => other.measures.spacing.beats(trial.measures.spacing)
+        and not are_tied_by_mounts(other, trial, facts)
+    )
+    if fails_spacing {
       trial.failed.push(:spacing)
       trial.fits = false
     }
-  }
-}
-
-spec fn are_compared(alone: [Trial], compared: [Trial], file: DrillFile, facts: Facts) -> Bool {
-  compared.size == alone.size and every i in 0..alone.size {
-    is_compared(alone[i], compared[i], is_beaten(alone[i], alone, file, facts))
-  }
-}
-
-spec fn is_compared(alone: Trial, compared: Trial, has_lost: Bool) -> Bool {
-  compared.convention == alone.convention
-    and compared.layout == alone.layout
-    and compared.measures == alone.measures
-    and compared.failed == (if has_lost { alone.failed + [:spacing] } else { alone.failed })
-    and compared.fits == (alone.fits and not has_lost)
-}
-
-spec fn is_beaten(own: Trial, alone: [Trial], file: DrillFile, facts: Facts) -> Bool {
-  any rival in alone {
-    outspaces(rival, own, facts) and contends(rival, alone, file)
-  }
-}
-
-spec fn contends(rival: Trial, alone: [Trial], file: DrillFile) -> Bool {
-  opaque
-  if rival.fits { return true }
-  (every check in rival.failed { check_rules.is_overlooked(check, file) })
-    and every other in alone {
-      if other.fits {
-        check_rules.leads(rival.measures.spacing, other.measures.spacing)
-      }
-    }
-}
-
-proof fn spacing_completes_judging(
-  alone: [Trial],
-  compared: [Trial],
-  file: DrillFile,
-  facts: Facts,
-) {
-  require are_compared(alone, compared, file, facts),
-    every trial in alone { is_judged_alone(trial, file, facts) }
-  claim check_rules.are_judged_rightly(compared, file, facts)
-
-  prove every i in 0..alone.size {
-    check_rules.passes_alone(compared[i], file, facts) == alone[i].fits
-  }
-
-  prove every i in 0..alone.size {
-    check_rules.competes(compared[i], compared, file, facts) == contends(alone[i], alone, file)
   }
 }

@@ -27,7 +27,7 @@ pub fn measure(points: [Point], pitches: [Length]) -> Spacing {
 }
 
 // A few matches can come by chance, so they aren't enough to prefer one reading to another.
-pub fn Spacing.clearly_beats(self, other: Spacing) -> Bool {
+pub fn Spacing.beats(self, other: Spacing) -> Bool {
   @matches >= 3 and @matches * 10 >= @gaps and @matches > 2 * other.matches
 }
 
@@ -39,11 +39,11 @@ test "gaps are found along rows and columns, in any order of drilling" {
   expect measure([], common_pitches) == Spacing { gaps: 0, matches: 0 }
 }
 
-test "only a clear lead counts" {
-  expect Spacing { gaps: 30, matches: 3 }.clearly_beats(Spacing { gaps: 30, matches: 1 })
-  expect not Spacing { gaps: 2, matches: 2 }.clearly_beats(Spacing { gaps: 2, matches: 0 })
-  expect not Spacing { gaps: 31, matches: 3 }.clearly_beats(Spacing { gaps: 31, matches: 0 })
-  expect not Spacing { gaps: 30, matches: 20 }.clearly_beats(Spacing { gaps: 30, matches: 10 })
+test "one spacing beats another only by a clear margin" {
+  expect Spacing { gaps: 30, matches: 3 }.beats(Spacing { gaps: 30, matches: 1 })
+  expect not Spacing { gaps: 2, matches: 2 }.beats(Spacing { gaps: 2, matches: 0 })
+  expect not Spacing { gaps: 31, matches: 3 }.beats(Spacing { gaps: 31, matches: 0 })
+  expect not Spacing { gaps: 30, matches: 20 }.beats(Spacing { gaps: 30, matches: 10 })
 }
 
 test "each common pitch is matched to within 0.015 mm" {

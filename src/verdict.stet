@@ -172,7 +172,7 @@ proof fn rivals_are_ruled_out(winner: Layout, trials: [Trial], file: DrillFile, 
   claim has_no_rival(winner, trials, file, facts)
   claim facts.mounts.is_empty() or stands_alone(winner, file, facts)
 
-  if trials.any(trial => trial.fits) { check_rules.every_rival_passes(trials, file, facts) }
+  if trials.any(trial => trial.fits) { check_rules.every_contender_passes(trials, file, facts) }
   prove every own in trials {
     if own.layout != winner and not facts.mounts.is_empty() {
       not check_rules.passes_alone(own, file, facts)
@@ -180,11 +180,11 @@ proof fn rivals_are_ruled_out(winner: Layout, trials: [Trial], file: DrillFile, 
   }
 
   prove every own in trials {
-    if own.layout != winner and check_rules.is_outspaced(own, trials, file, facts) {
-      check_rules.trails_one_that_fits(own.measures.spacing, trials)
+    if own.layout != winner and check_rules.fails_spacing(own, trials, file, facts) {
+      check_rules.one_that_fits_beats(own.measures.spacing, trials)
     }
   } by {
-    check_rules.a_leader_fits(own, trials, file, facts)
+    check_rules.best_contender_fits(own, trials, file, facts)
   }
 }
 
