@@ -1,5 +1,5 @@
 import ./convention { Digits }
-import ./samples { refusal }
+import ./samples { every_order, refusal }
 
 fn tools_used(text: Str) -> List<Int> { read(text).hits.filter_map(hit => hit.work?.tool) }
 
@@ -278,8 +278,7 @@ fn pick_past_header(lines: [Text]) -> Int? {
 test "merely listing a tool in a header never gives it a hole or a slot" {
   (end, work) = (each("%", "M95"), each("X2Y2", "X2Y2G85X3", "G00X2Y2\nM15\nG01X3\nM16"))
   choices: List<Text> = ["T1C.1", "T1", "T2F200", "T2", "M48", "X1Y1"]
-  for order in 0..choices.size.pow(5) {
-    lines = List.filled_by(5, place => choices[order / choices.size.pow(place) % choices.size])
+  for lines in every_order(choices, 5) {
     _ = read(lines.join("\n"), given_two) catch _ { continue }
     text = "{lines.join("\n")}\n{end}\n{work}"
     tool: Int? = (read(text, given_two).hits.last()?.work?.tool) catch _ { none }
@@ -297,8 +296,7 @@ fn file_or_refusal(text: Str) -> (DrillFile?, Remark?) {
 test "a given tool's zero is read just as a line with no size is, wherever it comes" {
   zero = each("C0", "C0.0", "C000", "C.0", "C-0.", "F200C+00S65")
   choices: List<Text> = ["T2?", "T2", "T2C.2", "T1C0", "M48", "%", "X1Y1", ";TYPE=PLATED"]
-  for order in 0..choices.size.pow(4) {
-    lines = List.filled_by(4, place => choices[order / choices.size.pow(place) % choices.size])
+  for lines in every_order(choices, 4) {
     text = "{lines.join("\n")}\nX2Y2\nT2?G85X3"
     expect (text, file_or_refusal(text.replace("?", zero)))
       == (text, file_or_refusal(text.replace("?", "F200")))

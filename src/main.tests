@@ -3,7 +3,7 @@ import server/scenarios {
   CommandResult, check_all_or_nothing, check_concurrent, read_file, run_command, write_file,
 }
 import ./length { Unit }
-import ./samples { header_board, two_ways }
+import ./samples { header_board, spaced_body, two_ways, with_line_breaks }
 
 fn with_tool(scene: fn()) {
   scenarios.run(main, autostart: false, files: [("header", header_board), ("two", two_ways)], scene)
@@ -247,14 +247,11 @@ test "a guess from the board's size gets a warning, unless it has two mounting h
 
 // A space in `text` stands for a line break, as it does in what converted_body returns.
 fn convert(text: Str, options: Str = "") -> CommandResult {
-  write_file("a.drl", "{text} ".replace(" ", "\n"))
+  write_file("a.drl", with_line_breaks("{text} "))
   run_command("a.drl -o out.drl {options}")
 }
 
-fn converted_body() -> Text? {
-  text = try read_file("out.drl")
-  (try text.cut_text("G05\n").1).trim_end().replace("\n", " ")
-}
+fn converted_body() -> Text? { spaced_body(try read_file("out.drl")) }
 
 test "a drilled slot is counted, and moves the hole after it" with scenarios {
   with_tool(() => {

@@ -4,7 +4,7 @@ import ./excellon
 import ./facts { GivenTool }
 import ./layout
 import ./metric_file
-import ./samples { layout_of, named }
+import ./samples { every_order, layout_of, named, with_line_breaks }
 
 // Returns the comment that marks each hole, or "" if there's none.
 //
@@ -39,8 +39,7 @@ const lines: List<Text> = [
 
 test "no hole is marked the other way, whatever order five lines come in" {
   start = each("", "M48\n") + each(";TYPE=PLATED\nT1C1.\n", ";TYPE=NON_PLATED\nT1C1.\nT2C2.\n")
-  for order in 0..lines.size.pow(5) {
-    middle = List.filled_by(5, place => lines[order / lines.size.pow(place) % lines.size])
+  for middle in every_order(lines, 5) {
     text = "{start}{middle.join("\n")}\nX2.Y2.\nM30"
     written = metric_file.write(layout_of(text, "mm")) catch _ { continue }
     original = marks_in(text)
@@ -59,9 +58,7 @@ const lines_with_given: List<Text> = [
 
 test "nor is a given tool's hole, and it gains no mark" {
   start = each("", "M48\n") + each("", ";TYPE=PLATED\nT1C1.\n")
-  count = lines_with_given.size
-  for order in 0..count.pow(5) {
-    middle = List.filled_by(5, place => lines_with_given[order / count.pow(place) % count])
+  for middle in every_order(lines_with_given, 5) {
     text = "{start}{middle.join("\n")}\nT9\nX2.Y2.\nM30"
     file = excellon.read(text, given_nine) catch _ { continue }
     original = marks_in(text)
@@ -94,9 +91,15 @@ fn comments_reaching(text: Str) -> List<List<Text>> {
 
 test "a hole's mark agrees with every comment that reaches it or names its tool" {
   start = each("", "M48\n") + ";TYPE=PLATED\n" + each("T1C1.", "T1F200", "T1", "T9F200")
-  choices = [";TYPE=NON_PLATED", "T1C1.", "T2C2.", each("T1", "T1F200", "T9"), "X1.Y1.", "%"]
-  for order in 0..choices.size.pow(5) {
-    middle = List.filled_by(5, place => choices[order / choices.size.pow(place) % choices.size])
+  choices: List<Text> = [
+    ";TYPE=NON_PLATED",
+    "T1C1.",
+    "T2C2.",
+    each("T1", "T1F200", "T9"),
+    "X1.Y1.",
+    "%",
+  ]
+  for middle in every_order(choices, 5) {
     text = "{start}\n{middle.join("\n")}\nX2.Y2.\nM30"
     file = excellon.read(text, given_nine) catch _ { continue }
     original = comments_reaching(text)
@@ -109,7 +112,7 @@ test "a hole's mark agrees with every comment that reaches it or names its tool"
 
 // Returns how many comments are kept, and the lines that get a warning. A space is a line break.
 fn outcome(text: Str, given: [GivenTool] = []) -> (Int, List<Int>) {
-  file = excellon.read("{text} M30".replace(" ", "\n"), given)
+  file = excellon.read(with_line_breaks("{text} M30"), given)
   (file.tools.sum(tool => tool.notes.size), file.warnings.map(warning => warning.line))
 }
 

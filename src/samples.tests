@@ -13,6 +13,26 @@ pub fn refusal(text: Str) -> Text {
   "accepted"
 }
 
+// Many tests write a file on one line, where a space stands for a line break.
+pub fn with_line_breaks(spaced: Str) -> Text { spaced.replace(" ", "\n") }
+
+// Returns the lines after a converted file's header, in that same form.
+pub fn spaced_body(converted: Str) -> Text {
+  body = converted.cut_text("G05\n").1 else panic("it has a body")
+  body.trim_suffix("\n").replace("\n", " ")
+}
+
+// Returns every list of `count` lines that are taken from `choices`, which may repeat.
+pub fn every_order(choices: [Text], count: Int) -> List<List<Text>> {
+  List.filled_by(
+    choices.size.pow(count),
+    order => List.filled_by(
+      count,
+      place => choices[order / choices.size.pow(place) % choices.size],
+    ),
+  )
+}
+
 pub fn facts_of(board: Str? = none, mounts: [Str] = []) -> Facts {
   Facts {
     board: board.map(text => Board.read(text) else panic("that's a board")),
