@@ -1,20 +1,40 @@
 // Compares how an original and its converted file mark each hole, as plated or unplated.
-// The model here shares no code with the reader.
+// The models here share no code with the reader.
 import ./excellon
 import ./facts { GivenTool }
 import ./layout
 import ./metric_file
-import ./samples { every_order, layout_of, named, with_line_breaks }
+import ./samples { every_order, named, with_line_breaks }
 
-// Returns the comment that marks each hole, or "" if there's none.
+// The rule for a converted file: a comment marks every tool below it, down to the next comment.
 //
-// A comment marks the tools that are listed below it, though not an old tool whose size comes again
-// after a `%`. Until then, it also marks the holes below it, whatever their tools. A tool that has
-// no size is listed by each of its T lines, but not under a comment from before a `%`.
-fn marks_in(text: Str) -> List<Text> {
+// Converts a file, and returns the mark that each hole has then, or "" if it has none.
+fn written_marks(original: Str, given: [GivenTool] = []) -> List<Text> {
+  converted = metric_file.write(layout.place(excellon.read(original, given), named("mm")))
+  var marks = List<Text>(), by_tool = Map<Text, Text>(), comment = "", mark = ""
+  for line in converted.lines() {
+    if line.starts_with(";") {
+      comment = line
+    } else if line.starts_with("T") {
+      mark = by_tool.get_or_insert(line.cut('C').0, comment)
+    } else if line.starts_with("X") {
+      marks.push(mark)
+    }
+  }
+
+  marks
+}
+
+// The rule for an original that's read from the top. A comment marks the tools that are listed
+// below it, though not an old tool whose size comes again after a `%`. Until then, it also marks
+// the holes below it, whatever their tools. A tool that has no size is listed by each of its T
+// lines, but not under a comment from before a `%`.
+//
+// Returns the mark that each hole has by the time it's drilled, or "" if it has none yet.
+fn marks_when_drilled(original: Str) -> List<Text> {
   var marks = List<Text>(), by_tool = Map<Text, Text>(), tool = "", comment = ""
   var is_open = false
-  for line in text.lines() {
+  for line in original.lines() {
     if line.starts_with(";") {
       comment = line
       is_open = true
@@ -33,47 +53,13 @@ fn marks_in(text: Str) -> List<Text> {
   marks
 }
 
-const lines: List<Text> = [
-  ";TYPE=PLATED", ";TYPE=NON_PLATED", "T1C1.", "T2C2.", "T1", "X1.Y1.", "%",
-]
-
-test "no hole is marked the other way, whatever order five lines come in" {
-  start = each("", "M48\n") + each(";TYPE=PLATED\nT1C1.\n", ";TYPE=NON_PLATED\nT1C1.\nT2C2.\n")
-  for middle in every_order(lines, 5) {
-    text = "{start}{middle.join("\n")}\nX2.Y2.\nM30"
-    written = metric_file.write(layout_of(text, "mm")) catch _ { continue }
-    original = marks_in(text)
-    for hole, mark in marks_in(written) {
-      // The text is there to be shown if this fails.
-      if mark != "" { expect (text, mark) == (text, original[hole]) }
-    }
-  }
-}
-
-const given_nine: List<GivenTool> = [GivenTool { number: 9, diameter: 0.8 }]
-
-const lines_with_given: List<Text> = [
-  ";TYPE=PLATED", ";TYPE=NON_PLATED", "T9F200", "T2C2.", "T9", "X1.Y1.", "%",
-]
-
-test "nor is a given tool's hole, and it gains no mark" {
-  start = each("", "M48\n") + each("", ";TYPE=PLATED\nT1C1.\n")
-  for middle in every_order(lines_with_given, 5) {
-    text = "{start}{middle.join("\n")}\nT9\nX2.Y2.\nM30"
-    file = excellon.read(text, given_nine) catch _ { continue }
-    original = marks_in(text)
-    for hole, mark in marks_in(metric_file.write(layout.place(file, named("mm")))) {
-      // A comment that names its tool only further down marks it too.
-      is_marked_later = original[hole] == "" and comments_reaching(text)[hole].has(mark)
-      if mark != "" and not is_marked_later { expect (text, mark) == (text, original[hole]) }
-    }
-  }
-}
-
-// Returns, for each hole, all the comments whose reach has that hole or any T line of its tool.
-fn comments_reaching(text: Str) -> List<List<Text>> {
+// The rule of reach: a comment reaches down to the next comment or `%`. It marks the holes there,
+// and every hole of a tool that's named there, even one that was drilled earlier.
+//
+// Returns all the marks that each hole has by that rule.
+fn marks_by_reach(original: Str) -> List<List<Text>> {
   var holes = List<(Text, Text)>(), by_tool = Map<Text, List<Text>>(), tool = "", comment = ""
-  for line in text.lines() {
+  for line in original.lines() {
     if line.starts_with(";") {
       comment = line
     } else if line == "%" {
@@ -89,6 +75,41 @@ fn comments_reaching(text: Str) -> List<List<Text>> {
   holes.map(((its_tool, above)) => (by_tool[its_tool] + [above]).filter(each => each != ""))
 }
 
+const given_nine: List<GivenTool> = [GivenTool { number: 9, diameter: 0.8 }]
+
+test "no hole is marked the other way, whatever order five lines come in" {
+  start = each("", "M48\n") + each(";TYPE=PLATED\nT1C1.\n", ";TYPE=NON_PLATED\nT1C1.\nT2C2.\n")
+  choices: List<Text> = [";TYPE=PLATED", ";TYPE=NON_PLATED", "T1C1.", "T2C2.", "T1", "X1.Y1.", "%"]
+  for middle in every_order(choices, 5) {
+    text = "{start}{middle.join("\n")}\nX2.Y2.\nM30"
+    written = written_marks(text) catch _ { continue }
+    original = marks_when_drilled(text)
+    for hole, mark in written {
+      // The text is there to be shown if this fails.
+      if mark != "" { expect (text, mark) == (text, original[hole]) }
+    }
+  }
+}
+
+test "a given tool's hole is never marked the other way, or given a made-up mark" {
+  start = each("", "M48\n") + each("", ";TYPE=PLATED\nT1C1.\n")
+  choices: List<Text> = [";TYPE=PLATED", ";TYPE=NON_PLATED", "T9F200", "T2C2.", "T9", "X1.Y1.", "%"]
+  for middle in every_order(choices, 5) {
+    text = "{start}{middle.join("\n")}\nT9\nX2.Y2.\nM30"
+    written = written_marks(text, given_nine) catch _ { continue }
+    original = marks_when_drilled(text)
+    for hole, mark in written {
+      if mark == "" { continue }
+      if original[hole] != "" {
+        expect (text, mark) == (text, original[hole])
+      } else {
+        // The mark would be made up, unless its comment names the tool further down.
+        expect (text, marks_by_reach(text)[hole].has(mark)) == (text, true)
+      }
+    }
+  }
+}
+
 test "a hole's mark agrees with every comment that reaches it or names its tool" {
   start = each("", "M48\n") + ";TYPE=PLATED\n" + each("T1C1.", "T1F200", "T1", "T9F200")
   choices: List<Text> = [
@@ -101,9 +122,9 @@ test "a hole's mark agrees with every comment that reaches it or names its tool"
   ]
   for middle in every_order(choices, 5) {
     text = "{start}\n{middle.join("\n")}\nX2.Y2.\nM30"
-    file = excellon.read(text, given_nine) catch _ { continue }
-    original = comments_reaching(text)
-    for hole, mark in marks_in(metric_file.write(layout.place(file, named("mm")))) {
+    written = written_marks(text, given_nine) catch _ { continue }
+    original = marks_by_reach(text)
+    for hole, mark in written {
       if mark == "" { continue }
       for comment in original[hole] { expect (text, mark) == (text, comment) }
     }
@@ -144,7 +165,7 @@ test "if one comment can't be kept, none is" {
   expect outcome("{start} ;TYPE={each("NPTH", "PTH")} T3C3. X2") == (0, [2, 8])
 }
 
-test "none is kept if a used tool is named under a comment that it wouldn't be written under" {
+test "no comment is kept if a used tool is named under a comment that it wouldn't be written under" {
   tools = "{each("M48", "METRIC")} {plated} T1C1. T3F200 {unplated} T2C2."
   work = each("X1Y1", "X1Y1G85X2", "G00X1Y1 M15 G01X2 M16 G05")
   expect outcome("{tools} {each("T1", "% T3C3.")} {work} T2 X2") == (0, [2, 5])
@@ -156,7 +177,7 @@ test "an unused tool loses every comment if it's listed under two, but not if it
   expect outcome("{start} {each("T1F200", "T1")}", given_nine) == (2, [])
 }
 
-test "a tool that would be written under no comment isn't under a different one" {
+test "a tool that's written above every comment has no mark, and gets no warning" {
   expect outcome("M48 T1C1. % {unplated} T2C2. X1Y1 T1 X2") == (1, [])
 }
 
@@ -170,7 +191,7 @@ test "a comment directly before the end of the header is dropped alone" {
   expect outcome("{start} {plated} T1C1. {each(unplated, ";TYPE=NPTH")} {end} T1 X1Y1") == (1, [4])
 }
 
-test "a comment that's only near the end of the header isn't" {
+test "a comment that's only near the end of the header isn't dropped alone" {
   end = each("{unplated} METRIC %", "%{unplated}", "{unplated}")
   expect outcome("M48 {plated} T1C1. {end} T1 X1Y1") == (0, [2, 4])
   expect outcome("M48 {plated} T1C1. % {unplated} % T1 X1Y1") == (0, [2, 5])
@@ -234,7 +255,7 @@ test "comments are kept if a given tool belongs under the last one, or is never 
   expect outcome(text, given_nine) == (2, [])
 }
 
-test "none is kept if a used given tool would come under a comment that isn't its own" {
+test "no comment is kept if a used given tool would come under a comment that isn't its own" {
   body = "% T9 {each("X1Y1", "X1Y1G85X2", "G00X1Y1 M15 G01X2 M16")}"
   expect outcome("M48 {plated} T1C1. T9F200 {unplated} T2C2. {body}", given_nine) == (0, [2, 5])
   expect outcome("M48 {plated} T1C1. {unplated} T9F200 {body}", given_nine) == (0, [2, 4])
