@@ -3,7 +3,7 @@
 import server/scenarios {
   CommandResult, check_all_or_nothing, check_concurrent, read_file, run_command, write_file,
 }
-import ./samples { header_board, two_ways, with_line_breaks }
+import ./samples { header_board, spaced_body, two_ways, with_line_breaks }
 
 pub fn with_program(scene: fn()) { scenarios.run(main, autostart: false, scene) }
 
@@ -77,6 +77,35 @@ test "a file is converted, with a count by tool and the evidence" with scenarios
     }
 
     expect output().ends_with("X96.520Y71.120\nX5.080Y71.120\nM30\n")
+  })
+}
+
+test "a file with no M30 gets a warning, and its converted file has one" with scenarios {
+  with_program(() => {
+    comment = `;FORMAT={3:3/ absolute / metric / keep zeros}`
+    text = "M48\n{comment}\nT1C0.8\n%\nT1\nX010000Y020000\nX012540\n"
+    expect convert_verbatim(text) == CommandResult {
+      stdout: """
+        Convention: mm-3.3-omit-none (declared by the file)
+
+        tool   diameter (mm)  holes
+        T01    0.800              2
+        total                     2
+
+        Warning: line 7: there's no M30 at the end, so the file may be cut short
+
+        Declared:        FORMAT=\{3:3/ absolute / metric / keep zeros} (line 2)
+        Board:           not given
+        Mounting holes:  not given
+        Pitches:         the common ones
+
+        convention        drills (mm)  span (mm)  mounts  at a pitch  fails
+        mm-3.3-omit-none  0.8 to 0.8   2.54 x 0   -       1 of 1      nothing
+
+        """,
+    }
+
+    expect spaced_body(output()) == "T01 X10.000Y20.000 X12.540Y20.000 M30"
   })
 }
 

@@ -1,5 +1,5 @@
 // Runs the whole program on files whose convention is declared, guessed or chosen.
-import server/scenarios
+import server/scenarios { CommandResult }
 import ./main { convert, convert_verbatim, has_output, output, refused, report_on, with_program }
 import ./samples { header_board, two_ways }
 
@@ -46,6 +46,35 @@ test "the evidence shows the pitches, unshifted mounting holes and unreadable co
   })
 }
 
+test "a pitch that's given can decide" with scenarios {
+  with_program(() => {
+    expect convert("INCH,TZ T1C.04 X10000Y10000 R3X700 M30", "--pitch 0.07in") == CommandResult {
+      stdout: """
+        Convention: inch-2.4-omit-leading (inferred: no other way of placing the holes fits)
+
+        tool   diameter (mm)  holes
+        T01    1.016              4
+        total                     4
+
+        Warning: this guess rests on the file alone, so confirm it with --board or --mount
+
+        Declared:        INCH,TZ (line 1)
+        Board:           not given
+        Mounting holes:  not given
+        Pitches:         1.778mm
+
+        convention             drills (mm)     span (mm)  mounts  at a pitch  fails
+        inch-2.4-omit-leading  1.016 to 1.016  5.334 x 0  -       3 of 3      nothing
+        inch-2.3-omit-leading  1.016 to 1.016  53.34 x 0  -       0 of 3      spacing
+        inch-2.5-omit-leading  1.016 to 1.016  0.533 x 0  -       0 of 3      spacing
+
+        spacing:  another reading has far more holes at a common pitch
+
+        """,
+    }
+  })
+}
+
 test "a tie writes nothing until a convention is chosen" with scenarios {
   with_program(() => {
     run = convert(two_ways, "--board 20x20mm")
@@ -64,6 +93,32 @@ test "a tie writes nothing until a convention is chosen" with scenarios {
     expect output()
       == "M48\nFMAT,2\nMETRIC\nT01C0.400\n%\nG90\nG05\nT01\n"
         + "X2.000Y2.000\nX4.000Y2.000\nX6.000Y2.000\nX8.000Y2.000\nM30\n"
+  })
+}
+
+test "a choice is reported along with the other readings" with scenarios {
+  with_program(() => {
+    text = "INCH,TZ T1C.04 X2000Y2000 X6000 M30"
+    expect convert(text, "--choose inch-2.4-omit-leading") == CommandResult {
+      stdout: """
+        Convention: inch-2.4-omit-leading (chosen with --choose)
+
+        tool   diameter (mm)  holes
+        T01    1.016              2
+        total                     2
+
+        Declared:        INCH,TZ (line 1)
+        Board:           not given
+        Mounting holes:  not given
+        Pitches:         the common ones
+
+        convention             drills (mm)     span (mm)  mounts  at a pitch  fails
+        inch-2.3-omit-leading  1.016 to 1.016  101.6 x 0  -       0 of 1      nothing
+        inch-2.4-omit-leading  1.016 to 1.016  10.16 x 0  -       0 of 1      nothing
+        inch-2.5-omit-leading  1.016 to 1.016  1.016 x 0  -       0 of 1      nothing
+
+        """,
+    }
   })
 }
 

@@ -2,6 +2,38 @@
 import server/scenarios { CommandResult }
 import ./main { convert, convert_verbatim, output, with_program }
 
+test "comments stay with their tools, even if the file is converted again" with scenarios {
+  with_program(() => {
+    header = "M48 METRIC ;TYPE=PLATED T1C0.8 ;TYPE=NON_PLATED T2C3.2 %"
+    run = convert("{header} T1 X1.0Y1.0 X3.54 T2 X5.0Y5.0 M30")
+    expect run == CommandResult {
+      stdout: """
+        Convention: mm (declared by the file)
+
+        tool   diameter (mm)  holes
+        T01    0.800              2
+        T02    3.200              1
+        total                     3
+
+        Declared:        METRIC (line 2)
+        Board:           not given
+        Mounting holes:  not given
+        Pitches:         the common ones
+
+        convention  drills (mm)  span (mm)  mounts  at a pitch  fails
+        mm          0.8 to 3.2   4 x 4      -       1 of 1      nothing
+
+        """,
+    }
+
+    first = output()
+    expect first.contains("\n;TYPE=PLATED\nT01C0.800\n;TYPE=NON_PLATED\nT02C3.200\n")
+    expect convert_verbatim(first)
+      == CommandResult { stdout: run.stdout.replace("(line 2)", "(line 3)") }
+    expect output() == first
+  })
+}
+
 test "unplated holes aren't left under an earlier comment that says plated" with scenarios {
   with_program(() => {
     header = "M48 METRIC ;TYPE=PLATED T1C0.8 T2C3.2 %"

@@ -7,6 +7,11 @@ import ./main {
   with_program,
 }
 
+fn doubtful_size_on(line: Int) -> CommandResult {
+  why = "this size begins with a zero that inch-2.4-omit-leading omits"
+  refused("a.drl:{line}: {why}, so give --size-decimals")
+}
+
 test "tool sizes in mils can be read apart from the coordinates" with scenarios {
   with_program(() => {
     text = "T1C035 X01Y0125 X011 X012 X013 T2C.125 X038Y028 M30"
@@ -29,24 +34,24 @@ test "a tie over a tool's size shows a hole that it drills" with scenarios {
 test "a short size with a leading zero is refused until its decimals are given" with scenarios {
   with_program(() => {
     text = "M48 INCH,TZ,00.0000 T1C040 % T1 X10000Y10000 X20000 M30"
-    expect convert(text) == refused(
-      "a.drl:3: this size begins with a zero that inch-2.4-omit-leading "
-        + "omits, so give --size-decimals"
-    )
+    expect convert(text) == doubtful_size_on(3)
     expect not has_output()
     expect convert(text, "--size-decimals 3").exit_code == 0
     expect output().contains("\nT01C1.016\n")
   })
 }
 
+test "a short size of all zeros is refused as doubtful" with scenarios {
+  with_program(() => {
+    expect convert("M48 INCH,TZ,00.0000 T1C000 % T1 X10000Y10000 M30") == doubtful_size_on(3)
+    expect not has_output()
+  })
+}
+
 test "a slot's tool can have a doubtful size" with scenarios {
   with_program(() => {
     text = "M48 INCH,TZ,00.0000 T1C.032 T2C040 % T1 X10000Y10000 T2 X20000G85X21000 M30"
-    expect convert(text) == refused(
-      "a.drl:4: this size begins with a zero that inch-2.4-omit-leading "
-        + "omits, so give --size-decimals"
-    )
-
+    expect convert(text) == doubtful_size_on(4)
     expect not has_output()
   })
 }
@@ -173,6 +178,14 @@ test "a list of tools with no sizes doesn't pick its last one" with scenarios {
         == refused("a.drl:{header.words().count() + 1}: this hole has no tool")
     }
 
+    expect not has_output()
+  })
+}
+
+test "a bare T in a second header doesn't pick its tool" with scenarios {
+  with_program(() => {
+    expect convert("METRIC T1C0.8 X1.0Y1.0 M48 T2 % X2.0 M30", "--tool T2=3.2mm")
+      == refused("a.drl:7: this hole has no tool")
     expect not has_output()
   })
 }
