@@ -106,7 +106,7 @@ pub spec fn has_doubtful_size(file: DrillFile, convention: Convention) -> Bool {
   full = format.digits.whole + format.digits.decimals
   format.omitted == :leading and any tool in file.tools {
     (has_zero(tool.size, :leading) and tool.size is :bare(_, width) and width < full
-        or tool.size is :zero(some(count)) and count < full)
+        or tool.size is :zero(count) and 0 < count < full)
       and any hit in file.hits { hit.work?.tool == tool.number }
   }
 }

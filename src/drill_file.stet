@@ -34,8 +34,8 @@ pub data Tool { line: Int, number: ToolNumber, size: Number, notes: List<Note> =
 pub fn Tool.is_partly_padded(self, full: Int) -> Bool {
   match @size {
     :bare(value, width) => width < full and value.abs() < Int(10).pow(width - 1)
-    :zero(some(width)) => width < full
-    :zero(none) | :explicit(_, _) => false
+    :zero(width) => 0 < width < full
+    :explicit(_, _) => false
   }
 }
 
@@ -65,7 +65,7 @@ pub fn DrillFile.set_size_decimals(edit self, decimals: DigitCount) {
   for edit tool in @tools {
     match tool.size {
       :bare(value, _) => tool.size = :explicit(value, decimals)
-      :zero(_) => tool.size = :zero(none)
+      :zero(_) => tool.size = :zero(0)  // as if it had a point
       :explicit(_, _) => {}
     }
   }

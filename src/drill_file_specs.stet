@@ -28,7 +28,7 @@ pub spec fn DrillFile.is_resizing_of(self, before: DrillFile, decimals: DigitCou
 
 pub spec fn Tool.resized(self, decimals: DigitCount?) -> Tool {
   count = decimals else return self
-  if @size is :zero(_) { return Tool { ..self, size: :zero(none) } }
+  if @size is :zero(_) { return Tool { ..self, size: :zero(0) } }
   if @size is :bare(value, _) { Tool { ..self, size: :explicit(value, count) } } else { self }
 }
 
