@@ -1,15 +1,23 @@
 # drillscale
 
-Works out the units and omitted zeros of an old Excellon drill file. It writes the same holes and
-slots as a metric file with explicit coordinates, and prints a count by tool and its evidence.
+An old Excellon drill file often gives its holes as bare digits, such as `X38000`, and doesn't say
+what the unit is or where the decimal point belongs. drillscale works that out from the board's
+size, its mounting holes and the usual spacings between holes. It then writes the same holes and
+slots as a metric file that can be read in only one way, and prints a count of the holes by tool
+and the evidence for its choice.
 
-Build it with `stet release -o out/drillscale`.
+Before you send a converted file to a board shop, read [What could spoil a
+board](#what-could-spoil-a-board).
 
-## Using it
+## Converting a file
 
+Build the program, and give it a drill file, the board's size and two mounting holes:
+
+    stet release -o out/drillscale
     out/drillscale examples/relay.drl --board 4x3in --mount 0.2,0.2in --mount 3.8,2.8in -o /tmp/relay.drl
 
-The report begins like this, and goes on to a table of every convention that was tried:
+This writes `/tmp/relay.drl`, in which the hole at `X10000Y10000` has become `X25.400Y25.400`. The
+report begins like this, and goes on to a table of every convention that was tried:
 
     Convention: inch-2.4-omit-leading (inferred: no other way of placing the holes fits)
 
@@ -18,12 +26,14 @@ The report begins like this, and goes on to a table of every convention that was
     T02    3.175              4
     total                    12
 
-`inch-2.4-omit-leading` means inches, with two digits before the point and four after it, and with
-leading zeros left out. The other endings are `omit-trailing` and `omit-none`. A file that has
-decimal points throughout is just `inch` or `mm`.
+A *convention* is a way of writing numbers. `inch-2.4-omit-leading` means inches, with two digits
+before the point and four after it, and with leading zeros left out. The other endings are
+`omit-trailing` and `omit-none`, and a file that has decimal points throughout is just `inch` or
+`mm`. A *reading* is the holes, slots and drills that one convention gives for your file.
 
-If several readings fit, nothing is written. The report shows enough holes, or else points of
-slots, to tell them all apart, so that you can measure those on a real board and then choose:
+If several readings fit, that's a tie, and nothing is written. The report shows enough holes to tell
+them all apart, so that you can measure those on a real board and then choose. The first command
+here ends in a tie, and the second settles it:
 
     out/drillscale examples/strip.drl --board 20x20mm -o /tmp/strip.drl
     out/drillscale examples/strip.drl --board 20x20mm -o /tmp/strip.drl --choose mm-3.3-omit-leading
@@ -38,49 +48,51 @@ slots, to tell them all apart, so that you can measure those on a real board and
 | `--size-decimals 3` | Read tool sizes that have no point with this many decimals, as when `C035` is 0.035. |
 | `--tool T2=0.8mm` | The diameter of a tool that has no size in the file, or a size of zero. Give one for each such tool. |
 
-It exits with 0 if it settled on a convention, 1 if several fit or none does, 2 for a bad file or
-option, and 3 if it couldn't write. A 3 can also mean that the file was saved, and only the report
-failed. Arcs, circles, cutter compensation, `G87`, step-and-repeat patterns and any `VER` but
-`VER,1` are refused.
+The program exits with 0 if it settled on a convention, 1 if several fit or none does, 2 for a bad
+file or option, and 3 if it couldn't write. A 3 can also mean that the file was saved, and only the
+report failed.
 
-If the drill sizes are only on the drawing, give them as `--tool T1=0.125in --tool T2=0.8mm`. Each
-must be above zero. It's the same under every convention and any `--size-decimals`, and says nothing
-about the file's unit. `T02` and `T2` are one tool. The count and the converted file list these
-tools after the file's own, in order of number, even if they're unused, and the report gains a
-`Tool sizes:` line. It exits with 2 if you give `T0`, one tool twice or a tool that has a size in
-the file, or if a hole's or a slot's tool still has no size. A zero, such as `C0`, `C0.0` or `C000`,
-is a placeholder: if `--tool` names its tool, that line lists it with no size. Otherwise it's read
-as a size of 0.
+## What could spoil a board
 
-Slots keep their kind, and their order among the holes. If a file has any, the count by tool gains a
-`slots` column. A move that gives no slot's start is dropped. NOTES.md has the other rules.
+- **A guess can be wrong, so compare the report's span with the real board.** An uncommon pitch, a
+  very large drill or unusual digits can mislead the checks. The best evidence is the board's size
+  with two or more mounting holes, and a guess with fewer than two gets a warning.
+- **Even true mounting holes don't make a guess certain.** A wrong reading can match them to other
+  holes by chance, and a hole at 0,0 is there in every reading. That reading can be converted if the
+  right one is never tried, or fails a check, as it can with a 12 mm drill or with a mounting hole
+  that isn't in this file.
+- **A drill size with no point is read like a coordinate, so check the report's diameters.** `C125`
+  is 12.5 mils and not 125 under `inch-2.4-omit-leading`, and `C0032` is 0.32 inches and not 32 mils
+  under `inch-2.4-omit-trailing`. If your file writes sizes in its own way, give `--size-decimals`.
+  A size of zero stays zero unless you give `--tool`.
+- **A coordinate with no point is read by the convention's digits,** even if the others have points.
+  Under `mm-3.3-omit-leading`, `X20` after `X10.5` is 0.020 mm.
+- **Plating marks may be dropped.** `;TYPE=PLATED`, `;TYPE=NON_PLATED` and the `;#@!` comments about
+  plating normally stay with their tools. If one can't, or the file has free text about plating
+  such as `;NPTH` or `M47,DO NOT PLATE`, the converted file has none of them. Each then gets a
+  warning, and you have to tell the board shop which holes to plate.
+- **A tool that's written above every plating comment has no mark, and gets no warning,** even if a
+  later comment marks it. A shop may well plate its holes.
+- **A plating mark runs on to the tools that are written below it,** even past `;#@! TD`. Wording
+  that the program doesn't know, such as `;NO COPPER`, is missed with no warning, and its tools stay
+  under the mark before it.
+- **A file that was cut short is still converted,** with only a warning that it has no `M30`.
+- **A tool's depth, `Z`, is dropped with no warning,** as are feeds, speeds, machine settings and
+  most comments.
 
-| Slot | Its lines in the converted file |
-|-|-|
-| drilled | `X20.000Y10.000G85X25.000Y10.000` |
-| routed | `G00X…Y…`, `M15`, a `G01X…Y…` for each cut, `M16` and `G05` |
-
-`;TYPE=PLATED`, `;TYPE=NON_PLATED` and the `;#@!` comments about plating stay with their tools. Each
-marks every tool that's named below it, up to the next such comment, `%` or `M95`. If one of them
-can't be kept, or a used tool that it marks would be written under a different one, the converted
-file has none, and each gets a warning, so tell the board shop which holes to plate. One that heads
-an empty group at the end of the header is dropped alone. A tool from `--tool` would come under the
-last comment, so if it's used, and your file doesn't put it there too, none is kept. Otherwise a
-mark runs on to the tools that are written below it, even past `;#@! TD`.
-
-Free text about plating, such as `;NPTH` or `M47,DO NOT PLATE`, always means that none is kept. A
-comment or an `M47` message is about plating if it has `PLATED`, `PLATING` or `NPTH` anywhere, or
-`PTH` or `PLATE` with no letter touching it, in capitals or not. So `;DEPTH` and `;TEMPLATE` aren't.
-Other wording, such as `;NO COPPER`, is missed with no warning, and its tools stay under the mark
-before it.
+A file is refused if it has arcs, circles, cutter compensation, `G87`, step-and-repeat patterns, a
+moved origin, any `VER` but `VER,1`, or a command that the program doesn't know.
 
 ## How it decides
 
-What the file declares is always followed: `INCH`, `METRIC`, `M70` to `M72`, `LZ`, `TZ`, `000.000`,
-and the comments `;FILE_FORMAT=2:4` and `;FORMAT={…}`. If one of those can't be read in full, the
-file is refused. If they leave nothing to guess, the file is converted, and evidence against it is
-only a warning. Otherwise it tries what's left of the usual conventions: inch 2.3 to 2.5 and mm 3.2
-to 4.4, with either kind of zeros omitted. A guess has to pass every check:
+What the file declares is always followed, so a wrong declaration has to be corrected in the file.
+The declarations are `INCH`, `METRIC`, `M70` to `M72`, `LZ`, `TZ`, `000.000`, and the comments
+`;FILE_FORMAT=2:4` and `;FORMAT={…}`. If one can't be read in full, or two contradict each other,
+the file is refused. If they leave nothing to guess, the file is converted, and evidence against it
+is only a warning.
+
+Otherwise the program tries what's left of the usual conventions, which are inch 2.3 to 2.5 and mm
+3.2 to 4.4, with either kind of zeros omitted. A guess has to pass every check:
 
 | Check | A reading fails if |
 |-|-|
@@ -90,30 +102,14 @@ to 4.4, with either kind of zeros omitted. A guess has to pass every check:
 | board | the holes and slots span more than the board |
 | mounts | no one shift brings each mounting hole within 0.1 mm of a hole, in both X and Y. A single one isn't shifted |
 | spread | the holes and slots span under a quarter of the board each way, there are four holes or more, and no mounting holes were given |
-| spacing | a rival reading has over twice as many neighbouring holes at a common pitch. With any `--mount`, two readings that pass the other checks don't count against each other, even with `--pitch` |
+| spacing | another reading has over twice as many neighbouring holes at a common pitch. With any `--mount`, two readings that pass the other checks don't count against each other, even with `--pitch` |
 
-These checks are rules of thumb. Even with the board's true size, a guess can be wrong if the board
-has an uncommon pitch or a very large drill, or its file has unusual digits. The board's size with
-two or more mounting holes is the best evidence that you can give, and a guess with fewer than two
-gets a warning.
+[NOTES.md](NOTES.md) has the finer rules, including those for slots, tools and plating.
 
-A guess can still be wrong with true mounting holes. A wrong reading can match them to other holes
-by chance, and a hole at 0,0 is there in every reading. That gives a tie if the right reading passes
-too. But the wrong one is converted if the right one is never tried, because its digits are unusual,
-or if it fails a check, as it can with a 12 mm drill or a mounting hole that isn't in this file. So
-compare the report's span with the real board.
+## What's proved
 
-A tool's size with no point is read like a coordinate, though some files write sizes in their own
-way. If the convention to be used omits leading zeros, and a used tool's size begins with 0 and is
-short of its full digits, as `C040` is, the file is refused until you give `--size-decimals`. That
-can't catch them all: `C125` alone is still read like a coordinate, so under
-`inch-2.4-omit-leading` it's 12.5 mils and not 125. A short size under `omit-trailing` is read like
-a coordinate too, so under `inch-2.4-omit-trailing`, `C0032` is 0.32 inches and not 32 mils.
+The compiler proves these rules for every input, within the limits that the next section gives.
 
-## What's proved, and what's tested
-
-A *reading* is the holes, slots and drills that one convention gives for your file. These rules are
-proved, within the limits that follow them:
 - **Declarations.** None in the forms above is lost or made up, and the convention that's converted
   agrees with them all. If they give the unit, the digits and the zeros, or you choose a convention,
   the result is never a tie or another convention. Under `KEEP ZEROS`, no zero is added to a number.
@@ -150,31 +146,34 @@ proved, within the limits that follow them:
   tie or "no convention fits", so long as the file allows a convention that can read it: yours if
   you choose, or else a usual one. The one exception is a doubtful size.
 
-Where the proofs stop:
-- They don't say that a guess is right, or that a run can't crash.
-- The spacing check's counts of holes at a pitch are only tested. The last three rules take them on
-  trust, so a miscount could turn a tie into a guess.
-- They start once the options have been read, so reading what you type, such as the `T2=0.8mm` of
-  `--tool`, is only tested. They end at the decision and the saved file, so the exit code, the
-  report and its warnings are only tested too. The counts by tool behind the report are proved.
-- They take the meaning of a file's text from `src/drilling.stet`, `src/statements.stet` and
-  `src/numerals.stet`, and the checks from `src/check_rules.stet`. Those are our own account of
-  Excellon, and haven't been compared with a real machine or real files.
-- That account ignores any command but those for holes, slots, moves, tools, modes and declarations.
-  So it's only tested that an arc or a hole after `M30` is refused, and that the converted file ends
-  with its one `M30` and has no stray command or second declaration.
-- It takes any coordinates as a cut while the tool is down, so it's only tested that each cut is
-  written with `G01`.
-- It ignores every comment but `;FILE_FORMAT=` and `;FORMAT={…}`. So it isn't proved that comments
-  about plating are kept, or that they mark no hole or slot the other way.
+The program can read and write only the two files that you name. Every run checks that the output
+isn't the original file, and it's proved that nothing is saved without that check. Every run also
+checks that a comment that's kept has no line break, and that a slot that's written has a start, an
+end and just one tool.
 
-Also only tested: which lines are refused, and so that a good file's text is accepted; that
-converting a converted file gives the same holes and slots again; the order of the tools from
-`--tool`; and that a size of all zeros, such as `C000`, counts as doubtful. The tests also write
-made-up boards in every usual convention and compare each hole that comes back, compare mixes of
-holes, slots and moves with a model, damage files to look for crashes, cut the power during a save,
-and convert panels of 200,000 holes and of 50,000 slots.
+## What's only tested
 
-Checked on every run: the output isn't the original file, and it's proved that nothing is saved
-without that check. A comment that's kept has no line break. A slot that's written has a start, an
-end and just one tool. The program can read and write only the two files that you name.
+The proofs don't say that a guess is right, or that a run can't crash. They take the meaning of a
+file's text from `src/drilling.stet`, `src/statements.stet` and `src/numerals.stet`, and the checks
+from `src/check_rules.stet`. Those are our own account of Excellon, and haven't been compared with a
+real machine or real files.
+
+These things are tested, and not proved:
+
+- Comments about plating are kept where they can be, and mark no hole or slot the other way.
+- The spacing check counts the holes at a pitch correctly. The last three proved rules take those
+  counts on trust, so a miscount could turn a tie into a guess.
+- What you type, such as the `T2=0.8mm` of `--tool`, is read correctly.
+- The exit code, the report and its warnings are right. The counts by tool behind the report are
+  proved.
+- A good file's lines are accepted, and a bad line, such as an arc or a hole after `M30`, is refused.
+- The converted file writes each cut with `G01`, ends with its one `M30`, and has no stray command
+  or second declaration. It lists the tools from `--tool` in order.
+- Converting a converted file gives the same holes and slots again.
+- A size of all zeros, such as `C000`, counts as doubtful.
+
+The tests also write made-up boards in every usual convention and compare each hole that comes back,
+compare mixes of holes, slots and moves with a model, damage files to look for crashes, cut the
+power during a save, and convert panels of 200,000 holes and of 50,000 slots.
+
+To run the proofs and the tests, use `stet prove --thorough` and `stet test --thorough --scripts`.
