@@ -46,10 +46,6 @@ proof fn spacing_completes_judging(
   claim check_rules.are_judged_rightly(compared, file, facts)
 
   prove every i in 0..alone.size {
-    check_rules.passes_alone(compared[i], file, facts) == alone[i].fits
-  }
-
-  prove every i in 0..alone.size {
     check_rules.is_contender(compared[i], compared, file, facts)
       == check_rules.is_contender(alone[i], alone, file, facts)
   }
