@@ -31,9 +31,9 @@ before the point and four after it, and with leading zeros left out. The other e
 `omit-trailing` and `omit-none`, and a file that has decimal points throughout is just `inch` or
 `mm`. A *reading* is the holes, slots and drills that one convention gives for your file.
 
-If several readings fit, that's a tie, and nothing is written. The report shows enough holes to tell
-them all apart, so that you can measure those on a real board and then choose. The first command
-here ends in a tie, and the second settles it:
+If no reading fits, or several do, nothing is written until you choose. When several fit, that's a
+*tie*, and the report shows enough holes to tell them all apart, so that you can measure those on a
+real board. The first command here ends in a tie, and the second settles it:
 
     out/drillscale examples/strip.drl --board 20x20mm -o /tmp/strip.drl
     out/drillscale examples/strip.drl --board 20x20mm -o /tmp/strip.drl --choose mm-3.3-omit-leading
@@ -65,8 +65,9 @@ report failed.
   is 12.5 mils and not 125 under `inch-2.4-omit-leading`, and `C0032` is 0.32 inches and not 32 mils
   under `inch-2.4-omit-trailing`. If your file writes sizes in its own way, give `--size-decimals`.
   A size of zero stays zero unless you give `--tool`.
-- **A coordinate with no point is read by the convention's digits,** even if the others have points.
-  Under `mm-3.3-omit-leading`, `X20` after `X10.5` is 0.020 mm.
+- **A coordinate with no point is read by the convention's digits,** even among numbers that
+  have points, which are taken as written. Under `mm-3.3-omit-leading`, `X10.5` is 10.5 mm, but
+  `X20` is 0.020 mm. `--choose mm-9.0-omit-leading` reads it as 20 mm, but that's never guessed.
 - **Plating marks may be dropped.** `;TYPE=PLATED`, `;TYPE=NON_PLATED` and the `;#@!` comments about
   plating normally stay with their tools. If one can't, or the file has free text about plating
   such as `;NPTH` or `M47,DO NOT PLATE`, the converted file has none of them. Each then gets a
